@@ -1,0 +1,39 @@
+# Notes
+
+## Open questions
+
+The brief leaves these open. Each says what the app does until the owner decides otherwise.
+
+- **Does a view that needs standing count as coverage?** Yes, but it's always marked apart from a seated one. A lead can switch the quiet night to count seated views only.
+- **May a controller take back a bad report?** Yes. Each person has one report for a desk and a point, which they can correct or withdraw until the revision is replaced. The worst of the reports that stand decides.
+- **May a lead strike out a report that looks mistaken?** No, not even if its author has left. The lead can ask the author, or publish the layout again and have it retested.
+- **May a lead report too?** Yes, under their own name, since leads are often controllers. It can't improve a view that someone else has reported.
+- **Do reports carry over for a desk that didn't move?** No. Moving one desk can block another's view, so every revision starts untested.
+
+## Rules that always hold
+
+Who may see and do what:
+
+- A visitor sees nothing of the tower. People get in only by invitation.
+- A controller sees every published layout, its coverage grid and its quiet night, and reports what they can see.
+- A design lead also drafts and publishes layouts, ticks the night's desks, reads everyone's reports, and invites or disables controllers. Nobody else sees the draft.
+- An admin is a design lead who also gives out roles.
+- A controller sees how many people reported each view, but never who they were or what they noted.
+
+Revisions and reports:
+
+- A published layout never changes and is never removed. A change is a new revision, with the next number.
+- A report belongs to one revision, and is about a desk and a point of that revision.
+- A screen left open on an older layout can't add to the new one.
+- Once a revision is replaced, its reports and its quiet night stay as they were.
+- Nobody can make, change or withdraw a report for someone else.
+- Only a desk of that revision can be ticked for its quiet night.
+
+Coverage:
+
+- The worst reported view decides each desk and point, however many people saw better.
+- An untested view never counts as coverage.
+- A point is lost on a quiet night when some desk covers it, but no staffed desk does. A point that no desk covers is shown too, apart from the lost ones.
+- No pair of desks covers more points than the pair that's shown as the best.
+
+## Other rules
