@@ -1,0 +1,60 @@
+// What goes around the screens.
+import avatar { Avatar }
+import icons { Icon }
+import router
+import ../../src/account
+import ./sign_in { SignInAgain }
+
+// Goes around every screen.
+view Frame(children: view()) {
+  <title>"What the Tower Can See"</title>
+  if Server.session_ended { <SignInAgain/> }
+
+  // An invisible screen keeps its typing and its scroll position.
+  <div class.signed-out={Server.session_ended}>children()</div>
+
+  // The last title wins, and the screen's may be private.
+  if Server.session_ended { <title>"Sign in again"</title> }
+}
+
+// Goes around the screens that a visitor can reach.
+pub view Entrance(children: view()) in Frame {
+  <main class="flow narrow entrance">children()</main>
+}
+
+// Goes around the screens that need an account.
+pub view Shell(children: view()) in Frame {
+  live me = await Server.account.me()
+
+  task live { await Server.follow_changes() }
+
+  <div class="shell">
+    <header>
+      <a class="brand" href="/"><Icon name={icons.tower_control}/>"What the Tower Can See"</a>
+      <nav>
+        <NavLink section=""><Icon name={icons.history}/>"Revisions"</NavLink>
+        if @me.is_lead {
+          <NavLink section="people"><Icon name={icons.users}/>"People"</NavLink>
+        }
+      </nav>
+      <div class="row">
+        <a class="account-link" href="/account" aria-label="Your account">
+          <Avatar name={@me.name}/>
+        </a>
+        <button class="ghost small" on.click={Server.sign_out("/")}>"Sign out"</button>
+      </div>
+    </header>
+    <main class="flow">children()</main>
+  </div>
+}
+
+// `section` is the first part of the path of each screen that the link stands for.
+view NavLink(section: Str, children: view()) {
+  <a href="/{section}" aria-current={if (router.segments().first() else "") == section { "page" }}>
+    children()
+  </a>
+}
+
+// An input and its label. If what's typed is refused, Stet puts the reason after the label, inside
+// the div.
+pub view Field(label: Str, ...input) {<div><label>{label} <input .../></label></div>}
