@@ -37,3 +37,6 @@ Coverage:
 - No pair of desks covers more points than the pair that's shown as the best.
 
 ## Other rules
+
+- A layout has 1 to 26 desks and 1 to 99 points. No two desks share a name, whatever its capitals, and nor do two points.
+- The leads share one draft. Editing it changes nothing for controllers until it's published.

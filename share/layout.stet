@@ -1,4 +1,5 @@
 // A layout is the desks in the mock-up, and the airfield points that must be watched from them.
+import json { Json }
 
 // A desk is marked by a letter, and a point by a number of up to two digits.
 pub const max_desks = 26
@@ -25,6 +26,9 @@ pub data Desk { key id: Int, details: DeskDetails }
 pub data Point { key id: Int, details: PointDetails }
 
 pub data Layout { desks: List<Desk> = [], points: List<Point> = [] }
+
+// Whoever may see a layout may see all of it, so it's sent as it's saved.
+pub Layout is Json
 
 pub fn Layout.has_desk(self, id: Int) -> Bool { @desks.any(desk => desk.id == id) }
 pub fn Layout.has_point(self, id: Int) -> Bool { @points.any(point => point.id == id) }

@@ -1,7 +1,10 @@
+import calls { Seen }
 import server/access_test { Customer }
-import server/scenarios { anonymous }
+import server/scenarios { TestClient, anonymous }
 import server/two_worlds
+import ../share/layout { Layout }
 import ./account { joined, signed_in }
+import ./draft { Proposal }
 import ./main { play }
 import ./people { invited }
 
@@ -24,7 +27,16 @@ test "only a lead can tell what a controller's email address is" with scenarios 
       () => admin.post_call(Server.people.invite("Ann", "ann@example.com", :controller)),
       () => admin.post_call(Server.people.invite("Ann", "amy@example.com", :controller)),
     )
+
+    try_to_publish(bo)
   })
+}
+
+// two_worlds can't make up this call's arguments by itself.
+pub fn try_to_publish(outsider: TestClient) {
+  publishing = Server.draft.publish(Seen.of(Proposal { number: 1, layout: Layout {} }), "")
+  expect outsider.send(publishing) fails e and e.kind is :forbidden
+  expect anonymous().send(publishing) fails e and e.kind is :signed_out
 }
 
 // List what a lower role may use after `except`, so that a route that's added later is refused too.

@@ -14,6 +14,7 @@ pub type Summary = Text where it.char_count() <= 200, "Keep the summary to 200 c
 
 // A layout as it was published. `summary` is the lead's account of what's new in it.
 pub data Revision { layout: Layout, summary: Summary, publisher_id: Text, published: Moment }
+  where not layout.desks.is_empty() and not layout.points.is_empty()
 
 pub type State {
   // By user id. Show these to others, and not email addresses.
@@ -21,6 +22,10 @@ pub type State {
 
   // By number, counting from 1. The last is the one that's being tested.
   pub revisions: store.Table<Int, Revision> = store.Table(),
+
+  // What the next revision will be. Publishing leaves it as it is, ready for the one after.
+  pub draft: Layout = Layout {},
+  pub last_id: Int = 0,  // The newest id that a desk or a point was given.
 }
 
 pub State is store.Tables
@@ -47,10 +52,10 @@ pub State is saved_state.Stored {
   staff_role = Role.lead.rank()  // The lowest rank for an export that takes `Staff`.
 
   // This runs after every change, whichever mutation, job or sign-up made it. If a rule is broken,
-  // nothing is saved. To add a rule, copy one of these, and test it in state.tests.
+  // nothing is saved. `proved require` has the prover show that no change breaks one.
   fn rules(before: State, after: State, edit tx: saved_state.Tx) {
     // A new table won't compile until it's listed here. Give it a rule, or write `name: _`.
-    State { names, revisions } = after
+    State { names, revisions, draft, last_id: _ } = after
     is_lead = tx.role >= Role.lead.rank()
 
     only_own_name = names.all_changes(before.names, (member_id, _, _) => member_id == tx.user_id)
@@ -66,5 +71,8 @@ pub State is saved_state.Stored {
 
     kept_in_turn = tx.keeps_rule("only a lead publishes, and takes the next number", are_in_turn)
     proved require kept_in_turn
+
+    kept_draft = tx.keeps_rule("only a lead changes the draft", is_lead or draft == before.draft)
+    proved require kept_draft
   }
 }

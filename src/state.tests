@@ -51,3 +51,8 @@ test "only a lead publishes, and takes the next number" {
   expect not is_allowed("ann", db => db.revisions.put(3, small_revision()))
   expect not is_allowed("lee", db => db.revisions.put(each(0, 4), small_revision()))
 }
+
+test "only a lead changes the draft" {
+  expect is_allowed("lee", db => { db.draft = small_revision().layout })
+  expect not is_allowed("ann", db => { db.draft = small_revision().layout })
+}

@@ -1,0 +1,126 @@
+// The layout that the leads are working on. Nobody else sees it until it's published.
+import calls { Edit, Seen }
+import unicode
+import extra/sortable/moves { Move }
+import server/backend { Staff, Tx }
+import ../share/layout { Desk, DeskDetails, Layout, Point, PointDetails, max_desks, max_points }
+import ./state { Revision, State, Summary }
+
+// `number` is the one that the draft would be published under.
+pub data Proposal { number: Int, layout: Layout }
+
+fn proposal(db: State) -> Proposal {
+  Proposal { number: db.current_number() + 1, layout: db.draft }
+}
+
+export query get(_: Staff, db: State) -> Proposal { proposal(db) }
+
+// The number is part of what was seen, so two leads who publish at once make only one revision.
+// allow(mass-assignment): the layout that's sent is only compared with the saved draft.
+export mutation publish(
+  _: Staff,
+  edit db: State,
+  edit tx: Tx,
+  seen: Seen<Proposal>,
+  summary: Summary,
+) {
+  Proposal { number, layout: draft } = proposal(db)
+  if seen.value.number < number {
+    fail calls.invalid("Revision {seen.value.number} has already been published.")
+  }
+
+  seen.check_unchanged(proposal(db), message: "The draft has changed. Check it, and publish again.")
+  if draft.desks.is_empty() or draft.points.is_empty() {
+    fail calls.invalid("A layout needs at least one desk and one point.")
+  }
+
+  revision = Revision { layout: draft, summary, publisher_id: tx.user_id, published: tx.now }
+  db.revisions.insert(number, revision)
+}
+
+// ## Desks
+
+export mutation add_desk(_: Staff, edit db: State, details: DeskDetails) {
+  if db.draft.desks.size >= max_desks {
+    fail calls.invalid("A layout can have up to {max_desks} desks.")
+  }
+
+  id = new_id(edit db)
+  db.draft.desks.push(Desk { id, details })
+  check_names_differ(db.draft.desks.map(desk => desk.details.name), "desk")
+}
+
+export mutation update_desk(
+  _: Staff,
+  edit db: State,
+  id: Int,
+  change: Edit<DeskDetails>,
+) -> DeskDetails {
+  at = db.draft.desks.find_where(desk => desk.id == id)
+    else fail calls.not_found("That desk has been removed from the draft.")
+  details = change.over(db.draft.desks[at].details)
+  db.draft.desks[at].details = details
+  check_names_differ(db.draft.desks.map(desk => desk.details.name), "desk")
+  details
+}
+
+export mutation remove_desk(_: Staff, edit db: State, seen: Seen<Desk>) {
+  at = db.draft.desks.find_where(desk => desk.id == seen.value.id) else return
+  seen.check_unchanged(db.draft.desks[at])
+  _ = db.draft.desks.remove(at)
+}
+
+export mutation reorder_desks(_: Staff, edit db: State, move: Move<Int>) {
+  move.apply(edit db.draft.desks, desk => desk.id)
+}
+
+// ## Points
+
+export mutation add_point(_: Staff, edit db: State, details: PointDetails) {
+  if db.draft.points.size >= max_points {
+    fail calls.invalid("A layout can have up to {max_points} points.")
+  }
+
+  id = new_id(edit db)
+  db.draft.points.push(Point { id, details })
+  check_names_differ(db.draft.points.map(point => point.details.name), "point")
+}
+
+export mutation update_point(
+  _: Staff,
+  edit db: State,
+  id: Int,
+  change: Edit<PointDetails>,
+) -> PointDetails {
+  at = db.draft.points.find_where(point => point.id == id)
+    else fail calls.not_found("That point has been removed from the draft.")
+  details = change.over(db.draft.points[at].details)
+  db.draft.points[at].details = details
+  check_names_differ(db.draft.points.map(point => point.details.name), "point")
+  details
+}
+
+export mutation remove_point(_: Staff, edit db: State, seen: Seen<Point>) {
+  at = db.draft.points.find_where(point => point.id == seen.value.id) else return
+  seen.check_unchanged(db.draft.points[at])
+  _ = db.draft.points.remove(at)
+}
+
+export mutation reorder_points(_: Staff, edit db: State, move: Move<Int>) {
+  move.apply(edit db.draft.points, point => point.id)
+}
+
+// ## Helpers
+
+// Desks and points share a counter, so one's id can never be mistaken for the other's.
+fn new_id(edit db: State) -> Int {
+  db.last_id += 1
+  db.last_id
+}
+
+// This is called after an edit, which the failure then undoes.
+fn check_names_differ(names: [layout.Name], noun: Str) {
+  if Set.of(names.map(name => unicode.name_key(name))).size < names.size {
+    fail calls.invalid("Another {noun} has that name.", field: "name")
+  }
+}

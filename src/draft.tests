@@ -1,0 +1,118 @@
+import tasks
+import server/scenarios { TestClient }
+import ./account { signed_in }
+import ./main { play }
+import ./people { invited }
+import ./revisions
+
+with scenarios
+
+pub fn desk_at(name: layout.Name, bearing: layout.Bearing) -> DeskDetails {
+  DeskDetails { name, bearing, row: :window }
+}
+
+pub fn point_at(
+  name: layout.Name,
+  bearing: layout.Bearing,
+  distance: layout.Meters,
+) -> PointDetails {
+  PointDetails { name, bearing, distance }
+}
+
+pub fn drafted(lead: TestClient) -> Layout { lead.send(Server.draft.get()).layout }
+
+pub fn publish_draft(lead: TestClient, summary: Summary = "") {
+  lead.send(Server.draft.publish(Seen.of(lead.send(Server.draft.get())), summary))
+}
+
+// Returns a lead whose draft has one desk and one point.
+fn with_small_draft() -> TestClient {
+  lead = signed_in("admin")
+  lead.send(Server.draft.add_desk(desk_at("Air", 0)))
+  lead.send(Server.draft.add_point(point_at("Apron", 180, 200)))
+  lead
+}
+
+test "a layout isn't published without a desk and a point" {
+  play(() => {
+    lead = signed_in("admin")
+    if each(true, false) {
+      lead.send(Server.draft.add_desk(desk_at("Air", 0)))
+    } else {
+      lead.send(Server.draft.add_point(point_at("Apron", 180, 200)))
+    }
+
+    expect publish_draft(lead) fails e and e.message.contains("at least one desk and one point")
+  })
+}
+
+test "two desks can't share a name, however it's typed, and nor can two points" {
+  play(() => {
+    lead = with_small_draft()
+    expect lead.send(Server.draft.add_desk(desk_at(" AIR ", 90))) fails e
+      and e.message == "Another desk has that name."
+    expect lead.send(Server.draft.add_point(point_at("apron", 0, 50))) fails e
+      and e.message == "Another point has that name."
+
+    lead.send(Server.draft.add_desk(desk_at("Ground", 90)))
+    ground = drafted(lead).desks[1]
+    renaming = Server.draft.update_desk(ground.id, Edit.of(ground.details, desk_at("Air", 90)))
+    expect lead.send(renaming) fails e and e.message == "Another desk has that name."
+    expect drafted(lead).desks.map(desk => desk.details.name) == ["Air", "Ground"]
+  })
+}
+
+test "a layout has room for 26 desks and 99 points" {
+  play(() => {
+    lead = with_small_draft()
+    for number in 2..=26 {
+      lead.send(Server.draft.add_desk(desk_at("Desk {number}", 0)))
+    }
+
+    for number in 2..=99 {
+      lead.send(Server.draft.add_point(point_at("Point {number}", 0, 1)))
+    }
+
+    expect lead.send(Server.draft.add_desk(desk_at("More", 0))) fails e
+      and e.message == "A layout can have up to 26 desks."
+    expect lead.send(Server.draft.add_point(point_at("More", 0, 1))) fails e
+      and e.message == "A layout can have up to 99 points."
+  })
+}
+
+test "a lead whose screen is out of date can't edit, remove or publish what they haven't seen" {
+  play(() => {
+    (lead, (other, _)) = (with_small_draft(), invited("lee", :lead))
+    seen = other.send(Server.draft.get())
+    (desk, point) = (seen.layout.desks[0], seen.layout.points[0])
+    _ = lead.send(Server.draft.update_desk(desk.id, Edit.of(desk.details, desk_at("Air", 45))))
+    _ = lead.send(
+      Server.draft.update_point(point.id, Edit.of(point.details, point_at("Apron", 9, 9)))
+    )
+    newer = drafted(lead)
+
+    expect other.send(
+      Server.draft.update_desk(desk.id, Edit.of(desk.details, desk_at("Air", 90)))
+    ) fails _
+    expect other.send(
+      Server.draft.update_point(point.id, Edit.of(point.details, point_at("Pier", 1, 1)))
+    ) fails _
+    expect other.send(Server.draft.remove_desk(Seen.of(desk))) fails e
+      and e.code == "changed_elsewhere"
+    expect other.send(Server.draft.remove_point(Seen.of(point))) fails e
+      and e.code == "changed_elsewhere"
+    expect other.send(Server.draft.publish(Seen.of(seen), "")) fails e
+      and e.message == "The draft has changed. Check it, and publish again."
+    expect lead.send(Server.draft.get()) == Proposal { number: 1, layout: newer }
+  })
+}
+
+test "two leads who publish at once make one revision" {
+  play(() => {
+    leads = [with_small_draft(), invited("lee", :lead).0]
+    publishing = Server.draft.publish(Seen.of(leads[0].send(Server.draft.get())), "")
+    replies = simulate(only: [], () => tasks.map_index(2, i => leads[i].post_call(publishing)))
+    expect replies.count(reply => reply.contains("Revision 1 has already been published.")) == 1
+    expect leads[0].send(Server.revisions.history()).size == 1
+  })
+}
