@@ -18,7 +18,7 @@ pub table DeskRow | label: Str {
   back            | "In the back row"
 }
 
-pub data DeskDetails { name: Name, bearing: Bearing, row: DeskRow }
+pub data DeskDetails { name: Name, bearing: Bearing, row: DeskRow = :window }
 pub data PointDetails { name: Name, bearing: Bearing, distance: Meters }
 
 // A desk or a point keeps its id from one revision to the next.

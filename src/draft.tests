@@ -1,4 +1,5 @@
 import tasks
+import test_tabs { BrowserTab, css }
 import server/scenarios { TestClient }
 import ./account { signed_in }
 import ./main { play }
@@ -114,5 +115,91 @@ test "two leads who publish at once make one revision" {
     replies = simulate(only: [], () => tasks.map_index(2, i => leads[i].post_call(publishing)))
     expect replies.count(reply => reply.contains("Revision 1 has already been published.")) == 1
     expect leads[0].send(Server.revisions.history()).size == 1
+  })
+}
+
+// ## Through the page
+
+fn fill_in(tab: BrowserTab, button: Str, fields: [(Str, Str)]) {
+  tab.click(button)
+  for (label, text) in fields { tab.type(label, text) }
+  tab.click("Save")
+}
+
+test "a lead lists desks and points, corrects their mistakes, and publishes" with test_tabs {
+  play(() => {
+    lead = signed_in("admin")
+    tab = lead.open_tab("/draft")
+    expect tab.is_disabled("Publish…")
+    fill_in(tab, "Add desk", [("Name", "Air"), ("Bearing", "361")])
+    expect tab.is_visible("Enter a bearing from 0 to 360.")
+    tab.type("Bearing", "045")
+    tab.click("Save")
+    fill_in(tab, "Add desk", [("Name", "air"), ("Bearing", "180"), ("Row", "In the back row")])
+    expect tab.is_visible("Another desk has that name.")
+    tab.type("Name", "Supervisor")
+    tab.click("Save")
+    fill_in(tab, "Add point", [("Name", "Apron"), ("Bearing", "9"), ("Distance in meters", "300")])
+    fill_in(tab, "Edit Apron", [("Distance in meters", "1300")])
+    fill_in(tab, "Edit Air", [("Name", "Air north")])
+    expect tab.texts(css(".labeled b")) == ["Air north", "Supervisor", "Apron"]
+    expect tab.texts(css(".labeled small"))
+      == ["At the window, 045°", "In the back row, 180°", "009°, 1,300 m"]
+
+    tab.click("Publish…")
+    tab.type("Summary (optional)", "First try")
+    tab.set_network(each(:ok, :lost_reply(1)))
+    tab.click("Publish")
+    test_tabs.wait(20s)
+    expect tab.address() == "/"
+    expect lead.send(Server.draft.get()).number == 2
+  })
+}
+
+test "a lead puts desks and points in order, and removes them" with test_tabs {
+  play(() => {
+    lead = with_small_draft()
+    lead.send(Server.draft.add_desk(desk_at("Ground", 90)))
+    lead.send(Server.draft.add_point(point_at("Helipad", 90, 400)))
+    tab = lead.open_tab("/draft")
+    for name in ["Air", "Apron"] {
+      tab.press_in("Move {name}", "space")
+      tab.press("arrowdown")
+      tab.press("space")
+    }
+
+    tab.reload()
+    expect tab.texts(css(".labeled b")) == ["Ground", "Air", "Helipad", "Apron"]
+    expect tab.texts(css(".marker")) == ["A", "B", "1", "2"]
+    for name in ["Air", "Helipad"] {
+      tab.click("Remove {name}")
+      tab.click("Remove")
+    }
+
+    expect tab.texts(css(".labeled b")) == ["Ground", "Apron"]
+  })
+}
+
+test "Publish is stopped once if another lead has just changed the draft" with test_tabs {
+  play(() => {
+    lead = with_small_draft()
+    tab = invited("lee", :lead).0.open_tab("/draft")
+    tab.click("Publish…")
+    lead.send(Server.draft.add_desk(desk_at("Ground", 90)))
+    test_tabs.wait(15s)
+    tab.click("Publish")
+    expect lead.send(Server.draft.get()).number == 1
+    tab.click("Publish")
+    expect lead.send(Server.draft.get()).number == 2
+  })
+}
+
+test "a controller isn't offered the draft, and can't open it" with test_tabs {
+  play(() => {
+    _ = with_small_draft()
+    tab = invited("ann").0.open_tab("/")
+    expect not tab.is_visible("Draft")
+    tab.visit("/draft")
+    expect tab.texts(css("h1")) == ["You don't have permission to do that."]
   })
 }

@@ -2,6 +2,8 @@
 import avatar { Avatar }
 import icons { Icon }
 import router
+import widgets/dialog
+import widgets/toasts
 import ../../src/account
 import ./sign_in { SignInAgain }
 
@@ -34,6 +36,7 @@ pub view Shell(children: view()) in Frame {
       <nav>
         <NavLink section=""><Icon name={icons.history}/>"Revisions"</NavLink>
         if @me.is_lead {
+          <NavLink section="draft"><Icon name={icons.pencil_ruler}/>"Draft"</NavLink>
           <NavLink section="people"><Icon name={icons.users}/>"People"</NavLink>
         }
       </nav>
@@ -46,6 +49,8 @@ pub view Shell(children: view()) in Frame {
     </header>
     <main class="flow">children()</main>
   </div>
+  <dialog.ConfirmDialog/>
+  <toasts.ToastList/>
 }
 
 // `section` is the first part of the path of each screen that the link stands for.

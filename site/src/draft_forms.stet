@@ -1,0 +1,114 @@
+// The dialogs that add or edit one of the draft's desks or points.
+import editing { Draft }
+import widgets/dialog { Dialog }
+import ../../share/layout { Desk, DeskDetails, DeskRow, Point, PointDetails }
+import ../../src/draft
+import ./frame { Field }
+
+pub view NewDeskDialog(on.close) {
+  var details = Draft<DeskDetails>.blank()
+
+  <Dialog aria-label="Add a desk" on.close={on.close()}>
+    <form
+      edits={edit @details}
+      key={1}
+      on.submit={
+        await Server.draft.add_desk(form)
+        on.close()
+      }
+    >
+      <h2>"Add a desk"</h2>
+      <DeskFields desk={edit @details}/>
+      <Buttons on.cancel={on.close()}/>
+    </form>
+  </Dialog>
+}
+
+pub view DeskEditor(desk: Desk, on.close) {
+  var details = Draft.of(desk.details)
+
+  <Dialog aria-label="Edit a desk" on.close={on.close()}>
+    <form
+      edits={edit @details}
+      key={desk.id}
+      on.submit={
+        await Server.draft.update_desk(desk.id, form)
+        on.close()
+      }
+    >
+      <h2>"Edit a desk"</h2>
+      <DeskFields desk={edit @details}/>
+      <Buttons on.cancel={on.close()}/>
+    </form>
+  </Dialog>
+}
+
+view DeskFields(edit desk: Draft<DeskDetails>) {
+  <Field label="Name" value={edit @desk.name} placeholder="Ground" required autofocus/>
+  <Field label="Bearing" value={edit @desk.bearing} inputmode="numeric" required/>
+  <small class="muted">"Where it stands, in degrees from the middle of the cab. East is 90."</small>
+  <label>
+    "Row"
+    <select value={edit @desk.row}>
+      for row in DeskRow.all { <option value={row.name}>{row.label}</option> }
+    </select>
+  </label>
+}
+
+pub view NewPointDialog(on.close) {
+  var details = Draft<PointDetails>.blank()
+
+  <Dialog aria-label="Add a point" on.close={on.close()}>
+    <form
+      edits={edit @details}
+      key={1}
+      on.submit={
+        await Server.draft.add_point(form)
+        on.close()
+      }
+    >
+      <h2>"Add a point"</h2>
+      <PointFields point={edit @details}/>
+      <Buttons on.cancel={on.close()}/>
+    </form>
+  </Dialog>
+}
+
+pub view PointEditor(point: Point, on.close) {
+  var details = Draft.of(point.details)
+
+  <Dialog aria-label="Edit a point" on.close={on.close()}>
+    <form
+      edits={edit @details}
+      key={point.id}
+      on.submit={
+        await Server.draft.update_point(point.id, form)
+        on.close()
+      }
+    >
+      <h2>"Edit a point"</h2>
+      <PointFields point={edit @details}/>
+      <Buttons on.cancel={on.close()}/>
+    </form>
+  </Dialog>
+}
+
+view PointFields(edit point: Draft<PointDetails>) {
+  <Field
+    label="Name"
+    value={edit @point.name}
+    placeholder="Runway 27 threshold"
+    required
+    autofocus
+  />
+  <Field label="Bearing" value={edit @point.bearing} inputmode="numeric" required/>
+  <small class="muted">"Where it lies, in degrees from the tower. East is 90."</small>
+  <Field label="Distance in meters" value={edit @point.distance} inputmode="numeric" required/>
+}
+
+view Buttons(on.cancel) {
+  <footer>
+    <button class="primary">"Save"</button>
+    <button type="button" on.click={on.cancel()}>"Cancel"</button>
+  </footer>
+}

@@ -1,0 +1,61 @@
+// Where a lead prepares the next revision, and publishes it.
+import calls
+import router
+import widgets/dialog { Dialog }
+import widgets/toasts
+import ../../src/draft { Proposal }
+import ./draft_lists { DeskList, PointList }
+import ./frame { Field, Shell }
+
+view DraftScreen() at "/draft" in Shell {
+  live proposal = await Server.draft.get()
+  live decision = calls.deciding_on(@proposal)
+  var is_publishing = false
+
+  <title>"Draft layout"</title>
+  <header>
+    <hgroup>
+      <h1>"Draft of revision {@proposal.number}"</h1>
+      <p>"Only design leads see this. Controllers can try it once it's published."</p>
+    </hgroup>
+    <button
+      class="primary"
+      disabled={@proposal.layout.desks.is_empty() or @proposal.layout.points.is_empty()}
+      on.click={@is_publishing = true}
+    >
+      "Publish…"
+    </button>
+  </header>
+  <div class="columns">
+    <DeskList desks={@proposal.layout.desks}/>
+    <PointList points={@proposal.layout.points}/>
+  </div>
+  if @is_publishing {
+    <PublishDialog proposal={@proposal} seen={@decision.seen} on.close={@is_publishing = false}/>
+  }
+}
+
+view PublishDialog(proposal: Proposal, seen: calls.Seen<Proposal>, on.close) {
+  <Dialog aria-label="Publish the draft" on.close={on.close()}>
+    <form
+      on.submit={
+        await Server.draft.publish(seen, form)
+        toasts.show("Published. Controllers can report on it now.", kind: :success)
+        router.push("/")
+      }
+    >
+      <h2>"Publish revision {proposal.number}?"</h2>
+      <p>
+        "A published layout can't be edited."
+        if proposal.number > 1 {
+          " Revision {proposal.number - 1} will close and keep its reports, and every view in the new one starts untested."
+        }
+      </p>
+      <Field label="Summary (optional)" name="summary" placeholder="Ground desk raised by 30 cm"/>
+      <footer>
+        <button class="primary">"Publish"</button>
+        <button type="button" on.click={on.close()}>"Cancel"</button>
+      </footer>
+    </form>
+  </Dialog>
+}
