@@ -1,7 +1,56 @@
 // Who may see and do what. Queries and mutations get their rows from these functions, and don't
 // test the user themselves. An export that's only for design leads takes a `Staff` caller.
+import calls
 import server/backend { User }
+import server/private_rows { Private }
+import ../share/coverage { Sightline }
 import ./roles { Role }
+import ./state { Report, Revision, State, report_key }
 
 pub fn is_lead(user: User) -> Bool { user.role >= Role.lead.rank() }
 pub fn is_admin(user: User) -> Bool { user.role >= Role.admin.rank() }
+
+// ## Revisions
+
+pub fn revision(db: State, number: Int) -> Revision {
+  db.revisions.get(number) else fail calls.not_found("There's no revision {number}.")
+}
+
+// Only the current revision takes changes.
+pub fn open_revision(db: State, number: Int) -> Revision {
+  found = revision(db, number)
+  if number != db.current_number() {
+    fail calls.invalid(
+      "Revision {db.current_number()} has replaced this layout, so that wasn't saved."
+    )
+  }
+
+  found
+}
+
+// ## Reports
+
+pub fn check_may_report(db: State, line: Sightline) {
+  // `State.rules` would hold if every report were refused, so this says just when one is taken.
+  claim succeeds
+    == (line.revision == db.revisions.size()
+      and db.revisions.row(line.revision) is some(current)
+      and (any desk in current.layout.desks { desk.id == line.desk_id })
+      and (any point in current.layout.points { point.id == line.point_id }))
+
+  layout = open_revision(db, line.revision).layout
+  if not (layout.has_desk(line.desk_id) and layout.has_point(line.point_id)) {
+    fail calls.not_found("That desk or point isn't in revision {line.revision}.")
+  }
+}
+
+// Returns none if the user may not read it.
+pub fn read_report(user: User, stored: Private<Report>) -> Report? {
+  claim if result is not none { stored.owner == user.id or user.role >= Role.lead.rank() }
+
+  copy try stored.read(private_rows.read_as(if is_lead(user) { stored.owner } else { user.id }))
+}
+
+pub fn own_report(db: State, user: User, line: Sightline) -> Report? {
+  read_report(user, try db.reports.get(report_key(line, user.id)))
+}

@@ -46,8 +46,8 @@ const only_for_admins = """
   """
 
 const not_for_controllers = """
-  /* except /_calls/account/* /_calls/reset/* /_calls/session /_calls/sign_out /_calls/changes
-  /_calls/revisions/*
+  /* except /_calls/account/* /_calls/reset/* /_calls/session /_calls/sign_out /_calls/live
+  /_calls/revisions/* /_calls/reports/*
   """
 
 // This is called for each of two users, on one server.

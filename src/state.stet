@@ -1,8 +1,10 @@
 // What the server saves, and the rules that it follows. Rows are held in memory, and each change is
 // synced to a log on disk before the reply is sent.
 import server/members
+import server/private_rows { Private }
 import server/saved_state
 import server/store
+import ../share/coverage { Sight, Sightline }
 import ../share/layout { Layout }
 import ./roles { Role }
 
@@ -16,6 +18,25 @@ pub type Summary = Text where it.char_count() <= 200, "Keep the summary to 200 c
 pub data Revision { layout: Layout, summary: Summary, publisher_id: Text, published: Moment }
   where not layout.desks.is_empty() and not layout.points.is_empty()
 
+pub type Note = Text where it.char_count() <= 200, "Keep the note to 200 characters."
+pub data Report { sight: Sight, note: Note, reported: Moment }
+
+// The revision, the desk, the point and the author, so each person has one report for a sightline.
+pub type ReportKey = (Int, Int, Int, Text)
+
+pub fn report_key(line: Sightline, author_id: Str) -> ReportKey {
+  (line.revision, line.desk_id, line.point_id, author_id)
+}
+
+pub data ReportIndexes { author: store.Index<(Text, Int)> }
+
+pub ReportIndexes is store.Indexes<ReportKey, Private<Report>> {
+  fn add_keys(edit self, key: ReportKey, _report: Private<Report>) {
+    (number, _, _, author_id) = key
+    @author.add((author_id, number))
+  }
+}
+
 pub type State {
   // By user id. Show these to others, and not email addresses.
   pub names: store.Table<Text, UserName> = store.Table(),
@@ -26,6 +47,9 @@ pub type State {
   // What the next revision will be. Publishing leaves it as it is, ready for the one after.
   pub draft: Layout = Layout {},
   pub last_id: Int = 0,  // The newest id that a desk or a point was given.
+
+  pub reports: store.Table<ReportKey, Private<Report>, store.InMemory, ReportIndexes> =
+    store.Table(),
 }
 
 pub State is store.Tables
@@ -55,7 +79,7 @@ pub State is saved_state.Stored {
   // nothing is saved. `proved require` has the prover show that no change breaks one.
   fn rules(before: State, after: State, edit tx: saved_state.Tx) {
     // A new table won't compile until it's listed here. Give it a rule, or write `name: _`.
-    State { names, revisions, draft, last_id: _ } = after
+    State { names, revisions, draft, last_id: _, reports } = after
     is_lead = tx.role >= Role.lead.rank()
 
     only_own_name = names.all_changes(before.names, (member_id, _, _) => member_id == tx.user_id)
@@ -74,5 +98,28 @@ pub State is saved_state.Stored {
 
     kept_draft = tx.keeps_rule("only a lead changes the draft", is_lead or draft == before.draft)
     proved require kept_draft
+
+    are_own = reports.all_changes(before.reports, ((_, _, _, author_id), _, report) => {
+      author_id == tx.user_id and (report is none or report?.owner == author_id)
+    })
+
+    kept_own = tx.keeps_rule("nobody makes, changes or withdraws someone else's report", are_own)
+    proved require kept_own
+
+    are_current = reports.all_changes(before.reports, ((number, _, _, _), _, _) => {
+      number == before.current_number()
+    })
+
+    kept_current = tx.keeps_rule("only the current revision's reports change", are_current)
+    proved require kept_current
+
+    are_in_layout = reports.all_changes(before.reports, ((number, desk_id, point_id, _), _, _) => {
+      revisions.get(number) is some(revision)
+        and revision.layout.has_desk(desk_id)
+        and revision.layout.has_point(point_id)
+    })
+
+    kept_in_layout = tx.keeps_rule("a report is about its revision's desk and point", are_in_layout)
+    proved require kept_in_layout
   }
 }

@@ -2,12 +2,12 @@
 // a rule were weakened or removed.
 import ../share/layout { Desk, DeskDetails, Point, PointDetails }
 
-const desk_id = 1
-const point_id = 2
+const air = 1
+const apron = 2
 
 fn small_revision() -> Revision {
-  desk = Desk { id: desk_id, details: DeskDetails { name: "Air", bearing: 0, row: :window } }
-  point = Point { id: point_id, details: PointDetails { name: "Apron", bearing: 0, distance: 90 } }
+  desk = Desk { id: air, details: DeskDetails { name: "Air", bearing: 0, row: :window } }
+  point = Point { id: apron, details: PointDetails { name: "Apron", bearing: 0, distance: 90 } }
   Revision {
     layout: Layout { desks: [desk], points: [point] },
     summary: "",
@@ -16,10 +16,19 @@ fn small_revision() -> Revision {
   }
 }
 
-// Revision 2 has replaced revision 1.
+fn report_by(author_id: Str, sight: Sight) -> Private<Report> {
+  Private(author_id, Report { sight, note: "", reported: Moment.epoch() })
+}
+
+fn key_in(number: Int, author_id: Str) -> ReportKey { (number, air, apron, author_id) }
+
+// Revision 2 has replaced revision 1, and Ann has a report in each.
 fn sample_state() -> State {
   var sample = State {}
-  for number in 1..=2 { sample.revisions.insert(number, small_revision()) }
+  for number in 1..=2 {
+    sample.revisions.insert(number, small_revision())
+    sample.reports.insert(key_in(number, "ann"), report_by("ann", :hidden))
+  }
 
   sample
 }
@@ -55,4 +64,25 @@ test "only a lead publishes, and takes the next number" {
 test "only a lead changes the draft" {
   expect is_allowed("lee", db => { db.draft = small_revision().layout })
   expect not is_allowed("ann", db => { db.draft = small_revision().layout })
+}
+
+test "nobody makes, changes or withdraws someone else's report" {
+  expect is_allowed("bo", db => db.reports.put(key_in(2, "bo"), report_by("bo", :seated)))
+  expect is_allowed("ann", db => db.reports.remove(key_in(2, "ann")))
+
+  other = each("bo", "lee")
+  expect not is_allowed(other, db => db.reports.remove(key_in(2, "ann")))
+  expect not is_allowed(other, db => db.reports.put(key_in(2, "ann"), report_by(other, :seated)))
+  expect not is_allowed(other, db => db.reports.put(key_in(2, other), report_by("ann", :seated)))
+}
+
+test "only the current revision's reports change" {
+  expect not is_allowed("ann", db => db.reports.remove(key_in(1, "ann")))
+  author = each("ann", "bo")
+  expect not is_allowed(author, db => db.reports.put(key_in(1, author), report_by(author, :seated)))
+}
+
+test "a report is about its revision's desk and point" {
+  id = each(air, apron)
+  expect not is_allowed("bo", db => db.reports.put((2, id, id, "bo"), report_by("bo", :seated)))
 }

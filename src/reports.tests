@@ -1,0 +1,102 @@
+import tasks
+import server/scenarios { TestClient, kill, start }
+import ./account { joined }
+import ./draft { desk_at, drafted, publish_draft }
+import ./main { play }
+import ./mock_up { air, apron, published_mock_up, report }
+
+with scenarios
+
+const air_to_apron = Sightline { revision: 1, desk_id: air, point_id: apron }
+
+pub fn sights_by(author: TestClient, revision: Int) -> List<Sight> {
+  author.send(Server.reports.mine(revision)).map(own => own.sight)
+}
+
+test "a correction replaces only its author's report, keeps the note, and outlasts a restart" {
+  play(() => {
+    (lead, ann) = (published_mock_up(), joined("ann"))
+    report(lead, air, apron, :seated)
+    report(ann, air, apron, :hidden)
+    _ = ann.send(Server.reports.set_note(air_to_apron, Edit.of("", "A mullion")))
+    report(ann, air, apron, :standing)
+    kill()
+    start([])
+    expect ann.send(Server.reports.mine(1))
+      == [OwnReport { line: air_to_apron, sight: :standing, note: "A mullion" }]
+    expect sights_by(lead, 1) == [:seated]
+  })
+}
+
+test "only its author withdraws a report, and only as they last saw it" {
+  play(() => {
+    (lead, ann) = (published_mock_up(), joined("ann"))
+    report(ann, air, apron, :seated)
+    earlier = ann.send(Server.reports.mine(1))[0]
+    report(ann, air, apron, :hidden)
+    expect ann.send(Server.reports.withdraw(Seen.of(earlier))) fails e
+      and e.code == "changed_elsewhere"
+
+    withdrawing = Server.reports.withdraw(Seen.of(ann.send(Server.reports.mine(1))[0]))
+    lead.send(withdrawing)
+    expect sights_by(ann, 1) == [:hidden]
+    ann.send(withdrawing)
+    expect sights_by(ann, 1).is_empty()
+    expect ann.send(Server.reports.set_note(air_to_apron, Edit.of("", "Glare"))) fails e
+      and e.message == "Say what you can see before you add a note."
+  })
+}
+
+test "a replaced revision keeps its reports as they were, and the new one starts with none" {
+  play(() => {
+    (lead, ann) = (published_mock_up(), joined("ann"))
+    report(ann, air, apron, :hidden)
+    own = ann.send(Server.reports.mine(1))[0]
+    publish_draft(lead)
+
+    refusal = "Revision 2 has replaced this layout, so that wasn't saved."
+    expect report(ann, air, apron, :seated) fails e and e.message == refusal
+    expect ann.send(Server.reports.withdraw(Seen.of(own))) fails e and e.message == refusal
+    expect ann.send(Server.reports.set_note(own.line, Edit.of("", "Glare"))) fails e
+      and e.message == refusal
+    expect ann.send(Server.reports.mine(1)) == [own] and sights_by(ann, 2).is_empty()
+  })
+}
+
+test "a report needs a desk, a point and a revision that have been published" {
+  play(() => {
+    lead = published_mock_up()
+    lead.send(Server.draft.add_desk(desk_at("Supervisor", 270)))
+    (desk_id, point_id) = each((drafted(lead).desks[3].id, apron), (apron, air), (air, 99))
+    expect report(lead, desk_id, point_id, :seated) fails e
+      and e.message == "That desk or point isn't in revision 1."
+    expect report(lead, air, apron, :seated, revision: 2) fails e
+      and e.message == "There's no revision 2."
+  })
+}
+
+test "reports that race with a new revision land in the old one, or are refused" {
+  play(() => {
+    people = [published_mock_up(), joined("ann"), joined("bo")]
+    publishing = Server.draft.publish(Seen.of(people[0].send(Server.draft.get())), "")
+    reporting = Server.reports.set_sight(air_to_apron, :seated)
+    replies = simulate(only: [], () => {
+      tasks.map_index(3, i => people[i].post_call(if i == 0 { publishing } else { reporting }))
+    })
+
+    for i in 1..=2 {
+      expect sights_by(people[i], 1).is_empty() == replies[i].contains("has replaced this layout")
+      expect sights_by(people[i], 2).is_empty()
+    }
+  })
+}
+
+test "a report that was confirmed is kept, even if the server crashes or its disk fails" {
+  play(() => {
+    (_, ann) = (published_mock_up(), joined("ann"))
+    reply = simulate(() => ann.post_call(Server.reports.set_sight(air_to_apron, :hidden)))
+    if reply.end is :status(200) { expect sights_by(ann, 1) == [:hidden] }
+    report(ann, air, apron, :hidden)
+    expect sights_by(ann, 1) == [:hidden]
+  })
+}
