@@ -3,7 +3,7 @@
 import calls
 import server/backend { User }
 import server/private_rows { Private }
-import ../share/coverage { Sightline }
+import ../share/coverage { Sightline, Tally }
 import ./roles { Role }
 import ./state { Report, Revision, State, report_key }
 
@@ -53,4 +53,10 @@ pub fn read_report(user: User, stored: Private<Report>) -> Report? {
 
 pub fn own_report(db: State, user: User, line: Sightline) -> Report? {
   read_report(user, try db.reports.get(report_key(line, user.id)))
+}
+
+// Everyone may have this, since it says nothing of who reported what.
+pub fn tally(db: State, line: Sightline) -> Tally {
+  reports = db.reports.all().under((line.revision, line.desk_id, line.point_id)).values()
+  Tally(reports.filter_map(stored => stored.read(private_rows.read_as(stored.owner))?.sight))
 }

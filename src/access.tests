@@ -6,13 +6,14 @@ import ../share/layout { Layout }
 import ./account { joined, signed_in }
 import ./draft { Proposal }
 import ./main { play }
+import ./mock_up { air, apron, published_mock_up, report, survey_of }
 import ./people { invited }
 
 // Everyone works on the same tower, so this test is for the roles. It finds each export by itself,
 // and fails if a visitor, someone who has left or a role that's too low can use it.
 test "each route refuses those who may not use it" with scenarios {
   set_time_limit(5m)
-  access_test.run(play, set_up_users, [:shared("/*")])
+  access_test.run(play_with_mock_up, set_up_users, [:shared("/*")])
 }
 
 // The test above lets a `:shared` route send anything. This one plays a scene twice, changing only
@@ -50,11 +51,20 @@ const not_for_controllers = """
   /_calls/revisions/* /_calls/reports/*
   """
 
+fn play_with_mock_up(scene: fn()) {
+  play(() => {
+    _ = published_mock_up()
+    scene()
+  })
+}
+
 // This is called for each of two users, on one server.
 fn set_up_users(name: Str) -> Customer {
   (controller, admin) = (joined(name), signed_in("admin"))
   ((lead, _), (leaver, leaver_id)) = (invited("lead-{name}", :lead), invited("left-{name}", :lead))
   admin.send(Server.people.set_disabled(leaver_id, true))
+  report(controller, air, apron, :hidden)
+  _ = survey_of(controller, 1)
   Customer {
     people: [admin, copy lead, copy controller],
     refused: [

@@ -1,9 +1,11 @@
 // The mock-up that the scenes share.
 import server/scenarios { TestClient }
 import ../share/coverage { Sight, Sightline }
+import ./account { joined }
 import ./draft { desk_at, point_at, publish_draft }
 import ./people { invited }
 import ./reports
+import ./revisions { Survey }
 
 // The ids that `published_mock_up` gives its desks, and then its points.
 pub const air = 1
@@ -37,4 +39,46 @@ pub fn published_mock_up() -> TestClient {
 
 pub fn report(author: TestClient, desk_id: Int, point_id: Int, sight: Sight, revision: Int = 1) {
   author.send(Server.reports.set_sight(Sightline { revision, desk_id, point_id }, sight))
+}
+
+// Publishes revision 1, and has Ann and Bo report on it. Returns the lead and Ann. Where there are
+// two views, Ann's comes first.
+//
+//               Air               Ground            Delivery
+//   Threshold   seated, seated    hidden, seated    -
+//   Hold        seated, standing  seated            hidden
+//   Apron       hidden            seated            seated
+//   Helipad     -                 hidden            standing
+//   Fuel farm   hidden            -                 -
+pub fn tried_mock_up() -> (TestClient, TestClient) {
+  (lead, ann, bo) = (published_mock_up(), joined("ann"), joined("bo"))
+  for (desk_id, point_id) in [
+    (air, threshold),
+    (air, hold),
+    (ground, hold),
+    (ground, apron),
+    (delivery, apron),
+  ] {
+    report(ann, desk_id, point_id, :seated)
+  }
+
+  for (desk_id, point_id) in [
+    (ground, threshold),
+    (delivery, hold),
+    (air, apron),
+    (ground, helipad),
+    (air, fuel_farm),
+  ] {
+    report(ann, desk_id, point_id, :hidden)
+  }
+
+  report(ann, delivery, helipad, :standing)
+  report(bo, air, threshold, :seated)
+  report(bo, ground, threshold, :seated)
+  report(bo, air, hold, :standing)
+  (lead, ann)
+}
+
+pub fn survey_of(reader: TestClient, revision: Int) -> Survey {
+  reader.send(Server.revisions.survey(revision)) else panic("a numbered revision is never none")
 }

@@ -1,5 +1,8 @@
-// The published layouts, which everyone who is signed in may read.
+// The published layouts and their coverage, which everyone who is signed in may read.
 import server/backend { User }
+import ../share/coverage { Cell, Grid, Row, Sightline }
+import ../share/layout { Layout }
+import ./access
 import ./account
 import ./state { Revision, State }
 
@@ -25,4 +28,28 @@ fn heading(db: State, number: Int, revision: Revision) -> Heading {
 // The newest comes first.
 export query history(_: User, db: State) -> List<Heading> {
   db.revisions.all().reversed().map(row => heading(db, row.key(), row.value()))
+}
+
+// A revision, and what has been found out about it.
+pub data Survey { heading: Heading, grid: Grid }
+
+// With no number, this gives the current revision, or none before the first is published.
+export query survey(_: User, db: State, wanted: Int?) -> Survey? {
+  if wanted is none and db.current_number() == 0 { return none }
+  number = wanted else db.current_number()
+  revision = access.revision(db, number)
+  Survey { heading: heading(db, number, revision), grid: grid(db, number, revision.layout) }
+}
+
+fn grid(db: State, revision: Int, layout: Layout) -> Grid {
+  rows = layout.points.map(point => {
+    cells = layout.desks.map(desk => {
+      line = Sightline { revision, desk_id: desk.id, point_id: point.id }
+      Cell { desk_id: desk.id, tally: access.tally(db, line) }
+    })
+
+    Row { point, cells }
+  })
+
+  Grid { desks: layout.desks, rows }
 }
