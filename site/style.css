@@ -15,3 +15,9 @@ fieldset[name=code] { display: contents }
 .emblem { width: 2.75rem; height: 2.75rem; color: var(--primary-text) }
 .short-form { max-width: 28rem }
 .account-link { text-decoration: none }
+
+/* Each kind of view has a color for its text and lines, and a paler one to go behind them. */
+.seated { --ink: light-dark(#11613a, #86e3b0); --wash: light-dark(#d5f2e1, #14392a) }
+.standing { --ink: light-dark(#7a4e00, #f7cf72); --wash: light-dark(#fdeec2, #41330f) }
+.blocked { --ink: light-dark(#a3202b, #ffa5a8); --wash: light-dark(#fcdfdf, #481d22) }
+.untested { --ink: var(--muted-foreground); --wash: transparent }

@@ -13,7 +13,9 @@ fn shown(line: Sightline, report: Report) -> OwnReport {
   OwnReport { line, sight: report.sight, note: report.note }
 }
 
-export query mine(user: User, db: State, revision: Int) -> List<OwnReport> {
+// With no number, this gives those in the current revision.
+export query mine(user: User, db: State, wanted: Int?) -> List<OwnReport> {
+  revision = wanted else db.current_number()
   keys = db.reports.all_with_key(it => it.author, (user.id, revision)).keys()
   keys.filter_map(((_, desk_id, point_id, _)) => {
     line = Sightline { revision, desk_id, point_id }

@@ -1,9 +1,10 @@
 import tasks
+import test_tabs { BrowserTab, css, wait }
 import server/scenarios { TestClient, kill, start }
 import ./account { joined }
 import ./draft { desk_at, drafted, publish_draft }
 import ./main { play }
-import ./mock_up { air, apron, published_mock_up, report }
+import ./mock_up { air, apron, ground, published_mock_up, report }
 
 with scenarios
 
@@ -98,5 +99,82 @@ test "a report that was confirmed is kept, even if the server crashes or its dis
     if reply.end is :status(200) { expect sights_by(ann, 1) == [:hidden] }
     report(ann, air, apron, :hidden)
     expect sights_by(ann, 1) == [:hidden]
+  })
+}
+
+// ## Through the page
+
+fn answers(tab: BrowserTab) -> List<Text> { tab.texts(css("main [aria-pressed=true]")) }
+
+test "a controller reports, notes and withdraws, and sees only their own progress" with test_tabs {
+  play(() => {
+    (lead, ann) = (published_mock_up(), joined("ann"))
+    report(lead, ground, apron, :seated)
+    report(ann, air, apron, :seated)
+    tab = ann.open_tab("/report")
+    tab.click("Try Ground")
+    expect answers(tab).is_empty()
+    for answer in ["Threshold: Seated", "Hold: Seated", "Hold: Standing only", "Apron: Hidden"] {
+      tab.click(answer)
+    }
+
+    tab.click("Note or withdraw Apron")
+    tab.click("Add a note")
+    tab.type("Note", "Behind the stairs")
+    tab.click("Save")
+    tab.click("Note or withdraw Threshold")
+    tab.click("Withdraw my report")
+    tab.reload()
+    expect answers(tab) == ["Standing only", "Hidden"]
+    expect tab.attribute("Apron: Hidden", "aria-pressed") == "true"
+    expect tab.texts(css("q")) == ["Behind the stairs"]
+
+    tab.click("All desks")
+    expect tab.texts(css(".progress")) == [1, 2, 0].map(done => Text("You've reported {done} of 5"))
+  })
+}
+
+test "a screen that's left open stays on its revision, and says that it's closed" with test_tabs {
+  play(() => {
+    (lead, ann) = (published_mock_up(), joined("ann"))
+    tab = ann.open_tab("/report/1/{air}")
+    tab.click("Apron: Hidden")
+    publish_draft(lead)
+    wait(15s)
+    expect tab.has_text(css("main"), "Revision 1 has been replaced")
+    expect tab.is_disabled("Hold: Seated") and not tab.is_visible("Note or withdraw Apron")
+
+    tab.click("Go to the current layout")
+    tab.click("Try Air")
+    expect tab.address() == "/report/2/{air}" and answers(tab).is_empty()
+    tab.click("Hold: Seated")
+    expect sights_by(ann, 1) == [:hidden] and sights_by(ann, 2) == [:seated]
+  })
+}
+
+test "a tap that's overtaken by a new revision is taken back, with the reason" with test_tabs {
+  play(() => {
+    (lead, ann) = (published_mock_up(), joined("ann"))
+    tab = ann.open_tab("/report/1/{air}")
+    tab.set_network(:late_request(2s))
+    tab.click("Apron: Seated")
+    expect answers(tab) == ["Seated"]
+    publish_draft(lead)
+    wait(5s)
+    expect tab.has_text(css("body"), "Revision 2 has replaced this layout, so that wasn't saved.")
+    expect answers(tab).is_empty() and sights_by(ann, 1).is_empty() and sights_by(ann, 2).is_empty()
+  })
+}
+
+test "a quick correction stands, whatever the network does to the first tap" with test_tabs {
+  play(() => {
+    (_, ann) = (published_mock_up(), joined("ann"))
+    tab = ann.open_tab("/report/1/{air}")
+    tab.set_network(each(:late_request(5s), :lost_request(1), :lost_reply(1), :repeat(5s)))
+    tab.click("Apron: Seated")
+    tab.set_network(:ok)
+    tab.click("Apron: Hidden")
+    wait(45s)
+    expect sights_by(ann, 1) == [:hidden] and answers(tab) == ["Hidden"]
   })
 }

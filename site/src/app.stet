@@ -6,6 +6,7 @@ import ./frame { Entrance }
 import ./account_screen
 import ./draft_screen
 import ./people_screen
+import ./report_screens
 import ./reset_screens
 import ./revisions_screen
 import ./sign_in { SignInForm }

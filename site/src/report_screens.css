@@ -1,0 +1,11 @@
+.desks, .points { padding: 0; list-style: none }
+.desks { display: grid; grid-template-columns: repeat(auto-fill, minmax(17rem, 1fr)); gap: 1rem }
+.desks a { height: 100%; color: inherit; text-decoration: none }
+.desks a:hover { border-color: var(--primary) }
+
+.back { display: flex; align-items: center; gap: 0.3rem; width: fit-content; text-decoration: none }
+.progress { display: grid; gap: 0.3rem; min-width: 11rem }
+.progress progress { width: 100% }
+
+/* Someone who is far down the list still has to learn that the layout has changed. */
+.pinned { position: sticky; top: 4rem; z-index: 1 }
