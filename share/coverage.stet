@@ -81,6 +81,11 @@ pub fn Row.tally_from(self, desk_id: Int) -> Tally {
   @cells.first_where(cell => cell.desk_id == desk_id)?.tally else Tally {}
 }
 
+pub fn Grid.tally(self, line: Sightline) -> Tally {
+  row = @rows.first_where(it => it.point.id == line.point_id) else return Tally {}
+  row.tally_from(line.desk_id)
+}
+
 // Whether the point is covered when every desk is staffed.
 pub fn Row.is_covered(self, standard: Standard) -> Bool {
   @cells.any(cell => cell.tally.meets(standard))

@@ -21,3 +21,5 @@ fieldset[name=code] { display: contents }
 .standing { --ink: light-dark(#7a4e00, #f7cf72); --wash: light-dark(#fdeec2, #41330f) }
 .blocked { --ink: light-dark(#a3202b, #ffa5a8); --wash: light-dark(#fcdfdf, #481d22) }
 .untested { --ink: var(--muted-foreground); --wash: transparent }
+.badge.sight { background: var(--wash); color: var(--ink) }
+.stats.tally { grid-template-columns: repeat(3, 1fr) }

@@ -57,6 +57,6 @@ pub fn own_report(db: State, user: User, line: Sightline) -> Report? {
 
 // Everyone may have this, since it says nothing of who reported what.
 pub fn tally(db: State, line: Sightline) -> Tally {
-  reports = db.reports.all().under((line.revision, line.desk_id, line.point_id)).values()
+  reports = db.reports_about(line)
   Tally(reports.filter_map(stored => stored.read(private_rows.read_as(stored.owner))?.sight))
 }

@@ -1,12 +1,14 @@
 import calls { Edit, Seen }
-import test_tabs
+import test_tabs { css, wait }
 import server/scenarios { Reply, TestClient, anonymous }
 import server/two_worlds
 import ./account { joined }
 import ./access { try_to_publish }
 import ./draft { desk_at, drafted, publish_draft }
 import ./main { play }
-import ./mock_up { air, apron, published_mock_up, report, survey_of, tried_mock_up }
+import ./mock_up {
+  air, apron, fuel_farm, ground, published_mock_up, report, survey_of, tried_mock_up,
+}
 import ./reports
 
 with scenarios
@@ -78,5 +80,52 @@ test "a controller can't tell what's in the draft" {
     })
 
     try_to_publish(ann)
+  })
+}
+
+// ## Through the page
+
+const totals = css(".stats dt + dd")
+
+test "the grid shows the worst view from each desk, and follows new reports" with test_tabs {
+  play(() => {
+    (lead, ann) = tried_mock_up()
+    tab = lead.open_tab("/")
+    expect tab.texts(css(".desk-heading > :last-child")) == ["Air", "Ground", "Delivery"]
+    expect tab.texts(css("tbody b")).chunks(4).map(row => row.join(", ")) == [
+      "Threshold, Seated, Hidden, Untested",
+      "Hold, Standing only, Seated, Hidden",
+      "Apron, Hidden, Seated, Seated",
+      "Helipad, Untested, Hidden, Standing only",
+      "Fuel farm, Hidden, Untested, Untested",
+    ]
+    expect tab.texts(css(".cell small"))[..4]
+      == ["2 reports", "1 of 2 reports", "1 of 2 reports", "1 report"]
+    expect tab.texts(css("td:last-child")) == ["1 desk", "2 desks", "2 desks", "1 desk", "No desk"]
+    expect tab.texts(totals) == ["4 of 5", "3 of 5", "11 of 15", "2"]
+
+    tab.click("Seen from")
+    expect tab.texts(css("tbody b"))[..4] == ["Fuel farm", "Hidden", "Untested", "Untested"]
+    report(ann, ground, fuel_farm, :standing)
+    wait(15s)
+    expect tab.texts(totals) == ["5 of 5", "3 of 5", "12 of 15", "2"]
+  })
+}
+
+test "a new revision's grid starts untested, and the old one can still be read" with test_tabs {
+  play(() => {
+    (lead, ann) = tried_mock_up()
+    tab = ann.open_tab("/")
+    lead.send(Server.draft.remove_point(Seen.of(drafted(lead).points[0])))
+    publish_draft(lead)
+    wait(15s)
+    expect tab.texts(totals) == ["0 of 4", "0 of 4", "0 of 12", "0"]
+    expect tab.count(css(".cell.untested")) == 12
+
+    tab.visit("/?revision=1")
+    expect tab.texts(totals) == ["4 of 5", "3 of 5", "11 of 15", "2"]
+    expect tab.has_text(css("main"), "Revision 1 has been replaced")
+    tab.visit("/?revision=3")
+    expect tab.is_visible("There's no revision 3.")
   })
 }

@@ -5,6 +5,7 @@ import ./account
 import ./account_mail
 import ./draft
 import ./people
+import ./report_log
 import ./reports
 import ./reset
 import ./revisions
@@ -22,6 +23,7 @@ pub fn add(edit router: backend.Router) {
   account.add_routes(edit router)
   draft.add_routes(edit router)
   people.add_routes(edit router)
+  report_log.add_routes(edit router)
   reports.add_routes(edit router)
   reset.add_routes(edit router)
   revisions.add_routes(edit router)

@@ -57,6 +57,10 @@ pub State is store.Tables
 // This is 0 until a layout has been published.
 pub fn State.current_number(self) -> Int { @revisions.size() }
 
+pub fn State.reports_about(self, line: Sightline) -> List<Private<Report>> {
+  @reports.all().under((line.revision, line.desk_id, line.point_id)).values()
+}
+
 pub const database = saved_state.Database<State>.new()
 
 // Users sign in with an email address that they've shown is theirs. Their session is in a cookie.

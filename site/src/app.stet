@@ -4,6 +4,7 @@ import calls { CallError }
 import site
 import ./frame { Entrance }
 import ./account_screen
+import ./coverage_screen
 import ./draft_screen
 import ./people_screen
 import ./report_screens

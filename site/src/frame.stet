@@ -34,8 +34,9 @@ pub view Shell(children: view()) in Frame {
     <header>
       <a class="brand" href="/"><Icon name={icons.tower_control}/>"What the Tower Can See"</a>
       <nav>
+        <NavLink section=""><Icon name={icons.grid_3x3}/>"Coverage"</NavLink>
         <NavLink section="report"><Icon name={icons.binoculars}/>"Try a desk"</NavLink>
-        <NavLink section=""><Icon name={icons.history}/>"Revisions"</NavLink>
+        <NavLink section="revisions"><Icon name={icons.history}/>"Revisions"</NavLink>
         if @me.is_lead {
           <NavLink section="draft"><Icon name={icons.pencil_ruler}/>"Draft"</NavLink>
           <NavLink section="people"><Icon name={icons.users}/>"People"</NavLink>

@@ -2,7 +2,7 @@
 import ../../src/revisions
 import ./frame { Shell }
 
-view RevisionsScreen() at "/" in Shell {
+view RevisionsScreen() at "/revisions" in Shell {
   live history = await Server.revisions.history()
 
   <title>"Revisions"</title>

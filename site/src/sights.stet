@@ -20,3 +20,7 @@ pub view SightIcon(sight: Sight?) {
     none => <Icon name={icons.circle_dashed}/>
   }
 }
+
+pub view SightBadge(sight: Sight) {
+  <span class="badge sight {sight_class(sight)}"><SightIcon sight={sight}/>{sight.label}</span>
+}

@@ -1,0 +1,25 @@
+.coverage-grid { min-width: 0 }
+.coverage-grid :global(:is(th, td):first-child) { min-width: min(15rem, 42vw); text-align: start }
+.coverage-grid :global(td:has(> button)) { padding: 3px }
+
+.desk-heading { padding: 0.6rem 0.25rem; color: var(--foreground); text-align: center; white-space: normal }
+.desk-heading > span { display: block; margin-block-start: 0.25rem }
+
+.cell {
+  display: grid;
+  place-content: center;
+  gap: 0;
+  width: 100%;
+  min-width: 7.5rem;
+  height: 3rem;
+  border-radius: 0.4rem;
+  background: var(--wash);
+  color: var(--ink);
+  text-align: center;
+}
+
+.cell:hover { box-shadow: inset 0 0 0 2px var(--ink) }
+.cell.untested { border: 1px dashed var(--border) }
+.cell b { display: flex; align-items: center; justify-content: center; gap: 0.3rem; font-size: 0.85rem; font-weight: 600 }
+.cell.untested b { font-weight: 400 }
+.cell small { color: inherit; font-size: 0.72rem }

@@ -1,0 +1,102 @@
+// The grid has a row for each point, and a column for each desk.
+import fields
+import extra/data_table
+import ../../share/coverage { Grid, Row, Sightline, Tally }
+import ../../share/layout { max_points }
+import ./markers { DeskMarker, PointLabel }
+import ./sightline_dialog { SightlineDialog }
+import ./sights { SightIcon, sight_class, sight_label }
+
+// What a row can be sorted by. `position` is its place in the grid.
+pub data SortKeys { position: Int, seen_from: Int }
+
+pub SortKeys is fields.Fields
+
+fn sort_keys(grid: Grid) -> List<SortKeys> {
+  List.filled_by(grid.rows.size, position => SortKeys {
+    position,
+    seen_from: grid.rows[position].cells.count(cell => cell.tally.meets(:may_stand)),
+  })
+}
+
+// A desk's column goes by the desk's id.
+fn columns_of(grid: Grid) -> List<data_table.Column> {
+  var columns: List<data_table.Column> = [
+    data_table.column("position", "Point", cell_class: "wrap"),
+  ]
+  for desk in grid.desks {
+    columns.push(data_table.column("{desk.id}", desk.details.name, has_data: false))
+  }
+
+  columns.push(data_table.column("seen_from", "Seen from"))
+  columns
+}
+
+pub view CoverageGrid(revision: Int, grid: Grid) {
+  var opened: (Sightline, Text)? = none
+  var query = data_table.Query { page_size: max_points }  // One page holds every point.
+  live columns = columns_of(grid)
+  live table = data_table.table(
+    sort_keys(grid),
+    keys => "{keys.position}",
+    @columns,
+    @query,
+    on.query: @query = value,
+  )
+
+  <div class="coverage-grid">
+    <data_table.Table table={@table} label="Coverage" cards={false} class="pin-first">
+      view header(index, column) {
+        if column.has_data {
+          <data_table.Header table={@table} index={index} column={column}/>
+        } else {
+          <th scope="col" class="desk-heading">
+            <DeskMarker position={index - 1}/><span>{column.label}</span>
+          </th>
+        }
+      }
+      view cell(keys, field) {
+        row = grid.rows[keys.position]
+        if grid.desks.first_where(it => "{it.id}" == field) is some(desk) {
+          line = Sightline { revision, desk_id: desk.id, point_id: row.point.id }
+          name: Text = "{row.point.details.name} from {desk.details.name}"
+          <GridCell name={name} tally={row.tally_from(desk.id)} on.open={@opened = (line, name)}/>
+        } else if field == "position" {
+          <PointLabel position={keys.position} point={row.point.details}/>
+        } else {
+          <SeenFrom desks={keys.seen_from}/>
+        }
+      }
+    </data_table.Table>
+  </div>
+  if @opened is some((line, name)) {
+    <SightlineDialog line={line} name={name} tally={grid.tally(line)} on.close={@opened = none}/>
+  }
+}
+
+view GridCell(name: Str, tally: Tally, on.open) {
+  live worst = tally.worst()
+
+  <button
+    class="plain cell {sight_class(@worst)}"
+    aria-label="{name}: {sight_label(@worst)}"
+    on.click={on.open()}
+  >
+    <b><SightIcon sight={@worst}/>{sight_label(@worst)}</b>
+    if @worst is some(worst) {
+      reports = tally.total().with_noun("report", "reports")
+      <small>
+        if tally.is_disputed() { "{tally.count(worst)} of {reports}" } else { {reports} }
+      </small>
+    }
+  </button>
+}
+
+// A point that only one desk sees is lost as soon as that desk is empty.
+view SeenFrom(desks: Int) {
+  match desks {
+    0 => <span class="badge danger">"No desk"</span>
+    1 => <span class="badge warning">"1 desk"</span>
+    else => <span class="muted">"{desks} desks"</span>
+  }
+}

@@ -1,0 +1,28 @@
+import calls { Edit }
+import test_tabs { css }
+import server/scenarios
+import ./main { play }
+import ./mock_up { air, apron, ground, threshold, tried_mock_up }
+import ./reports
+
+with scenarios
+
+test "a lead reads everyone's reports behind a cell, and a controller only their own"
+    with test_tabs {
+  play(() => {
+    (lead, ann) = tried_mock_up()
+    line = Sightline { revision: 1, desk_id: air, point_id: mock_up.hold }
+    _ = ann.send(Server.reports.set_note(line, Edit.of("", "Just over the sill")))
+    (office, desk) = (lead.open_tab("/"), ann.open_tab("/"))
+    for tab in [office, desk] {
+      tab.click("Hold from Air: Standing only")
+      expect tab.texts(css("dialog dd")) == ["1", "1", "0"]
+      expect tab.texts(css("dialog q")) == ["Just over the sill"]
+    }
+
+    expect office.texts(css("dialog li b, dialog .badge"))
+      == ["bo", "Standing only", "ann", "Seated"]
+    expect desk.texts(css("dialog li b, dialog .badge")) == ["ann", "Seated"]
+    expect desk.is_visible("Only design leads see other people's names and notes.")
+  })
+}
