@@ -41,3 +41,4 @@ Coverage:
 - A layout has 1 to 26 desks and 1 to 99 points. No two desks share a name, whatever its capitals, and nor do two points.
 - The leads share one draft. Editing it changes nothing for controllers until it's published.
 - A report can have a note of up to 200 characters, which stays when its view is corrected, and goes when it's withdrawn.
+- Of two pairs that cover as many points, the better is the one that covers more of them seated. Pairs that still tie are shown as equally good, in the layout's order.

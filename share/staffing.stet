@@ -1,0 +1,112 @@
+// What can still be seen when only some of the desks are staffed.
+import ./coverage { Grid, Row, Standard }
+
+// What becomes of a point. One that's `lost` is covered only by empty desks, and one that's `blind`
+// isn't covered by any.
+pub type Outcome = seated | standing | lost | blind
+
+fn is_watched(row: Row, staffed: [Int], standard: Standard) -> Bool {
+  row.cells.any(cell => staffed.has(cell.desk_id) and cell.tally.meets(standard))
+}
+
+pub fn outcome(row: Row, staffed: [Int], standard: Standard) -> Outcome {
+  spec by_staffed = any cell in row.cells {
+    cell.tally.meets(standard) and staffed.has(cell.desk_id)
+  }
+
+  spec by_empty = any cell in row.cells {
+    cell.tally.meets(standard) and not staffed.has(cell.desk_id)
+  }
+
+  claim (result == :lost) == (by_empty and not by_staffed)
+  claim (result == :blind) == not (by_empty or by_staffed)
+
+  // Nobody is told that a point is in view, unless it has been seen from a staffed desk from which
+  // nobody found it hidden.
+  claim if result is :seated | :standing {
+    any cell in row.cells {
+      staffed.has(cell.desk_id)
+        and cell.tally.seated + cell.tally.standing > 0
+        and cell.tally.hidden == 0
+    }
+  }
+
+  if is_watched(row, staffed, :seated_only) { return :seated }
+  if is_watched(row, staffed, standard) { return :standing }
+  if row.is_covered(standard) { :lost } else { :blind }
+}
+
+// ## Pairs of desks
+
+// `first` and `second` are positions among the grid's desks. The others count points.
+pub data Pair { first: Size, second: Size, covered: Size, seated: Size }
+
+pub fn Pair.score(self) -> (Size, Size) { (@covered, @seated) }
+
+fn Pair.new(grid: Grid, first: Size, second: Size, standard: Standard) -> Pair {
+  staffed = [grid.desks[first].id, grid.desks[second].id]
+  Pair {
+    first,
+    second,
+    covered: grid.rows.count(row => is_watched(row, staffed, standard)),
+    seated: grid.rows.count(row => is_watched(row, staffed, :seated_only)),
+  }
+}
+
+// A point that both desks see counts once.
+spec fn points_seen(grid: Grid, first: Int, second: Int, standard: Standard) -> Int {
+  grid.rows.count(row => any cell in row.cells {
+    (cell.desk_id == grid.desks.get(first)?.id or cell.desk_id == grid.desks.get(second)?.id)
+      and cell.tally.meets(standard)
+  })
+}
+
+// Returns every pair, with the best first. A tie goes to the pair that sees more points seated, and
+// after that the pairs stay in the layout's order.
+pub fn ranked_pairs(grid: Grid, standard: Standard) -> List<Pair> {
+  claim every pair in result {
+    pair.first < pair.second < grid.desks.size
+      and pair.covered == points_seen(grid, pair.first, pair.second, standard)
+  }
+
+  claim every first in 0..grid.desks.size {
+    every second in first + 1..grid.desks.size {
+      result.first() is some(best) and best.covered >= points_seen(grid, first, second, standard)
+    }
+  }
+
+  positions(grid.desks.size)
+    .map(((first, second)) => Pair(grid, first, second, standard))
+    .sorted_by(pair => (-Int(pair.covered), -Int(pair.seated)))
+}
+
+// Returns each way to choose two of `count` desks.
+fn positions(count: Size) -> List<(Size, Size)> {
+  claim every pair in result { pair.0 < pair.1 < count }
+  claim every a in 0..count {
+    every b in a + 1..count { has_pair(result, a, b) }
+  }
+
+  var pairs = List<(Size, Size)>()
+  for first in 0..count {
+    invariant every a in 0..first {
+      every b in a + 1..count { has_pair(pairs, a, b) }
+    }
+
+    for second in first + 1..count {
+      invariant every a in 0..first {
+        every b in a + 1..count { has_pair(pairs, a, b) }
+      }
+
+      invariant every b in first + 1..second { has_pair(pairs, first, b) }
+
+      pairs.push((first, second))
+    }
+  }
+
+  pairs
+}
+
+spec fn has_pair(pairs: [(Size, Size)], first: Int, second: Int) -> Bool {
+  any pair in pairs { pair.0 == first and pair.1 == second }
+}

@@ -1,0 +1,54 @@
+import ./coverage { Cell, Tally }
+import ./layout { Desk, DeskDetails, Point, PointDetails }
+
+table tally_for(mark: u8) -> Tally {
+  'S'  => Tally { seated: 1 }
+  't'  => Tally { seated: 2, standing: 1 }
+  'x'  => Tally { seated: 2, hidden: 1 }
+  else => Tally {}
+}
+
+// Each line is a point, with a mark for each desk: S is seated, t is standing, x is hidden and a
+// dot is untested. A desk's id is 10 more than its position.
+fn grid_of(lines: [Str]) -> Grid {
+  desks = List.filled_by(lines[0].size, at => Desk {
+    id: 10 + at,
+    details: DeskDetails { name: "Desk", bearing: 0 },
+  })
+
+  point = Point { id: 0, details: PointDetails { name: "Point", bearing: 0, distance: 1 } }
+  rows = lines.map(line => Row {
+    point,
+    cells: List.filled_by(line.size, at => Cell { desk_id: 10 + at, tally: tally_for(line[at]) }),
+  })
+
+  Grid { desks, rows }
+}
+
+test "a point is lost if only empty desks cover it, and blind if none does" {
+  rows = grid_of(["Sx", "tS", "xS", ".t", "tx", "x.", ".."]).rows
+  expect rows.map(row => outcome(row, [10], :may_stand))
+    == [:seated, :standing, :lost, :lost, :standing, :blind, :blind]
+  expect rows.map(row => outcome(row, [10], :seated_only))
+    == [:seated, :lost, :lost, :blind, :blind, :blind, :blind]
+  expect outcome(rows[0], [], :may_stand) == :lost
+}
+
+test "the best pair needn't include the desk that sees the most" {
+  grid = grid_of(["xS.", "SSx", "SSx", "SxS", "SxS", ".xS"])
+  expect ranked_pairs(grid, :may_stand).map(pair => (pair.first, pair.second, pair.covered))
+    == [(1, 2, 6), (0, 1, 5), (0, 2, 5)]
+}
+
+test "covering more comes first, and seated views settle a tie" {
+  grid = grid_of(["txSS", "txxx", "xtxx", "xxSx"])
+  expect ranked_pairs(grid, :may_stand)[0] == Pair { first: 0, second: 2, covered: 3, seated: 2 }
+
+  standing_wins = grid_of(["txx", "txx", "xtx", "xtx", "xxS"])
+  expect ranked_pairs(standing_wins, :may_stand)[0]
+    == Pair { first: 0, second: 1, covered: 4, seated: 0 }
+  expect ranked_pairs(standing_wins, :seated_only)[0]
+    == Pair { first: 0, second: 2, covered: 1, seated: 1 }
+}
+
+test "one desk makes no pair" { expect ranked_pairs(grid_of(["S"]), :may_stand).is_empty() }
