@@ -42,3 +42,4 @@ Coverage:
 - The leads share one draft. Editing it changes nothing for controllers until it's published.
 - A report can have a note of up to 200 characters, which stays when its view is corrected, and goes when it's withdrawn.
 - Of two pairs that cover as many points, the better is the one that covers more of them seated. Pairs that still tie are shown as equally good, in the layout's order.
+- Each revision has one quiet night, which the leads share. A new revision keeps the ticks of the desks that remain, and whether standing counts.

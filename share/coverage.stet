@@ -12,10 +12,7 @@ pub table Sight | label: Str {
 pub data Sightline { revision: Int, desk_id: Int, point_id: Int }
 
 // The poorest view that counts as coverage.
-pub table Standard | label: Str {
-  may_stand        | "Seated or standing"
-  seated_only      | "Seated only"
-}
+pub type Standard = may_stand | seated_only
 
 // How many people reported each view of one sightline.
 pub data Tally { seated: Size = 0, standing: Size = 0, hidden: Size = 0 }

@@ -36,6 +36,11 @@ export mutation publish(
 
   revision = Revision { layout: draft, summary, publisher_id: tx.user_id, published: tx.now }
   db.revisions.insert(number, revision)
+
+  // The staffing is a plan and not a finding, so unlike the reports, it carries over.
+  var night = db.night(number - 1)
+  night.staffed.retain(id => draft.has_desk(id))
+  db.nights.put(number, night)
 }
 
 // ## Desks

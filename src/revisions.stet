@@ -2,6 +2,7 @@
 import server/backend { User }
 import ../share/coverage { Cell, Grid, Row, Sightline }
 import ../share/layout { Layout }
+import ../share/night { Night }
 import ./access
 import ./account
 import ./state { Revision, State }
@@ -31,14 +32,18 @@ export query history(_: User, db: State) -> List<Heading> {
 }
 
 // A revision, and what has been found out about it.
-pub data Survey { heading: Heading, grid: Grid }
+pub data Survey { heading: Heading, grid: Grid, night: Night }
 
 // With no number, this gives the current revision, or none before the first is published.
 export query survey(_: User, db: State, wanted: Int?) -> Survey? {
   if wanted is none and db.current_number() == 0 { return none }
   number = wanted else db.current_number()
   revision = access.revision(db, number)
-  Survey { heading: heading(db, number, revision), grid: grid(db, number, revision.layout) }
+  Survey {
+    heading: heading(db, number, revision),
+    grid: grid(db, number, revision.layout),
+    night: db.night(number),
+  }
 }
 
 fn grid(db: State, revision: Int, layout: Layout) -> Grid {

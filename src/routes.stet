@@ -4,6 +4,7 @@ import server/http
 import ./account
 import ./account_mail
 import ./draft
+import ./nights
 import ./people
 import ./report_log
 import ./reports
@@ -22,6 +23,7 @@ pub fn config() -> http.Config {
 pub fn add(edit router: backend.Router) {
   account.add_routes(edit router)
   draft.add_routes(edit router)
+  nights.add_routes(edit router)
   people.add_routes(edit router)
   report_log.add_routes(edit router)
   reports.add_routes(edit router)

@@ -6,6 +6,7 @@ import server/saved_state
 import server/store
 import ../share/coverage { Sight, Sightline }
 import ../share/layout { Layout }
+import ../share/night { Night }
 import ./roles { Role }
 
 // A form shows the message that follows each `where`.
@@ -50,12 +51,16 @@ pub type State {
 
   pub reports: store.Table<ReportKey, Private<Report>, store.InMemory, ReportIndexes> =
     store.Table(),
+
+  pub nights: store.Table<Int, Night> = store.Table(),  // By revision.
 }
 
 pub State is store.Tables
 
 // This is 0 until a layout has been published.
 pub fn State.current_number(self) -> Int { @revisions.size() }
+
+pub fn State.night(self, revision: Int) -> Night { @nights.get(revision) else Night {} }
 
 pub fn State.reports_about(self, line: Sightline) -> List<Private<Report>> {
   @reports.all().under((line.revision, line.desk_id, line.point_id)).values()
@@ -83,7 +88,7 @@ pub State is saved_state.Stored {
   // nothing is saved. `proved require` has the prover show that no change breaks one.
   fn rules(before: State, after: State, edit tx: saved_state.Tx) {
     // A new table won't compile until it's listed here. Give it a rule, or write `name: _`.
-    State { names, revisions, draft, last_id: _, reports } = after
+    State { names, revisions, draft, last_id: _, reports, nights } = after
     is_lead = tx.role >= Role.lead.rank()
 
     only_own_name = names.all_changes(before.names, (member_id, _, _) => member_id == tx.user_id)
@@ -125,5 +130,21 @@ pub State is saved_state.Stored {
 
     kept_in_layout = tx.keeps_rule("a report is about its revision's desk and point", are_in_layout)
     proved require kept_in_layout
+
+    are_open = nights.all_changes(before.nights, (number, _, _) => {
+      is_lead and number == after.current_number()
+    })
+
+    kept_open = tx.keeps_rule("only a lead changes a night, and only the current one", are_open)
+    proved require kept_open
+
+    are_real_desks = nights.all_changes(before.nights, (number, _, changed) => {
+      plan = changed else return true
+      revisions.get(number) is some(revision)
+        and plan.staffed.all(id => revision.layout.has_desk(id))
+    })
+
+    kept_real_desks = tx.keeps_rule("a night staffs only its revision's desks", are_real_desks)
+    proved require kept_real_desks
   }
 }

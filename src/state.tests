@@ -86,3 +86,13 @@ test "a report is about its revision's desk and point" {
   id = each(air, apron)
   expect not is_allowed("bo", db => db.reports.put((2, id, id, "bo"), report_by("bo", :seated)))
 }
+
+test "only a lead changes a night, and only the current one" {
+  expect is_allowed("lee", db => db.nights.put(2, Night { staffed: [air] }))
+  expect not is_allowed("ann", db => db.nights.put(2, Night { staffed: [air] }))
+  expect not is_allowed("lee", db => db.nights.put(1, Night { staffed: [air] }))
+}
+
+test "a night staffs only its revision's desks" {
+  expect not is_allowed("lee", db => db.nights.put(2, Night { staffed: [air, apron] }))
+}

@@ -6,6 +6,7 @@ import ./frame { Entrance }
 import ./account_screen
 import ./coverage_screen
 import ./draft_screen
+import ./night_screen
 import ./people_screen
 import ./report_screens
 import ./reset_screens

@@ -36,6 +36,7 @@ pub view Shell(children: view()) in Frame {
       <nav>
         <NavLink section=""><Icon name={icons.grid_3x3}/>"Coverage"</NavLink>
         <NavLink section="report"><Icon name={icons.binoculars}/>"Try a desk"</NavLink>
+        <NavLink section="night"><Icon name={icons.moon}/>"Quiet night"</NavLink>
         <NavLink section="revisions"><Icon name={icons.history}/>"Revisions"</NavLink>
         if @me.is_lead {
           <NavLink section="draft"><Icon name={icons.pencil_ruler}/>"Draft"</NavLink>

@@ -1,0 +1,87 @@
+// What the night's staffing leaves out of view, and why.
+import ../../share/coverage { Grid, Row, Tally }
+import ../../share/night { Night }
+import ../../share/staffing { Outcome, outcome }
+import ./markers { PointMarker }
+
+pub fn outcomes(grid: Grid, plan: Night) -> List<Outcome> {
+  grid.rows.map(row => outcome(row, plan.staffed, plan.standard))
+}
+
+pub table outcome_label(kind: Outcome) -> Str {
+  :seated   => "Seen seated"
+  :standing => "Standing only"
+  :lost     => "Lost"
+  :blind    => "Never covered"
+}
+
+pub view Verdict(grid: Grid, plan: Night) {
+  live found = outcomes(grid, plan)
+
+  <dl class="stats verdict" aria-live="polite">
+    for kind in Outcome.all {
+      count = @found.count(it => it == kind)
+      <div>
+        <dt>{outcome_label(kind)}</dt>
+        <dd class.danger={count > 0 and kind is :lost | :blind}>"{count}"</dd>
+      </div>
+    }
+  </dl>
+}
+
+pub view BlindSpots(grid: Grid, plan: Night) {
+  if plan.staffed.is_empty() {
+    <p class="alert">"No desk is ticked yet, so nothing is being watched."</p>
+  } else {
+    if outcomes(grid, plan).all(it => it is :seated | :standing) {
+      <p class="alert success">"Every point stays in view."</p>
+    }
+    <PointGroup grid={grid} plan={plan} kind={:lost} title="Lost with this staffing"/>
+  }
+  <PointGroup
+    grid={grid}
+    plan={plan}
+    kind={:blind}
+    title="Not covered even with every desk staffed"
+  />
+  <PointGroup grid={grid} plan={plan} kind={:standing} title="Someone has to stand"/>
+}
+
+view PointGroup(grid: Grid, plan: Night, kind: Outcome, title: Str) {
+  live found = outcomes(grid, plan)
+
+  if @found.has(kind) {
+    <div>
+      <h2>{title}</h2>
+      <ul data-outcome={kind.name}>
+        for position, row in grid.rows key row.point.id {
+          if @found[position] != kind { continue }
+          <li>
+            <PointMarker position={position}/>
+            <div>
+              <b>{row.point.details.name}</b><small class="muted">{advice(grid, row, plan)}</small>
+            </div>
+          </li>
+        }
+      </ul>
+    </div>
+  }
+}
+
+// Says which desks would do better, and which might, if only someone tried them.
+fn advice(grid: Grid, row: Row, plan: Night) -> Text {
+  untested_matters = outcome(row, plan.staffed, plan.standard) is :lost | :blind
+  sentences = [
+    naming_desks("Seen seated from", grid, row, tally => tally.worst() == :seated),
+    naming_desks("Seen standing from", grid, row, tally => tally.worst() == :standing),
+    naming_desks("Untested from", grid, row, tally => untested_matters and tally.worst() is none),
+  ].filter_map(sentence => sentence)
+
+  if sentences.is_empty() { "Hidden from every desk." } else { sentences.join(" ") }
+}
+
+fn naming_desks(opening: Str, grid: Grid, row: Row, applies: fn(Tally) -> Bool) -> Text? {
+  desks = grid.desks.filter(desk => applies(row.tally_from(desk.id)))
+  if desks.is_empty() { return none }
+  "{opening} {desks.map(desk => Text(desk.details.name)).join(", ")}."
+}

@@ -1,0 +1,18 @@
+fieldset { display: grid; gap: 0.9rem }
+.ticks { display: grid; grid-template-columns: repeat(auto-fill, minmax(10.5rem, 1fr)); gap: 0.5rem }
+
+.tick {
+  display: flex;
+  align-items: center;
+  gap: 0.6rem;
+  width: auto;
+  padding: 0.65rem 0.75rem;
+  border: 1px solid var(--border);
+  border-radius: var(--radius);
+  background: var(--card);
+  color: var(--foreground);
+  opacity: 1;
+}
+
+.tick > span { flex: 1; overflow-wrap: anywhere }
+.tick:has(:checked) { border-color: var(--primary); box-shadow: inset 0 0 0 1px var(--primary); font-weight: 600 }

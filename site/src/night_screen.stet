@@ -1,0 +1,88 @@
+// Where a lead ticks the desks that are staffed on a quiet night, and everyone sees what's lost.
+import ../../share/coverage { Grid, Standard }
+import ../../share/night { Change, Night }
+import ../../src/account
+import ../../src/nights
+import ../../src/revisions { Survey }
+import ./blind_spots { BlindSpots, Verdict }
+import ./frame { Shell }
+import ./markers { DeskMarker }
+import ./notices { NothingPublished, ReplacedNotice }
+import ./pair_ranking { PairRanking }
+
+view NightScreen(revision: Int? = none) at "/night" in Shell {
+  live survey = await Server.revisions.survey(revision)
+  live me = await Server.account.me()
+
+  <title>"Quiet night"</title>
+  if @survey is some(survey) {
+    <NightPlanner survey={survey} may_change={@me.is_lead and survey.heading.is_current}/>
+  } else {
+    <NothingPublished/>
+  }
+}
+
+view NightPlanner(survey: Survey, may_change: Bool) {
+  live number = survey.heading.number
+  live unsaved = Server.nights.update.pending.filter(call => call.args.revision == @number)
+  live plan = after_changes(survey.night, @unsaved.map(call => call.args.change))
+
+  <hgroup>
+    <h1>"A quiet night in revision {@number}"</h1>
+    <p>
+      if may_change {
+        "Tick the desks that stay staffed. Everyone sees your choice."
+      } else {
+        "The design lead chooses which desks stay staffed."
+      }
+    </p>
+  </hgroup>
+  if not survey.heading.is_current { <ReplacedNotice number={@number} current_href="/night"/> }
+  <Controls
+    grid={survey.grid}
+    plan={@plan}
+    may_change={may_change}
+    on.pick={Server.nights.update(@number, value)}
+  />
+  <Verdict grid={survey.grid} plan={@plan}/>
+  <BlindSpots grid={survey.grid} plan={@plan}/>
+  <PairRanking
+    grid={survey.grid}
+    plan={@plan}
+    may_change={may_change}
+    on.pick={Server.nights.update(@number, value)}
+  />
+}
+
+fn after_changes(take plan: Night, changes: [Change]) -> Night {
+  for change in changes { plan.apply(change) }
+  plan
+}
+
+view Controls(grid: Grid, plan: Night, may_change: Bool, on.pick: Change) {
+  <fieldset aria-label="Staffing" disabled={not may_change}>
+    <div class="ticks">
+      for position, desk in grid.desks {
+        <label class="tick">
+          <DeskMarker position={position}/>
+          <span>{desk.details.name}</span>
+          <input
+            type="checkbox"
+            aria-label="Staff {desk.details.name}"
+            checked={plan.staffed.has(desk.id)}
+            on.change={on.pick(if checked { :tick(desk.id) } else { :untick(desk.id) })}
+          />
+        </label>
+      }
+    </div>
+    <label>
+      <input
+        type="checkbox"
+        role="switch"
+        checked={plan.standard == :seated_only}
+        on.change={on.pick(:count(if checked { :seated_only } else { :may_stand }))}
+      />
+      "Count seated views only"
+    </label>
+  </fieldset>
+}

@@ -1,0 +1,71 @@
+// The pair of desks that covers the most, and those that come closest.
+import ../../share/coverage { Grid }
+import ../../share/night { Change, Night }
+import ../../share/staffing { Pair, ranked_pairs }
+import ./markers { DeskMarker }
+
+const shortlist_size = 3
+
+pub fn pair_name(grid: Grid, pair: Pair) -> Text {
+  "{grid.desks[pair.first].details.name} and {grid.desks[pair.second].details.name}"
+}
+
+pub view PairRanking(grid: Grid, plan: Night, may_change: Bool, on.pick: Change) {
+  var shows_all = false
+  live standard = plan.standard
+  live pairs = ranked_pairs(grid, @standard).filter(pair => pair.covered > 0)
+
+  <div class="pairs">
+    <h2>"The pair that covers the most"</h2>
+    if @pairs.first() is some(best) {
+      <ol>
+        for rank, pair in @pairs key (pair.first, pair.second) {
+          if rank >= shortlist_size and not @shows_all { continue }
+          (one, other) = (grid.desks[pair.first].id, grid.desks[pair.second].id)
+          <PairRow grid={grid} pair={pair} is_best={pair.score() == best.score()}>
+            if plan.staffed.size == 2 and plan.staffed.has(one) and plan.staffed.has(other) {
+              <span class="status success">"Staffed"</span>
+            } else if may_change {
+              <button
+                class="small"
+                aria-label="Staff only {pair_name(grid, pair)}"
+                on.click={on.pick(:staff_pair(one, other))}
+              >
+                "Staff only these"
+              </button>
+            }
+          </PairRow>
+        }
+      </ol>
+      ties = @pairs.count(it => it.score() == best.score())
+      <div class="row">
+        if ties > 1 { <p class="muted">"{ties} pairs are equally good."</p> }
+        if @pairs.size > shortlist_size {
+          <button class="link" on.click={@shows_all = not @shows_all}>
+            if @shows_all { "Show fewer pairs" } else { "Show more pairs" }
+          </button>
+        }
+      </div>
+    } else if grid.desks.size < 2 {
+      <p class="muted">"This layout has only one desk."</p>
+    } else {
+      <p class="muted">"No pair covers any point yet."</p>
+    }
+  </div>
+}
+
+view PairRow(grid: Grid, pair: Pair, is_best: Bool, children: view()) {
+  <li class.best={is_best}>
+    <span class="markers">
+      <DeskMarker position={pair.first}/><DeskMarker position={pair.second}/>
+    </span>
+    <div>
+      <b>{pair_name(grid, pair)}</b>
+      if is_best { <span class="badge primary">"Best"</span> }
+      <small class="muted">
+        "Covers {pair.covered} of {grid.rows.size}, with {pair.seated} seated"
+      </small>
+    </div>
+    children()
+  </li>
+}
