@@ -1,5 +1,5 @@
 // What the controllers' reports add up to.
-import ./layout { Desk, Point }
+import ./layout { Desk, Layout, Point }
 
 // What someone can see of a point from a desk.
 pub table Sight | label: Str {
@@ -73,6 +73,10 @@ pub data Cell { key desk_id: Int, tally: Tally }
 // A point, with a cell for each desk.
 pub data Row { point: Point, cells: List<Cell> }
 pub data Grid { desks: List<Desk>, rows: List<Row> }
+
+pub fn Grid.layout(self) -> Layout {
+  Layout { desks: @desks, points: @rows.map(row => row.point) }
+}
 
 pub fn Row.tally_from(self, desk_id: Int) -> Tally {
   @cells.first_where(cell => cell.desk_id == desk_id)?.tally else Tally {}

@@ -23,3 +23,13 @@ fieldset[name=code] { display: contents }
 .untested { --ink: var(--muted-foreground); --wash: transparent }
 .badge.sight { background: var(--wash); color: var(--ink) }
 .stats.tally { grid-template-columns: repeat(3, 1fr) }
+
+/* A screen's lists, with the plan of the airfield staying in view beside them. */
+.beside-plan { display: grid; grid-template-columns: minmax(0, 1fr); gap: 1.5rem 2rem; align-items: start }
+.beside-plan > .stack { gap: 1.5rem }
+
+@media (min-width: 62rem) {
+  .beside-plan { grid-template-columns: minmax(0, 1fr) minmax(0, 1fr) }
+  .beside-plan.small-plan { grid-template-columns: minmax(0, 1fr) 36% }
+  .beside-plan > figure { position: sticky; top: 4.5rem }
+}

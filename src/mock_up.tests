@@ -1,4 +1,5 @@
 // The mock-up that the scenes share.
+import test_tabs { BrowserTab, css }
 import server/scenarios { TestClient }
 import ../share/coverage { Sight, Sightline }
 import ./account { joined }
@@ -81,4 +82,9 @@ pub fn tried_mock_up() -> (TestClient, TestClient) {
 
 pub fn survey_of(reader: TestClient, revision: Int) -> Survey {
   reader.send(Server.revisions.survey(revision)) else panic("a numbered revision is never none")
+}
+
+// Returns the numbers of the points that have this color on the plan of the airfield.
+pub fn on_plan(tab: BrowserTab, tone: Str) -> List<Text> {
+  tab.texts(css(".plan-point[data-tone={tone}] text"))
 }

@@ -7,7 +7,8 @@ import ./account { signed_in }
 import ./draft { drafted, publish_draft }
 import ./main { play }
 import ./mock_up {
-  air, apron, delivery, fuel_farm, ground, published_mock_up, report, survey_of, tried_mock_up,
+  air, apron, delivery, fuel_farm, ground, on_plan, published_mock_up, report, survey_of,
+  tried_mock_up,
 }
 
 with scenarios
@@ -132,5 +133,33 @@ test "a tick shows at once, and goes back if it can't be saved" with test_tabs {
     expect verdict(tab) == "1 1 2 1"
     wait(1m)
     expect not tab.is_checked("Staff Air") and verdict(tab) == "0 0 4 1"
+  })
+}
+
+fn coordinates(tab: BrowserTab, selector: Str, names: [Str]) -> List<F64> {
+  names.map(
+    name => (tab.attribute(css(selector), name)?.to_float() else panic("not a number")).round()
+  )
+}
+
+test "the plan puts each point at its bearing, with a line for each view that counts"
+    with test_tabs {
+  play(() => {
+    tab = tried_mock_up().0.open_tab("/night")
+    tab.click("Staff Air")
+    expect tab.texts(css(".lit text")) == ["A"]
+    expect on_plan(tab, "clear") == ["1"] and on_plan(tab, "standing") == ["2"]
+    expect on_plan(tab, "missing") == ["3", "4"] and on_plan(tab, "blind") == ["5"]
+    expect tab.texts(css(".range")) == ["2,000 m", "1,000 m", "200 m"]
+
+    // The threshold is due north, at the edge. The hold is due east at a quarter of the distance,
+    // which is halfway from 96 to 270.
+    ends: [Str] = ["x1", "y1", "x2", "y2"]
+    expect coordinates(tab, ".ray:not(.dashed)", ends) == [0.0, -58.0, 0.0, -270.0]
+    expect coordinates(tab, ".ray.dashed", ends) == [0.0, -58.0, 183.0, 0.0]
+    expect coordinates(tab, "[data-tone=standing] circle", ["cx", "cy"]) == [183.0, 0.0]
+
+    tab.click("Count seated views only")
+    expect tab.count(css(".ray")) == 1 and on_plan(tab, "missing") == ["2", "3"]
   })
 }

@@ -4,7 +4,7 @@ import server/scenarios { TestClient, kill, start }
 import ./account { joined }
 import ./draft { desk_at, drafted, publish_draft }
 import ./main { play }
-import ./mock_up { air, apron, ground, published_mock_up, report }
+import ./mock_up { air, apron, ground, on_plan, published_mock_up, report }
 
 with scenarios
 
@@ -128,6 +128,9 @@ test "a controller reports, notes and withdraws, and sees only their own progres
     expect answers(tab) == ["Standing only", "Hidden"]
     expect tab.attribute("Apron: Hidden", "aria-pressed") == "true"
     expect tab.texts(css("q")) == ["Behind the stairs"]
+    expect on_plan(tab, "standing") == ["2"] and on_plan(tab, "missing") == ["3"]
+    expect on_plan(tab, "plain") == ["1", "4", "5"]
+    expect tab.texts(css(".lit text")) == ["B"] and tab.count(css(".ray")) == 1
 
     tab.click("All desks")
     expect tab.texts(css(".progress")) == [1, 2, 0].map(done => Text("You've reported {done} of 5"))

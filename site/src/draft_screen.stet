@@ -4,6 +4,7 @@ import router
 import widgets/dialog { Dialog }
 import widgets/toasts
 import ../../src/draft { Proposal }
+import ./airfield_plan { AirfieldPlan }
 import ./draft_lists { DeskList, PointList }
 import ./frame { Field, Shell }
 
@@ -26,9 +27,14 @@ view DraftScreen() at "/draft" in Shell {
       "Publish…"
     </button>
   </header>
-  <div class="columns">
-    <DeskList desks={@proposal.layout.desks}/>
-    <PointList points={@proposal.layout.points}/>
+  <div class="beside-plan">
+    <div class="stack">
+      <DeskList desks={@proposal.layout.desks}/>
+      <PointList points={@proposal.layout.points}/>
+    </div>
+    <AirfieldPlan layout={@proposal.layout} lit={@proposal.layout.desks.map(desk => desk.id)}>
+      "The cab and the points near it are drawn larger than life."
+    </AirfieldPlan>
   </div>
   if @is_publishing {
     <PublishDialog proposal={@proposal} seen={@decision.seen} on.close={@is_publishing = false}/>

@@ -9,6 +9,7 @@ import ./frame { Shell }
 import ./markers { DeskMarker }
 import ./notices { NothingPublished, ReplacedNotice }
 import ./pair_ranking { PairRanking }
+import ./plans { NightPlan }
 
 view NightScreen(revision: Int? = none) at "/night" in Shell {
   live survey = await Server.revisions.survey(revision)
@@ -44,14 +45,19 @@ view NightPlanner(survey: Survey, may_change: Bool) {
     may_change={may_change}
     on.pick={Server.nights.update(@number, value)}
   />
-  <Verdict grid={survey.grid} plan={@plan}/>
-  <BlindSpots grid={survey.grid} plan={@plan}/>
-  <PairRanking
-    grid={survey.grid}
-    plan={@plan}
-    may_change={may_change}
-    on.pick={Server.nights.update(@number, value)}
-  />
+  <div class="beside-plan">
+    <div class="stack">
+      <Verdict grid={survey.grid} plan={@plan}/>
+      <BlindSpots grid={survey.grid} plan={@plan}/>
+      <PairRanking
+        grid={survey.grid}
+        plan={@plan}
+        may_change={may_change}
+        on.pick={Server.nights.update(@number, value)}
+      />
+    </div>
+    <NightPlan grid={survey.grid} plan={@plan}/>
+  </div>
 }
 
 fn after_changes(take plan: Night, changes: [Change]) -> Night {

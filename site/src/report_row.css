@@ -1,6 +1,6 @@
 li {
   display: grid;
-  grid-template-columns: minmax(0, 1fr) minmax(0, 28rem) 2.5rem;
+  grid-template-columns: minmax(0, 1fr) minmax(0, 25rem) 2.5rem;
   align-items: center;
   gap: 0.5rem 0.75rem;
   padding-block: 0.75rem;

@@ -6,6 +6,7 @@ import ../../src/revisions
 import ./frame { Shell }
 import ./markers { DeskLabel, desk_place }
 import ./notices { NothingPublished, ReplacedNotice }
+import ./plans { DeskPlan }
 import ./report_row { ReportRow }
 
 view DeskChooser() at "/report" in Shell {
@@ -60,18 +61,23 @@ view DeskScreen(revision: Int, desk_id: Int) at "/report/{revision}/{desk_id}" i
     if not survey.heading.is_current {
       <div class="pinned"><ReplacedNotice number={revision} current_href="/report"/></div>
     }
-    <ul class="points">
-      for position, row in survey.grid.rows key row.point.id {
-        line = Sightline { revision, desk_id, point_id: row.point.id }
-        <ReportRow
-          line={line}
-          position={position}
-          point={row.point.details}
-          saved={@mine.first_where(own => own.line == line)}
-          is_open={survey.heading.is_current}
-        />
-      }
-    </ul>
+    <div class="beside-plan small-plan">
+      <ul class="points">
+        for position, row in survey.grid.rows key row.point.id {
+          line = Sightline { revision, desk_id, point_id: row.point.id }
+
+          // allow(old-index): a published layout's points never move.
+          <ReportRow
+            line={line}
+            position={position}
+            point={row.point.details}
+            saved={@mine.first_where(own => own.line == line)}
+            is_open={survey.heading.is_current}
+          />
+        }
+      </ul>
+      <DeskPlan layout={survey.grid.layout()} desk={desk} mine={@mine}/>
+    </div>
     <p><a class="button primary" href="/report">"Choose another desk"</a></p>
   } else {
     <h1>"That desk isn't in revision {revision}."</h1>

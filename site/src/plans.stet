@@ -1,0 +1,61 @@
+// The two colorings of the airfield's plan: for a night's staffing, and for one person at one desk.
+import ../../share/coverage { Grid, Sight }
+import ../../share/layout { Desk, Layout }
+import ../../share/night { Night }
+import ../../share/staffing { Outcome }
+import ../../src/reports { OwnReport }
+import ./airfield_plan { AirfieldPlan, Legend, Ray, Tone }
+import ./blind_spots { outcome_label, outcomes }
+
+table outcome_tone(outcome: Outcome) -> Tone {
+  :seated   => :clear
+  :standing => :standing
+  :lost     => :missing
+  :blind    => :blind
+}
+
+fn night_rays(grid: Grid, plan: Night) -> List<Ray> {
+  grid.desks.filter(desk => plan.staffed.has(desk.id)).flat_map(desk => {
+    grid.rows.filter_map(row => {
+      tally = row.tally_from(desk.id)
+      if not tally.meets(plan.standard) { return none }
+      Ray { desk, point: row.point, sight: try tally.worst() }
+    })
+  })
+}
+
+pub view NightPlan(grid: Grid, plan: Night) {
+  <AirfieldPlan
+    layout={grid.layout()}
+    lit={plan.staffed}
+    tones={outcomes(grid, plan).map(outcome_tone)}
+    rays={night_rays(grid, plan)}
+  >
+    for kind in Outcome.all {
+      <Legend tone={outcome_tone(kind)} label={outcome_label(kind)}/>
+    }
+  </AirfieldPlan>
+}
+
+table sight_tone(sight: Sight?) -> Tone {
+  some(:seated)   => :clear
+  some(:standing) => :standing
+  some(:hidden)   => :missing
+  none            => :plain
+}
+
+fn own_sight(mine: [OwnReport], desk_id: Int, point_id: Int) -> Sight? {
+  mine.first_where(own => own.line.desk_id == desk_id and own.line.point_id == point_id)?.sight
+}
+
+pub view DeskPlan(layout: Layout, desk: Desk, mine: [OwnReport]) {
+  live tones = layout.points.map(point => sight_tone(own_sight(mine, desk.id, point.id)))
+  live rays = layout.points
+    .filter_map(point => Ray { desk, point, sight: try own_sight(mine, desk.id, point.id) })
+    .filter(ray => ray.sight != :hidden)
+
+  <AirfieldPlan layout={layout} lit={[desk.id]} tones={@tones} rays={@rays}>
+    for sight in Sight.all { <Legend tone={sight_tone(sight)} label={sight.label}/> }
+    <Legend tone={:plain} label="Still to do"/>
+  </AirfieldPlan>
+}
