@@ -81,6 +81,8 @@ test "the best pair can be staffed, and depends on whether standing counts" with
   play(() => {
     (lead, ann) = tried_mock_up()
     tab = lead.open_tab("/night")
+    expect tab.texts(css(".pairs b")) == ["Air and Delivery"]
+    tab.click("Compare the other pairs")
     expect tab.texts(ranking) == [
       "Air and Delivery", "Best", "Covers 4 of 5, with 2 seated",
       "Air and Ground", "Covers 3 of 5, with 3 seated",
@@ -108,6 +110,7 @@ test "no pair is best before there are reports, and a tie is shown as one" with 
     expect verdict(tab) == "0 0 0 5" and tab.is_visible("No pair covers any point yet.")
     report(lead, delivery, apron, :seated)
     wait(15s)
+    tab.click("Compare the other pairs")
     expect tab.texts(css(".best b")) == ["Air and Delivery", "Ground and Delivery"]
     expect tab.is_visible("2 pairs are equally good.")
   })

@@ -1,4 +1,4 @@
-.coverage-grid { min-width: 0 }
+.coverage-grid { min-width: 0; margin-block-start: 1.5rem }
 .coverage-grid :global(:is(th, td):first-child) { min-width: min(15rem, 42vw); text-align: start }
 .coverage-grid :global(td:has(> button)) { padding: 3px }
 

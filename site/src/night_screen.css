@@ -1,5 +1,5 @@
-fieldset { display: grid; gap: 0.9rem }
-.ticks { display: grid; grid-template-columns: repeat(auto-fill, minmax(10.5rem, 1fr)); gap: 0.5rem }
+fieldset { display: grid; gap: 0.9rem; max-width: none; margin-block-end: 1.5rem }
+.ticks { max-width: none; display: grid; grid-template-columns: repeat(auto-fill, minmax(10.5rem, 1fr)); gap: 0.5rem }
 
 .tick {
   display: flex;

@@ -48,13 +48,13 @@ view NightPlanner(survey: Survey, may_change: Bool) {
   <div class="beside-plan">
     <div class="stack">
       <Verdict grid={survey.grid} plan={@plan}/>
-      <BlindSpots grid={survey.grid} plan={@plan}/>
       <PairRanking
         grid={survey.grid}
         plan={@plan}
         may_change={may_change}
         on.pick={Server.nights.update(@number, value)}
       />
+      <BlindSpots grid={survey.grid} plan={@plan}/>
     </div>
     <NightPlan grid={survey.grid} plan={@plan}/>
   </div>

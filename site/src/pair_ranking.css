@@ -1,5 +1,5 @@
 .pairs { display: grid; gap: 0.6rem }
-ol { display: grid; gap: 0.4rem; padding: 0; list-style: none }
+ol { margin: 0; display: grid; gap: 0.4rem; padding: 0; list-style: none }
 
 li {
   display: flex;

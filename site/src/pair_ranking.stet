@@ -1,10 +1,8 @@
-// The pair of desks that covers the most, and those that come closest.
+// The pair of desks that covers the most, and how the others compare.
 import ../../share/coverage { Grid }
 import ../../share/night { Change, Night }
 import ../../share/staffing { Pair, ranked_pairs }
 import ./markers { DeskMarker }
-
-const shortlist_size = 3
 
 pub fn pair_name(grid: Grid, pair: Pair) -> Text {
   "{grid.desks[pair.first].details.name} and {grid.desks[pair.second].details.name}"
@@ -20,7 +18,7 @@ pub view PairRanking(grid: Grid, plan: Night, may_change: Bool, on.pick: Change)
     if @pairs.first() is some(best) {
       <ol>
         for rank, pair in @pairs key (pair.first, pair.second) {
-          if rank >= shortlist_size and not @shows_all { continue }
+          if rank > 0 and not @shows_all { continue }
           (one, other) = (grid.desks[pair.first].id, grid.desks[pair.second].id)
           <PairRow grid={grid} pair={pair} is_best={pair.score() == best.score()}>
             if plan.staffed.size == 2 and plan.staffed.has(one) and plan.staffed.has(other) {
@@ -40,9 +38,9 @@ pub view PairRanking(grid: Grid, plan: Night, may_change: Bool, on.pick: Change)
       ties = @pairs.count(it => it.score() == best.score())
       <div class="row">
         if ties > 1 { <p class="muted">"{ties} pairs are equally good."</p> }
-        if @pairs.size > shortlist_size {
+        if @pairs.size > 1 {
           <button class="link" on.click={@shows_all = not @shows_all}>
-            if @shows_all { "Show fewer pairs" } else { "Show more pairs" }
+            if @shows_all { "Hide the other pairs" } else { "Compare the other pairs" }
           </button>
         }
       </div>
