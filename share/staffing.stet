@@ -43,6 +43,10 @@ pub data Pair { first: Size, second: Size, covered: Size, seated: Size }
 
 pub fn Pair.score(self) -> (Size, Size) { (@covered, @seated) }
 
+pub fn Pair.name(self, grid: Grid) -> Text {
+  "{grid.desks[@first].details.name} and {grid.desks[@second].details.name}"
+}
+
 fn Pair.new(grid: Grid, first: Size, second: Size, standard: Standard) -> Pair {
   staffed = [grid.desks[first].id, grid.desks[second].id]
   Pair {

@@ -3,6 +3,7 @@ import calls { Edit, Seen }
 import unicode
 import extra/sortable/moves { Move }
 import server/backend { Staff, Tx }
+import ../share/changes { changes_between }
 import ../share/layout { Desk, DeskDetails, Layout, Point, PointDetails, max_desks, max_points }
 import ./state { Revision, State, Summary }
 
@@ -41,6 +42,17 @@ export mutation publish(
   var night = db.night(number - 1)
   night.staffed.retain(id => draft.has_desk(id))
   db.nights.put(number, night)
+}
+
+// How the draft differs from the current revision.
+export query changes(_: Staff, db: State) -> List<Text> {
+  changes_between(db.layout(db.current_number()), db.draft)
+}
+
+// allow(mass-assignment): the layout that's sent is only compared with the saved draft.
+export mutation discard_changes(_: Staff, edit db: State, seen: Seen<Proposal>) {
+  seen.check_unchanged(proposal(db))
+  db.draft = db.layout(db.current_number())
 }
 
 // ## Desks

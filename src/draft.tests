@@ -203,3 +203,22 @@ test "a controller isn't offered the draft, and can't open it" with test_tabs {
     expect tab.texts(css("h1")) == ["You don't have permission to do that."]
   })
 }
+
+test "the draft lists its changes, which can be discarded by a lead who has seen them"
+    with test_tabs {
+  play(() => {
+    lead = with_small_draft()
+    publish_draft(lead)
+    (tab, unchanged) = (lead.open_tab("/draft"), lead.send(Server.draft.get()))
+    expect not tab.is_visible("Discard changes")
+    fill_in(tab, "Edit Air", [("Bearing", "20")])
+    fill_in(tab, "Edit Apron", [("Distance in meters", "250")])
+    expect tab.texts(css(".unpublished li")) == ["Moved desk Air", "Moved point Apron"]
+    expect lead.send(Server.draft.discard_changes(Seen.of(unchanged))) fails e
+      and e.code == "changed_elsewhere"
+
+    tab.click("Discard changes")
+    tab.click("Discard")
+    expect drafted(lead) == unchanged.layout
+  })
+}

@@ -1,8 +1,11 @@
 // The published layouts and their coverage, which everyone who is signed in may read.
+import fields
 import server/backend { User }
-import ../share/coverage { Cell, Grid, Row, Sightline }
+import ../share/changes { changes_between }
+import ../share/coverage { Cell, Figures, Grid, Row, Sightline }
 import ../share/layout { Layout }
 import ../share/night { Night }
+import ../share/staffing { ranked_pairs }
 import ./access
 import ./account
 import ./state { Revision, State }
@@ -24,11 +27,6 @@ fn heading(db: State, number: Int, revision: Revision) -> Heading {
     published: revision.published,
     is_current: number == db.current_number(),
   }
-}
-
-// The newest comes first.
-export query history(_: User, db: State) -> List<Heading> {
-  db.revisions.all().reversed().map(row => heading(db, row.key(), row.value()))
 }
 
 // A revision, and what has been found out about it.
@@ -57,4 +55,35 @@ fn grid(db: State, revision: Int, layout: Layout) -> Grid {
   })
 
   Grid { desks: layout.desks, rows }
+}
+
+// ## The history
+
+pub data BestPair { name: Text, covered: Int }
+
+// `changes` are those since the revision before it.
+pub data HistoryEntry {
+  heading: Heading,
+  changes: List<Text>,
+  figures: Figures,
+  best_pair: BestPair?,
+}
+
+pub HistoryEntry is fields.Fields
+
+// The newest comes first.
+export query history(_: User, db: State) -> List<HistoryEntry> {
+  db.revisions.all().reversed().map(row => history_entry(db, row.key(), row.value()))
+}
+
+// Standing always counts here, so that one revision can be compared with another.
+fn history_entry(db: State, number: Int, revision: Revision) -> HistoryEntry {
+  found = grid(db, number, revision.layout)
+  best = ranked_pairs(found, :may_stand).first_where(pair => pair.covered > 0)
+  HistoryEntry {
+    heading: heading(db, number, revision),
+    changes: changes_between(db.layout(number - 1), revision.layout),
+    figures: found.figures(),
+    best_pair: best.map(pair => BestPair { name: pair.name(found), covered: pair.covered }),
+  }
 }

@@ -129,3 +129,27 @@ test "a new revision's grid starts untested, and the old one can still be read" 
     expect tab.is_visible("There's no revision 3.")
   })
 }
+
+test "the history compares each revision with the one before it" with test_tabs {
+  play(() => {
+    (lead, ann) = tried_mock_up()
+    lead.send(Server.draft.remove_desk(Seen.of(drafted(lead).desks[2])))
+    publish_draft(lead, "Two desks")
+    report(ann, air, apron, :standing, revision: 2)
+    publish_draft(lead)
+
+    tab = ann.open_tab("/revisions")
+    expect tab.texts(css(".revision a, .revision .badge, .revision p"))
+      == ["Revision 3", "Current", "Revision 2", "Two desks", "Revision 1", "First try"]
+    expect tab.texts(css("tbody tr > :not(:first-child)")).chunks(4).map(row => row.join(" | "))
+      == [
+        "The same desks and points | 0 of 10 | 0 of 5 | None",
+        "Removed desk Delivery | 1 of 10 | 1 of 5 | Air and Ground, covering 1",
+        "The first layout | 11 of 15 | 4 of 5 | Air and Delivery, covering 4",
+      ]
+
+    office = lead.open_tab("/revisions")
+    office.click("Air and Delivery, covering 4")
+    expect office.is_visible("A quiet night in revision 1") and office.is_disabled("Staff Air")
+  })
+}

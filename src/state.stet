@@ -60,6 +60,11 @@ pub State is store.Tables
 // This is 0 until a layout has been published.
 pub fn State.current_number(self) -> Int { @revisions.size() }
 
+// The layout before revision 1 is empty.
+pub fn State.layout(self, revision: Int) -> Layout {
+  @revisions.get(revision)?.layout else Layout {}
+}
+
 pub fn State.night(self, revision: Int) -> Night { @nights.get(revision) else Night {} }
 
 pub fn State.reports_about(self, line: Sightline) -> List<Private<Report>> {

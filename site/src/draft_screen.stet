@@ -10,6 +10,7 @@ import ./frame { Field, Shell }
 
 view DraftScreen() at "/draft" in Shell {
   live proposal = await Server.draft.get()
+  live changes = await Server.draft.changes()
   live decision = calls.deciding_on(@proposal)
   var is_publishing = false
 
@@ -29,6 +30,12 @@ view DraftScreen() at "/draft" in Shell {
   </header>
   <div class="beside-plan">
     <div class="stack">
+      if @proposal.number > 1 and not @changes.is_empty() {
+        <UnpublishedChanges
+          changes={@changes}
+          on.discard={await Server.draft.discard_changes(@decision.seen)}
+        />
+      }
       <DeskList desks={@proposal.layout.desks}/>
       <PointList points={@proposal.layout.points}/>
     </div>
@@ -39,6 +46,33 @@ view DraftScreen() at "/draft" in Shell {
   if @is_publishing {
     <PublishDialog proposal={@proposal} seen={@decision.seen} on.close={@is_publishing = false}/>
   }
+}
+
+view UnpublishedChanges(changes: [Text], on.discard) {
+  <div class="card stack unpublished">
+    <div class="row">
+      <h2>"Not published yet"</h2>
+      <button
+        class="ghost small end"
+        on.click={
+          detail = "The draft will go back to the current revision, for every lead."
+          if await dialog.confirm(
+            "Discard these changes?",
+            detail: detail,
+            accept: "Discard",
+            is_destructive: true,
+          ) {
+            await on.discard()
+          }
+        }
+      >
+        "Discard changes"
+      </button>
+    </div>
+    <ul>
+      for i, change in changes key i { <li>{change}</li> }
+    </ul>
+  </div>
 }
 
 view PublishDialog(proposal: Proposal, seen: calls.Seen<Proposal>, on.close) {

@@ -4,10 +4,6 @@ import ../../share/night { Change, Night }
 import ../../share/staffing { Pair, ranked_pairs }
 import ./markers { DeskMarker }
 
-pub fn pair_name(grid: Grid, pair: Pair) -> Text {
-  "{grid.desks[pair.first].details.name} and {grid.desks[pair.second].details.name}"
-}
-
 pub view PairRanking(grid: Grid, plan: Night, may_change: Bool, on.pick: Change) {
   var shows_all = false
   live standard = plan.standard
@@ -26,7 +22,7 @@ pub view PairRanking(grid: Grid, plan: Night, may_change: Bool, on.pick: Change)
             } else if may_change {
               <button
                 class="small"
-                aria-label="Staff only {pair_name(grid, pair)}"
+                aria-label="Staff only {pair.name(grid)}"
                 on.click={on.pick(:staff_pair(one, other))}
               >
                 "Staff only these"
@@ -58,7 +54,7 @@ view PairRow(grid: Grid, pair: Pair, is_best: Bool, children: view()) {
       <DeskMarker position={pair.first}/><DeskMarker position={pair.second}/>
     </span>
     <div>
-      <b>{pair_name(grid, pair)}</b>
+      <b>{pair.name(grid)}</b>
       if is_best { <span class="badge primary">"Best"</span> }
       <small class="muted">
         "Covers {pair.covered} of {grid.rows.size}, with {pair.seated} seated"
