@@ -2,7 +2,7 @@ import calls { Edit }
 import test_tabs { css }
 import server/scenarios
 import ./main { play }
-import ./mock_up { air, apron, ground, threshold, tried_mock_up }
+import ./mock_up { air, apron, ground, hold, report, threshold, tried_mock_up }
 import ./reports
 
 with scenarios
@@ -11,7 +11,7 @@ test "a lead reads everyone's reports behind a cell, and a controller only their
     with test_tabs {
   play(() => {
     (lead, ann) = tried_mock_up()
-    line = Sightline { revision: 1, desk_id: air, point_id: mock_up.hold }
+    line = Sightline { revision: 1, desk_id: air, point_id: hold }
     _ = ann.send(Server.reports.set_note(line, Edit.of("", "Just over the sill")))
     (office, desk) = (lead.open_tab("/"), ann.open_tab("/"))
     for tab in [office, desk] {
@@ -24,5 +24,22 @@ test "a lead reads everyone's reports behind a cell, and a controller only their
       == ["bo", "Standing only", "ann", "Seated"]
     expect desk.texts(css("dialog li b, dialog .badge")) == ["ann", "Seated"]
     expect desk.is_visible("Only design leads see other people's names and notes.")
+  })
+}
+
+test "the notes under the grid are everyone's for a lead, and a controller's own" with test_tabs {
+  play(() => {
+    (lead, ann) = tried_mock_up()
+    report(lead, air, apron, :standing)
+    leads_line = Sightline { revision: 1, desk_id: air, point_id: apron }
+    anns_line = Sightline { revision: 1, desk_id: ground, point_id: threshold }
+    _ = lead.send(Server.reports.set_note(leads_line, Edit.of("", "The console")))
+    _ = ann.send(Server.reports.set_note(anns_line, Edit.of("", "A mullion")))
+
+    cells = css(".notes tbody tr > *")
+    anns_row = "Threshold, Ground, Hidden, A mullion, ann"
+    expect ann.open_tab("/").texts(cells).join(", ") == anns_row
+    expect lead.open_tab("/").texts(cells).join(", ")
+      == "{anns_row}, Apron, Air, Standing only, The console, lee"
   })
 }

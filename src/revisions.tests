@@ -9,6 +9,7 @@ import ./main { play }
 import ./mock_up {
   air, apron, fuel_farm, ground, published_mock_up, report, survey_of, tried_mock_up,
 }
+import ./report_log
 import ./reports
 
 with scenarios
@@ -67,6 +68,7 @@ test "a controller can't tell who reported a view, or what they noted" {
     )
 
     report(cy, air, apron, :standing)
+    _ = cy.send(Server.report_log.about(Sightline { revision: 1, desk_id: air, point_id: apron }))
     try_to_publish(cy)
   })
 }
@@ -79,6 +81,9 @@ test "a controller can't tell what's in the draft" {
       lead.post_call(Server.draft.add_desk(desk_at("Supervisor", 270)))
     })
 
+    unpublished = Sightline { revision: 1, desk_id: fuel_farm + 1, point_id: apron }
+    _ = ann.send(Server.report_log.about(unpublished))
+    expect anonymous().send(Server.report_log.about(unpublished)) fails _
     try_to_publish(ann)
   })
 }

@@ -3,6 +3,7 @@ import ../../share/coverage { Figures }
 import ../../src/revisions
 import ./coverage_grid { CoverageGrid }
 import ./frame { Shell }
+import ./notes_table { NotesTable }
 import ./notices { NothingPublished, ReplacedNotice }
 
 view CoverageScreen(revision: Int? = none) at "/" in Shell {
@@ -26,6 +27,7 @@ view CoverageScreen(revision: Int? = none) at "/" in Shell {
     <p class="muted">
       "The worst reported view decides each cell, and an untested one never counts as coverage. Choose a cell to see its reports."
     </p>
+    <NotesTable revision={heading.number}/>
   } else {
     <NothingPublished/>
   }
