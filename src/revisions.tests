@@ -49,6 +49,13 @@ test "each revision's grid has its own layout and its own reports" {
   })
 }
 
+fn try_to_note(outsider: TestClient) {
+  line = Sightline { revision: 1, desk_id: air, point_id: apron }
+  noting = Server.reports.set_note(line, Edit.of("", "Glare"))
+  _ = outsider.send(noting)
+  expect anonymous().send(noting) fails e and e.kind is :signed_out
+}
+
 fn disagree(blocked: TestClient, clear: TestClient, note: state.Note) -> Reply {
   line = Sightline { revision: 1, desk_id: air, point_id: apron }
   report(clear, air, apron, :seated)
@@ -69,6 +76,7 @@ test "a controller can't tell who reported a view, or what they noted" {
 
     report(cy, air, apron, :standing)
     _ = cy.send(Server.report_log.about(Sightline { revision: 1, desk_id: air, point_id: apron }))
+    try_to_note(cy)
     try_to_publish(cy)
   })
 }
@@ -84,6 +92,8 @@ test "a controller can't tell what's in the draft" {
     unpublished = Sightline { revision: 1, desk_id: fuel_farm + 1, point_id: apron }
     _ = ann.send(Server.report_log.about(unpublished))
     expect anonymous().send(Server.report_log.about(unpublished)) fails _
+    report(ann, air, apron, :hidden)
+    try_to_note(ann)
     try_to_publish(ann)
   })
 }
@@ -156,5 +166,23 @@ test "the history compares each revision with the one before it" with test_tabs 
     office = lead.open_tab("/revisions")
     office.click("Air and Delivery, covering 4")
     expect office.is_visible("A quiet night in revision 1") and office.is_disabled("Staff Air")
+  })
+}
+
+test "the grid downloads as a spreadsheet" with test_tabs {
+  play(() => {
+    tab = tried_mock_up().1.open_tab("/")
+    tab.click("Download")
+    file = tab.downloads()[0]
+    expect file.name == "coverage-revision-1.csv"
+    expect file.body.starts_with("\u{feff}")  // Reading it as lines of text drops this mark.
+    expect file.text().lines() == [
+      "Point,Air,Ground,Delivery",
+      "Threshold,Seated,Hidden,Untested",
+      "Hold,Standing only,Seated,Hidden",
+      "Apron,Hidden,Seated,Seated",
+      "Helipad,Untested,Hidden,Standing only",
+      "Fuel farm,Hidden,Untested,Untested",
+    ]
   })
 }

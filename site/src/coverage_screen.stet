@@ -1,8 +1,10 @@
 // The first screen: what every desk can see, in the current revision or an earlier one.
+import icons { Icon }
 import ../../share/coverage { Figures }
 import ../../src/revisions
 import ./coverage_grid { CoverageGrid }
 import ./frame { Shell }
+import ./grid_sheet { download_grid }
 import ./notes_table { NotesTable }
 import ./notices { NothingPublished, ReplacedNotice }
 
@@ -17,6 +19,9 @@ view CoverageScreen(revision: Int? = none) at "/" in Shell {
         <h1>"Coverage in revision {heading.number}"</h1>
         <p>{heading.summary}</p>
       </hgroup>
+      <button class="ghost" on.click={download_grid(heading.number, survey.grid)}>
+        <Icon name={icons.download}/>"Download"
+      </button>
       if heading.is_current {
         <a class="button primary" href="/report">"Report from a desk"</a>
       }
