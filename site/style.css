@@ -3,7 +3,8 @@
 /* The build works out the colors for light and dark from this one. */
 @palette { color: #1d5c8f; gray: cool }
 
-.sign-in { width: 100%; max-width: 24rem; margin-inline: auto }
+.sign-in { width: min(24rem, 100% - 2rem); margin: 10vh auto 2rem }
+.sign-in-again .sign-in { width: 100%; margin: 0 }
 .signed-out { visibility: hidden }
 .sign-in-again { width: 26rem; border: 0; background: none; box-shadow: none }
 .sign-in-again[open] { display: grid; gap: 1rem }
@@ -11,10 +12,15 @@
 .sign-in-again::backdrop { background: var(--background) }
 fieldset[name=code] { display: contents }
 
-.entrance { padding-block-start: 12vh }
 .emblem { width: 2.75rem; height: 2.75rem; color: var(--primary-text) }
 .short-form { max-width: 28rem }
 .account-link { text-decoration: none }
+.hint { margin-block-start: -0.6rem; color: var(--muted-foreground) }
+
+/* On a tablet, the bar has no room for the app's name or the links' icons. */
+@media (48rem <= width < 70rem) {
+  .brand > span, .shell > header > nav svg { display: none }
+}
 
 /* Each kind of view has a color for its text and lines, and a paler one to go behind them. */
 .seated { --ink: light-dark(#11613a, #86e3b0); --wash: light-dark(#d5f2e1, #14392a) }

@@ -1,4 +1,4 @@
-.verdict { grid-template-columns: repeat(auto-fit, minmax(6.5rem, 1fr)); gap: 1rem }
+.verdict { grid-template-columns: repeat(4, 1fr); gap: 1rem }
 
 ul { display: grid; gap: 0.4rem; margin-block-start: 0.6rem; padding: 0; list-style: none }
 li { display: flex; align-items: center; gap: 0.7rem; padding: 0.5rem 0.75rem; border-radius: var(--radius); background: var(--muted) }
@@ -7,3 +7,7 @@ li > div { overflow-wrap: anywhere }
 
 [data-outcome=lost] li { background: light-dark(#fdeaea, #38181c) }
 [data-outcome=standing] li { background: light-dark(#fef5dc, #33290f) }
+
+@media (max-width: 30rem) {
+  .verdict { grid-template-columns: repeat(2, 1fr) }
+}

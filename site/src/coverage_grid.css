@@ -23,3 +23,15 @@
 .cell b { display: flex; align-items: center; justify-content: center; gap: 0.3rem; font-size: 0.85rem; font-weight: 600 }
 .cell.untested b { font-weight: 400 }
 .cell small { color: inherit; font-size: 0.72rem }
+
+/* On a narrow screen a cell keeps only its icon, so that several desks fit side by side. */
+@media (max-width: 62rem) {
+  .cell { min-width: 2.3rem }
+  .cell b { font-size: 1.05rem }
+  .cell span, .cell small { display: none }
+}
+
+@media (max-width: 40rem) {
+  .desk-heading { vertical-align: top }
+  .desk-heading > span { max-height: 7rem; margin-inline: auto; text-align: start; writing-mode: vertical-rl }
+}

@@ -82,7 +82,7 @@ view GridCell(name: Str, tally: Tally, on.open) {
     aria-label="{name}: {sight_label(@worst)}"
     on.click={on.open()}
   >
-    <b><SightIcon sight={@worst}/>{sight_label(@worst)}</b>
+    <b><SightIcon sight={@worst}/><span>{sight_label(@worst)}</span></b>
     if @worst is some(worst) {
       reports = tally.total().with_noun("report", "reports")
       <small>

@@ -1,12 +1,13 @@
 // The first screen: what every desk can see, in the current revision or an earlier one.
 import icons { Icon }
-import ../../share/coverage { Figures }
+import ../../share/coverage { Figures, Sight }
 import ../../src/revisions
 import ./coverage_grid { CoverageGrid }
 import ./frame { Shell }
 import ./grid_sheet { download_grid }
 import ./notes_table { NotesTable }
 import ./notices { NothingPublished, ReplacedNotice }
+import ./sights { SightBadge }
 
 view CoverageScreen(revision: Int? = none) at "/" in Shell {
   live survey = await Server.revisions.survey(revision)
@@ -29,6 +30,9 @@ view CoverageScreen(revision: Int? = none) at "/" in Shell {
     if not heading.is_current { <ReplacedNotice number={heading.number} current_href="/"/> }
     <Totals figures={survey.grid.figures()}/>
     <CoverageGrid key={heading.number} revision={heading.number} grid={survey.grid}/>
+    <div class="row">
+      for sight in Sight.all { <SightBadge sight={sight}/> }<SightBadge sight={none}/>
+    </div>
     <p class="muted">
       "The worst reported view decides each cell, and an untested one never counts as coverage. Choose a cell to see its reports."
     </p>

@@ -46,7 +46,7 @@ pub view DeskEditor(desk: Desk, on.close) {
 view DeskFields(edit desk: Draft<DeskDetails>) {
   <Field label="Name" value={edit @desk.name} placeholder="Ground" required autofocus/>
   <Field label="Bearing" value={edit @desk.bearing} inputmode="numeric" required/>
-  <small class="muted">"Where it stands, in degrees from the middle of the cab. East is 90."</small>
+  <small class="hint">"Where it stands, in degrees from the middle of the cab. East is 90."</small>
   <label>
     "Row"
     <select value={edit @desk.row}>
@@ -102,7 +102,7 @@ view PointFields(edit point: Draft<PointDetails>) {
     autofocus
   />
   <Field label="Bearing" value={edit @point.bearing} inputmode="numeric" required/>
-  <small class="muted">"Where it lies, in degrees from the tower. East is 90."</small>
+  <small class="hint">"Where it lies, in degrees from the tower. East is 90."</small>
   <Field label="Distance in meters" value={edit @point.distance} inputmode="numeric" required/>
 }
 

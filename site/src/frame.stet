@@ -21,7 +21,7 @@ view Frame(children: view()) {
 
 // Goes around the screens that a visitor can reach.
 pub view Entrance(children: view()) in Frame {
-  <main class="flow narrow entrance">children()</main>
+  <main class="flow narrow">children()</main>
 }
 
 // Goes around the screens that need an account.
@@ -32,7 +32,9 @@ pub view Shell(children: view()) in Frame {
 
   <div class="shell">
     <header>
-      <a class="brand" href="/"><Icon name={icons.tower_control}/>"What the Tower Can See"</a>
+      <a class="brand" href="/" aria-label="What the Tower Can See">
+        <Icon name={icons.tower_control}/><span>"What the Tower Can See"</span>
+      </a>
       <nav>
         <NavLink section=""><Icon name={icons.grid_3x3}/>"Coverage"</NavLink>
         <NavLink section="report"><Icon name={icons.binoculars}/>"Try a desk"</NavLink>

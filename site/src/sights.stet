@@ -21,6 +21,8 @@ pub view SightIcon(sight: Sight?) {
   }
 }
 
-pub view SightBadge(sight: Sight) {
-  <span class="badge sight {sight_class(sight)}"><SightIcon sight={sight}/>{sight.label}</span>
+pub view SightBadge(sight: Sight?) {
+  <span class="badge sight {sight_class(sight)}">
+    <SightIcon sight={sight}/>{sight_label(sight)}
+  </span>
 }
