@@ -43,3 +43,8 @@ Coverage:
 - A report can have a note of up to 200 characters, which stays when its view is corrected, and goes when it's withdrawn.
 - Of two pairs that cover as many points, the better is the one that covers more of them seated. Pairs that still tie are shown as equally good, in the layout's order.
 - Each revision has one quiet night, which the leads share. A new revision keeps the ticks of the desks that remain, and whether standing counts.
+- A desk's screen stays on its revision when a new one is published, and says that it's closed. The other screens move on to the new revision, unless an older one was asked for.
+- A desk's screen shows only the person's own answers, so that others' don't sway them.
+- A lead may publish the same desks and points again, as after changing the mock-up itself.
+- The grid's figures and the list of revisions always count standing views, whatever the quiet night counts.
+- The reports of someone who has been disabled still count.
