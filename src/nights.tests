@@ -164,5 +164,10 @@ test "the plan puts each point at its bearing, with a line for each view that co
 
     tab.click("Count seated views only")
     expect tab.count(css(".ray")) == 1 and on_plan(tab, "missing") == ["2", "3"]
+
+    // The threshold is lost now, so it's drawn over the two points that are in view.
+    tab.click("Staff Ground")
+    tab.click("Staff Air")
+    expect tab.texts(css(".plan-point text")) == ["2", "3", "1", "4", "5"]
   })
 }

@@ -47,9 +47,10 @@ pub view AirfieldPlan(
             <text x={at.x} y={at.y}>{desk_letter(position)}</text>
           </g>
         }
-        for position, point in layout.points {
+        for position in drawing_order(layout.points.size, tones) {
+          point = layout.points[position]
           at = point_spot(point.details, @range)
-          <g class="plan-point" data-tone={(tones.get(position) else Tone.plain).name}>
+          <g class="plan-point" data-tone={tone_at(tones, position).name}>
             <circle cx={at.x} cy={at.y} r="14"><title>{point.details.name}</title></circle>
             <text x={at.x} y={at.y}>"{position + 1}"</text>
           </g>
@@ -58,6 +59,15 @@ pub view AirfieldPlan(
     </Zoomable>
     <figcaption>children()</figcaption>
   </figure>
+}
+
+fn tone_at(tones: [Tone], position: Int) -> Tone { tones.get(position) else :plain }
+
+// The points that are out of view go on top, so that a close neighbor can't cover one up.
+fn drawing_order(count: Size, tones: [Tone]) -> List<Int> {
+  List
+    .filled_by(count, position => Int(position))
+    .sorted_by(position => Int(tone_at(tones, position)))
 }
 
 // One entry in a plan's caption.
