@@ -119,6 +119,7 @@ test "two leads who publish at once make one revision" {
 }
 
 // ## Through the page
+// The sortable lists need a real browser, which can be slow to start.
 
 fn fill_in(tab: BrowserTab, button: Str, fields: [(Str, Str)]) {
   tab.click(button)
@@ -127,6 +128,7 @@ fn fill_in(tab: BrowserTab, button: Str, fields: [(Str, Str)]) {
 }
 
 test "a lead lists desks and points, corrects their mistakes, and publishes" with test_tabs {
+  set_time_limit(2m)
   play(() => {
     lead = signed_in("admin")
     tab = lead.open_tab("/draft")
@@ -157,6 +159,7 @@ test "a lead lists desks and points, corrects their mistakes, and publishes" wit
 }
 
 test "a lead puts desks and points in order, and removes them" with test_tabs {
+  set_time_limit(2m)
   play(() => {
     lead = with_small_draft()
     lead.send(Server.draft.add_desk(desk_at("Ground", 90)))
@@ -181,6 +184,7 @@ test "a lead puts desks and points in order, and removes them" with test_tabs {
 }
 
 test "Publish is stopped once if another lead has just changed the draft" with test_tabs {
+  set_time_limit(2m)
   play(() => {
     lead = with_small_draft()
     tab = invited("lee", :lead).0.open_tab("/draft")
@@ -195,6 +199,7 @@ test "Publish is stopped once if another lead has just changed the draft" with t
 }
 
 test "a controller isn't offered the draft, and can't open it" with test_tabs {
+  set_time_limit(2m)
   play(() => {
     _ = with_small_draft()
     tab = invited("ann").0.open_tab("/")
@@ -206,6 +211,7 @@ test "a controller isn't offered the draft, and can't open it" with test_tabs {
 
 test "the draft lists its changes, which can be discarded by a lead who has seen them"
     with test_tabs {
+  set_time_limit(2m)
   play(() => {
     lead = with_small_draft()
     publish_draft(lead)
