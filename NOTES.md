@@ -27,7 +27,7 @@ Revisions and reports:
 - A screen left open on an older layout can't add to the new one.
 - Once a revision is replaced, its reports and its quiet night stay as they were.
 - Nobody can make, change or withdraw a report for someone else.
-- Only a desk of that revision can be ticked for its quiet night.
+- Only a desk of that revision can be ticked for its quiet night, which lists each desk once.
 
 Coverage:
 
@@ -42,6 +42,7 @@ Coverage:
 - The leads share one draft. Editing it changes nothing for controllers until it's published.
 - A report can have a note of up to 200 characters, which stays when its view is corrected, and goes when it's withdrawn.
 - Of two pairs that cover as many points, the better is the one that covers more of them seated. Pairs that still tie are shown as equally good, in the layout's order.
+- Staffing a pair takes two different desks, and unticks the others.
 - Each revision has one quiet night, which the leads share. A new revision keeps the ticks of the desks that remain, and whether standing counts.
 - A desk's screen stays on its revision when a new one is published, and says that it's closed. The other screens move on to the new revision, unless an older one was asked for.
 - A desk's screen shows only the person's own answers, so that others' don't sway them.

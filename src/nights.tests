@@ -42,6 +42,16 @@ test "a new revision keeps the ticks of the desks that remain, and the old night
   })
 }
 
+test "a pair needs two different desks" {
+  play(() => {
+    lead = published_mock_up()
+    lead.send(Server.nights.update(1, :tick(ground)))
+    expect lead.send(Server.nights.update(1, :staff_pair(air, air))) fails e
+      and e.message == "A pair needs two different desks."
+    expect survey_of(lead, 1).night.staffed == [ground]
+  })
+}
+
 // ## Through the page
 
 // How many points are seen seated, seen standing, lost and never covered.

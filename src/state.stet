@@ -65,7 +65,11 @@ pub fn State.layout(self, revision: Int) -> Layout {
   @revisions.get(revision)?.layout else Layout {}
 }
 
-pub fn State.night(self, revision: Int) -> Night { @nights.get(revision) else Night {} }
+// An earlier release could save a desk twice, so this drops any repeat.
+pub fn State.night(self, revision: Int) -> Night {
+  saved = @nights.get(revision) else Night {}
+  Night { ..saved, staffed: Set.of(saved.staffed).into_list() }
+}
 
 pub fn State.reports_about(self, line: Sightline) -> List<Private<Report>> {
   @reports.all().under((line.revision, line.desk_id, line.point_id)).values()
@@ -151,5 +155,13 @@ pub State is saved_state.Stored {
 
     kept_real_desks = tx.keeps_rule("a night staffs only its revision's desks", are_real_desks)
     proved require kept_real_desks
+
+    have_no_repeats = nights.all_changes(before.nights, (_, _, changed) => {
+      plan = changed else return true
+      Set.of(plan.staffed).size == plan.staffed.size
+    })
+
+    kept_no_repeats = tx.keeps_rule("a night lists each desk once", have_no_repeats)
+    proved require kept_no_repeats
   }
 }

@@ -96,3 +96,13 @@ test "only a lead changes a night, and only the current one" {
 test "a night staffs only its revision's desks" {
   expect not is_allowed("lee", db => db.nights.put(2, Night { staffed: [air, apron] }))
 }
+
+test "a night lists each desk once" {
+  expect not is_allowed("lee", db => db.nights.put(2, Night { staffed: [air, air] }))
+}
+
+test "a night that was saved with a desk twice is read with it once" {
+  var db = sample_state()
+  db.nights.put(2, Night { staffed: [air, air], standard: :seated_only })
+  expect db.night(2) == Night { staffed: [air], standard: :seated_only }
+}
