@@ -37,13 +37,21 @@ pub fn Tally.count(self, sight: Sight) -> Size {
 
 // Returns none if the sightline is untested.
 pub fn Tally.worst(self) -> Sight? {
+  claim (result == :hidden) == (@hidden > 0)
+  claim (result == :standing) == (@standing > 0 and @hidden == 0)
+  claim (result == :seated) == (@seated > 0 and @standing + @hidden == 0)
+
   if @hidden > 0 { return :hidden }
   if @standing > 0 { return :standing }
   if @seated > 0 { return :seated }
   none
 }
 
-pub fn Tally.is_disputed(self) -> Bool { @worst() is some(worst) and @count(worst) < @total() }
+pub fn Tally.is_disputed(self) -> Bool {
+  claim result == ([@seated, @standing, @hidden].count(reports => reports > 0) > 1)
+
+  @worst() is some(worst) and @count(worst) < @total()
+}
 
 pub fn Tally.meets(self, standard: Standard) -> Bool {
   @worst() == :seated or (@worst() == :standing and standard == :may_stand)

@@ -2,7 +2,7 @@
 import ./coverage { Grid, Row, Standard }
 
 // What becomes of a point. One that's `lost` is covered only by empty desks, and one that's `blind`
-// isn't covered by any.
+// isn't covered by any. They go from best to worst.
 pub type Outcome = seated | standing | lost | blind
 
 fn is_watched(row: Row, staffed: [Int], standard: Standard) -> Bool {
@@ -18,6 +18,12 @@ pub fn outcome(row: Row, staffed: [Int], standard: Standard) -> Outcome {
     cell.tally.meets(standard) and not staffed.has(cell.desk_id)
   }
 
+  spec seated_by_staffed = any cell in row.cells {
+    cell.tally.worst() == :seated and staffed.has(cell.desk_id)
+  }
+
+  claim (result == :seated) == seated_by_staffed
+  claim (result == :standing) == (by_staffed and not seated_by_staffed)
   claim (result == :lost) == (by_empty and not by_staffed)
   claim (result == :blind) == not (by_empty or by_staffed)
 
@@ -31,9 +37,26 @@ pub fn outcome(row: Row, staffed: [Int], standard: Standard) -> Outcome {
     }
   }
 
+  // Nor are they told that it's seen seated, if someone had to stand at each such desk.
+  claim if result == :seated {
+    any cell in row.cells {
+      staffed.has(cell.desk_id)
+        and cell.tally.seated > 0
+        and cell.tally.standing + cell.tally.hidden == 0
+    }
+  }
+
+  claim if standard == :seated_only { result != :standing }
+
   if is_watched(row, staffed, :seated_only) { return :seated }
   if is_watched(row, staffed, standard) { return :standing }
   if row.is_covered(standard) { :lost } else { :blind }
+}
+
+// Calling in another controller never takes a point out of view, or makes anyone stand for it.
+pub proof fn more_desks_never_see_less(row: Row, fewer: [Int], more: [Int], standard: Standard) {
+  require every id in fewer { more.has(id) }
+  claim Int(outcome(row, more, standard)) <= Int(outcome(row, fewer, standard))
 }
 
 // ## Pairs of desks
