@@ -88,12 +88,33 @@ spec fn points_seen(grid: Grid, first: Int, second: Int, standard: Standard) -> 
   })
 }
 
-// Returns every pair, with the best first. A tie goes to the pair that sees more points seated, and
-// after that the pairs stay in the layout's order.
+// The pair that covers more points comes first. A tie goes to the one that sees more of them
+// seated, and after that the pairs stay in the layout's order.
+spec fn outranks(a: Pair, b: Pair) -> Bool {
+  if a.covered != b.covered { return a.covered > b.covered }
+  if a.seated != b.seated { return a.seated > b.seated }
+  a.first < b.first or (a.first == b.first and a.second < b.second)
+}
+
+// Returns every pair, with the best first.
 pub fn ranked_pairs(grid: Grid, standard: Standard) -> List<Pair> {
   claim every pair in result {
     pair.first < pair.second < grid.desks.size
       and pair.covered == points_seen(grid, pair.first, pair.second, standard)
+      and pair.seated == points_seen(grid, pair.first, pair.second, :seated_only)
+  }
+
+  // Each pair is listed, and only once.
+  claim every first in 0..grid.desks.size {
+    every second in first + 1..grid.desks.size {
+      any pair in result { pair.first == first and pair.second == second }
+    }
+  }
+
+  claim result.all_distinct(pair => (pair.first, pair.second))
+
+  claim every later in 0..result.size {
+    every earlier in 0..later { outranks(result[earlier], result[later]) }
   }
 
   claim every first in 0..grid.desks.size {
@@ -104,23 +125,37 @@ pub fn ranked_pairs(grid: Grid, standard: Standard) -> List<Pair> {
 
   positions(grid.desks.size)
     .map(((first, second)) => Pair(grid, first, second, standard))
-    .sorted_by(pair => (-Int(pair.covered), -Int(pair.seated)))
+    .sorted_by(pair => (-Int(pair.covered), -Int(pair.seated), pair.first, pair.second))
+}
+
+// The harm to rule out is that a lead staffs a pair for what it's said to cover, and gets less.
+pub proof fn a_pair_covers_what_its_night_shows(grid: Grid, standard: Standard, pair: Pair) {
+  require ranked_pairs(grid, standard).has(pair)
+
+  spec staffed = [grid.desks[pair.first].id, grid.desks[pair.second].id]
+  claim pair.seated == grid.rows.count(row => outcome(row, staffed, standard) == :seated)
+  claim pair.covered
+    == grid.rows.count(row => outcome(row, staffed, standard) is :seated | :standing)
 }
 
 // Returns each way to choose two of `count` desks.
 fn positions(count: Size) -> List<(Size, Size)> {
   claim every pair in result { pair.0 < pair.1 < count }
+  claim result.all_distinct(pair => pair)
   claim every a in 0..count {
     every b in a + 1..count { has_pair(result, a, b) }
   }
 
   var pairs = List<(Size, Size)>()
   for first in 0..count {
+    invariant pairs.all_distinct(pair => pair) and every pair in pairs { pair.0 < first }
     invariant every a in 0..first {
       every b in a + 1..count { has_pair(pairs, a, b) }
     }
 
     for second in first + 1..count {
+      invariant pairs.all_distinct(pair => pair)
+      invariant every pair in pairs { pair.0 < first or (pair.0 == first and pair.1 < second) }
       invariant every a in 0..first {
         every b in a + 1..count { has_pair(pairs, a, b) }
       }

@@ -52,3 +52,9 @@ test "covering more comes first, and seated views settle a tie" {
 }
 
 test "one desk makes no pair" { expect ranked_pairs(grid_of(["S"]), :may_stand).is_empty() }
+
+test "pairs that tie stay in the layout's order" {
+  expect ranked_pairs(grid_of(["xxxS", "txxx"]), :seated_only)
+      .map(pair => (pair.first, pair.second))
+    == [(0, 3), (1, 3), (2, 3), (0, 1), (0, 2), (1, 2)]
+}
