@@ -23,6 +23,7 @@ Who may see and do what:
 Revisions and reports:
 
 - A published layout never changes and is never removed. A change is a new revision, with the next number.
+- A layout has 1 to 26 desks and 1 to 99 points, each with an id of its own. No two desks share a name, whatever its capitals, and nor do two points. The same goes for the draft, which may also be empty.
 - A report belongs to one revision, and is about a desk and a point of that revision.
 - A screen left open on an older layout can't add to the new one.
 - Once a revision is replaced, its reports and its quiet night stay as they were.
@@ -38,7 +39,6 @@ Coverage:
 
 ## Other rules
 
-- A layout has 1 to 26 desks and 1 to 99 points. No two desks share a name, whatever its capitals, and nor do two points.
 - The leads share one draft. Editing it changes nothing for controllers until it's published.
 - A report can have a note of up to 200 characters, which stays when its view is corrected, and goes when it's withdrawn.
 - Of two pairs that cover as many points, the better is the one that covers more of them seated. Pairs that still tie are shown as equally good, in the layout's order.

@@ -8,6 +8,7 @@ import ../share/coverage { Sight, Sightline }
 import ../share/layout { Layout }
 import ../share/night { Night }
 import ./roles { Role }
+import ./well_formed { all_differ, is_well_formed }
 
 // A form shows the message that follows each `where`.
 pub type UserName = Text
@@ -73,6 +74,24 @@ pub fn State.night(self, revision: Int) -> Night {
 
 pub fn State.reports_about(self, line: Sightline) -> List<Private<Report>> {
   @reports.all().under((line.revision, line.desk_id, line.point_id)).values()
+}
+
+spec fn State.is_valid(self) -> Bool {
+  is_well_formed(@draft, @last_id) and @has_well_formed_revisions()
+}
+
+spec fn State.has_well_formed_revisions(self) -> Bool {
+  every number: Int {
+    if @revisions.row(number) is some(revision) { is_well_formed(revision.layout, @last_id) }
+  }
+}
+
+pub proof fn a_new_state_is_valid() { claim State {}.is_valid() }
+
+fn State.all_revisions_pass(self) -> Bool {
+  claim if result { @has_well_formed_revisions() }
+
+  @revisions.all().values().all(revision => well_formed.passes(revision.layout, @last_id))
 }
 
 pub const database = saved_state.Database<State>.new()
@@ -158,10 +177,44 @@ pub State is saved_state.Stored {
 
     have_no_repeats = nights.all_changes(before.nights, (_, _, changed) => {
       plan = changed else return true
-      Set.of(plan.staffed).size == plan.staffed.size
+      all_differ(plan.staffed)
     })
 
     kept_no_repeats = tx.keeps_rule("a night lists each desk once", have_no_repeats)
     proved require kept_no_repeats
+
+    // Every change keeps the layouts well formed by itself, and not because `invariants` stops it.
+    if not tx.skips_proof {
+      proved require if before.is_valid() { after.is_valid() and after.last_id >= before.last_id }
+    }
+  }
+
+  // This runs after every change too, and on all the rows when a release starts on another's data.
+  fn invariants(before: State, after: State, edit checks: saved_state.Checks) {
+    State { revisions, draft, last_id, .. } = after
+    checks.guard_rule("the count of ids never goes back", last_id >= before.last_id)
+
+    draft_passes = draft == before.draft or well_formed.passes(draft, last_id)
+    checks.guard_rule("the draft is well formed", draft_passes)
+    prove if before.is_valid() and checks.have_passed() { is_well_formed(draft, last_id) }
+
+    // The proof for a start, whose `before` is empty, needs to see every row walked.
+    revisions_pass = if before.revisions.size() == 0 {
+      after.all_revisions_pass()
+    } else {
+      revisions.all_new_values(
+        before.revisions,
+        revision => revision.layout,
+        layout => well_formed.passes(layout, last_id),
+      )
+    }
+
+    checks.guard_rule("a published layout is well formed", revisions_pass)
+    prove if before.is_valid() and checks.have_passed() {
+      last_id >= before.last_id and revisions_pass and draft_passes
+    }
+
+    prove if before.revisions.size() == 0 and revisions_pass { after.has_well_formed_revisions() }
+    proved require if before.is_valid() and checks.have_passed() { after.is_valid() }
   }
 }

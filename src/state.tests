@@ -1,6 +1,7 @@
 // These tests break each rule on purpose. The mutations never do, so nothing else would notice if
 // a rule were weakened or removed.
 import ../share/layout { Desk, DeskDetails, Point, PointDetails }
+import ./draft { desk_at, point_at }
 
 const air = 1
 const apron = 2
@@ -24,7 +25,7 @@ fn key_in(number: Int, author_id: Str) -> ReportKey { (number, air, apron, autho
 
 // Revision 2 has replaced revision 1, and Ann has a report in each.
 fn sample_state() -> State {
-  var sample = State {}
+  var sample = State { last_id: apron }
   for number in 1..=2 {
     sample.revisions.insert(number, small_revision())
     sample.reports.insert(key_in(number, "ann"), report_by("ann", :hidden))
@@ -105,4 +106,59 @@ test "a night that was saved with a desk twice is read with it once" {
   var db = sample_state()
   db.nights.put(2, Night { staffed: [air, air], standard: :seated_only })
   expect db.night(2) == Night { staffed: [air], standard: :seated_only }
+}
+
+// ## Well-formed layouts
+
+const first_point_id = 101
+const newest_id = 200
+
+// Returns a well-formed layout, unless it's too large.
+fn layout_of(desks: Size, points: Size) -> Layout {
+  Layout {
+    desks: List.filled_by(desks, at => Desk { id: 1 + at, details: desk_at("Desk {at}", 0) }),
+    points: List.filled_by(points, at => Point {
+      id: first_point_id + at,
+      details: point_at("Point {at}", 0, 1),
+    }),
+  }
+}
+
+// Tries the layout both as the draft and as a revision, and counts how many of those are allowed.
+fn times_allowed(layout: Layout) -> Int {
+  [true, false].count(is_draft => is_allowed("lee", db => {
+    db.last_id = newest_id
+    if is_draft {
+      db.draft = layout
+    } else {
+      db.revisions.put(3, Revision { ..small_revision(), layout })
+    }
+  }))
+}
+
+test "no layout has over 26 desks or 99 points" {
+  expect times_allowed(layout_of(26, 99)) == 2
+  expect times_allowed(layout_of(27, 99)) == 0 and times_allowed(layout_of(26, 100)) == 0
+}
+
+test "each desk and point has an id of its own, which has been given out" {
+  var layout = layout_of(2, 2)
+  id = each(1, first_point_id, newest_id + 1)
+  if each(true, false) { layout.desks[1].id = id } else { layout.points[1].id = id }
+  expect times_allowed(layout) == 0
+}
+
+test "no two desks share a name, and nor do two points" {
+  var layout = layout_of(2, 2)
+  if each(true, false) {
+    layout.desks[1].details.name = " DESK 0"
+  } else {
+    layout.points[1].details.name = "point 0 "
+  }
+
+  expect times_allowed(layout) == 0
+}
+
+test "the count of ids never goes back" {
+  expect not is_allowed("lee", db => { db.last_id -= 1 })
 }
