@@ -30,13 +30,22 @@ pub fn open_revision(db: State, number: Int) -> Revision {
 
 // ## Reports
 
+// Whether the line names the current revision, and one of its desks and points.
+pub spec fn is_open(db: State, line: Sightline) -> Bool {
+  line.revision == db.revisions.size()
+    and db.revisions.row(line.revision) is some(current)
+    and (any desk in current.layout.desks { desk.id == line.desk_id })
+    and (any point in current.layout.points { point.id == line.point_id })
+}
+
+// Only a claim can call this, so it shows nothing to anyone.
+pub spec fn contents(stored: Private<Report>) -> Report? {
+  stored.read(private_rows.read_as(stored.owner))
+}
+
 pub fn check_may_report(db: State, line: Sightline) {
   // `State.rules` would hold if every report were refused, so this says just when one is taken.
-  claim succeeds
-    == (line.revision == db.revisions.size()
-      and db.revisions.row(line.revision) is some(current)
-      and (any desk in current.layout.desks { desk.id == line.desk_id })
-      and (any point in current.layout.points { point.id == line.point_id }))
+  claim succeeds == is_open(db, line)
 
   layout = open_revision(db, line.revision).layout
   if not (layout.has_desk(line.desk_id) and layout.has_point(line.point_id)) {

@@ -25,6 +25,10 @@ export query mine(user: User, db: State, wanted: Int?) -> List<OwnReport> {
 
 // This replaces the view that they reported before, if any, and keeps its note.
 export mutation set_sight(user: User, edit db: State, edit tx: Tx, line: Sightline, sight: Sight) {
+  claim succeeds == access.is_open(old db, line)
+  claim changes_only(db, old db, line, tx.user_id)
+  claim if succeeds { saved_report(db, line, tx.user_id)?.sight == sight }
+
   access.check_may_report(db, line)
   note: Note = access.own_report(db, user, line)?.note else ""
   save(edit db, tx.user_id, line, Report { sight, note, reported: tx.now })
@@ -37,6 +41,15 @@ export mutation set_note(
   line: Sightline,
   change: Edit<Note>,
 ) -> Note {
+  claim if succeeds { access.is_open(old db, line) }
+  claim changes_only(db, old db, line, tx.user_id)
+  claim if succeeds { saved_report(db, line, tx.user_id)?.note == result }
+
+  // A note never changes what was seen.
+  claim if user.id == tx.user_id {
+    saved_report(db, line, user.id)?.sight == saved_report(old db, line, user.id)?.sight
+  }
+
   access.check_may_report(db, line)
   report = access.own_report(db, user, line)
     else fail calls.invalid("Say what you can see before you add a note.")
@@ -46,6 +59,14 @@ export mutation set_note(
 }
 
 export mutation withdraw(user: User, edit db: State, edit tx: Tx, seen: Seen<OwnReport>) {
+  claim if succeeds { access.is_open(old db, seen.value.line) }
+  claim changes_only(db, old db, seen.value.line, tx.user_id)
+
+  // No report of theirs is left there.
+  claim if succeeds and user.id == tx.user_id {
+    saved_row(db, seen.value.line, user.id)?.owner != user.id
+  }
+
   line = seen.value.line
   access.check_may_report(db, line)
   report = access.own_report(db, user, line) else return
@@ -55,4 +76,23 @@ export mutation withdraw(user: User, edit db: State, edit tx: Tx, seen: Seen<Own
 
 fn save(edit db: State, author_id: Str, line: Sightline, take report: Report) {
   db.reports.put(report_key(line, author_id), Private(author_id, report))
+}
+
+// ## For the claims
+// These spell out the key, so that a slip in `report_key` can't be in both the code and its claim.
+
+spec fn saved_row(db: State, line: Sightline, author_id: Str) -> Private<Report>? {
+  db.reports.row((line.revision, line.desk_id, line.point_id, author_id))
+}
+
+spec fn saved_report(db: State, line: Sightline, author_id: Str) -> Report? {
+  access.contents(try saved_row(db, line, author_id))
+}
+
+// Whether every report is as it was, apart from the author's own on this line.
+spec fn changes_only(db: State, was: State, line: Sightline, author_id: Str) -> Bool {
+  every key: state.ReportKey {
+    key == (line.revision, line.desk_id, line.point_id, author_id)
+      or identical(db.reports.row(key), was.reports.row(key))
+  }
 }
