@@ -87,6 +87,10 @@ pub fn Grid.layout(self) -> Layout {
 }
 
 pub fn Row.tally_from(self, desk_id: Int) -> Tally {
+  claim if @cells.all_distinct(cell => cell.desk_id) {
+    every cell in @cells { cell.desk_id != desk_id or result == cell.tally }
+  }
+
   @cells.first_where(cell => cell.desk_id == desk_id)?.tally else Tally {}
 }
 

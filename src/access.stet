@@ -4,6 +4,7 @@ import calls
 import server/backend { User }
 import server/private_rows { Private }
 import ../share/coverage { Sightline, Tally }
+import ./report_specs { contents, gathering_keeps_the_count, is_tally_of }
 import ./roles { Role }
 import ./state { Report, Revision, State, report_key }
 
@@ -38,11 +39,6 @@ pub spec fn is_open(db: State, line: Sightline) -> Bool {
     and (any point in current.layout.points { point.id == line.point_id })
 }
 
-// Only a claim can call this, so it shows nothing to anyone.
-pub spec fn contents(stored: Private<Report>) -> Report? {
-  stored.read(private_rows.read_as(stored.owner))
-}
-
 pub fn check_may_report(db: State, line: Sightline) {
   // `State.rules` would hold if every report were refused, so this says just when one is taken.
   claim succeeds == is_open(db, line)
@@ -66,6 +62,13 @@ pub fn own_report(db: State, user: User, line: Sightline) -> Report? {
 
 // Everyone may have this, since it says nothing of who reported what.
 pub fn tally(db: State, line: Sightline) -> Tally {
+  claim is_tally_of(result, db, line)
+
   reports = db.reports_about(line)
-  Tally(reports.filter_map(stored => stored.read(private_rows.read_as(stored.owner))?.sight))
+  sights = reports.filter_map(stored => stored.read(private_rows.read_as(stored.owner))?.sight)
+  prove identical(sights, reports.filter_map(stored => contents(stored)?.sight))
+  proof gathering_keeps_the_count(db.reports.entries(), line, :seated)
+  proof gathering_keeps_the_count(db.reports.entries(), line, :standing)
+  proof gathering_keeps_the_count(db.reports.entries(), line, :hidden)
+  Tally(sights)
 }

@@ -5,6 +5,7 @@ import server/backend { Tx, User }
 import server/private_rows { Private }
 import ../share/coverage { Sight, Sightline }
 import ./access
+import ./report_specs { changes_only, saved_report, saved_row }
 import ./state { Note, Report, State, report_key }
 
 pub data OwnReport { line: Sightline, sight: Sight, note: Note }
@@ -76,23 +77,4 @@ export mutation withdraw(user: User, edit db: State, edit tx: Tx, seen: Seen<Own
 
 fn save(edit db: State, author_id: Str, line: Sightline, take report: Report) {
   db.reports.put(report_key(line, author_id), Private(author_id, report))
-}
-
-// ## For the claims
-// These spell out the key, so that a slip in `report_key` can't be in both the code and its claim.
-
-spec fn saved_row(db: State, line: Sightline, author_id: Str) -> Private<Report>? {
-  db.reports.row((line.revision, line.desk_id, line.point_id, author_id))
-}
-
-spec fn saved_report(db: State, line: Sightline, author_id: Str) -> Report? {
-  access.contents(try saved_row(db, line, author_id))
-}
-
-// Whether every report is as it was, apart from the author's own on this line.
-spec fn changes_only(db: State, was: State, line: Sightline, author_id: Str) -> Bool {
-  every key: state.ReportKey {
-    key == (line.revision, line.desk_id, line.point_id, author_id)
-      or identical(db.reports.row(key), was.reports.row(key))
-  }
 }

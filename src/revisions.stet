@@ -8,6 +8,7 @@ import ../share/night { Night }
 import ../share/staffing { ranked_pairs }
 import ./access
 import ./account
+import ./report_specs { is_seen_and_never_hidden, is_tally_of }
 import ./state { Revision, State }
 
 // What a screen says about the revision that it shows.
@@ -34,6 +35,17 @@ pub data Survey { heading: Heading, grid: Grid, night: Night }
 
 // With no number, this gives the current revision, or none before the first is published.
 export query survey(_: User, db: State, wanted: Int?) -> Survey? {
+  spec asked = wanted else db.revisions.size()
+  spec is_unpublished = wanted is none and asked == 0
+  claim succeeds == (is_unpublished or db.revisions.row(asked) is not none)
+  claim if succeeds and not is_unpublished {
+    db.revisions.row(asked) is some(saved)
+      and result is some(found)
+      and found.heading.number == asked
+      and found.heading.is_current == (asked == db.revisions.size())
+      and is_grid_of(found.grid, db, asked, saved.layout)
+  }
+
   if wanted is none and db.current_number() == 0 { return none }
   number = wanted else db.current_number()
   revision = access.revision(db, number)
@@ -44,7 +56,27 @@ export query survey(_: User, db: State, wanted: Int?) -> Survey? {
   }
 }
 
+// Whether there's a row for each point and a cell for each desk, in the layout's order, and each
+// cell holds just that revision's reports for its desk and point.
+spec fn is_grid_of(shown: Grid, db: State, revision: Int, layout: Layout) -> Bool {
+  shown.desks == layout.desks
+    and shown.rows.size == layout.points.size
+    and every at in 0..shown.rows.size {
+      shown.rows[at].point == layout.points[at] and is_row_of(shown.rows[at], db, revision, layout)
+    }
+}
+
+spec fn is_row_of(row: Row, db: State, revision: Int, layout: Layout) -> Bool {
+  row.cells.size == layout.desks.size and every at in 0..row.cells.size {
+    Cell { desk_id, tally } = row.cells[at]
+    desk_id == layout.desks[at].id
+      and is_tally_of(tally, db, Sightline { revision, desk_id, point_id: row.point.id })
+  }
+}
+
 fn grid(db: State, revision: Int, layout: Layout) -> Grid {
+  claim is_grid_of(result, db, revision, layout)
+
   rows = layout.points.map(point => {
     cells = layout.desks.map(desk => {
       line = Sightline { revision, desk_id: desk.id, point_id: point.id }
@@ -55,6 +87,24 @@ fn grid(db: State, revision: Int, layout: Layout) -> Grid {
   })
 
   Grid { desks: layout.desks, rows }
+}
+
+// The harm to rule out is a quiet night that relies on a view which nobody has had in this
+// revision, or which somebody has found blocked. This goes from the saved reports to the verdict.
+pub proof fn a_point_in_view_has_been_seen(
+  row: Row,
+  db: State,
+  revision: Int,
+  layout: Layout,
+  plan: Night,
+) {
+  require is_row_of(row, db, revision, layout)
+  claim if staffing.outcome(row, plan.staffed, plan.standard) is :seated | :standing {
+    any cell in row.cells {
+      line = Sightline { revision, desk_id: cell.desk_id, point_id: row.point.id }
+      plan.staffed.has(cell.desk_id) and is_seen_and_never_hidden(db, line)
+    }
+  }
 }
 
 // ## The history

@@ -7,6 +7,7 @@ import server/store
 import ../share/coverage { Sight, Sightline }
 import ../share/layout { Layout }
 import ../share/night { Night }
+import ./report_specs { is_about }
 import ./roles { Role }
 import ./well_formed { all_differ, is_well_formed }
 
@@ -73,7 +74,43 @@ pub fn State.night(self, revision: Int) -> Night {
 }
 
 pub fn State.reports_about(self, line: Sightline) -> List<Private<Report>> {
-  @reports.all().under((line.revision, line.desk_id, line.point_id)).values()
+  spec wanted = @reports.entries().filter(row => is_about(row.0, line))
+  claim identical(result, wanted.map(row => row.1))
+
+  rows = @reports.all().under((line.revision, line.desk_id, line.point_id)).to_list()
+  prove rows.strictly_sorted((a, b) => a.0 < b.0)
+  prove @reports.entries().strictly_sorted((a, b) => a.0 < b.0)
+  prove wanted.strictly_sorted((a, b) => a.0 < b.0)
+  prove every row in rows {
+    is_about(row.0, line) and identical(@reports.row(row.0), some(row.1))
+  }
+
+  prove every row in rows {
+    any other in @reports.entries() { other.0 == row.0 }
+  }
+
+  prove every row in rows {
+    any other in @reports.entries() { identical(row, other) }
+  }
+
+  prove every row in rows {
+    any other in wanted { identical(row, other) }
+  }
+
+  prove every row in wanted {
+    is_about(row.0, line) and identical(@reports.row(row.0), some(row.1))
+  }
+
+  prove every row in wanted {
+    any other in rows { other.0 == row.0 }
+  }
+
+  prove every row in wanted {
+    any other in rows { identical(row, other) }
+  }
+
+  proof same_members_sorted(rows, wanted, (a, b) => a.0 < b.0)
+  rows.map(row => row.1)
 }
 
 spec fn State.is_valid(self) -> Bool {
