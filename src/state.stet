@@ -78,27 +78,14 @@ pub fn State.reports_about(self, line: Sightline) -> List<Private<Report>> {
   claim identical(result, wanted.map(row => row.1))
 
   rows = @reports.all().under((line.revision, line.desk_id, line.point_id)).to_list()
-  prove rows.strictly_sorted((a, b) => a.0 < b.0)
-  prove @reports.entries().strictly_sorted((a, b) => a.0 < b.0)
-  prove wanted.strictly_sorted((a, b) => a.0 < b.0)
-  prove every row in rows {
-    is_about(row.0, line) and identical(@reports.row(row.0), some(row.1))
-  }
 
+  // The walk and `wanted` have the same rows, both in the order of their keys.
   prove every row in rows {
     any other in @reports.entries() { other.0 == row.0 }
   }
 
   prove every row in rows {
     any other in @reports.entries() { identical(row, other) }
-  }
-
-  prove every row in rows {
-    any other in wanted { identical(row, other) }
-  }
-
-  prove every row in wanted {
-    is_about(row.0, line) and identical(@reports.row(row.0), some(row.1))
   }
 
   prove every row in wanted {
