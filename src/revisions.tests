@@ -1,6 +1,6 @@
 import calls { Edit, Seen }
 import test_tabs { css, wait }
-import server/scenarios { Reply, TestClient, anonymous }
+import server/scenarios { Reply, TestClient, anonymous, kill, start }
 import server/two_worlds
 import ./account { joined }
 import ./access { try_to_publish }
@@ -9,6 +9,7 @@ import ./main { play }
 import ./mock_up {
   air, apron, fuel_farm, ground, published_mock_up, report, survey_of, tried_mock_up,
 }
+import ./people { invited }
 import ./report_log
 import ./reports
 
@@ -46,6 +47,28 @@ test "each revision's grid has its own layout and its own reports" {
       tested: 1,
       disputed: 0,
     }
+  })
+}
+
+test "a disabled person's reports still count, and a lead can still read them" with test_tabs {
+  play(() => {
+    (lead, ann, (bo, bo_id)) = (published_mock_up(), joined("ann"), invited("bo"))
+    _ = disagree(bo, ann, "A mullion")
+    report(bo, ground, fuel_farm, :seated)
+    (before, history) = (survey_of(ann, 1), ann.send(Server.revisions.history()))
+    lead.send(Server.people.set_disabled(bo_id, true))
+    expect report(bo, air, apron, :seated) fails e and e.kind is :signed_out
+
+    // The server clears out what has expired as time passes, and reads its rows again as it starts.
+    wait(2h)
+    kill()
+    start([])
+    line = Sightline { revision: 1, desk_id: air, point_id: apron }
+    expect survey_of(ann, 1) == before and ann.send(Server.revisions.history()) == history
+    expect before.grid.tally(line) == coverage.Tally { seated: 1, hidden: 1 }
+    expect history[0].figures.covered == 1
+    expect lead.send(Server.report_log.notes(1)).map(it => (it.report.author, it.report.note))
+      == [("bo", "A mullion")]
   })
 }
 
