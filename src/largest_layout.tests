@@ -1,0 +1,96 @@
+// Takes the largest layout through each screen. test/largest_layout.py fills in all of its views.
+import test_tabs { css }
+import server/scenarios { TestClient }
+import ./account { signed_in }
+import ./draft { desk_at, point_at, publish_draft }
+import ./main { play }
+import ./mock_up { on_plan, report }
+
+with scenarios, test_tabs
+
+// Desk n has the id n, and so point n has this one.
+fn id_of_point(number: Int) -> Int { 26 + number }
+
+// Desk 3 sees points 1 to 50, and desk 26 sees points 41 to 98 standing. Nobody has tried point 99.
+fn with_largest_layout() -> TestClient {
+  lead = signed_in("admin")
+  for number in 1..=26 {
+    lead.send(Server.draft.add_desk(desk_at("Desk {number}", number * 13)))
+  }
+
+  for number in 1..=99 {
+    lead.send(Server.draft.add_point(point_at("Point {number}", number * 3, number * 202)))
+  }
+
+  publish_draft(lead)
+  for number in 1..=50 { report(lead, 3, id_of_point(number), :seated) }
+  for number in 41..=98 { report(lead, 26, id_of_point(number), :standing) }
+  lead
+}
+
+test "the grid and its spreadsheet have every cell of the largest layout" {
+  set_time_limit(3m)
+  play(() => {
+    tab = with_largest_layout().open_tab("/")
+    expect tab.texts(css(".stats dt + dd")) == ["98 of 99", "50 of 99", "108 of 2574", "0"]
+    expect tab.texts(css(".desk-heading .marker")).join("") == "ABCDEFGHIJKLMNOPQRSTUVWXYZ"
+    expect tab.count(css("tbody tr")) == 99
+    expect ["seated", "standing", "untested"].map(kind => tab.count(css(".cell.{kind}")))
+      == [50, 58, 2466]
+    tab.click(css("[aria-label='Point 98 from Desk 26: Standing only']"))
+    expect tab.texts(css("dialog dd")) == ["0", "1", "0"]
+    tab.click("Close")
+
+    tab.click("Download")
+    lines = tab.downloads()[0].text().lines().map(line => Text(line))
+    expect lines.size == 100 and lines[0].ends_with(",Desk 25,Desk 26")
+    expect lines[50] == "Point 50,Untested,Untested,Seated,{"Untested,".repeat(22)}Standing only"
+  })
+}
+
+test "the quiet night ranks the pairs of the largest layout, and lists what's lost" {
+  set_time_limit(3m)
+  play(() => {
+    tab = with_largest_layout().open_tab("/night")
+    tab.click("Staff Desk 3")
+    expect tab.texts(css(".verdict dd")) == ["50", "0", "48", "1"]
+    expect tab.texts(css("[data-outcome=lost] b"))
+      == List.filled_by(48, at => Text("Point {51 + at}"))
+    expect on_plan(tab, "blind") == ["99"] and tab.count(css(".ray")) == 50
+
+    // Only the pairs that have desk 3 or desk 26 cover anything.
+    tab.click("Compare the other pairs")
+    pairs = tab.texts(css(".pairs b"))
+    expect pairs.size == 49 and pairs[48] == "Desk 3 and Desk 25"
+    expect pairs[..2] == ["Desk 3 and Desk 26", "Desk 1 and Desk 26"]
+    tab.click("Staff only Desk 3 and Desk 26")
+    expect tab.texts(css(".verdict dd")) == ["50", "48", "0", "1"]
+  })
+}
+
+test "the last point of the largest layout can be reported from its last desk" {
+  set_time_limit(3m)
+  play(() => {
+    tab = with_largest_layout().open_tab("/report")
+    tab.click("Try Desk 26")
+    tab.click("Point 99: Seated")
+    expect tab.texts(css(".progress")) == ["You've reported 59 of 99"]
+    expect tab.texts(css(".lit text")) == ["Z"] and on_plan(tab, "clear") == ["99"]
+    tab.click("Revisions")
+    expect tab.texts(css("tbody tr > :not(:first-child)"))
+      == ["The first layout", "109 of 2574", "99 of 99", "Desk 3 and Desk 26, covering 99"]
+  })
+}
+
+test "a full draft is listed, and says why it takes no more" {
+  set_time_limit(3m)
+  play(() => {
+    tab = with_largest_layout().open_tab("/draft")
+    expect tab.count(css(".labeled")) == 26 + 99
+    tab.click("Add desk")
+    tab.type("Name", "Spare")
+    tab.type("Bearing", "0")
+    tab.click("Save")
+    expect tab.is_visible("A layout can have up to 26 desks.")
+  })
+}
