@@ -8,7 +8,13 @@ import ./report_specs { contents, gathering_keeps_the_count, is_tally_of }
 import ./roles { Role }
 import ./state { Report, Revision, State, report_key }
 
-pub fn is_lead(user: User) -> Bool { user.role >= Role.lead.rank() }
+pub fn is_lead(user: User) -> Bool {
+  // A rank is saved with each account, so it can't change. A controller's is 0.
+  claim result == (user.role >= 1)
+
+  user.role >= Role.lead.rank()
+}
+
 pub fn is_admin(user: User) -> Bool { user.role >= Role.admin.rank() }
 
 // ## Revisions
