@@ -89,12 +89,14 @@ fn disagree(blocked: TestClient, clear: TestClient, note: state.Note) -> Reply {
 test "a controller can't tell who reported a view, or what they noted" {
   set_time_limit(5m)
   two_worlds.run(play, worlds => {
-    (_, ann, bo, cy) = (published_mock_up(), joined("ann"), joined("bo"), joined("cy"))
+    (lead, ann, bo, cy) = (published_mock_up(), joined("ann"), joined("bo"), joined("cy"))
+
+    // The worlds differ in who reported at all, as well as in which of them was blocked.
     _ = worlds.secretly_either(
       owner: ann,
       outsiders: [cy, anonymous()],
       () => disagree(ann, bo, "A mullion"),
-      () => disagree(bo, ann, "The stairs"),
+      () => disagree(bo, lead, "The stairs"),
     )
 
     report(cy, air, apron, :standing)
