@@ -57,6 +57,7 @@ test "the quiet night ranks the pairs of the largest layout, and lists what's lo
     expect tab.texts(css("[data-outcome=lost] b"))
       == List.filled_by(48, at => Text("Point {51 + at}"))
     expect on_plan(tab, "blind") == ["99"] and tab.count(css(".ray")) == 50
+    expect tab.texts(css(".range"))[0] == "20,000 m"
 
     // Only the pairs that have desk 3 or desk 26 cover anything.
     tab.click("Compare the other pairs")

@@ -1,9 +1,11 @@
 // The mock-up that the scenes share.
+import calls { Seen }
 import test_tabs { BrowserTab, css }
 import server/scenarios { TestClient }
 import ../share/coverage { Sight, Sightline }
-import ./account { joined }
-import ./draft { desk_at, point_at, publish_draft }
+import ../share/layout
+import ./account { joined, signed_in }
+import ./draft { desk_at, drafted, point_at, publish_draft }
 import ./people { invited }
 import ./reports
 import ./revisions { Survey }
@@ -17,6 +19,7 @@ pub const hold = 5
 pub const apron = 6
 pub const helipad = 7
 pub const fuel_farm = 8
+pub const supervisor = 9  // `revised_mock_up` adds this desk.
 
 // Publishes revision 1, and returns its lead.
 pub fn published_mock_up() -> TestClient {
@@ -77,6 +80,42 @@ pub fn tried_mock_up() -> (TestClient, TestClient) {
   report(bo, air, threshold, :seated)
   report(bo, ground, threshold, :seated)
   report(bo, air, hold, :standing)
+  (lead, ann)
+}
+
+// Follows `tried_mock_up` with revision 2, where no desk's or point's id matches its position, so a
+// screen that mixes those up, or that assumes revision 1, gives a wrong answer. Returns the lead and
+// Ann, whose view comes first. Then come Bo's and the lead's.
+//
+//               Ground                  Delivery   Supervisor
+//   Hold        hidden, seated, seated  seated     seated
+//   Apron       seated                  hidden     -
+//   Helipad     standing                -          seated
+//   Fuel farm   hidden                  hidden     hidden
+pub fn revised_mock_up() -> (TestClient, TestClient) {
+  (lead, ann) = tried_mock_up()
+  first = drafted(lead)
+  lead.send(Server.draft.remove_desk(Seen.of(first.desks[0])))
+  lead.send(Server.draft.remove_point(Seen.of(first.points[0])))
+  lead.send(Server.draft.add_desk(layout.DeskDetails { ..desk_at("Supervisor", 270), row: :back }))
+  publish_draft(lead, "No air desk")
+
+  views: [(Int, Int, Sight)] = [
+    (ground, hold, :hidden),
+    (delivery, hold, :seated),
+    (supervisor, hold, :seated),
+    (ground, apron, :seated),
+    (delivery, apron, :hidden),
+    (ground, helipad, :standing),
+    (supervisor, helipad, :seated),
+    (ground, fuel_farm, :hidden),
+    (delivery, fuel_farm, :hidden),
+    (supervisor, fuel_farm, :hidden),
+  ]
+
+  for (desk_id, point_id, sight) in views { report(ann, desk_id, point_id, sight, revision: 2) }
+  report(signed_in("bo"), ground, hold, :seated, revision: 2)
+  report(lead, ground, hold, :seated, revision: 2)
   (lead, ann)
 }
 

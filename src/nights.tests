@@ -7,8 +7,8 @@ import ./account { signed_in }
 import ./draft { drafted, publish_draft }
 import ./main { play }
 import ./mock_up {
-  air, apron, delivery, fuel_farm, ground, on_plan, published_mock_up, report, survey_of,
-  tried_mock_up,
+  air, apron, delivery, fuel_farm, ground, on_plan, published_mock_up, report, revised_mock_up,
+  supervisor, survey_of, tried_mock_up,
 }
 
 with scenarios
@@ -179,5 +179,130 @@ test "the plan puts each point at its bearing, with a line for each view that co
     tab.click("Staff Ground")
     tab.click("Staff Air")
     expect tab.texts(css(".plan-point text")) == ["2", "3", "1", "4", "5"]
+  })
+}
+
+// ## In a later revision
+
+test "each count and list on the night's screen is under the right name" with test_tabs {
+  play(() => {
+    tab = revised_mock_up().0.open_tab("/night")
+    expect tab.is_visible("No desk is ticked yet, so nothing is being watched.")
+    expect tab.texts(css(".tick .marker")) == ["A", "B", "C"]
+    tab.click("Staff Ground")
+    kinds: List<Text> = ["Seen seated", "Standing only", "Lost", "Never covered"]
+    expect tab.texts(css(".verdict dt")) == kinds and verdict(tab) == "1 1 1 1"
+    expect tab.count(css(".verdict dd.danger")) == 2
+    expect ["clear", "standing", "missing", "blind"].flat_map(
+      tone => tab.texts(css(".legend[data-tone={tone}]"))
+    ) == kinds
+    expect tab.texts(css("h2:has(+ [data-outcome]), [data-outcome] :is(.marker, b, small)")) == [
+      "Lost with this staffing",
+      "1",
+      "Hold",
+      "Seen seated from Delivery, Supervisor.",
+      "Not covered even with every desk staffed",
+      "4",
+      "Fuel farm",
+      "Hidden from every desk.",
+      "Someone has to stand",
+      "3",
+      "Helipad",
+      "Seen seated from Supervisor. Seen standing from Ground.",
+    ]
+  })
+}
+
+test "the night isn't called safe while a point is lost" with test_tabs {
+  play(() => {
+    (lead, ann) = revised_mock_up()
+    report(ann, supervisor, fuel_farm, :seated, revision: 2)
+    tab = lead.open_tab("/night")
+    tab.click("Staff Supervisor")
+    expect verdict(tab) == "3 0 1 0" and not tab.is_visible("Every point stays in view.")
+    tab.click("Staff Ground")
+    expect tab.is_visible("Every point stays in view.")
+  })
+}
+
+test "ticks, pairs and the switch are saved in the revision that's shown" with test_tabs {
+  play(() => {
+    (lead, _) = revised_mock_up()
+    tab = lead.open_tab("/night")
+    tab.click("Staff only Ground and Supervisor")
+    tab.click("Staff Delivery")
+    tab.click("Count seated views only")
+    expect tab.is_checked("Count seated views only")
+    expect survey_of(lead, 2).night
+      == Night { staffed: [ground, supervisor, delivery], standard: :seated_only }
+    tab.click("Count seated views only")
+    expect survey_of(lead, 2).night.standard == :may_stand and survey_of(lead, 1).night == Night {}
+
+    expect not tab.has_text(css("main"), "has been replaced")
+    tab.visit("/night?revision=1")
+    expect tab.has_text(css("main"), "Revision 1 has been replaced") and verdict(tab) == "0 0 4 1"
+  })
+}
+
+test "a tick that's overtaken by a new revision never shows in that one" with test_tabs {
+  play(() => {
+    (lead, _) = tried_mock_up()
+    tab = lead.open_tab("/night")
+    tab.set_network(:late_request(20s), only: "/_calls/nights/update")
+    tab.click("Staff Air")
+    publish_draft(lead)
+    wait(15s)
+    expect tab.is_visible("A quiet night in revision 2") and not tab.is_checked("Staff Air")
+    wait(30s)
+    expect survey_of(lead, 1).night == Night {} and survey_of(lead, 2).night == Night {}
+  })
+}
+
+test "a pair that needs more standing isn't called best, and only its own ticks staff it"
+    with test_tabs {
+  play(() => {
+    tab = revised_mock_up().0.open_tab("/night")
+    tab.click("Compare the other pairs")
+    expect tab.texts(ranking) == [
+      "Ground and Supervisor", "Best", "Covers 3 of 4, with 3 seated",
+      "Ground and Delivery", "Covers 3 of 4, with 2 seated",
+      "Delivery and Supervisor", "Covers 2 of 4, with 2 seated",
+    ]
+    expect tab.texts(css(".pairs .marker")).join("") == "ACABBC"
+    expect not tab.has_text(css(".pairs"), "equally good")
+
+    tab.click("Staff Ground")
+    tab.click("Staff Delivery")
+    expect tab.texts(css(".pairs li:has(.status) b")) == ["Ground and Delivery"]
+    tab.click("Staff Supervisor")
+    expect tab.count(css(".pairs .status")) == 0
+  })
+}
+
+test "a layout with one desk says why it has no pair" with test_tabs {
+  play(() => {
+    lead = published_mock_up()
+    for desk in drafted(lead).desks[1..] { lead.send(Server.draft.remove_desk(Seen.of(desk))) }
+    publish_draft(lead)
+    expect lead.open_tab("/night").is_visible("This layout has only one desk.")
+  })
+}
+
+test "the plan puts each desk at its bearing and in its row" with test_tabs {
+  play(() => {
+    tab = revised_mock_up().0.open_tab("/night")
+    tab.click("Staff Supervisor")
+    expect tab.texts(css(".lit text")) == ["C"]
+
+    // It's due west in the back row, and the rectangle's corner is 13 up and to the left of that.
+    expect coordinates(tab, ".lit text", ["x", "y"]) == [-24.0, 0.0]
+    expect coordinates(tab, ".lit rect", ["x", "y"]) == [-37.0, -13.0]
+
+    // The hold is 500 m east, which puts it on the second ring.
+    expect tab.texts(css(".range")) == ["1,000 m", "500 m", "100 m"]
+    expect coordinates(tab, ".scope circle:nth-of-type(2)", ["r"]) == [219.0]
+    tab.click("Staff Supervisor")
+    tab.click("Staff Ground")
+    expect coordinates(tab, "[data-tone=missing] circle", ["cx", "cy"]) == [219.0, 0.0]
   })
 }
