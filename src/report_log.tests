@@ -2,7 +2,7 @@ import calls { Edit }
 import test_tabs { css }
 import server/scenarios
 import ./main { play }
-import ./mock_up { air, apron, ground, hold, report, threshold, tried_mock_up }
+import ./mock_up { air, apron, ground, hold, report, revised_mock_up, threshold, tried_mock_up }
 import ./reports
 
 with scenarios
@@ -41,5 +41,26 @@ test "the notes under the grid are everyone's for a lead, and a controller's own
     expect ann.open_tab("/").texts(cells).join(", ") == anns_row
     expect lead.open_tab("/").texts(cells).join(", ")
       == "{anns_row}, Apron, Air, Standing only, The console, lee"
+  })
+}
+
+test "a cell's reports and the notes are those of the revision that's shown" with test_tabs {
+  play(() => {
+    (lead, ann) = revised_mock_up()
+    line = Sightline { revision: 2, desk_id: ground, point_id: hold }
+    _ = ann.send(Server.reports.set_note(line, Edit.of("", "A pillar")))
+    tab = lead.open_tab("/")
+    expect tab.texts(css(".notes tbody tr > *")).join(", ") == "Hold, Ground, Hidden, A pillar, ann"
+    tab.click("Hold from Ground: Hidden")
+    expect tab.texts(css("dialog :is(dt, dd)"))
+      == ["Seated", "2", "Standing only", "0", "Hidden", "1"]
+    expect tab.texts(css("dialog li b")).size == 3 and tab.texts(css("dialog li b"))[0] == "ann"
+    expect not tab.has_text(css("dialog"), "Only design leads")
+    tab.click("Close")
+
+    tab.click("Apron from Supervisor: Untested")
+    expect tab.is_visible("Nobody has reported on this view, so it doesn't count as coverage.")
+    tab.visit("/?revision=1")
+    expect tab.count(css(".notes")) == 0
   })
 }

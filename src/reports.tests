@@ -4,7 +4,7 @@ import server/scenarios { TestClient, kill, start }
 import ./account { joined }
 import ./draft { desk_at, drafted, publish_draft }
 import ./main { play }
-import ./mock_up { air, apron, ground, on_plan, published_mock_up, report }
+import ./mock_up { air, apron, ground, on_plan, published_mock_up, report, revised_mock_up }
 
 with scenarios
 
@@ -179,5 +179,45 @@ test "a quick correction stands, whatever the network does to the first tap" wit
     tab.click("Apron: Hidden")
     wait(45s)
     expect sights_by(ann, 1) == [:hidden] and answers(tab) == ["Hidden"]
+  })
+}
+
+test "each desk's screen shows its own revision's answers" with test_tabs {
+  play(() => {
+    tab = revised_mock_up().1.open_tab("/report")
+    expect tab.texts(css(".progress")) == [4, 3, 3].map(done => Text("You've reported {done} of 4"))
+    tab.click("Try Supervisor")
+    expect tab.is_visible("What can you see from Supervisor?")
+    expect not tab.has_text(css("main"), "has been replaced")
+    expect tab.texts(css(".points .marker")) == ["1", "2", "3", "4"]
+    expect answers(tab) == ["Seated", "Seated", "Hidden"] and tab.count(css(".ray")) == 2
+
+    tab.visit("/report/1/{ground}")
+    expect answers(tab) == ["Hidden", "Seated", "Seated", "Hidden"]
+    tab.visit("/report/2/{air}")
+    expect tab.texts(css("h1")) == ["That desk isn't in revision 2."]
+  })
+}
+
+test "a note can be edited, but not once its revision has been replaced" with test_tabs {
+  play(() => {
+    (lead, ann) = (published_mock_up(), joined("ann"))
+    report(ann, air, apron, :hidden)
+    _ = ann.send(Server.reports.set_note(air_to_apron, Edit.of("", "Glare")))
+    tab = ann.open_tab("/report/1/{air}")
+    tab.click("Note or withdraw Apron")
+    tab.click("Edit the note")
+    expect tab.value("Note") == "Glare"
+    tab.type("Note", "A mullion")
+    tab.click("Save")
+    expect tab.texts(css("q")) == ["A mullion"]
+
+    tab.click("Note or withdraw Apron")
+    tab.click("Edit the note")
+    tab.type("Note", "The stairs")
+    publish_draft(lead)
+    tab.click("Save")
+    expect tab.has_text(css("main"), "Revision 2 has replaced this layout, so that wasn't saved.")
+    expect ann.send(Server.reports.mine(1))[0].note == "A mullion" and sights_by(ann, 2).is_empty()
   })
 }

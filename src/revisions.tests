@@ -7,7 +7,8 @@ import ./access { try_to_publish }
 import ./draft { desk_at, drafted, publish_draft }
 import ./main { play }
 import ./mock_up {
-  air, apron, fuel_farm, ground, published_mock_up, report, survey_of, tried_mock_up,
+  air, apron, fuel_farm, ground, published_mock_up, report, revised_mock_up, survey_of,
+  tried_mock_up,
 }
 import ./people { invited }
 import ./report_log
@@ -209,5 +210,68 @@ test "the grid downloads as a spreadsheet" with test_tabs {
       "Helipad,Untested,Hidden,Standing only",
       "Fuel farm,Hidden,Untested,Untested",
     ]
+  })
+}
+
+test "a spreadsheet won't run a name as a formula, or turn it into a number" with test_tabs {
+  play(() => {
+    lead = published_mock_up()
+    lead.send(Server.draft.add_desk(desk_at("=1+1", 0)))
+    lead.send(Server.draft.add_desk(desk_at("09", 0)))
+    publish_draft(lead)
+    tab = lead.open_tab("/")
+    tab.click("Download")
+    expect tab.downloads()[0].name == "coverage-revision-2.csv"
+    expect tab.downloads()[0].text().lines()[0] == `"Point","Air","Ground","Delivery","'=1+1","'09"`
+  })
+}
+
+// ## In a later revision
+
+test "the grid names its revision, and labels and colors each figure and cell" with test_tabs {
+  play(() => {
+    tab = revised_mock_up().1.open_tab("/")
+    expect tab.texts(css("hgroup > *")) == ["Coverage in revision 2", "No air desk"]
+    expect tab.is_visible("Report from a desk") and not tab.has_text(css("main"), "replaced")
+    expect tab.texts(css(".stats dt"))
+      == ["Points covered", "Covered seated", "Views tested", "Disagreements"]
+    expect tab.texts(totals) == ["3 of 4", "3 of 4", "10 of 12", "1"]
+    expect tab.texts(css(".coverage-grid .marker")).join("") == "ABC1234"
+    expect tab.texts(css(".cell small"))[0] == "1 of 3 reports"
+    for (color, label, count) in [
+      ("seated", "Seated", 4),
+      ("standing", "Standing only", 1),
+      ("blocked", "Hidden", 5),
+      ("untested", "Untested", 2),
+    ] {
+      expect tab.texts(css(".cell.{color} b")) == List.filled(count, Text(label))
+    }
+
+    tab.click("Revisions")
+    expect tab.texts(css(".revision small")).all(byline => byline.starts_with("lee, "))
+    tab.click("Revision 1")
+    expect tab.is_visible("Coverage in revision 1") and not tab.is_visible("Report from a desk")
+  })
+}
+
+test "a cell that's open closes when a new revision takes the grid's place" with test_tabs {
+  play(() => {
+    (lead, ann) = tried_mock_up()
+    tab = ann.open_tab("/")
+    tab.click("Apron from Air: Hidden")
+    publish_draft(lead)
+    wait(15s)
+    expect tab.count(css("dialog")) == 0 and tab.is_visible("Apron from Air: Untested")
+  })
+}
+
+test "the first revision can still be reached when the history runs over a page" with test_tabs {
+  play(() => {
+    lead = published_mock_up()
+    for _ in 2..=26 { publish_draft(lead) }
+    tab = lead.open_tab("/revisions")
+    expect not tab.is_visible("Revision 1")
+    tab.click("Next page")
+    expect tab.is_visible("Revision 1")
   })
 }
