@@ -3,6 +3,7 @@ import test_tabs { BrowserTab, css }
 import server/scenarios { TestClient }
 import ./account { signed_in }
 import ./main { play }
+import ./mock_up { survey_of }
 import ./people { invited }
 import ./revisions
 
@@ -60,6 +61,12 @@ test "two desks can't share a name, however it's typed, and nor can two points" 
     renaming = Server.draft.update_desk(ground.id, Edit.of(ground.details, desk_at("Air", 90)))
     expect lead.send(renaming) fails e and e.message == "Another desk has that name."
     expect drafted(lead).desks.map(desk => desk.details.name) == ["Air", "Ground"]
+
+    lead.send(Server.draft.add_point(point_at("Helipad", 0, 50)))
+    helipad = drafted(lead).points[1]
+    change = Edit.of(helipad.details, point_at("APRON", 0, 50))
+    expect lead.send(Server.draft.update_point(helipad.id, change)) fails e
+      and e.message == "Another point has that name."
   })
 }
 
@@ -226,5 +233,45 @@ test "the draft lists its changes, which can be discarded by a lead who has seen
     tab.click("Discard changes")
     tab.click("Discard")
     expect drafted(lead) == unchanged.layout
+  })
+}
+
+test "a lead edits the row that they chose, and loses nothing by canceling" with test_tabs {
+  set_time_limit(2m)
+  play(() => {
+    lead = with_small_draft()
+    publish_draft(lead)
+    lead.send(Server.draft.add_desk(desk_at("Ground", 90)))
+    lead.send(Server.draft.add_point(point_at("Helipad", 90, 400)))
+    tab = invited("lee", :lead).0.open_tab("/")
+    tab.click("Draft")
+    fill_in(tab, "Edit Ground", [("Bearing", "100")])
+    fill_in(tab, "Edit Helipad", [("Bearing", "110")])
+    for button in ["Remove Ground", "Discard changes"] {
+      tab.click(button)
+      tab.click("Cancel")
+    }
+
+    tab.click("Publish…")
+    expect tab.has_text(css("dialog"), "Revision 1 will close and keep its reports")
+    tab.type("Summary (optional)", "A second desk")
+    tab.click("Publish")
+    published = survey_of(lead, 2)
+    expect published.heading.summary == "A second desk"
+    expect published.grid.desks.map(desk => desk.details)
+      == [desk_at("Air", 0), desk_at("Ground", 100)]
+    expect published.grid.rows.map(row => row.point.details)
+      == [point_at("Apron", 180, 200), point_at("Helipad", 110, 400)]
+  })
+}
+
+test "a first draft with only a desk can't be published, and has no changes to discard"
+    with test_tabs {
+  set_time_limit(2m)
+  play(() => {
+    lead = signed_in("admin")
+    lead.send(Server.draft.add_desk(desk_at("Air", 0)))
+    tab = lead.open_tab("/draft")
+    expect tab.is_disabled("Publish…") and not tab.is_visible("Discard changes")
   })
 }

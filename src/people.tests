@@ -1,4 +1,4 @@
-import test_tabs { open_tab }
+import test_tabs { css, open_tab }
 import server/scenarios { TestClient, anonymous, checkpoint }
 import ./account { mailed_code, signed_in }
 import ./main { play }
@@ -59,5 +59,30 @@ test "an admin can disable another, even the first, but not themselves" with sce
     ann.send(Server.people.set_disabled(id_of(ann, "admin"), true))
     expect first.send(Server.people.list()) fails e and e.kind is :signed_out
     expect ann.send(Server.people.set_disabled(ann_id, true)) fails e and e.kind is :forbidden
+  })
+}
+
+test "a lead is offered only what they may do, and can undo a disabling or an invitation"
+    with scenarios, test_tabs {
+  play(() => {
+    ((lead, _), _) = (invited("lee", :lead), invited("ann"))
+    tab = lead.open_tab("/people")
+    expect not tab.is_visible("Manage admin@example.com")
+    tab.click("Invite someone")
+    expect tab.texts(css("dialog option")) == ["Controller"]
+    tab.type("Their name", "bo")
+    tab.type("Their email", "bo@example.com")
+    tab.click("Invite")
+
+    tab.click("Manage ann@example.com")
+    expect not tab.is_visible("Make design lead")
+    tab.click("Disable")
+    expect tab.texts(css("tbody .badge")) == ["Disabled", "Invited"]
+    tab.click("Manage ann@example.com")
+    tab.click("Enable")
+    tab.click("Manage bo@example.com")
+    tab.click("Withdraw the invitation")
+    expect tab.count(css("tbody .badge")) == 0
+    expect signed_in("ann").send(Server.account.me()).name == "ann"
   })
 }
