@@ -23,27 +23,51 @@ Sign in at http://127.0.0.1:8081, publish a layout under Draft, and invite contr
 
 ## What's proved
 
+The proofs take Stet's word for its store, for who is signed in, and for which names differ only in their capitals.
+
 For every change that the server can make, in src/state.stet:
 
 - A published layout never changes. Only a lead edits the draft or publishes, and each revision takes the next number.
+- No change takes the draft or a published layout over 26 desks or 99 points, gives two of its desks or points the same id, or gives two desks or two points the same name.
 - Only the current revision's reports change, each by its own author, and each is about a desk and a point of that revision.
-- Only a lead changes a quiet night, only in the current revision, and only with that revision's desks.
+- Only a lead changes a quiet night, only in the current revision, and only with that revision's desks, each listed once.
 
-For every input to the functions that decide:
+From a tap to the quiet night, for every input:
 
-- A report passes the server's check exactly when it names the current revision, and one of its desks and points. That an open screen keeps naming its own revision, and that the report is saved under the one that it names, are only tested.
-- The worst of a cell's reports decides it, and a cell with none never counts as coverage. Gathering each cell's reports is only tested.
-- A point is lost exactly when an empty desk covers it and no staffed one does. It's only called in view if it has been seen from a staffed desk from which nobody found it hidden.
-- Each pair's count of covered points is right, and no pair covers more than the one that's ranked first. How ties are settled is only tested.
+- A report is taken exactly when it names the current revision, and one of its desks and points. Its view is saved under that revision, desk and point, and no other report changes. That an open screen keeps naming its own revision is only tested.
+- A note or a withdrawal touches only the report that it names, and a note never changes the view. That a valid one is taken is only tested.
+- The grid that the server sends has the revision's desks and points, in order. Each cell counts every report for that revision, desk and point once, and no others.
+- The worst of a cell's reports decides it, and a cell with none never counts as coverage.
+- A point is called seen seated exactly when a staffed desk's worst view of it is seated, and standing only when staffed desks cover it but none does so seated. It's lost exactly when an empty desk covers it and no staffed one does.
+- So a point is only called in view if a staffed desk has a saved report of it in that revision, and none that says hidden. Staffing one more desk never makes a point worse off.
+- Each pair of desks is ranked once, by the points that it covers, then by those that it covers seated, and then in the layout's order. Both counts are right, and are what staffing that pair would give.
+- A tick or an untick changes only its own desk. Saving the night, sending it, and carrying it over to a new revision are only tested.
+
+What's kept from a controller:
+
+- The draft makes no difference to what the five queries in src/privacy.stet send or refuse, which are all that a controller has about the tower. That a mutation's reply doesn't give it away, and that the draft's own calls refuse a controller, are only tested.
+- The reports behind a cell, and the notes under the grid, include only a controller's own. That a lead gets them all is only tested.
 - The function that opens a report gives it only to its author or a lead. The compiler checks that the only other code that can look inside one is the function that counts a cell's views.
+
+## What's checked as it runs
+
+- Only a lead can set someone else's name. Each change is checked for that.
+- A layout has at least one desk and one point, and each name, note, bearing and distance is within its limits.
+- A release won't start on saved layouts that break the limits on desks, points, ids and names. Reports and nights that another release saved aren't checked, though a desk that's listed twice in a night is read once.
 
 ## What's only tested
 
-Everything that the page shows, including the grid, the figures, the plan and the spreadsheet. Also that visitors and people who have left get nothing, that no reply tells a controller what's in the draft or who reported what, and what happens with stale screens, simultaneous changes, lost replies, crashes and restarts. In a small team, a controller may still guess who reported a view by watching the counts.
+- Everything that the page shows, including the grid, the plan, the spreadsheet, and which pairs are marked as equally good. The largest layout is taken through each of the tower's screens.
+- The figures above the grid, the list of revisions, and the answers that a desk's screen is sent. src/model.tests compares the server with a plain model on generated actions.
+- That visitors and people who have left get nothing, and that a disabled person's reports still count.
+- That no other reply tells a controller who reported what. In a small team, they may still guess by watching the counts.
+- What happens with stale screens, simultaneous changes, lost replies, crashes and restarts.
+
+No test looks at the icons, the style sheets, or the names that appear when a pointer rests on the plan.
 
 ## Reading the code
 
-Start with share/coverage.stet and share/staffing.stet, which the server and the page both use. In src/, state.stet has the saved data and its rules, access.stet says who may see what, and the other files export what the screens in site/src/ call. src/mock_up.tests has the small tower that the tests share.
+Start with share/coverage.stet and share/staffing.stet, which the server and the page both use. In src/, state.stet has the saved data and its rules, access.stet says who may see what, and the other files export what the screens in site/src/ call. report_specs.stet and well_formed.stet define the words that the claims use. src/mock_up.tests has the small tower that the tests share, in two revisions.
 
 The page uses Stet's look, data tables, sortable lists, zoomable pictures, dialogs, menus, toasts and icons. It leaves out the data table's cell cursor, since nobody edits the grid; tabs, since each screen has its own address; and tooltips, since a controller's phone has no pointer to hover.
 
