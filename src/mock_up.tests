@@ -84,8 +84,8 @@ pub fn tried_mock_up() -> (TestClient, TestClient) {
 }
 
 // Follows `tried_mock_up` with revision 2, where no desk's or point's id matches its position, so a
-// screen that mixes those up, or that assumes revision 1, gives a wrong answer. Returns the lead and
-// Ann, whose view comes first. Then come Bo's and the lead's.
+// screen that mixes those up, or that assumes revision 1, gives a wrong answer. Returns the lead
+// and Ann, whose view comes first. Then come Bo's and the lead's.
 //
 //               Ground                  Delivery   Supervisor
 //   Hold        hidden, seated, seated  seated     seated

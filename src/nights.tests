@@ -1,6 +1,6 @@
 import calls { Seen }
 import tasks
-import test_tabs { BrowserTab, css, wait }
+import test_tabs { BrowserTab, becomes_true, css, wait }
 import server/scenarios { kill, start }
 import ../share/night { Night }
 import ./account { signed_in }
@@ -248,11 +248,11 @@ test "a tick that's overtaken by a new revision never shows in that one" with te
   play(() => {
     (lead, _) = tried_mock_up()
     tab = lead.open_tab("/night")
-    tab.set_network(:late_request(20s), only: "/_calls/nights/update")
+    tab.set_network(each(:late_request(20s), :lost_request(4)), only: "/_calls/nights/update")
     tab.click("Staff Air")
     publish_draft(lead)
-    wait(15s)
-    expect tab.is_visible("A quiet night in revision 2") and not tab.is_checked("Staff Air")
+    expect becomes_true(15s, () => tab.is_visible("A quiet night in revision 2"))
+    expect not tab.is_checked("Staff Air")
     wait(30s)
     expect survey_of(lead, 1).night == Night {} and survey_of(lead, 2).night == Night {}
   })
