@@ -36,13 +36,13 @@ pub view Shell(children: view()) in Frame {
         <Icon name={icons.tower_control}/><span>"What the Tower Can See"</span>
       </a>
       <nav>
-        <NavLink section=""><Icon name={icons.grid_3x3}/>"Coverage"</NavLink>
-        <NavLink section="report"><Icon name={icons.binoculars}/>"Try a desk"</NavLink>
-        <NavLink section="night"><Icon name={icons.moon}/>"Quiet night"</NavLink>
-        <NavLink section="revisions"><Icon name={icons.history}/>"Revisions"</NavLink>
+        <NavLink href="/"><Icon name={icons.grid_3x3}/>"Coverage"</NavLink>
+        <NavLink href="/report"><Icon name={icons.binoculars}/>"Try a desk"</NavLink>
+        <NavLink href="/night"><Icon name={icons.moon}/>"Quiet night"</NavLink>
+        <NavLink href="/revisions"><Icon name={icons.history}/>"Revisions"</NavLink>
         if @me.is_lead {
-          <NavLink section="draft"><Icon name={icons.pencil_ruler}/>"Draft"</NavLink>
-          <NavLink section="people"><Icon name={icons.users}/>"People"</NavLink>
+          <NavLink href="/draft"><Icon name={icons.pencil_ruler}/>"Draft"</NavLink>
+          <NavLink href="/people"><Icon name={icons.users}/>"People"</NavLink>
         }
       </nav>
       <div class="row">
@@ -58,11 +58,11 @@ pub view Shell(children: view()) in Frame {
   <toasts.ToastList/>
 }
 
-// `section` is the first part of the path of each screen that the link stands for.
-view NavLink(section: Str, children: view()) {
-  <a href="/{section}" aria-current={if (router.segments().first() else "") == section { "page" }}>
-    children()
-  </a>
+// A link stands for each screen whose path has the same first part as its own.
+view NavLink(href: Href, children: view()) {
+  live section = router.segments().first() else ""
+
+  <a href={href} aria-current={if "{href}" == "/{@section}" { "page" }}>children()</a>
 }
 
 // An input and its label. If what's typed is refused, Stet puts the reason after the label, inside
