@@ -205,6 +205,32 @@ test "Publish is stopped once if another lead has just changed the draft" with t
   })
 }
 
+// Presses Publish for as long as it's offered, as someone would who is told to try again.
+fn insist_on_publishing(tab: BrowserTab) {
+  for _ in 0..3 {
+    if tab.address() == "/draft" and tab.is_enabled("Publish") { tab.click("Publish") }
+    test_tabs.wait(5s)
+  }
+}
+
+test "a dialog for a revision that another lead has published can't publish the next one"
+    with test_tabs {
+  set_time_limit(2m)
+  play(() => {
+    lead = with_small_draft()
+    tab = invited("lee", :lead).0.open_tab("/draft")
+    tab.click("Publish…")
+    tab.type("Summary (optional)", "First try")
+    publish_draft(lead)
+    test_tabs.wait(15s)
+    insist_on_publishing(tab)
+    expect lead.send(Server.revisions.history()).size == 1
+    expect tab.texts(css("dialog h2")) == ["Publish revision 1?"]
+    expect tab.is_visible("Revision 1 has now been published.")
+    expect tab.value("Summary (optional)") == "First try"
+  })
+}
+
 test "a controller isn't offered the draft, and can't open it" with test_tabs {
   set_time_limit(2m)
   play(() => {
