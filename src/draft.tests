@@ -231,6 +231,34 @@ test "a dialog for a revision that another lead has published can't publish the 
   })
 }
 
+// What happens between a lead's opening the dialog and their press reaching the server.
+type Meanwhile = nothing | edited | published | published_and_edited
+
+test "a Publish dialog ends in just the revision that it was opened for, whatever others do"
+    with test_tabs {
+  set_time_limit(5m)
+  play(() => {
+    other = with_small_draft()
+    publish_draft(other)
+    tab = invited("lee", :lead).0.open_tab("/draft")
+    tab.click("Publish…")
+    meanwhile = each(Meanwhile.all)
+    if each(false, true) {
+      tab.set_network(:late_request(1s))
+      tab.click("Publish")
+    }
+
+    if meanwhile is :published | :published_and_edited { publish_draft(other) }
+    if meanwhile is :edited | :published_and_edited {
+      other.send(Server.draft.add_desk(desk_at("Ground", 90)))
+    }
+
+    test_tabs.wait(15s)
+    insist_on_publishing(tab)
+    expect other.send(Server.revisions.history()).size == 2
+  })
+}
+
 test "a controller isn't offered the draft, and can't open it" with test_tabs {
   set_time_limit(2m)
   play(() => {
