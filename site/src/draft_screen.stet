@@ -76,6 +76,11 @@ view UnpublishedChanges(changes: [Text], on.discard) {
 }
 
 view PublishDialog(proposal: Proposal, seen: calls.Seen<Proposal>, on.close) {
+  // This stays as it was when the dialog opened. If it followed the draft once another lead had
+  // published, the next press would publish a copy, and close their revision for good.
+  var number = proposal.number
+  live is_published = proposal.number != @number
+
   <Dialog aria-label="Publish the draft" on.close={on.close()}>
     <form
       on.submit={
@@ -84,16 +89,19 @@ view PublishDialog(proposal: Proposal, seen: calls.Seen<Proposal>, on.close) {
         router.push("/")
       }
     >
-      <h2>"Publish revision {proposal.number}?"</h2>
+      <h2>"Publish revision {@number}?"</h2>
       <p>
         "A published layout can't be edited."
-        if proposal.number > 1 {
-          " Revision {proposal.number - 1} will close and keep its reports, and every view in the new one starts untested."
+        if @number > 1 {
+          " Revision {@number - 1} will close and keep its reports, and every view in the new one starts untested."
         }
       </p>
       <Field label="Summary (optional)" name="summary" placeholder="Ground desk raised by 30 cm"/>
+      if @is_published {
+        <p class="alert" role="status">"Revision {@number} has now been published."</p>
+      }
       <footer>
-        <button class="primary">"Publish"</button>
+        <button class="primary" disabled={@is_published}>"Publish"</button>
         <button type="button" on.click={on.close()}>"Cancel"</button>
       </footer>
     </form>
