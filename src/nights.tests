@@ -4,7 +4,7 @@ import test_tabs { BrowserTab, becomes_true, css, wait }
 import server/scenarios { kill, start }
 import ../share/night { Night }
 import ./account { signed_in }
-import ./draft { drafted, publish_draft }
+import ./draft { desk_at, drafted, publish_draft }
 import ./main { play }
 import ./mock_up {
   air, apron, delivery, fuel_farm, ground, on_plan, published_mock_up, report, revised_mock_up,
@@ -304,5 +304,16 @@ test "the plan puts each desk at its bearing and in its row" with test_tabs {
     tab.click("Staff Supervisor")
     tab.click("Staff Ground")
     expect coordinates(tab, "[data-tone=missing] circle", ["cx", "cy"]) == [219.0, 0.0]
+  })
+}
+
+test "a staffed desk is drawn over an empty one that stands beside it" with test_tabs {
+  play(() => {
+    lead = published_mock_up()
+    lead.send(Server.draft.add_desk(desk_at("Coordinator", 92)))
+    publish_draft(lead)
+    tab = lead.open_tab("/night")
+    tab.click("Staff Ground")
+    expect tab.texts(css(".lit text")) == ["B"] and tab.texts(css(".plan-desk text")).last() == "B"
   })
 }
