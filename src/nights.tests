@@ -317,3 +317,21 @@ test "a staffed desk is drawn over an empty one that stands beside it" with test
     expect tab.texts(css(".lit text")) == ["B"] and tab.texts(css(".plan-desk text")).last() == "B"
   })
 }
+
+// Markers that are close overlap, and the later one covers the earlier.
+test "with any staffing, the plan draws staffed desks and points that are out of view on top"
+    with test_tabs {
+  play(() => {
+    tab = tried_mock_up().0.open_tab("/night")
+    out_of_view = ":is([data-tone=missing], [data-tone=blind])"
+
+    // Each tick or untick gives a staffing that hasn't been tried yet.
+    for desk in ["Air", "Ground", "Air", "Delivery", "Air", "Ground", "Air"] {
+      tab.click("Staff {desk}")
+      expect tab.texts(css(".plan-desk text")).sorted() == ["A", "B", "C"]
+      expect tab.texts(css(".lit text")) == tab.texts(css(".tick:has(:checked) .marker"))
+      expect tab.count(css(".plan-desk.lit ~ .plan-desk:not(.lit)")) == 0
+      expect tab.count(css(".plan-point{out_of_view} ~ .plan-point:not({out_of_view})")) == 0
+    }
+  })
+}
