@@ -22,6 +22,7 @@ pub view AirfieldPlan(
   children: view(),
 ) {
   live range = range_for(layout.points)
+  live point_tones = List.filled_by(layout.points.size, position => tones.get(position) else :plain)
 
   <figure class="dark">
     <Zoomable label="Plan of the airfield">
@@ -38,7 +39,8 @@ pub view AirfieldPlan(
             y2={end.y}
           />
         }
-        for position, desk in layout.desks {
+        for position in drawing_order(layout.desks.map(desk => Int(lit.has(desk.id)))) {
+          desk = layout.desks[position]
           at = desk_spot(desk.details)
           <g class="plan-desk" class.lit={lit.has(desk.id)}>
             <rect x={at.x - 13.0} y={at.y - 13.0} width="26" height="26" rx="6">
@@ -47,10 +49,10 @@ pub view AirfieldPlan(
             <text x={at.x} y={at.y}>{desk_letter(position)}</text>
           </g>
         }
-        for position in drawing_order(layout.points.size, tones) {
+        for position in drawing_order(@point_tones.map(tone => Int(tone))) {
           point = layout.points[position]
           at = point_spot(point.details, @range)
-          <g class="plan-point" data-tone={tone_at(tones, position).name}>
+          <g class="plan-point" data-tone={@point_tones[position].name}>
             <circle cx={at.x} cy={at.y} r="14"><title>{point.details.name}</title></circle>
             <text x={at.x} y={at.y}>"{position + 1}"</text>
           </g>
@@ -61,13 +63,12 @@ pub view AirfieldPlan(
   </figure>
 }
 
-fn tone_at(tones: [Tone], position: Int) -> Tone { tones.get(position) else :plain }
-
-// The points that are out of view go on top, so that a close neighbor can't cover one up.
-fn drawing_order(count: Size, tones: [Tone]) -> List<Int> {
+// Returns the markers' positions, with the most important last, so that a close neighbor can't
+// cover up a desk that stands out or a point that's out of view.
+fn drawing_order(importance: [Int]) -> List<Int> {
   List
-    .filled_by(count, position => Int(position))
-    .sorted_by(position => Int(tone_at(tones, position)))
+    .filled_by(importance.size, position => Int(position))
+    .sorted_by(position => importance[position])
 }
 
 // One entry in a plan's caption.
