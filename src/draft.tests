@@ -70,6 +70,17 @@ test "two desks can't share a name, however it's typed, and nor can two points" 
   })
 }
 
+test "a name isn't made new by a second space, and can't be invisible" {
+  play(() => {
+    lead = with_small_draft()
+    lead.send(Server.draft.add_point(point_at("Runway 27", 270, 900)))
+    expect lead.send(Server.draft.add_point(point_at("Runway  27", 90, 900))) fails e
+      and e.message == "Another point has that name."
+    expect lead.send(Server.draft.add_desk(desk_at("\u{200e}", 90))) fails e
+      and e.message == "Enter a name."
+  })
+}
+
 test "a layout has room for 26 desks and 99 points" {
   play(() => {
     lead = with_small_draft()
