@@ -81,6 +81,53 @@ test "a name isn't made new by a second space, and can't be invisible" {
   })
 }
 
+// What can come between two words, and still look like one space if there's a space among it.
+table Filler  | text: Str {
+  space       | " "
+  no_break    | "\u{a0}"
+  tab         | "\t"
+  new_line    | "\n"
+  zero_width  | "\u{200b}"
+  direction   | "\u{200e}"
+  soft_hyphen | "\u{ad}"
+}
+
+type Fillers = List<Filler> where it.size <= 4
+
+fn spell(fillers: [Filler]) -> Text { fillers.map(filler => filler.text).join("") }
+
+// Tries the name in each call that takes one, and returns how many of them refused it as taken.
+fn times_taken(lead: TestClient, name: layout.Name) -> Int {
+  (desk, point) = (copy drafted(lead).desks[0], copy drafted(lead).points[0])
+  [
+    lead.post_call(Server.draft.add_desk(desk_at(name, 0))),
+    lead.post_call(Server.draft.add_point(point_at(name, 0, 1))),
+    lead.post_call(Server.draft.update_desk(desk.id, Edit.of(desk.details, desk_at(name, 0)))),
+    lead.post_call(
+      Server.draft.update_point(point.id, Edit.of(point.details, point_at(name, 0, 1)))
+    ),
+  ].count(reply => reply.contains("has that name."))
+}
+
+test "no call takes a name that reads as another does, but one that reads differently is taken" (
+  before: Fillers,
+  between: Fillers,
+  after: Fillers,
+) {
+  set_time_limit(2m)
+  play(() => {
+    lead = with_small_draft()
+    lead.send(Server.draft.add_desk(desk_at("North 2", 0)))
+    lead.send(Server.draft.add_point(point_at("North 2", 0, 1)))
+    (start, end) = ("{spell(before)}NORTH{spell(between)} ", spell(after))
+    expect times_taken(lead, "{start}2{end}") == 4
+
+    other: layout.Name = "{start}3{end}"
+    lead.send(Server.draft.add_desk(desk_at(other, 0)))
+    expect drafted(lead).desks.map(desk => desk.details.name) == ["Air", "North 2", other]
+  })
+}
+
 test "a layout has room for 26 desks and 99 points" {
   play(() => {
     lead = with_small_draft()
