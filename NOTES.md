@@ -40,6 +40,7 @@ Coverage:
 ## Other rules
 
 - The leads share one draft. Editing it changes nothing for controllers until it's published.
+- A desk or a point can't be given a name that differs from another's only in its spacing or in invisible characters, or one that's all invisible. A name is saved as it was typed.
 - A report can have a note of up to 200 characters, which stays when its view is corrected, and goes when it's withdrawn.
 - Of two pairs that cover as many points, the better is the one that covers more of them seated. Pairs that still tie are shown as equally good, in the layout's order.
 - Staffing a pair takes two different desks, and unticks the others.

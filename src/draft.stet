@@ -6,6 +6,7 @@ import server/backend { Staff, Tx }
 import ../share/changes { changes_between }
 import ../share/layout { Desk, DeskDetails, Layout, Point, PointDetails, max_desks, max_points }
 import ./state { Revision, State, Summary }
+import ./well_formed { all_differ }
 
 // `number` is the one that the draft would be published under.
 pub data Proposal { number: Int, layout: Layout }
@@ -64,7 +65,7 @@ export mutation add_desk(_: Staff, edit db: State, details: DeskDetails) {
 
   id = new_id(edit db)
   db.draft.desks.push(Desk { id, details })
-  check_names_differ(db.draft.desks.map(desk => desk.details.name), "desk")
+  check_name(details.name, db.draft.desks.map(desk => desk.details.name), "desk")
 }
 
 export mutation update_desk(
@@ -77,7 +78,7 @@ export mutation update_desk(
     else fail calls.not_found("That desk has been removed from the draft.")
   details = change.over(db.draft.desks[at].details)
   db.draft.desks[at].details = details
-  check_names_differ(db.draft.desks.map(desk => desk.details.name), "desk")
+  check_name(details.name, db.draft.desks.map(desk => desk.details.name), "desk")
   details
 }
 
@@ -100,7 +101,7 @@ export mutation add_point(_: Staff, edit db: State, details: PointDetails) {
 
   id = new_id(edit db)
   db.draft.points.push(Point { id, details })
-  check_names_differ(db.draft.points.map(point => point.details.name), "point")
+  check_name(details.name, db.draft.points.map(point => point.details.name), "point")
 }
 
 export mutation update_point(
@@ -113,7 +114,7 @@ export mutation update_point(
     else fail calls.not_found("That point has been removed from the draft.")
   details = change.over(db.draft.points[at].details)
   db.draft.points[at].details = details
-  check_names_differ(db.draft.points.map(point => point.details.name), "point")
+  check_name(details.name, db.draft.points.map(point => point.details.name), "point")
   details
 }
 
@@ -135,9 +136,25 @@ fn new_id(edit db: State) -> Int {
   db.last_id
 }
 
-// This is called after an edit, which the failure then undoes.
-fn check_names_differ(names: [layout.Name], noun: Str) {
-  if Set.of(names.map(name => unicode.name_key(name))).size < names.size {
+// This is called after an edit, which the failure then undoes. So `name` is one of `names`.
+fn check_name(name: Str, names: [layout.Name], noun: Str) {
+  reading = as_it_reads(name)
+  if reading.is_empty() { fail calls.invalid("Enter a name.", field: "name") }
+
+  // Every saved layout is held to the first test. Only this name has to pass the second, since an
+  // earlier release could save two that read alike.
+  if not all_differ(names.map(other => unicode.name_key(other)))
+      or names.count(other => as_it_reads(other) == reading) > 1 {
     fail calls.invalid("Another {noun} has that name.", field: "name")
   }
+}
+
+// A browser shows a run of spaces as one, and some characters not at all.
+fn as_it_reads(name: Str) -> Text {
+  var visible = ""
+  for character in name.chars {
+    if not unicode.is_default_ignorable(character) { visible.push_char(character) }
+  }
+
+  unicode.name_key(unicode.words(visible).join(" "))
 }
