@@ -1,8 +1,10 @@
 import calls { Edit }
-import test_tabs { css }
+import test_tabs { css, wait }
 import server/scenarios
 import ./main { play }
-import ./mock_up { air, apron, ground, hold, report, revised_mock_up, threshold, tried_mock_up }
+import ./mock_up {
+  air, apron, delivery, ground, helipad, hold, report, revised_mock_up, threshold, tried_mock_up,
+}
 import ./reports
 
 with scenarios
@@ -62,5 +64,19 @@ test "a cell's reports and the notes are those of the revision that's shown" wit
     expect tab.is_visible("Nobody has reported on this view, so it doesn't count as coverage.")
     tab.visit("/?revision=1")
     expect tab.count(css(".notes")) == 0
+  })
+}
+
+const search = css(".notes input[type=search]")
+
+test "a search of the notes finds a view by the words that are shown for it" with test_tabs {
+  play(() => {
+    (lead, ann) = tried_mock_up()
+    line = Sightline { revision: 1, desk_id: delivery, point_id: helipad }
+    _ = ann.send(Server.reports.set_note(line, Edit.of("", "Just over the sill")))
+    tab = lead.open_tab("/")
+    tab.type(search, "Standing only")
+    wait(1s)
+    expect tab.texts(css(".notes tbody .badge")) == ["Standing only"]
   })
 }
