@@ -62,7 +62,9 @@ pub view Shell(children: view()) in Frame {
 view NavLink(href: Href, children: view()) {
   live section = router.segments().first() else ""
 
-  <a href={href} aria-current={if "{href}" == "/{@section}" { "page" }}>children()</a>
+  <a href={href} aria-current={if "{href}" == "/{@section}" { "page" }}>
+    children()
+  </a>
 }
 
 // An input and its label. If what's typed is refused, Stet puts the reason after the label, inside
