@@ -1,6 +1,6 @@
 // The mock-up that the scenes share.
 import calls { Seen }
-import test_tabs { BrowserTab, css }
+import test_tabs { BrowserTab, css, wait }
 import server/scenarios { TestClient }
 import ../share/coverage { Sight, Sightline }
 import ../share/layout
@@ -126,4 +126,13 @@ pub fn survey_of(reader: TestClient, revision: Int) -> Survey {
 // Returns the numbers of the points that have this color on the plan of the airfield.
 pub fn on_plan(tab: BrowserTab, tone: Str) -> List<Text> {
   tab.texts(css(".plan-point[data-tone={tone}] text"))
+}
+
+// A table searches its rows' fields, which may not be what its cells draw.
+pub fn expect_search_finds_each(tab: BrowserTab, cells: Str) {
+  for shown in tab.texts(css(cells)) {
+    tab.type(css("input[type=search]"), shown)
+    wait(1s)
+    expect tab.texts(css(cells)).has(shown)
+  }
 }

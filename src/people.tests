@@ -2,6 +2,7 @@ import test_tabs { css, open_tab }
 import server/scenarios { TestClient, anonymous, checkpoint }
 import ./account { mailed_code, signed_in }
 import ./main { play }
+import ./mock_up { expect_search_finds_each }
 import ./people
 import ./reset
 import ./roles { Role }
@@ -84,5 +85,16 @@ test "a lead is offered only what they may do, and can undo a disabling or an in
     tab.click("Withdraw the invitation")
     expect tab.count(css("tbody .badge")) == 0
     expect signed_in("ann").send(Server.account.me()).name == "ann"
+  })
+}
+
+test "each address and role is found by a search for what the list shows"
+    with scenarios, test_tabs {
+  play(() => {
+    ((lead, _), _) = (invited("lee", :lead), invited("ann"))
+    tab = lead.open_tab("/people")
+    cells = "tbody tr > :is(:nth-child(2), :nth-child(3))"
+    expect tab.texts(css(cells)).size == 6
+    expect_search_finds_each(tab, cells)
   })
 }

@@ -3,7 +3,8 @@ import test_tabs { css, wait }
 import server/scenarios
 import ./main { play }
 import ./mock_up {
-  air, apron, delivery, ground, helipad, hold, report, revised_mock_up, threshold, tried_mock_up,
+  expect_search_finds_each, air, apron, delivery, ground, helipad, hold, report, revised_mock_up,
+  threshold, tried_mock_up,
 }
 import ./reports
 
@@ -67,16 +68,34 @@ test "a cell's reports and the notes are those of the revision that's shown" wit
   })
 }
 
-const search = css(".notes input[type=search]")
-
 test "a search of the notes finds a view by the words that are shown for it" with test_tabs {
   play(() => {
     (lead, ann) = tried_mock_up()
     line = Sightline { revision: 1, desk_id: delivery, point_id: helipad }
     _ = ann.send(Server.reports.set_note(line, Edit.of("", "Just over the sill")))
     tab = lead.open_tab("/")
-    tab.type(search, "Standing only")
+    tab.type(css("input[type=search]"), "Standing only")
     wait(1s)
     expect tab.texts(css(".notes tbody .badge")) == ["Standing only"]
+  })
+}
+
+test "each cell of the notes is found by a search for what it shows" with test_tabs {
+  play(() => {
+    (lead, ann) = tried_mock_up()
+
+    // Ann's views are seated, standing and hidden.
+    for (desk_id, point_id, note) in [
+      (air, threshold, "Glare"),
+      (delivery, helipad, "The sill"),
+      (ground, threshold, "A mullion"),
+    ] {
+      line = Sightline { revision: 1, desk_id, point_id }
+      _ = ann.send(Server.reports.set_note(line, Edit.of("", note)))
+    }
+
+    tab = lead.open_tab("/")
+    expect tab.count(css(".notes tbody tr")) == 3
+    expect_search_finds_each(tab, ".notes tbody tr > *")
   })
 }
