@@ -1,7 +1,7 @@
 // The leads' list of accounts. For anyone else the query is refused, and they get the error page.
 import avatar { Avatar }
 import icons { Icon }
-import extra/data_table { DataTable, column }
+import extra/data_table { DataTable, FilterOption, column }
 import widgets/dialog { Dialog }
 import widgets/menus { Menu, MenuItem }
 import widgets/toasts
@@ -20,10 +20,13 @@ view PeopleScreen() at "/people" in Shell {
   live everyone = await Server.people.list()
   live me = await Server.account.me()
   var is_inviting = false
+
+  // With these, a search goes by a role's title, and not by its case's name.
+  live titles = Role.all.map(role => FilterOption { value: role.name, label: role_title(role) })
   live columns = [
     column("name", "Name"),
     column("email", "Email"),
-    column("role", "Role"),
+    column("role", "Role", options: @titles),
     data_table.actions_column("Actions"),
   ]
   live table = data_table.table(@everyone, person => person.id, @columns, default_sort: "name")
