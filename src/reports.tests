@@ -221,3 +221,17 @@ test "a note can be edited, but not once its revision has been replaced" with te
     expect ann.send(Server.reports.mine(1))[0].note == "A mullion" and sights_by(ann, 2).is_empty()
   })
 }
+
+test "a note's editor doesn't come back once its report has been withdrawn" with test_tabs {
+  play(() => {
+    (_, ann) = (published_mock_up(), joined("ann"))
+    tab = ann.open_tab("/report/1/{air}")
+    tab.click("Apron: Hidden")
+    tab.click("Note or withdraw Apron")
+    tab.click("Add a note")
+    tab.click("Note or withdraw Apron")
+    tab.click("Withdraw my report")
+    tab.click("Apron: Seated")
+    expect answers(tab) == ["Seated"] and tab.count(css("form")) == 0
+  })
+}
