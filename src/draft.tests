@@ -387,3 +387,25 @@ test "a first draft with only a desk can't be published, and has no changes to d
     expect tab.is_disabled("Publish…") and not tab.is_visible("Discard changes")
   })
 }
+
+test "an editor doesn't come back with a desk or a point that had been removed" with test_tabs {
+  set_time_limit(2m)
+  play(() => {
+    lead = with_small_draft()
+    publish_draft(lead)
+    (tab, published) = (invited("lee", :lead).0.open_tab("/draft"), drafted(lead))
+    for button in ["Edit Air", "Edit Apron"] {
+      tab.click(button)
+      if button == "Edit Air" {
+        lead.send(Server.draft.remove_desk(Seen.of(published.desks[0])))
+      } else {
+        lead.send(Server.draft.remove_point(Seen.of(published.points[0])))
+      }
+
+      test_tabs.wait(15s)
+      lead.send(Server.draft.discard_changes(Seen.of(lead.send(Server.draft.get()))))
+      test_tabs.wait(15s)
+      expect tab.count(css("dialog")) == 0 and tab.is_visible(button)
+    }
+  })
+}

@@ -229,9 +229,17 @@ test "a note's editor doesn't come back once its report has been withdrawn" with
     tab.click("Apron: Hidden")
     tab.click("Note or withdraw Apron")
     tab.click("Add a note")
-    tab.click("Note or withdraw Apron")
-    tab.click("Withdraw my report")
-    tab.click("Apron: Seated")
+    on_this_phone = each(true, false)
+    if on_this_phone {
+      tab.click("Note or withdraw Apron")
+      tab.click("Withdraw my report")
+    } else {
+      ann.send(Server.reports.withdraw(Seen.of(ann.send(Server.reports.mine(1))[0])))
+    }
+
+    wait(15s)
+    if each(true, false) { tab.click("Apron: Seated") } else { report(ann, air, apron, :seated) }
+    wait(15s)
     expect answers(tab) == ["Seated"] and tab.count(css("form")) == 0
   })
 }
