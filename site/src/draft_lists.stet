@@ -13,6 +13,14 @@ pub view DeskList(desks: List<Desk>) {
   var edited_id: Int? = none
   live moves = Server.draft.reorder_desks.pending.map(call => call.args.move)
   live shown = after_moves(desks, @moves, desk => desk.id)
+  live edited = desks.first_where(it => it.id == @edited_id)
+
+  // A removed desk can be brought back by discarding the changes, but its editor shouldn't be.
+  task forget_removed {
+    run while @edited is none
+
+    @edited_id = none
+  }
 
   <div class="stack">
     <div class="row">
@@ -33,7 +41,7 @@ pub view DeskList(desks: List<Desk>) {
     </Sortable>
   </div>
   if @is_adding { <NewDeskDialog on.close={@is_adding = false}/> }
-  if desks.first_where(it => it.id == @edited_id) is some(edited) {
+  if @edited is some(edited) {
     <DeskEditor desk={edited} on.close={@edited_id = none}/>
   }
 }
@@ -54,6 +62,14 @@ pub view PointList(points: List<Point>) {
   var edited_id: Int? = none
   live moves = Server.draft.reorder_points.pending.map(call => call.args.move)
   live shown = after_moves(points, @moves, point => point.id)
+  live edited = points.first_where(it => it.id == @edited_id)
+
+  // A removed point can be brought back by discarding the changes, but its editor shouldn't be.
+  task forget_removed {
+    run while @edited is none
+
+    @edited_id = none
+  }
 
   <div class="stack">
     <div class="row">
@@ -80,7 +96,7 @@ pub view PointList(points: List<Point>) {
     </Sortable>
   </div>
   if @is_adding { <NewPointDialog on.close={@is_adding = false}/> }
-  if points.first_where(it => it.id == @edited_id) is some(edited) {
+  if @edited is some(edited) {
     <PointEditor point={edited} on.close={@edited_id = none}/>
   }
 }

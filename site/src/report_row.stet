@@ -17,8 +17,6 @@ pub view ReportRow(
   saved: OwnReport?,
   is_open: Bool,
 ) {
-  var is_noting = false
-
   // A tap shows at once, and goes back if the server refuses it.
   live chosen = Server.reports.set_sight.pending_for(line)?.sight else saved?.sight
 
@@ -38,17 +36,20 @@ pub view ReportRow(
         </button>
       }
     </div>
-    if saved is some(report) {
-      if is_open {
-        <ReportMenu report={report} name={point.name} on.note={@is_noting = true}/>
-      }
-      if @is_noting {
-        <NoteEditor report={report} on.close={@is_noting = false}/>
-      } else if not report.note.is_blank() {
-        <q class="note muted">{report.note}</q>
-      }
-    }
+    if saved is some(report) { <SavedReport report={report} name={point.name} is_open={is_open}/> }
   </li>
+}
+
+// This goes when the report is withdrawn, and so its editor isn't open for the next one.
+view SavedReport(report: OwnReport, name: Str, is_open: Bool) {
+  var is_noting = false
+
+  if is_open { <ReportMenu report={report} name={name} on.note={@is_noting = true}/> }
+  if @is_noting {
+    <NoteEditor report={report} on.close={@is_noting = false}/>
+  } else if not report.note.is_blank() {
+    <q class="note muted">{report.note}</q>
+  }
 }
 
 view ReportMenu(report: OwnReport, name: Str, on.note) {
