@@ -1,9 +1,12 @@
 // Lays the screens out at a phone's width, which needs a real browser.
+import calls { Edit }
 import test_tabs { css }
 import server/scenarios
-import ./draft { desk_at, publish_draft }
+import ../share/coverage { Sightline }
+import ./draft { desk_at, drafted, point_at, publish_draft }
 import ./main { play }
-import ./mock_up { published_mock_up }
+import ./mock_up { published_mock_up, report }
+import ./reports
 
 with scenarios, test_tabs
 
@@ -22,5 +25,33 @@ test "a desk's name that's one long word wraps in the grid's heading, and on its
     tab.click("Report from a desk")
     tab.click("Try Vorfeldkontrollarbeitsplatz/Nord")
     expect not tab.overflows_horizontally(css("html"))
+  })
+}
+
+test "the longest names, summary and note fit each of the tower's screens, even with no spaces" {
+  set_time_limit(3m)
+  play(() => {
+    lead = published_mock_up()
+    (desk, point) = ("W".repeat(60), "M".repeat(60))
+    lead.send(Server.draft.add_desk(desk_at(desk, 270)))
+    lead.send(Server.draft.add_point(point_at(point, 270, 900)))
+    publish_draft(lead, "S".repeat(200))
+    (desk_id, point_id) = (drafted(lead).desks[3].id, drafted(lead).points[5].id)
+    report(lead, desk_id, point_id, :standing, revision: 2)
+    line = Sightline { revision: 2, desk_id, point_id }
+    _ = lead.send(Server.reports.set_note(line, Edit.of("", "N".repeat(200))))
+    lead.send(Server.draft.add_desk(desk_at("X".repeat(60), 0)))
+
+    tab = lead.open_tab("/")
+    tab.resize(390, 800)
+    screens: List<Text> = ["/report", "/report/2/{desk_id}", "/night", "/revisions", "/draft", "/"]
+    too_wide = screens.filter(screen => {
+      tab.visit(screen)
+      tab.overflows_horizontally(css("html, main :is(h1, h2, p, li, .notes td)"))
+    })
+
+    expect too_wide == []
+    tab.click("{point} from {desk}: Standing only")
+    expect not tab.overflows_horizontally(css("dialog"))
   })
 }
