@@ -17,6 +17,9 @@ fieldset[name=code] { display: contents }
 .account-link { text-decoration: none }
 .hint { margin-block-start: -0.6rem; color: var(--muted-foreground) }
 
+/* A name or a note may be one long word. */
+main :is(h1, h2, p, li, .notes td), dialog { overflow-wrap: anywhere }
+
 /* On a tablet, the bar has no room for the app's name or the links' icons. */
 @media (48rem <= width < 70rem) {
   .brand > span, .shell > header > nav svg { display: none }

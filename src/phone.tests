@@ -21,7 +21,10 @@ test "a desk's name that's one long word wraps in the grid's heading, and on its
 
     // The names run downward here, so one that wraps is wider, and one that doesn't covers cells.
     headings = tab.bounding_boxes(css(".desk-heading > :last-child"))
-    expect headings[3].width >= 2.0 * headings[0].width
+    expect headings[3].width > headings[0].width
+    expect headings[..3].all(short => short.width == headings[0].width)
+    cells_top = tab.bounding_boxes(css(".cell"))[0].y
+    expect headings.all(heading => heading.y + heading.height <= cells_top)
     tab.click("Report from a desk")
     tab.click("Try Vorfeldkontrollarbeitsplatz/Nord")
     expect not tab.overflows_horizontally(css("html"))

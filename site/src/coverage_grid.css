@@ -33,5 +33,5 @@
 
 @media (max-width: 40rem) {
   .desk-heading { vertical-align: top }
-  .desk-heading > span { max-height: 7rem; margin: 0.35rem auto 0; text-align: start; writing-mode: vertical-rl }
+  .desk-heading > span { max-height: 7rem; margin: 0.35rem auto 0; text-align: start; overflow-wrap: break-word; writing-mode: vertical-rl }
 }
