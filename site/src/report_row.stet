@@ -36,7 +36,9 @@ pub view ReportRow(
         </button>
       }
     </div>
-    if saved is some(report) { <SavedReport report={report} name={point.name} is_open={is_open}/> }
+    if saved is some(report) {
+      <SavedReport report={report} name={point.name} is_open={is_open}/>
+    }
   </li>
 }
 
@@ -44,7 +46,9 @@ pub view ReportRow(
 view SavedReport(report: OwnReport, name: Str, is_open: Bool) {
   var is_noting = false
 
-  if is_open { <ReportMenu report={report} name={name} on.note={@is_noting = true}/> }
+  if is_open {
+    <ReportMenu report={report} name={name} on.note={@is_noting = true}/>
+  }
   if @is_noting {
     <NoteEditor report={report} on.close={@is_noting = false}/>
   } else if not report.note.is_blank() {
