@@ -10,18 +10,21 @@ pub Night is Json
 
 pub type Change = tick(Int) | untick(Int) | staff_pair(Int, Int) | count(Standard)
 
-pub fn Night.apply(edit self, change: Change) {
-  // A change touches only the desks that it names, unless it staffs a pair.
-  claim every id: Int {
-    @staffed.has(id) == match change {
-      :tick(ticked) => id == ticked or (old @staffed).has(id)
-      :untick(unticked) => id != unticked and (old @staffed).has(id)
-      :staff_pair(first, second) => id == first or id == second
-      :count(_) => (old @staffed).has(id)
+// A change touches only the desks that it names, unless it staffs a pair.
+pub spec fn Night.follows_from(self, was: Night, change: Change) -> Bool {
+  @standard == (if change is :count(standard) { standard } else { was.standard })
+    and every id: Int {
+      @staffed.has(id) == match change {
+        :tick(ticked) => id == ticked or was.staffed.has(id)
+        :untick(unticked) => id != unticked and was.staffed.has(id)
+        :staff_pair(first, second) => id == first or id == second
+        :count(_) => was.staffed.has(id)
+      }
     }
-  }
+}
 
-  claim @standard == if change is :count(standard) { standard } else { old @standard }
+pub fn Night.apply(edit self, change: Change) {
+  claim @follows_from(old self, change)
 
   match change {
     :tick(desk_id) => if not @staffed.has(desk_id) { @staffed.push(desk_id) }

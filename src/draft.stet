@@ -26,6 +26,22 @@ export mutation publish(
   seen: Seen<Proposal>,
   summary: Summary,
 ) {
+  // What's published is the layout that the lead sent, under the number that they sent.
+  claim if succeeds {
+    (old db).revisions.row(seen.value.number) is none
+      and db.revisions.row(seen.value.number)?.layout == seen.value.layout
+  }
+
+  // The new night has the ticks of the desks that remain, and no others.
+  claim if succeeds {
+    was = (old db).saved_night(seen.value.number - 1)
+    carried = db.saved_night(seen.value.number)
+    carried.standard == was.standard and every id: Int {
+      carried.staffed.has(id)
+        == (was.staffed.has(id) and any desk in seen.value.layout.desks { desk.id == id })
+    }
+  }
+
   Proposal { number, layout: draft } = proposal(db)
   if seen.value.number < number {
     fail calls.invalid("Revision {seen.value.number} has already been published.")

@@ -46,6 +46,12 @@ export query survey(_: User, db: State, wanted: Int?) -> Survey? {
       and is_grid_of(found.grid, db, asked, saved.layout)
   }
 
+  claim if succeeds and result is some(found) {
+    found.night.standard == db.saved_night(asked).standard and every id: Int {
+      found.night.staffed.has(id) == db.saved_night(asked).staffed.has(id)
+    }
+  }
+
   if wanted is none and db.current_number() == 0 { return none }
   number = wanted else db.current_number()
   revision = access.revision(db, number)

@@ -67,6 +67,11 @@ pub fn State.layout(self, revision: Int) -> Layout {
   @revisions.get(revision)?.layout else Layout {}
 }
 
+// Until a lead has changed it, nobody is staffed and standing counts.
+pub spec fn State.saved_night(self, revision: Int) -> Night {
+  @nights.row(revision) else Night { staffed: [], standard: :may_stand }
+}
+
 // An earlier release could save a desk twice, so this drops any repeat.
 pub fn State.night(self, revision: Int) -> Night {
   saved = @nights.get(revision) else Night {}
