@@ -2,7 +2,7 @@
 // that each person can then read. The model calls none of the app's own rules.
 import calls { Seen }
 import server/scenarios { TestClient, kill, start }
-import ../share/coverage { Sight, Sightline, Standard }
+import ../share/coverage { Figures, Sight, Sightline, Standard }
 import ../share/night { Change }
 import ./draft { drafted, publish_draft }
 import ./main { play }
@@ -148,6 +148,24 @@ fn Model.covered_by(self, revision: Int, desk_ids: [Int]) -> Int {
   }))
 }
 
+// The mock-up has five points, though the actions only name two.
+fn Model.figures(self, revision: Int, desk_ids: [Int]) -> Figures {
+  said = @said.filter(it => it.line.revision == revision)
+  tested = Set.of(said.map(it => (it.line.desk_id, it.line.point_id)))
+    .into_list()
+    .map(((desk_id, point_id)) => @about(Sightline { revision, desk_id, point_id }))
+
+  all_seated = tested.filter(reports => reports.all(it => it.sight == :seated))
+  Figures {
+    points: 5,
+    covered: @covered_by(revision, desk_ids),
+    covered_seated: Set.of(all_seated.map(reports => reports[0].line.point_id)).size,
+    sightlines: 5 * desk_ids.size,
+    tested: tested.size,
+    disputed: tested.count(reports => reports.any(it => it.sight != reports[0].sight)),
+  }
+}
+
 fn Model.expect_surveys(self, reader: TestClient) {
   for at, trial in @trials {
     found = survey_of(reader, at + 1)
@@ -172,7 +190,7 @@ fn Model.expect_history(self, reader: TestClient) {
     pairs = trial.desks.flat_map(a => trial.desks.filter(b => b > a).map(b => [a, b]))
     best = pairs.map(pair => @covered_by(at + 1, pair)).max() else 0
     expect (history[at].best_pair?.covered else 0) == best
-    expect history[at].figures.covered == @covered_by(at + 1, trial.desks)
+    expect history[at].figures == @figures(at + 1, trial.desks)
   }
 }
 
