@@ -1,3 +1,4 @@
+import tasks
 import test_tabs { css, open_tab }
 import server/scenarios { TestClient, anonymous, checkpoint }
 import ./account { mailed_code, signed_in }
@@ -60,6 +61,23 @@ test "an admin can disable another, even the first, but not themselves" with sce
     ann.send(Server.people.set_disabled(id_of(ann, "admin"), true))
     expect first.send(Server.people.list()) fails e and e.kind is :signed_out
     expect ann.send(Server.people.set_disabled(ann_id, true)) fails e and e.kind is :forbidden
+  })
+}
+
+test "of two admins who remove each other at once, one is left" with scenarios {
+  play(() => {
+    admins = [invited("ann", :admin), invited("bo", :admin)]
+    demotes = each(true, false)
+    replies = simulate(only: [], () => tasks.map_index(2, i => {
+      (admin, other_id) = (admins[i].0, admins[1 - i].1)
+      if demotes {
+        admin.post_call(Server.people.set_role(other_id, :controller))
+      } else {
+        admin.post_call(Server.people.set_disabled(other_id, true))
+      }
+    }))
+
+    expect replies.count(reply => reply.end is :status(200)) == 1
   })
 }
 
