@@ -9,6 +9,10 @@ The brief leaves these open. Each says what the app does until the owner decides
 - **May a lead strike out a report that looks mistaken?** No, not even if its author has left. The lead can ask the author, or publish the layout again and have it retested.
 - **May a lead report too?** Yes, under their own name, since leads are often controllers. It can't improve a view that someone else has reported.
 - **Do reports carry over for a desk that didn't move?** No. Moving one desk can block another's view, so every revision starts untested.
+- **Should an invitation end when whoever sent it is disabled or demoted?** It doesn't, and works for a week with the role that it was given, even an admin's. So after removing someone, look under People for those who are still "Invited".
+- **Should controllers see the counts change as others report?** They do. Someone who watches the grid while a colleague is at a desk can tell what they reported. The alternative is to show controllers the grid only once a revision is closed.
+- **Should markers that overlap on the plan be moved apart?** No, each is at its true bearing. Staffed desks and points that are out of view go on top, but one of those can still cover another.
+- **Should there be a limit on revisions, or on one person's calls?** There's none, since everyone is invited. The list of revisions is worked out afresh each time, which takes about 2 ms for each revision of the largest layout.
 
 ## Rules that always hold
 
@@ -18,7 +22,7 @@ Who may see and do what:
 - A controller sees every published layout, its coverage grid and its quiet night, and reports what they can see.
 - A design lead also drafts and publishes layouts, ticks the night's desks, reads everyone's reports, and invites or disables controllers. Nobody else sees the draft.
 - An admin is a design lead who also gives out roles.
-- A controller sees how many people reported each view, but never who they were or what they noted.
+- A controller sees how many people reported each view, but is never sent who they were or what they noted.
 
 Revisions and reports:
 
@@ -41,6 +45,7 @@ Coverage:
 
 - The leads share one draft. Editing it changes nothing for controllers until it's published.
 - A desk or a point can't be given a name that differs from another's only in its spacing or in invisible characters, or one that's all invisible. A name is saved as it was typed.
+- A Publish dialog is for one revision. Once another lead has published that, it says so and publishes nothing.
 - A report can have a note of up to 200 characters, which stays when its view is corrected, and goes when it's withdrawn.
 - Of two pairs that cover as many points, the better is the one that covers more of them seated. Pairs that still tie are shown as equally good, in the layout's order.
 - Staffing a pair takes two different desks, and unticks the others.

@@ -58,13 +58,14 @@ What's kept from a controller:
 
 ## What's only tested
 
-- Everything that the page shows, including the grid, the plan, the spreadsheet, and which pairs are marked as equally good. The largest layout is taken through each of the tower's screens.
+- Everything that the page shows, including the grid, the plan, the spreadsheet, and which pairs are marked as equally good. The largest layout is taken through each of the tower's screens, and so are the longest words at a phone's width. The links in the bar and on the screens that show a published layout are each pressed.
+- That a name is refused if it only looks the same as another, as with a second space or an invisible character.
 - The figures above the grid, the list of revisions, and the answers that a desk's screen is sent. src/model.tests compares the server with a plain model on generated actions.
 - That visitors and people who have left get nothing, and that a disabled person's reports still count.
 - That no other reply tells a controller who reported what. In a small team, they may still guess by watching the counts.
 - What happens with stale screens, simultaneous changes, lost replies, crashes and restarts.
 
-No test looks at the icons, the style sheets, or the names that appear when a pointer rests on the plan.
+No test looks at the icons, the colors, or the names that appear when a pointer rests on the plan.
 
 ## Reading the code
 
