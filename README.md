@@ -41,7 +41,7 @@ From a tap to the quiet night, for every input:
 - A point is called seen seated exactly when a staffed desk's worst view of it is seated, and standing only when staffed desks cover it but none does so seated. It's lost exactly when an empty desk covers it and no staffed one does.
 - So a point is only called in view if a staffed desk has a saved report of it in that revision, and none that says hidden. Staffing one more desk never makes a point worse off.
 - Each pair of desks is ranked once, by the points that it covers, then by those that it covers seated, and then in the layout's order. Both counts are right, and are what staffing that pair would give.
-- A tick or an untick changes only its own desk in the saved night, and a change to the current night is refused only if it would staff a desk that isn't there, or a pair of one desk. The night that's sent with a grid is the one that's saved for that revision.
+- A tick or an untick changes only its own desk in the saved night, and a lead's change to the current night is refused only if it would staff a desk that isn't there, or a pair of one desk. The night that's sent with a grid is the one that's saved for that revision.
 - What's published is the layout that the lead's screen sent, under the number that it sent. Its night keeps the ticks of just the desks that remain, and whether standing counts. That a valid layout is taken, and that an open dialog keeps to its own number, are only tested.
 
 What's kept from a controller:
