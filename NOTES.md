@@ -9,7 +9,6 @@ The brief leaves these open. Each says what the app does until the owner decides
 - **May a lead strike out a report that looks mistaken?** No, not even if its author has left. The lead can ask the author, or publish the layout again and have it retested.
 - **May a lead report too?** Yes, under their own name, since leads are often controllers. It can't improve a view that someone else has reported.
 - **Do reports carry over for a desk that didn't move?** No. Moving one desk can block another's view, so every revision starts untested.
-- **Should an invitation end when whoever sent it is disabled or demoted?** It doesn't, and works for a week with the role that it was given, even an admin's. So after removing someone, look under People for those who are still "Invited".
 - **Should controllers see the counts change as others report?** They do. Someone who watches the grid while a colleague is at a desk can tell what they reported. The alternative is to show controllers the grid only once a revision is closed.
 - **Should markers that overlap on the plan be moved apart?** No, each is at its true bearing. Staffed desks and points that are out of view go on top, but one of those can still cover another.
 - **Should there be a limit on revisions, or on one person's calls?** There's none, since everyone is invited. The list of revisions is worked out afresh each time, which takes about 2 ms for each revision of the largest layout.
@@ -19,6 +18,7 @@ The brief leaves these open. Each says what the app does until the owner decides
 Who may see and do what:
 
 - A visitor sees nothing of the tower. People get in only by invitation.
+- Nobody gets in by an invitation whose known sender is disabled, or could no longer send it.
 - A controller sees every published layout, its coverage grid and its quiet night, and reports what they can see.
 - A design lead also drafts and publishes layouts, ticks the night's desks, reads everyone's reports, and invites or disables controllers. Nobody else sees the draft.
 - An admin is a design lead who also gives out roles.
@@ -42,6 +42,15 @@ Coverage:
 - No pair of desks covers more points than the pair that's shown as the best.
 
 ## Other rules
+
+Invitations:
+
+- An open invitation is one that hasn't been accepted, even if its link has expired or its invitee is disabled. Its sender is whoever last sent it or changed its role. Giving it the role that it already has changes nothing.
+- Disabling someone ends all of their open invitations, in the same change. Demoting them ends those that they couldn't send now: all of them for a controller, and those for leads and admins for a lead.
+- An ended invitation is like a withdrawn one. It leaves People, neither its link nor a password reset lets anyone in, and the address can be invited afresh. Enabling or promoting its sender doesn't bring it back.
+- People who have accepted keep their accounts and roles, whatever happens to their sender.
+
+The tower:
 
 - The leads share one draft. Editing it changes nothing for controllers until it's published.
 - A desk or a point can't be given a name that differs from another's only in its spacing or in invisible characters, or one that's all invisible. A name is saved as it was typed.

@@ -18,6 +18,8 @@ It's written in Stet. Its tests and `stet run --watch` need Node 22.15 or later,
 
 Sign in at http://127.0.0.1:8081, publish a layout under Draft, and invite controllers and leads under People. `stet run` prints each invitation in place of mailing it. The server also starts with no settings, but nobody can sign in until those two have added an admin. Admins give roles, and can demote or disable each other.
 
+Disabling or demoting someone ends the open invitations that they couldn't send now. An invitation that was saved before the app recorded senders has no known sender, and is left alone. To end one of those, withdraw it under People. Sending it again or changing its role gives it a sender.
+
     stet prove --thorough
     stet test --thorough --scripts
 
@@ -27,6 +29,7 @@ The proofs take Stet's word for its store, for who is signed in, and for which n
 
 For every change that the server can make, in src/state.stet:
 
+- A sender is only ever recorded by a lead, under their own name.
 - A published layout never changes. Only a lead edits the draft or publishes, and each revision takes the next number.
 - No change takes the draft or a published layout over 26 desks or 99 points, gives two of its desks or points the same id, or gives two desks or two points the same name.
 - Only the current revision's reports change, each by its own author, and each is about a desk and a point of that revision.
@@ -53,6 +56,7 @@ What's kept from a controller:
 ## What's checked as it runs
 
 - Only a lead can set someone else's name. Each change is checked for that.
+- Nobody accepts an invitation whose known sender is disabled or couldn't send it now. Each change is checked for that, in case the invitation wasn't ended.
 - A layout has at least one desk and one point, and each name, note, bearing and distance is within its limits.
 - A release won't start on saved layouts that break the limits on desks, points, ids and names. Reports and nights that another release saved aren't checked, though a desk that's listed twice in a night is read once.
 
@@ -61,6 +65,7 @@ What's kept from a controller:
 - Everything that the page shows, including the grid, the plan, the spreadsheet, and which pairs are marked as equally good. The largest layout is taken through each of the tower's screens, and so are the longest words at a phone's width. The links in the bar and on the screens that show a published layout are each pressed.
 - That a name is refused if it only looks the same as another, as with a second space or an invisible character.
 - The figures above the grid, the list of revisions, and the answers that a desk's screen is sent. src/model.tests compares the server with a plain model on generated actions.
+- That an invitation's sender is recorded, and which invitations end when someone is disabled or demoted. src/people_model.tests compares the server with a plain model of that.
 - That visitors and people who have left get nothing, and that a disabled person's reports still count.
 - That no other reply tells a controller who reported what. In a small team, they may still guess by watching the counts.
 - What happens with stale screens, simultaneous changes, lost replies, crashes and restarts.

@@ -2,6 +2,7 @@
 // test the user themselves. An export that's only for design leads takes a `Staff` caller.
 import calls
 import server/backend { User }
+import server/members { Members }
 import server/private_rows { Private }
 import ../share/coverage { Sightline, Tally }
 import ./report_specs { contents, gathering_keeps_the_count, is_tally_of }
@@ -16,6 +17,16 @@ pub fn is_lead(user: User) -> Bool {
 }
 
 pub fn is_admin(user: User) -> Bool { user.role >= Role.admin.rank() }
+
+// ## Invitations
+
+// Whether the sender, as they are now, could invite the invitee to the role that's waiting for
+// them.
+pub fn could_invite(everyone: Members, sender_id: Str, invitee_id: Str) -> Bool {
+  sender = everyone.get(sender_id) else return false
+  invitee = everyone.get(invitee_id) else return false
+  not sender.disabled and sender.role >= roles.with_rank(invitee.role).least_inviter().rank()
+}
 
 // ## Revisions
 

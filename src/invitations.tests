@@ -1,10 +1,16 @@
 // What becomes of an open invitation when its sender is disabled or demoted.
+import tasks
+import server/members
+import server/password_reset
+import server/rules
+import server/saved_state
 import server/scenarios { TestClient, anonymous, checkpoint, kill, start, wait }
 import ./account { mailed_code, signed_in }
-import ./main { play }
+import ./main { play, play_after }
 import ./people { invited }
 import ./reset
 import ./roles { Role }
+import ./state { database }
 
 with scenarios
 
@@ -67,4 +73,69 @@ test "demoting someone ends the invitations that they couldn't send now" {
     admin.send(Server.people.set_role(cy_id, :admin))
     expect listed_names(admin) == ["Admin", "cy"] and not links.any(link => lets_in(link))
   })
+}
+
+test "someone who accepts just as their sender is disabled either has an account or isn't listed" {
+  play(() => {
+    (admin, (bea, bea_id)) = (signed_in("admin"), invited("bea", :admin))
+    link = send_invitation(bea, "sam", :admin)
+    replies = simulate(only: [], () => tasks.map_index(2, i => {
+      if i == 0 {
+        anonymous().post_call(Server.reset.set_password(link, "a-password"))
+      } else {
+        admin.post_call(Server.people.set_disabled(bea_id, true))
+      }
+    }))
+
+    expect replies[1].end is :status(200)
+    everyone = admin.send(Server.people.list())
+    expect everyone.filter(it => it.is_disabled).map(it => copy it.name) == ["bea"]
+    if replies[0].end is :status(200) {
+      expect signed_in("sam").send(Server.account.me()).is_admin
+    } else {
+      expect replies[0].contains("bad-link") and listed_names(admin) == ["Admin", "bea"]
+    }
+  })
+}
+
+test "an invitation that's sent just as its sender is removed doesn't outlast them" {
+  play(() => {
+    (admin, (bea, bea_id)) = (signed_in("admin"), invited("bea", :admin))
+    demotes = each(true, false)
+    replies = simulate(only: [], () => tasks.map_index(2, i => {
+      if i == 0 {
+        bea.post_call(Server.people.invite("sam", "sam@example.com", :admin))
+      } else if demotes {
+        admin.post_call(Server.people.set_role(bea_id, :lead))
+      } else {
+        admin.post_call(Server.people.set_disabled(bea_id, true))
+      }
+    }))
+
+    expect replies[1].end is :status(200) and listed_names(admin) == ["Admin", "bea"]
+  })
+}
+
+// Saves an invitation as the releases before `State.senders` did.
+fn invite_with_no_sender() {
+  with saved_state.Store = database.open(state.store_options) {
+    database.change(rules.no_caller(), (_, tx) => {
+      _ = password_reset.invite(edit tx, "sam@example.com", members.allowed_by_app(), database)
+    })
+  }
+}
+
+test "an invitation that has no known sender is left alone" {
+  play_after(
+    () => invite_with_no_sender() catch e { panic("not saved: {e}") },
+    () => {
+      link = mailed_code("sam", scenarios.Checkpoint {})
+      (bea, _) = invited("bea", :admin)
+      first_admin = bea.send(Server.people.list()).first_where(it => it.name == "Admin")
+        else panic("not listed")
+      bea.send(Server.people.set_role(first_admin.id, :controller))
+      bea.send(Server.people.set_disabled(first_admin.id, true))
+      expect lets_in(link)
+    },
+  )
 }

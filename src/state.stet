@@ -7,6 +7,7 @@ import server/store
 import ../share/coverage { Sight, Sightline }
 import ../share/layout { Layout }
 import ../share/night { Night }
+import ./access
 import ./report_specs { is_about }
 import ./roles { Role }
 import ./well_formed { all_differ, is_well_formed }
@@ -43,6 +44,10 @@ pub ReportIndexes is store.Indexes<ReportKey, Private<Report>> {
 pub type State {
   // By user id. Show these to others, and not email addresses.
   pub names: store.Table<Text, UserName> = store.Table(),
+
+  // The id of whoever last sent each open invitation or changed its role, by the invitee's id. An
+  // invitation that was saved before this table was added has no row.
+  pub senders: store.Table<Text, Text> = store.Table(),
 
   // By number, counting from 1. The last is the one that's being tested.
   pub revisions: store.Table<Int, Revision> = store.Table(),
@@ -145,11 +150,32 @@ pub State is saved_state.Stored {
   // nothing is saved. `proved require` has the prover show that no change breaks one.
   fn rules(before: State, after: State, edit tx: saved_state.Tx) {
     // A new table won't compile until it's listed here. Give it a rule, or write `name: _`.
-    State { names, revisions, draft, last_id: _, reports, nights } = after
+    State { names, senders, revisions, draft, last_id: _, reports, nights } = after
     is_lead = tx.role >= Role.lead.rank()
 
     only_own_name = names.all_changes(before.names, (member_id, _, _) => member_id == tx.user_id)
     tx.guard_rule("only a lead can set someone else's name", only_own_name or is_lead)
+
+    are_signed = senders.all_changes(before.senders, (invitee_id, _, sender_id) => {
+      if sender_id is some(id) {
+        is_lead and id == tx.user_id
+      } else {
+        is_lead or invitee_id == tx.user_id
+      }
+    })
+
+    kept_signed = tx.keeps_rule("an invitation's sender is the lead who saved it", are_signed)
+    proved require kept_signed
+
+    // Accepting is a change that's made for the invitee. So this keeps them out even if some later
+    // way of removing a sender forgets to end their invitations.
+    if before.senders.get(tx.user_id) is some(sender_id) {
+      still_stands = access.could_invite(tx.members, sender_id, tx.user_id)
+      tx.guard_rule(
+        "nobody gets in by an invitation that its sender couldn't send now",
+        still_stands,
+      )
+    }
 
     are_fixed = revisions.all_old_rows(before.revisions, _ => false)
     kept_fixed = tx.keeps_rule("a published layout never changes", are_fixed)

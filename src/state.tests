@@ -23,9 +23,10 @@ fn report_by(author_id: Str, sight: Sight) -> Private<Report> {
 
 fn key_in(number: Int, author_id: Str) -> ReportKey { (number, air, apron, author_id) }
 
-// Revision 2 has replaced revision 1, and Ann has a report in each.
+// Revision 2 has replaced revision 1, and Ann has a report in each. Lee has invited Pat.
 fn sample_state() -> State {
   var sample = State { last_id: apron }
+  sample.senders.put("pat", "lee")
   for number in 1..=2 {
     sample.revisions.insert(number, small_revision())
     sample.reports.insert(key_in(number, "ann"), report_by("ann", :hidden))
@@ -47,6 +48,44 @@ fn is_allowed(user_id: Str, make_edit: fn(edit State)) -> Bool {
 test "only a lead can set someone else's name" {
   expect is_allowed(each("ann", "lee"), db => db.names.put("ann", "Ann"))
   expect not is_allowed("bo", db => db.names.put("ann", "Ann"))
+}
+
+test "an invitation's sender is the lead who saved it" {
+  expect is_allowed("lee", db => db.senders.put("sam", "lee"))
+  expect not is_allowed("lee", db => db.senders.put("sam", "bo"))
+  expect not is_allowed("ann", db => db.senders.put("sam", "ann"))
+
+  // Only a lead, or the invitee as they accept, can take an invitation's sender away.
+  expect is_allowed("lee", db => db.senders.remove("pat"))
+  expect not is_allowed("ann", db => db.senders.remove("pat"))
+}
+
+fn add_member(edit tx: saved_state.Tx, name: Str, role: Role) -> Text {
+  id = copy members.add_account(edit tx, name, members.no_password(), database).id
+  members.set_role(edit tx, id, role.rank(), members.allowed_by_app(), database)
+  id
+}
+
+// The sender is as a route would leave them if it forgot to end their invitations.
+fn may_accept(role: Role, sender_role: Role, is_sender_disabled: Bool = false) -> Bool {
+  var tx = saved_state.fake_tx("", Moment.epoch())
+  (bea, sam) = (add_member(edit tx, "bea", sender_role), add_member(edit tx, "sam", role))
+  if is_sender_disabled {
+    members.disable(edit tx, bea, members.allowed_by_app(), database)
+  }
+
+  var before = State {}, accepting = saved_state.fake_tx(sam, Moment.epoch())
+  before.senders.put(sam, bea)
+  accepting.members = tx.members
+  saved_state.run_rules(before, State {}, edit accepting)
+  accepting.broken_rule is none
+}
+
+test "nobody gets in by an invitation that its sender couldn't send now" {
+  expect Role.all.filter(role => may_accept(role, :admin)) == [:controller, :lead, :admin]
+  expect Role.all.filter(role => may_accept(role, :lead)) == [:controller]
+  expect not Role.all.any(role => may_accept(role, :controller))
+  expect not Role.all.any(role => may_accept(role, :admin, is_sender_disabled: true))
 }
 
 test "a published layout never changes" {
