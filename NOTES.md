@@ -45,7 +45,7 @@ Coverage:
 
 Invitations:
 
-- An open invitation is one that hasn't been accepted, even if its link has expired or its invitee is disabled. Its sender is whoever last sent it or changed its role. Giving it the role that it already has changes nothing.
+- An open invitation is one that hasn't been accepted, even if its link has expired or its invitee is disabled. Its sender is whoever last sent it or changed its role, and People shows their name beside "Invited". Giving it the role that it already has changes nothing.
 - Disabling someone ends all of their open invitations, in the same change. Demoting them ends those that they couldn't send now: all of them for a controller, and those for leads and admins for a lead.
 - An ended invitation is like a withdrawn one. It leaves People, neither its link nor a password reset lets anyone in, and the address can be invited afresh. Enabling or promoting its sender doesn't bring it back.
 - People who have accepted keep their accounts and roles, whatever happens to their sender.

@@ -1,5 +1,6 @@
 // What becomes of an open invitation when its sender is disabled or demoted.
 import tasks
+import test_tabs { css }
 import server/members
 import server/password_reset
 import server/rules
@@ -7,7 +8,7 @@ import server/saved_state
 import server/scenarios { TestClient, anonymous, checkpoint, kill, start, wait }
 import ./account { mailed_code, signed_in }
 import ./main { play, play_after }
-import ./people { invited }
+import ./people { id_of, invited }
 import ./reset
 import ./roles { Role }
 import ./state { database }
@@ -30,6 +31,11 @@ fn listed_names(staff: TestClient) -> List<Text> {
   staff.send(Server.people.list()).map(person => copy person.name)
 }
 
+// Returns what People shows for the role of each person who is still invited, in order of name.
+fn shown_invitations(staff: TestClient) -> List<Text> {
+  staff.open_tab("/people").texts(css("td:has(.badge)")).filter(cell => cell.contains("Invited"))
+}
+
 // The wait is longer than the least time between two mails to one person.
 fn is_mailed_a_reset(name: Str) -> Bool {
   wait(11m)
@@ -39,11 +45,12 @@ fn is_mailed_a_reset(name: Str) -> Bool {
   not since.outgoing_calls("MAIL {name}@example.com").is_empty()
 }
 
-test "disabling someone ends their open invitations for good, even after a restart" {
+test "disabling someone ends their open invitations for good, even after a restart" with test_tabs {
   play(() => {
     (admin, (bea, bea_id)) = (signed_in("admin"), invited("bea", :admin))
     links = [send_invitation(bea, "sam", :admin), send_invitation(bea, "pat", :controller)]
     expect lets_in(send_invitation(bea, "ann", :lead))
+    expect shown_invitations(admin) == ["Controller Invited by bea", "Admin Invited by bea"]
     kill()
     start([])
 
@@ -72,6 +79,23 @@ test "demoting someone ends the invitations that they couldn't send now" {
 
     admin.send(Server.people.set_role(cy_id, :admin))
     expect listed_names(admin) == ["Admin", "cy"] and not links.any(link => lets_in(link))
+  })
+}
+
+test "whoever sends an invitation again, or changes its role, becomes its sender" with test_tabs {
+  play(() => {
+    (admin, (bea, bea_id), (lee, lee_id)) =
+      (signed_in("admin"), invited("bea", :admin), invited("lee", :lead))
+    links = ["pat", "quin"].map(name => send_invitation(lee, name, :controller))
+    expect shown_invitations(admin) == ["Controller Invited by lee", "Controller Invited by lee"]
+    second_link = send_invitation(bea, "pat", :controller)
+    bea.send(Server.people.set_role(id_of(bea, "quin"), :lead))
+
+    admin.send(Server.people.set_disabled(lee_id, true))
+    expect shown_invitations(admin) == ["Controller Invited by bea", "Design lead Invited by bea"]
+    admin.send(Server.people.set_disabled(bea_id, true))
+    expect listed_names(admin) == ["Admin", "bea", "lee"]
+    expect not lets_in(second_link) and not links.any(link => lets_in(link))
   })
 }
 
@@ -125,17 +149,15 @@ fn invite_with_no_sender() {
   }
 }
 
-test "an invitation that has no known sender is left alone" {
+test "an invitation that has no known sender is left alone" with test_tabs {
   play_after(
     () => invite_with_no_sender() catch e { panic("not saved: {e}") },
     () => {
       link = mailed_code("sam", scenarios.Checkpoint {})
       (bea, _) = invited("bea", :admin)
-      first_admin = bea.send(Server.people.list()).first_where(it => it.name == "Admin")
-        else panic("not listed")
-      bea.send(Server.people.set_role(first_admin.id, :controller))
-      bea.send(Server.people.set_disabled(first_admin.id, true))
-      expect lets_in(link)
+      bea.send(Server.people.set_role(id_of(bea, "admin"), :controller))
+      bea.send(Server.people.set_disabled(id_of(bea, "admin"), true))
+      expect shown_invitations(bea) == ["Controller Invited"] and lets_in(link)
     },
   )
 }

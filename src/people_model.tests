@@ -131,9 +131,14 @@ fn Model.take_action(edit self, action: Action) {
 }
 
 fn Model.expect_listed(self) {
-  shown = listed().map(it => (copy it.name, it.role, it.is_disabled, it.is_invited))
-  wanted = @accounts.map((who, it) => (Text(who.name), it.role, it.is_disabled, it.sender != none))
-  expect shown.sorted_by(row => row.0[..]) == wanted.sorted_by(row => row.0[..])
+  everyone = listed()
+  expect everyone.size == @accounts.size
+  for who, account in @accounts {
+    person = everyone.first_where(it => it.name == who.name) else panic("{who.name} isn't listed")
+    expect person.role == account.role and person.is_disabled == account.is_disabled
+    expect person.is_invited == (account.sender is not none)
+    expect person.invited_by == account.sender.map(sender => Text(sender.name))
+  }
 }
 
 // Bea and Cy are admins and Lee is a lead. Each starts with an open invitation, so that most

@@ -54,9 +54,10 @@ view PeopleScreen() at "/people" in Shell {
 }
 
 view RoleCell(person: Person) {
-  <span class="row">
+  <span class="row" style.flex-wrap="wrap" style.row-gap="0.15rem">
     {role_title(person.role)}
     if person.is_invited { <span class="badge">"Invited"</span> }
+    if person.invited_by is some(sender) { <small class="muted">"by {sender}"</small> }
     if person.is_disabled { <span class="badge danger">"Disabled"</span> }
   </span>
 }
