@@ -1,7 +1,9 @@
 // Where the markers go on the plan of the airfield, read back from each screen that has it.
 import test_tabs { BrowserTab, css }
 import server/scenarios { TestClient }
-import ../share/layout { DeskDetails, PointDetails }
+import ../share/layout {
+  Bearing, DeskDetails, DeskRow, Meters, PointDetails, max_desks, max_points,
+}
 import ./account { signed_in }
 import ./draft { desk_at, point_at, publish_draft }
 import ./main { play }
@@ -65,6 +67,74 @@ fn overlapping(markers: [Marker]) -> List<Text> {
     .map(one => copy one.label)
 }
 
+// Returns the two ends of each line.
+fn lines_on(tab: BrowserTab, selector: Str) -> List<(Place, Place)> {
+  each_of(tab, selector).map(line => (place(tab, line, "x1", "y1"), place(tab, line, "x2", "y2")))
+}
+
+fn has_line(lines: [(Place, Place)], start: Place, end: Place) -> Bool {
+  lines.any(line => line.0.is_at(start) and line.1.is_at(end))
+}
+
+fn at_bearing(bearing: Int, radius: F64) -> Place {
+  Place {
+    x: radius * F64(bearing).to_radians().sin(),
+    y: -radius * F64(bearing).to_radians().cos(),
+  }
+}
+
+// The cab's radius is 80, and the distances run from 96 to the outer ring at 270.
+fn true_places(tab: BrowserTab, desks: [DeskDetails], points: [PointDetails]) -> List<Place> {
+  range =
+    tab.texts(css(".range"))[0].replace(",", "").replace(" m", "").to_float() else panic("no range")
+  desks.map(desk => at_bearing(desk.bearing, if desk.row == :window { 58.0 } else { 24.0 }))
+    + points.map(
+      point => at_bearing(point.bearing, 96.0 + 174.0 * (F64(point.distance) / range).sqrt())
+    )
+}
+
+fn Marker.is_in_its_area(self) -> Bool {
+  if @is_square {
+    return (@at.x.abs() + @reach).hypot(@at.y.abs() + @reach) <= 80.0
+  }
+
+  80.0 + @reach <= @at.x.hypot(@at.y) <= 270.5
+}
+
+// Checks all that NOTES.md says of where markers go, and returns them.
+fn expect_clear_plan(
+  tab: BrowserTab,
+  desks: [DeskDetails],
+  points: [PointDetails],
+) -> List<Marker> {
+  (markers, homes) = (markers_on(tab), true_places(tab, desks, points))
+  expect markers.size == desks.size + points.size
+  expect overlapping(markers) == []
+  expect markers.filter(it => not it.is_in_its_area()) == []
+
+  tethers = lines_on(tab, ".tether")
+  unmoved = List
+    .filled_by(markers.size, i => Int(i))
+    .filter(i => markers[i].at.is_at(homes[i]))
+    .map(i => markers[i])
+  expect tethers.size == markers.size - unmoved.size
+  for i, marker in markers {
+    // Zoomed right in, even the smallest is well over its usual size.
+    expect marker.reach >= 3.0
+    if marker.at.is_at(homes[i]) { continue }
+    expect has_line(tethers, homes[i], marker.at)
+    expect marker.reach
+      < marker.at.distance_to(homes[i])
+      <= if marker.is_square { 60.1 } else { 120.1 }
+
+    // It had no room, since it would have all but touched one that's at its true place.
+    at_home = Marker { ..marker, at: homes[i], reach: marker.reach * 1.1 }
+    expect unmoved.any(other => at_home.overlaps(other))
+  }
+
+  markers
+}
+
 // The desks' ids count from 1, and the points' follow.
 fn published(desks: [DeskDetails], points: [PointDetails]) -> TestClient {
   lead = signed_in("admin")
@@ -88,25 +158,82 @@ fn threshold_and_holds() -> List<PointDetails> {
 
 test "holding points beside a threshold can all be read, on each screen" {
   play(() => {
-    tab = published([desk_at("Air", 0)], threshold_and_holds()).open_tab("/")
+    (desks, points) = ([desk_at("Air", 0)], threshold_and_holds())
+    tab = published(desks, points).open_tab("/")
     for screen in screens {
       tab.visit(screen)
-      markers = markers_on(tab)
+      markers = expect_clear_plan(tab, desks, points)
       expect markers.map(it => copy it.label) == ["A", "1", "2", "3", "4", "5"]
-      expect overlapping(markers) == []
+      expect markers[5].at.is_at(at_bearing(80, 261.07))
+      expect markers[1..].all(it => it.reach > 14.0)
     }
   })
 }
 
-test "two staffed desks that stand side by side can both be read" {
+test "two staffed desks that stand side by side can both be read, and each has its own lines" {
   play(() => {
-    lead = published([desk_at("Ground", 90), desk_at("Delivery", 92)], threshold_and_holds())
+    (desks, points) = ([desk_at("Ground", 90), desk_at("Delivery", 92)], threshold_and_holds())
+    lead = published(desks, points)
+    tab = lead.open_tab("/night")
+    markers = expect_clear_plan(tab, desks, points)
+
+    // Ground sees the final approach, and Delivery sees Hold A1.
     report(lead, 1, 7, :seated)
     report(lead, 2, 4, :seated)
-    tab = lead.open_tab("/night")
     tab.click("Staff Ground")
     tab.click("Staff Delivery")
-    markers = markers_on(tab)
-    expect tab.texts(css(".lit text")) == ["A", "B"] and overlapping(markers[..2]) == []
+    expect tab.texts(css(".lit text")) == ["A", "B"] and markers_on(tab) == markers
+    rays = lines_on(tab, ".ray")
+    expect rays == [(markers[0].at, markers[6].at), (markers[1].at, markers[3].at)]
+
+    tab.click("Staff Ground")
+    expect markers_on(tab) == markers and lines_on(tab, ".ray") == rays[1..]
+    tab.visit("/report/1/2")
+    expect markers_on(tab) == markers and lines_on(tab, ".ray") == rays[1..]
   })
+}
+
+// ## Crowds
+
+// Some desks or points that stand in a row, `step` degrees apart. Only desks have a `row`, and only
+// points a `distance`.
+data Crowd { size: Int, bearing: Bearing, step: Int, row: DeskRow, distance: Meters }
+  where 1 <= size <= max_points and 0 <= step <= 30
+
+fn one_by_one(crowds: [Crowd], limit: Size) -> List<Crowd> {
+  var singles = crowds.flat_map(crowd => List.filled_by(crowd.size, n => {
+    Crowd { ..crowd, size: 1, bearing: (crowd.bearing + n * crowd.step) % 360 }
+  }))
+
+  singles.truncate(limit)
+  singles
+}
+
+fn expect_clear_crowds(desk_crowds: [Crowd], point_crowds: [Crowd]) {
+  var desks = List<DeskDetails>(), points = List<PointDetails>()
+  for n, it in one_by_one(desk_crowds, max_desks) {
+    desks.push(DeskDetails { name: "Desk {n}", bearing: it.bearing, row: it.row })
+  }
+
+  for n, it in one_by_one(point_crowds, max_points) {
+    points.push(point_at("Point {n}", it.bearing, it.distance))
+  }
+
+  play(() => {
+    _ = expect_clear_plan(published(desks, points).open_tab("/night"), desks, points)
+  })
+}
+
+type Crowds = List<Crowd> where 1 <= it.size <= 4
+
+test "no marker hides another, in any layout" (desks: Crowds, points: Crowds) {
+  set_time_limit(3m)
+  expect_clear_crowds(desks, points)
+}
+
+test "the most desks and points that a layout can have are drawn apart, even from one place" {
+  set_time_limit(3m)
+  (row, distance) = each((DeskRow.window, 2_000), (DeskRow.back, 1))
+  crowd = Crowd { size: max_points, bearing: 90, step: 0, row, distance }
+  expect_clear_crowds([crowd], [Crowd { ..crowd, bearing: 270 }])
 }
