@@ -10,7 +10,6 @@ The brief leaves these open. Each says what the app does until the owner decides
 - **May a lead report too?** Yes, under their own name, since leads are often controllers. It can't improve a view that someone else has reported.
 - **Do reports carry over for a desk that didn't move?** No. Moving one desk can block another's view, so every revision starts untested.
 - **Should controllers see the counts change as others report?** They do. Someone who watches the grid while a colleague is at a desk can tell what they reported. The alternative is to show controllers the grid only once a revision is closed.
-- **Should markers that overlap on the plan be moved apart?** No, each is at its true bearing. Staffed desks and points that are out of view go on top, but one of those can still cover another.
 - **Should there be a limit on revisions, or on one person's calls?** There's none, since everyone is invited. The list of revisions is worked out afresh each time, which takes about 2 ms for each revision of the largest layout.
 
 ## Rules that always hold
@@ -41,6 +40,12 @@ Coverage:
 - A point is lost on a quiet night when some desk covers it, but no staffed desk does. A point that no desk covers is shown too, apart from the lost ones.
 - No pair of desks covers more points than the pair that's shown as the best.
 
+The plan:
+
+- No marker on the plan hides another, on any screen and in any layout that the limits allow.
+- Desks stay inside the cab. Points stay outside it, and within the plan.
+- Where a marker goes depends on the layout alone, so ticks and reports move nothing.
+
 ## Other rules
 
 Invitations:
@@ -64,3 +69,10 @@ The tower:
 - A lead may publish the same desks and points again, as after changing the mock-up itself.
 - The grid's figures and the list of revisions always count standing views, whatever the quiet night counts.
 - The reports of someone who has been disabled still count.
+
+Markers on the plan:
+
+- A marker that has room stays at its true place. Of two that would overlap, the earlier in the layout stays.
+- One that hasn't room is moved nearby: a point by up to about a fifth of the plan's width, and a desk by half that. A thin white line joins it to a dot at its true place, and runs under any marker that's in the way.
+- If some desk can't be placed like that, all the desks shrink until each can. So do the points.
+- Lines of sight run from marker to marker.

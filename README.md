@@ -63,6 +63,7 @@ What's kept from a controller:
 ## What's only tested
 
 - Everything that the page shows, including the grid, the plan, the spreadsheet, and which pairs are marked as equally good. The largest layout is taken through each of the tower's screens, and so are the longest words at a phone's width. The links in the bar and on the screens that show a published layout are each pressed.
+- Where the markers go on the plan. src/plan.tests reads them back for generated layouts, and for the most crowded one.
 - That a name is refused if it only looks the same as another, as with a second space or an invisible character.
 - The figures above the grid, the list of revisions, and the answers that a desk's screen is sent. src/model.tests compares the server with a plain model on generated actions.
 - That an invitation's sender is recorded, and which invitations end when someone is disabled or demoted. src/people_model.tests compares the server with a plain model of that.

@@ -175,10 +175,9 @@ test "the plan puts each point at its bearing, with a line for each view that co
     tab.click("Count seated views only")
     expect tab.count(css(".ray")) == 1 and on_plan(tab, "missing") == ["2", "3"]
 
-    // The threshold is lost now, so it's drawn over the two points that are in view.
     tab.click("Staff Ground")
     tab.click("Staff Air")
-    expect tab.texts(css(".plan-point text")) == ["2", "3", "1", "4", "5"]
+    expect on_plan(tab, "missing") == ["1"] and on_plan(tab, "clear") == ["2", "3"]
   })
 }
 
@@ -307,31 +306,15 @@ test "the plan puts each desk at its bearing and in its row" with test_tabs {
   })
 }
 
-test "a staffed desk is drawn over an empty one that stands beside it" with test_tabs {
-  play(() => {
-    lead = published_mock_up()
-    lead.send(Server.draft.add_desk(desk_at("Coordinator", 92)))
-    publish_draft(lead)
-    tab = lead.open_tab("/night")
-    tab.click("Staff Ground")
-    expect tab.texts(css(".lit text")) == ["B"] and tab.texts(css(".plan-desk text")).last() == "B"
-  })
-}
-
-// Markers that are close overlap, and the later one covers the earlier.
-test "with any staffing, the plan draws staffed desks and points that are out of view on top"
-    with test_tabs {
+test "with any staffing, the plan lights just the staffed desks" with test_tabs {
   play(() => {
     tab = tried_mock_up().0.open_tab("/night")
-    out_of_view = ":is([data-tone=missing], [data-tone=blind])"
 
     // Each tick or untick gives a staffing that hasn't been tried yet.
     for desk in ["Air", "Ground", "Air", "Delivery", "Air", "Ground", "Air"] {
       tab.click("Staff {desk}")
-      expect tab.texts(css(".plan-desk text")).sorted() == ["A", "B", "C"]
+      expect tab.texts(css(".plan-desk text")) == ["A", "B", "C"]
       expect tab.texts(css(".lit text")) == tab.texts(css(".tick:has(:checked) .marker"))
-      expect tab.count(css(".plan-desk.lit ~ .plan-desk:not(.lit)")) == 0
-      expect tab.count(css(".plan-point{out_of_view} ~ .plan-point:not({out_of_view})")) == 0
     }
   })
 }

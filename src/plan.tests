@@ -47,8 +47,8 @@ fn markers_on(tab: BrowserTab) -> List<Marker> {
   desks = each_of(tab, ".plan-desk").map(desk => {
     (corner, half) =
       (place(tab, "{desk} rect", "x", "y"), number(tab, "{desk} rect", "width") / 2.0)
-    at = Place { x: corner.x + half, y: corner.y + half }
-    expect place(tab, "{desk} text", "x", "y").is_at(at)
+    at = place(tab, "{desk} text", "x", "y")
+    expect at.is_at(Place { x: corner.x + half, y: corner.y + half })
     Marker { label: tab.texts(css("{desk} text"))[0], at, reach: half * 1.05, is_square: true }
   })
 

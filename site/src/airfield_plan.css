@@ -1,7 +1,9 @@
 figure { overflow: hidden; margin: 0; border-radius: 0.9rem; background: #0b1a2a; color: #c3d5e6; print-color-adjust: exact }
 figure > :global(div) { border: 0; background: none }
 svg { display: block; width: 100%; height: auto; background: #0b1a2a }
-text { font-size: 14px; font-weight: 650; text-anchor: middle; dominant-baseline: central; pointer-events: none }
+
+/* In a crowded layout, --scale shrinks a marker with its outline and its label. */
+text { font-size: calc(14px * var(--scale)); font-weight: 650; text-anchor: middle; dominant-baseline: central; pointer-events: none }
 
 .scope circle { fill: #5aa9e60a; stroke: #26435f }
 .scope line { stroke: #4a6d8e }
@@ -11,7 +13,10 @@ text { font-size: 14px; font-weight: 650; text-anchor: middle; dominant-baseline
 .ray { stroke: #5fdc9c; stroke-width: 1.6; opacity: 0.75 }
 .ray.dashed { stroke: #f5c451; stroke-dasharray: 5 5 }
 
-.plan-desk rect { fill: #16304a; stroke: #5d87ad; transition: fill 0.2s }
+.tether { stroke: #e4effa; stroke-width: calc(0.9px * var(--scale)) }
+.true-place { fill: #e4effa }
+
+.plan-desk rect { fill: #16304a; stroke: #5d87ad; stroke-width: calc(1px * var(--scale)); transition: fill 0.2s }
 .plan-desk text { fill: #a6bfd6 }
 .plan-desk.lit rect { fill: #d7ecff; stroke: #d7ecff }
 .plan-desk.lit text { fill: #0b1a2a }
@@ -20,13 +25,14 @@ text { font-size: 14px; font-weight: 650; text-anchor: middle; dominant-baseline
 [data-tone=plain] { --edge: #a6bfd6; --number: #e4effa }
 [data-tone=clear] { --fill: #5fdc9c }
 [data-tone=standing] { --fill: #f5c451 }
-[data-tone=missing] { --fill: #d92d3a; --edge: #ff5a6659; --number: white }
+[data-tone=missing] { --fill: #d92d3a; --edge: #ff8a92; --number: white }
 [data-tone=blind] { --edge: #ff8a92; --number: #ffb8bd }
 
-.plan-point circle { fill: var(--fill); stroke: var(--edge); stroke-width: 2; transition: fill 0.2s, stroke-width 0.2s }
+/* An outline has to stay within the `reach` that marker_placement.stet leaves for it. */
+.plan-point circle { fill: var(--fill); stroke: var(--edge); stroke-width: calc(2px * var(--scale)); transition: fill 0.2s, stroke-width 0.2s }
 .plan-point text { fill: var(--number) }
-.plan-point[data-tone=missing] circle { stroke-width: 14; paint-order: stroke }
-.plan-point[data-tone=blind] circle { stroke-dasharray: 4 3 }
+.plan-point[data-tone=missing] circle { stroke-width: calc(6px * var(--scale)); paint-order: stroke }
+.plan-point[data-tone=blind] circle { stroke-dasharray: calc(4px * var(--scale)) calc(3px * var(--scale)) }
 
 figcaption { display: flex; flex-wrap: wrap; justify-content: center; gap: 0.3rem 1.1rem; margin: 0; padding: 0.5rem 1rem 0.9rem; color: inherit; font-size: 0.82rem }
 .legend { display: flex; align-items: center; gap: 0.4rem }

@@ -2,9 +2,10 @@
 import extra/zoomable { Zoomable }
 import ../../share/coverage { Sight }
 import ../../share/layout { Desk, Layout, Point }
+import ./marker_placement { Placement, place }
 import ./markers { desk_letter }
 import ./plan_geometry {
-  cab_radius, desk_spot, edge_radius, point_spot, radius_at, range_for, spot,
+  Spot, cab_radius, desk_spot, edge_radius, point_spot, radius_at, range_for, spot,
 }
 
 // How a point is colored.
@@ -22,14 +23,18 @@ pub view AirfieldPlan(
   children: view(),
 ) {
   live range = range_for(layout.points)
-  live point_tones = List.filled_by(layout.points.size, position => tones.get(position) else :plain)
+  live desk_homes = layout.desks.map(desk => desk_spot(desk.details))
+  live point_homes = layout.points.map(point => point_spot(point.details, @range))
+  live desks = place(:desk, @desk_homes)
+  live points = place(:point, @point_homes)
+  live spots = spots_by_id(layout, @desks, @points)
 
   <figure class="dark">
     <Zoomable label="Plan of the airfield">
       <svg viewBox="-310 -310 620 620" role="img" aria-label="The desks and points, from above">
         <Scope range={@range}/>
         for ray in rays key (ray.desk.id, ray.point.id) {
-          (start, end) = (desk_spot(ray.desk.details), point_spot(ray.point.details, @range))
+          (start, end) = (@spots[ray.desk.id], @spots[ray.point.id])
           <line
             class="ray"
             class.dashed={ray.sight == :standing}
@@ -39,21 +44,29 @@ pub view AirfieldPlan(
             y2={end.y}
           />
         }
-        for position in drawing_order(layout.desks.map(desk => Int(lit.has(desk.id)))) {
-          desk = layout.desks[position]
-          at = desk_spot(desk.details)
-          <g class="plan-desk" class.lit={lit.has(desk.id)}>
-            <rect x={at.x - 13.0} y={at.y - 13.0} width="26" height="26" rx="6">
+        <Tethers placement={@desks}/>
+        <Tethers placement={@points}/>
+        for position, desk in layout.desks {
+          (at, half) = (@desks.markers[position].at, 13.0 * @desks.scale)
+          <g class="plan-desk" class.lit={lit.has(desk.id)} style.--scale={@desks.scale}>
+            <rect
+              x={at.x - half}
+              y={at.y - half}
+              width={2.0 * half}
+              height={2.0 * half}
+              rx={6.0 * @desks.scale}
+            >
               <title>{desk.details.name}</title>
             </rect>
             <text x={at.x} y={at.y}>{desk_letter(position)}</text>
           </g>
         }
-        for position in drawing_order(@point_tones.map(tone => Int(tone))) {
-          point = layout.points[position]
-          at = point_spot(point.details, @range)
-          <g class="plan-point" data-tone={@point_tones[position].name}>
-            <circle cx={at.x} cy={at.y} r="14"><title>{point.details.name}</title></circle>
+        for position, point in layout.points {
+          (at, tone) = (@points.markers[position].at, tones.get(position) else :plain)
+          <g class="plan-point" data-tone={tone.name} style.--scale={@points.scale}>
+            <circle cx={at.x} cy={at.y} r={14.0 * @points.scale}>
+              <title>{point.details.name}</title>
+            </circle>
             <text x={at.x} y={at.y}>"{position + 1}"</text>
           </g>
         }
@@ -63,12 +76,29 @@ pub view AirfieldPlan(
   </figure>
 }
 
-// Returns the markers' positions, with the most important last, so that a close neighbor can't
-// cover up a desk that stands out or a point that's out of view.
-fn drawing_order(importance: [Int]) -> List<Int> {
-  List
-    .filled_by(importance.size, position => Int(position))
-    .sorted_by(position => importance[position])
+// No desk has the same id as a point.
+fn spots_by_id(layout: Layout, desks: Placement, points: Placement) -> Map<Int, Spot> {
+  var spots = Map<Int, Spot>()
+  for position, desk in layout.desks { spots[desk.id] = desks.markers[position].at }
+  for position, point in layout.points { spots[point.id] = points.markers[position].at }
+  spots
+}
+
+// Joins each marker that has moved to a dot at its true place.
+view Tethers(placement: Placement) {
+  for position, marker in placement.markers key position {
+    (home, at) = (marker.home, marker.at)
+    if at == home { continue }
+    <line
+      class="tether"
+      x1={home.x}
+      y1={home.y}
+      x2={at.x}
+      y2={at.y}
+      style.--scale={placement.scale}
+    />
+    <circle class="true-place" cx={home.x} cy={home.y} r={2.0 * placement.scale}/>
+  }
 }
 
 // One entry in a plan's caption.

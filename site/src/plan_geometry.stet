@@ -7,6 +7,8 @@ const nearest_radius = 96.0  // This keeps a point's marker clear of the cab.
 
 pub data Spot { x: F64, y: F64 }
 
+pub fn Spot.moved_by(self, move: Spot) -> Spot { Spot { x: @x + move.x, y: @y + move.y } }
+
 pub fn spot(bearing: Int, radius: F64) -> Spot {
   angle = F64(bearing).to_radians()
   Spot { x: radius * angle.sin(), y: -radius * angle.cos() }
