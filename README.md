@@ -47,6 +47,10 @@ From a tap to the quiet night, for every input:
 - A tick or an untick changes only its own desk in the saved night, and a lead's change to the current night is refused only if it would staff a desk that isn't there, or a pair of one desk. The night that's sent with a grid is the one that's saved for that revision.
 - What's published is the layout that the lead's screen sent, under the number that it sent. Its night keeps the ticks of just the desks that remain, and whether standing counts. That a valid layout is taken, and that an open dialog keeps to its own number, are only tested.
 
+On the plan, in site/src/marker_placement.stet:
+
+- Each desk and each point is given a spot. No two desks overlap there and nor do two points, the desks are inside the cab, and the points are outside it, with their middles inside the outer ring. That goes by the file's own measures of distance and of a marker's size. That the page draws them so, and that the search ends with markers that are large enough to read, are only tested.
+
 What's kept from a controller:
 
 - The draft makes no difference to what the five queries in src/privacy.stet send or refuse, which are all that a controller has about the tower. That a mutation's reply doesn't give it away, and that the draft's own calls refuse a controller, are only tested.
@@ -63,7 +67,7 @@ What's kept from a controller:
 ## What's only tested
 
 - Everything that the page shows, including the grid, the plan, the spreadsheet, and which pairs are marked as equally good. The largest layout is taken through each of the tower's screens, and so are the longest words at a phone's width. The links in the bar and on the screens that show a published layout are each pressed.
-- Where the markers go on the plan. src/plan.tests reads them back for generated layouts, and for the most crowded one.
+- That a marker only moves if it has no room, stays nearby and is joined to its true place, and that ticks and reports move nothing. src/plan.tests reads the plan back for generated layouts, and for the most crowded one.
 - That a name is refused if it only looks the same as another, as with a second space or an invisible character.
 - The figures above the grid, the list of revisions, and the answers that a desk's screen is sent. src/model.tests compares the server with a plain model on generated actions.
 - That an invitation's sender is recorded, and which invitations end when someone is disabled or demoted. src/people_model.tests compares the server with a plain model of that.
