@@ -37,6 +37,7 @@ Coverage:
 
 - The worst reported view decides each desk and point, however many people saw better.
 - An untested view never counts as coverage.
+- A lost point or a hidden view never looks like one that's seen. Seated is green, standing only is amber, and lost or hidden is red.
 - A point is lost on a quiet night when some desk covers it, but no staffed desk does. A point that no desk covers is shown too, apart from the lost ones.
 - No pair of desks covers more points than the pair that's shown as the best.
 
