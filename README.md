@@ -67,7 +67,7 @@ What's kept from a controller:
 ## What's only tested
 
 - Everything that the page shows, including the grid, the plan, the spreadsheet, and which pairs are marked as equally good. The largest layout is taken through each of the tower's screens, and so are the longest words at a phone's width. The links in the bar and on the screens that show a published layout are each pressed.
-- That a marker only moves if it has no room, stays nearby and is joined to its true place, and that ticks and reports move nothing. src/plan.tests reads the plan back for generated layouts, and for the most crowded one.
+- That a marker only moves if it has no room, stays nearby and is joined to its true place, and that ticks and reports move nothing. src/plan.tests reads the plan back for generated layouts, and for the most crowded one, whose outlines and labels test/crowded_plan.py also measures in Chromium.
 - That views and points are green, amber or red as they should be. test/colors.py reads Chromium's pixels, in light and dark, for the grid, the plan, the night's legend and list of lost points, and a desk's answers.
 - That a name is refused if it only looks the same as another, as with a second space or an invisible character.
 - The figures above the grid, the list of revisions, and the answers that a desk's screen is sent. src/model.tests compares the server with a plain model on generated actions.

@@ -1,11 +1,12 @@
 // Where the markers go on the plan of the airfield, read back from each screen that has it.
-import test_tabs { BrowserTab, css }
+import calls { Seen }
+import test_tabs { BrowserTab, css, wait }
 import server/scenarios { TestClient }
 import ../share/layout {
   Bearing, DeskDetails, DeskRow, Meters, PointDetails, max_desks, max_points,
 }
 import ./account { signed_in }
-import ./draft { desk_at, point_at, publish_draft }
+import ./draft { desk_at, drafted, point_at, publish_draft }
 import ./main { play }
 import ./mock_up { report }
 
@@ -190,6 +191,25 @@ test "two staffed desks that stand side by side can both be read, and each has i
     expect markers_on(tab) == markers and lines_on(tab, ".ray") == rays[1..]
     tab.visit("/report/1/2")
     expect markers_on(tab) == markers and lines_on(tab, ".ray") == rays[1..]
+  })
+}
+
+test "an open plan follows the layout, and a marker goes back once it has room" {
+  play(() => {
+    (desks, points) = ([desk_at("Ground", 90), desk_at("Delivery", 92)], threshold_and_holds())
+    lead = published(desks, points)
+    report(lead, 2, 7, :seated)
+    (draft_tab, night_tab) = (lead.open_tab("/draft"), lead.open_tab("/night"))
+    night_tab.click("Staff Delivery")
+    first = drafted(lead)
+    lead.send(Server.draft.remove_desk(Seen.of(first.desks[0])))
+    for point in first.points[..3] { lead.send(Server.draft.remove_point(Seen.of(point))) }
+    publish_draft(lead)
+    wait(10s)
+    for tab in [draft_tab, night_tab] {
+      _ = expect_clear_plan(tab, desks[1..], points[3..])
+      expect tab.count(css(".tether")) == 0
+    }
   })
 }
 
