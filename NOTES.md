@@ -2,15 +2,7 @@
 
 ## Open questions
 
-The brief leaves these open. Each says what the app does until the owner decides otherwise.
-
-- **Does a view that needs standing count as coverage?** Yes, but it's always marked apart from a seated one. A lead can switch the quiet night to count seated views only.
-- **May a controller take back a bad report?** Yes. Each person has one report for a desk and a point, which they can correct or withdraw until the revision is replaced. The worst of the reports that stand decides.
-- **May a lead strike out a report that looks mistaken?** No, not even if its author has left. The lead can ask the author, or publish the layout again and have it retested.
-- **May a lead report too?** Yes, under their own name, since leads are often controllers. It can't improve a view that someone else has reported.
-- **Do reports carry over for a desk that didn't move?** No. Moving one desk can block another's view, so every revision starts untested.
-- **Should controllers see the counts change as others report?** They do. Someone who watches the grid while a colleague is at a desk can tell what they reported. The alternative is to show controllers the grid only once a revision is closed.
-- **Should there be a limit on revisions, or on one person's calls?** There's none, since everyone is invited. The list of revisions is worked out afresh each time, which takes about 2 ms for each revision of the largest layout.
+There are none.
 
 ## Rules that always hold
 
@@ -21,16 +13,17 @@ Who may see and do what:
 - A controller sees every published layout, its coverage grid and its quiet night, and reports what they can see.
 - A design lead also drafts and publishes layouts, ticks the night's desks, reads everyone's reports, and invites or disables controllers. Nobody else sees the draft.
 - An admin is a design lead who also gives out roles.
-- A controller sees how many people reported each view, but is never sent who they were or what they noted.
+- A controller sees how many people reported each view, as those counts change, but is never sent who they were or what they noted.
 
 Revisions and reports:
 
 - A published layout never changes and is never removed. A change is a new revision, with the next number.
 - A layout has 1 to 26 desks and 1 to 99 points, each with an id of its own. No two desks share a name, whatever its capitals, and nor do two points. The same goes for the draft, which may also be empty.
 - A report belongs to one revision, and is about a desk and a point of that revision.
+- No report carries over to a new revision, even for a desk that didn't move.
 - A screen left open on an older layout can't add to the new one.
 - Once a revision is replaced, its reports and its quiet night stay as they were.
-- Nobody can make, change or withdraw a report for someone else.
+- Nobody can make, change or withdraw a report for someone else. So a lead can't strike one out, even if its author has left.
 - Only a desk of that revision can be ticked for its quiet night, which lists each desk once.
 
 Coverage:
@@ -58,6 +51,10 @@ Invitations:
 
 The tower:
 
+- Standing counts as coverage, unless a lead switches it off for the night. It's always marked apart from a seated view.
+- Each person has one report for a desk and a point, which they may correct or withdraw until the revision is replaced. A slip of the thumb mustn't condemn a view.
+- A lead may report, under their own name.
+- There's no limit on revisions, or on one person's calls.
 - The leads share one draft. Editing it changes nothing for controllers until it's published.
 - A desk or a point can't be given a name that differs from another's only in its spacing or in invisible characters, or one that's all invisible. A name is saved as it was typed.
 - A Publish dialog is for one revision. Once another lead has published that, it says so and publishes nothing.

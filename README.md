@@ -8,7 +8,7 @@ Controllers report what they can see from each desk in a mock control tower, and
 - **Quiet night.** The lead ticks the staffed desks, and sees the lost points on a plan of the airfield, along with the pair of desks that covers the most.
 - **Revisions.** Each layout keeps its own reports, so one can be compared with the next.
 
-[NOTES.md](NOTES.md) has the rules, and the questions that the brief leaves open.
+[NOTES.md](NOTES.md) has the rules.
 
 ## Starting it
 
@@ -81,6 +81,8 @@ No test looks at the icons, the other colors, or the names that appear when a po
 ## Reading the code
 
 Start with share/coverage.stet and share/staffing.stet, which the server and the page both use. In src/, state.stet has the saved data and its rules, access.stet says who may see what, and the other files export what the screens in site/src/ call. report_specs.stet and well_formed.stet define the words that the claims use. src/mock_up.tests has the small tower that the tests share, in two revisions.
+
+In site/src/, plan_geometry.stet gives each marker's true place, and marker_placement.stet moves them apart.
 
 The page uses Stet's look, data tables, sortable lists, zoomable pictures, dialogs, menus, toasts and icons. It leaves out the data table's cell cursor, since nobody edits the grid; tabs, since each screen has its own address; and tooltips, since a controller's phone has no pointer to hover.
 
