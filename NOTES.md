@@ -11,7 +11,7 @@ Who may see and do what:
 - A visitor sees nothing of the tower. People get in only by invitation.
 - Nobody gets in by an invitation whose known sender is disabled, or could no longer send it.
 - A controller sees every published layout, its coverage grid and its quiet night, and reports what they can see.
-- A design lead also drafts and publishes layouts, ticks the night's desks, reads everyone's reports, and invites or disables controllers. Nobody else sees the draft.
+- A design lead also drafts and publishes layouts, ticks the night's desks, marks points critical and desks required, reads everyone's reports, and invites or disables controllers. Nobody else sees the draft.
 - An admin is a design lead who also gives out roles.
 - A controller sees how many people reported each view, as those counts change, but is never sent who they were or what they noted.
 
@@ -22,9 +22,9 @@ Revisions and reports:
 - A report belongs to one revision, and is about a desk and a point of that revision.
 - No report carries over to a new revision, even for a desk that didn't move.
 - A screen left open on an older layout can't add to the new one.
-- Once a revision is replaced, its reports and its quiet night stay as they were.
+- Once a revision is replaced, its reports and its quiet night stay as they were, marks included.
 - Nobody can make, change or withdraw a report for someone else. So a lead can't strike one out, even if its author has left.
-- Only a desk of that revision can be ticked for its quiet night, which lists each desk once.
+- Only a desk of that revision can be ticked or required for its quiet night, and only a point of it can be critical. The night lists each tick and each mark once.
 
 Coverage:
 
@@ -33,12 +33,15 @@ Coverage:
 - A lost point or a hidden view never looks like one that's seen. Seated is green, standing only is amber, and lost or hidden is red.
 - A point is lost on a quiet night when some desk covers it, but no staffed desk does. A point that no desk covers is shown too, apart from the lost ones.
 - No pair of desks covers more points than the pair that's shown as the best.
+- A critical point is never shown as in view on the night, unless a staffed desk's worst reported view of it is seated.
+- Staffing a suggestion gives just what it says, and no smaller set that includes the required desks would do.
+- Working out the suggestions never holds up anyone's report.
 
 The plan:
 
 - No marker on the plan hides another, on any screen and in any layout that the limits allow.
 - Desks stay inside the cab. Points stay outside it, and within the plan.
-- Where a marker goes depends on the layout alone, so ticks and reports move nothing.
+- Where a marker goes depends on the layout alone, so ticks, marks and reports move nothing.
 
 ## Other rules
 
@@ -51,7 +54,7 @@ Invitations:
 
 The tower:
 
-- Standing counts as coverage, unless a lead switches it off for the night. It's always marked apart from a seated view.
+- Standing counts as coverage, unless a lead switches it off for the night, or the point is critical. It's always marked apart from a seated view.
 - Each person has one report for a desk and a point, which they may correct or withdraw until the revision is replaced. A slip of the thumb mustn't condemn a view.
 - A lead may report, under their own name.
 - There's no limit on revisions, or on one person's calls.
@@ -59,14 +62,33 @@ The tower:
 - A desk or a point can't be given a name that differs from another's only in its spacing or in invisible characters, or one that's all invisible. A name is saved as it was typed.
 - A Publish dialog is for one revision. Once another lead has published that, it says so and publishes nothing.
 - A report can have a note of up to 200 characters, which stays when its view is corrected, and goes when it's withdrawn.
-- Of two pairs that cover as many points, the better is the one that covers more of them seated. Pairs that still tie are shown as equally good, in the layout's order.
+- Of two pairs that cover as many points, the better is the one that covers more critical points, and then the one that covers more points seated. Pairs that still tie are shown as equally good, in the layout's order.
 - Staffing a pair takes two different desks, and unticks the others.
-- Each revision has one quiet night, which the leads share. A new revision keeps the ticks of the desks that remain, and whether standing counts.
+- Each revision has one quiet night, which the leads share. A new revision keeps the ticks and marks of the desks and points that remain, and whether standing counts.
 - A desk's screen stays on its revision when a new one is published, and says that it's closed. The other screens move on to the new revision, unless an older one was asked for.
 - A desk's screen shows only the person's own answers, so that others' don't sway them.
 - A lead may publish the same desks and points again, as after changing the mock-up itself.
 - The grid's figures and the list of revisions always count standing views, whatever the quiet night counts.
 - The reports of someone who has been disabled still count.
+
+Critical points and required desks:
+
+- Marks work like ticks. Everyone sees them, marking needs no new revision, and two leads' changes don't undo each other. Clearing a mark that isn't there changes nothing.
+- On the night, only a seated view covers a critical point, whatever the switch says. The figures, lists, pairs, suggestions, plan and lines of sight all follow that. Coverage, its download, Revisions and a desk's screen ignore the marks.
+- Above the figures, a warning names each critical point that's lost or never covered. If there are critical points and none is out of view, it says that all are seen seated.
+- A critical point stands out by more than color in the night's lists, plan and legend.
+- A pair or a suggestion says how many critical points it misses, if any. That includes those that no desk covers.
+- Requiring a desk doesn't tick it, and doesn't limit the ticks or the pairs. The night warns while a required desk is unticked.
+- The lists for marking come after the night's findings and its plan.
+
+The fewest desks:
+
+- "Keeps the critical points" is the smallest set of desks that includes every required desk and covers every critical point. "Loses nothing" is the same for all points. Both follow the switch, and ticks affect neither.
+- A point that no desk covers is left aside, and a suggestion says how many of its points were, if any. One with no points left isn't shown, even if a desk is required.
+- Sets of the same size are ranked as pairs are, and only the best is shown. For the layout's order, their first desks are compared, then their second, and so on.
+- If both suggestions have the same desks, they're shown once, under both names, with how many points were left aside and how many of those are critical.
+- "Staff only these" ticks exactly a suggestion's desks, in one change. It says "Staffed" when they're the ones ticked. A call that names a desk twice ticks it once.
+- The suggestions follow reports and marks, and a replaced revision shows its own. While they're being worked out again, the last ones are dimmed and can't be staffed.
 
 Markers on the plan:
 
