@@ -2,15 +2,27 @@
 import json { Json }
 import ./coverage { Standard }
 
-// `staffed` has the ids of the desks that are ticked.
-pub data Night { staffed: List<Int> = [], standard: Standard = :may_stand }
+pub data Night {
+  staffed: List<Int> = [],  // The ids of the desks that are ticked.
+  standard: Standard = :may_stand,
+  critical: List<Int> = [],  // The ids of the points that must be seen seated.
+  required: List<Int> = [],  // The ids of the desks that each suggestion has to include.
+}
 
 // Everyone may see all of it, so it's sent as it's saved.
 pub Night is Json
 
-pub type Change = tick(Int) | untick(Int) | staff_pair(Int, Int) | count(Standard)
+pub type Change =
+  | tick(Int)
+  | untick(Int)
+  | staff_pair(Int, Int)
+  | count(Standard)
+  | mark_critical(Int)
+  | clear_critical(Int)
+  | mark_required(Int)
+  | clear_required(Int)
 
-// A change touches only the desks that it names, unless it staffs a pair.
+// A change touches only the tick or the mark that it names, unless it staffs a pair.
 pub spec fn Night.follows_from(self, was: Night, change: Change) -> Bool {
   @standard == (if change is :count(standard) { standard } else { was.standard })
     and every id: Int {
@@ -18,7 +30,21 @@ pub spec fn Night.follows_from(self, was: Night, change: Change) -> Bool {
         :tick(ticked) => id == ticked or was.staffed.has(id)
         :untick(unticked) => id != unticked and was.staffed.has(id)
         :staff_pair(first, second) => id == first or id == second
-        :count(_) => was.staffed.has(id)
+        else => was.staffed.has(id)
+      }
+    }
+    and every id: Int {
+      @critical.has(id) == match change {
+        :mark_critical(marked) => id == marked or was.critical.has(id)
+        :clear_critical(cleared) => id != cleared and was.critical.has(id)
+        else => was.critical.has(id)
+      }
+    }
+    and every id: Int {
+      @required.has(id) == match change {
+        :mark_required(marked) => id == marked or was.required.has(id)
+        :clear_required(cleared) => id != cleared and was.required.has(id)
+        else => was.required.has(id)
       }
     }
 }
@@ -31,5 +57,9 @@ pub fn Night.apply(edit self, change: Change) {
     :untick(desk_id) => @staffed.retain(id => id != desk_id)
     :staff_pair(first_id, second_id) => @staffed = [first_id, second_id]
     :count(standard) => @standard = standard
+    :mark_critical(point_id) => if not @critical.has(point_id) { @critical.push(point_id) }
+    :clear_critical(point_id) => @critical.retain(id => id != point_id)
+    :mark_required(desk_id) => if not @required.has(desk_id) { @required.push(desk_id) }
+    :clear_required(desk_id) => @required.retain(id => id != desk_id)
   }
 }

@@ -32,13 +32,16 @@ export mutation publish(
       and db.revisions.row(seen.value.number)?.layout == seen.value.layout
   }
 
-  // The new night has the ticks of the desks that remain, and no others.
+  // The new night has the ticks and marks of the desks and points that remain, and no others.
   claim if succeeds {
     was = (old db).saved_night(seen.value.number - 1)
     carried = db.saved_night(seen.value.number)
     carried.standard == was.standard and every id: Int {
-      carried.staffed.has(id)
-        == (was.staffed.has(id) and any desk in seen.value.layout.desks { desk.id == id })
+      is_desk = any desk in seen.value.layout.desks { desk.id == id }
+      is_point = any point in seen.value.layout.points { point.id == id }
+      carried.staffed.has(id) == (was.staffed.has(id) and is_desk)
+        and carried.required.has(id) == (was.required.has(id) and is_desk)
+        and carried.critical.has(id) == (was.critical.has(id) and is_point)
     }
   }
 
@@ -55,9 +58,11 @@ export mutation publish(
   revision = Revision { layout: draft, summary, publisher_id: tx.user_id, published: tx.now }
   db.revisions.insert(number, revision)
 
-  // The staffing is a plan and not a finding, so unlike the reports, it carries over.
+  // The night is a plan and not a finding, so unlike the reports, it carries over.
   var night = db.night(number - 1)
   night.staffed.retain(id => draft.has_desk(id))
+  night.required.retain(id => draft.has_desk(id))
+  night.critical.retain(id => draft.has_point(id))
   db.nights.put(number, night)
 }
 

@@ -1,4 +1,4 @@
-// The mock-up that the scenes share.
+// The mock-ups that the scenes share.
 import calls { Seen }
 import test_tabs { BrowserTab, css, wait }
 import server/scenarios { TestClient }
@@ -6,6 +6,7 @@ import ../share/coverage { Sight, Sightline }
 import ../share/layout
 import ./account { joined, signed_in }
 import ./draft { desk_at, drafted, point_at, publish_draft }
+import ./nights
 import ./people { invited }
 import ./reports
 import ./revisions { Survey }
@@ -135,4 +136,59 @@ pub fn expect_search_finds_each(tab: BrowserTab, cells: Str) {
     wait(1s)
     expect tab.texts(css(cells)).has(shown)
   }
+}
+
+// ## A tower with two thresholds
+
+// The ids that `published_tower` gives its desks, and then its points.
+pub data TowerIds {
+  air: Int = 1,
+  ground: Int = 2,
+  delivery: Int = 3,
+  supervisor: Int = 4,
+  west: Int = 5,
+  east: Int = 6,
+  hold: Int = 7,
+}
+
+pub const tower = TowerIds {}
+
+// A point's views are from Air, Ground, Delivery and Supervisor.
+const tower_views: List<(layout.Name, List<Sight?>)> = [
+  ("West threshold", [:standing, :hidden, :hidden, :seated]),
+  ("East threshold", [:standing, :seated, :seated, :hidden]),
+  ("Hold", [:seated, :hidden, none, :hidden]),
+  ("Apron", [:hidden, :standing, :seated, :hidden]),
+  ("Helipad", [:hidden, :seated, :hidden, :seated]),
+  ("Fuel farm", [:seated, :hidden, :hidden, none]),
+]
+
+// Publishes revision 1 with Air and Ground ticked, and returns its lead.
+pub fn published_tower() -> TestClient {
+  (lead, _) = invited("lee", :lead)
+  desks: [layout.Name] = ["Air", "Ground", "Delivery", "Supervisor"]
+  for at, name in desks { lead.send(Server.draft.add_desk(desk_at(name, at * 90))) }
+  for at, (name, _) in tower_views {
+    lead.send(Server.draft.add_point(point_at(name, 300 - at * 55, 1800 - at * 250)))
+  }
+
+  publish_draft(lead)
+  lead.send(Server.nights.update(1, :staff_pair(tower.air, tower.ground)))
+  lead
+}
+
+pub fn report_tower_views(author: TestClient) {
+  for row, (_, sights) in tower_views {
+    for column, sight in sights {
+      if sight is some(seen) { report(author, tower.air + column, tower.west + row, seen) }
+    }
+  }
+}
+
+// Ann has reported those views, and both thresholds are critical. Returns the lead and Ann.
+pub fn marked_tower() -> (TestClient, TestClient) {
+  (lead, ann) = (published_tower(), joined("ann"))
+  report_tower_views(ann)
+  for id in [tower.west, tower.east] { lead.send(Server.nights.update(1, :mark_critical(id))) }
+  (lead, ann)
 }

@@ -37,6 +37,10 @@ type Action =
   | untick(AnyDesk)
   | staff_pair(AnyDesk, AnyDesk)
   | count(Standard)
+  | mark_critical(AnyPoint, Screen)
+  | clear_critical(AnyPoint)
+  | mark_required(AnyDesk, Screen)
+  | clear_required(AnyDesk)
   | remove_desk(AnyDesk)
   | publish
   | disable_bo
@@ -45,7 +49,14 @@ type Action =
 type Actions = List<Action> where it.size <= 24
 
 data Said { author: Person, line: Sightline, sight: Sight }
-data Trial { desks: List<Int>, staffed: List<Int>, standard: Standard }
+
+data Trial {
+  desks: List<Int>,
+  staffed: List<Int>,
+  standard: Standard,
+  critical: List<Int> = [],
+  required: List<Int> = [],
+}
 
 // `trials` has an entry for each revision.
 data Model {
@@ -117,6 +128,26 @@ fn Model.take_action(edit self, team: Team, action: Action) {
       expect team.changes_night(current, :count(standard))
       @trials[current - 1].standard = standard
     }
+    :mark_critical(point, screen) => {
+      is_valid = @revision_on(screen) == current
+      expect team.changes_night(@revision_on(screen), :mark_critical(point.id)) == is_valid
+      edit critical = @trials[current - 1].critical
+      if is_valid and not critical.has(point.id) { critical.push(point.id) }
+    }
+    :clear_critical(point) => {
+      expect team.changes_night(current, :clear_critical(point.id))
+      @trials[current - 1].critical.retain(id => id != point.id)
+    }
+    :mark_required(desk, screen) => {
+      is_valid = @is_open(@revision_on(screen), desk.id)
+      expect team.changes_night(@revision_on(screen), :mark_required(desk.id)) == is_valid
+      edit required = @trials[current - 1].required
+      if is_valid and not required.has(desk.id) { required.push(desk.id) }
+    }
+    :clear_required(desk) => {
+      expect team.changes_night(current, :clear_required(desk.id))
+      @trials[current - 1].required.retain(id => id != desk.id)
+    }
     :remove_desk(desk) => if drafted(lead).desks.first_where(it => it.id == desk.id) is some(seen) {
       lead.send(Server.draft.remove_desk(Seen.of(seen)))
       @draft.retain(id => id != desk.id)
@@ -124,8 +155,13 @@ fn Model.take_action(edit self, team: Team, action: Action) {
     :publish => {
       expect is_taken(() => publish_draft(lead)) == not @draft.is_empty()
       if @draft.is_empty() { return }
-      Trial { staffed, standard, .. } = copy @trials[current - 1]
-      @trials.push(Trial { desks: @draft, staffed: staffed.filter(id => @draft.has(id)), standard })
+      last = copy @trials[current - 1]
+      @trials.push(Trial {
+        ..last,
+        desks: @draft,
+        staffed: last.staffed.filter(id => @draft.has(id)),
+        required: last.required.filter(id => @draft.has(id)),
+      })
     }
     :disable_bo => if not @has_bo_left {
       lead.send(Server.people.set_disabled(team.bo_id, true))
@@ -173,6 +209,8 @@ fn Model.expect_surveys(self, reader: TestClient) {
     expect found.grid.desks.map(desk => desk.id) == trial.desks
     expect found.night.staffed.sorted() == trial.staffed.sorted()
     expect found.night.standard == trial.standard
+    expect found.night.critical.sorted() == trial.critical.sorted()
+    expect found.night.required.sorted() == trial.required.sorted()
     for row in found.grid.rows {
       for cell in row.cells {
         said = @about(Sightline { revision: at + 1, desk_id: cell.desk_id, point_id: row.point.id })
@@ -242,6 +280,9 @@ test "the server agrees with the model over a trial of three layouts" with scena
     :report(:lee, :ground, :apron, :standing, :fresh),
     :staff_pair(:air, :delivery),
     :count(:seated_only),
+    :mark_critical(:apron, :fresh),
+    :mark_required(:air, :fresh),
+    :mark_required(:delivery, :fresh),
     :remove_desk(:delivery),
     :publish,
     :report(:ann, :air, :hold, :standing, :stale),
@@ -253,6 +294,12 @@ test "the server agrees with the model over a trial of three layouts" with scena
     :tick(:ground, :fresh),
     :tick(:ground, :fresh),
     :untick(:air),
+    :mark_critical(:hold, :stale),
+    :mark_critical(:apron, :fresh),
+    :clear_critical(:apron),
+    :mark_required(:delivery, :fresh),
+    :mark_required(:ground, :stale),
+    :clear_required(:air),
     :disable_bo,
     :report(:bo, :ground, :hold, :hidden, :fresh),
     :crash,

@@ -1,4 +1,4 @@
-// Changing the quiet night. A call has just one change, so two leads' ticks don't undo each other.
+// Changing the quiet night. A call has just one change, so two leads don't undo each other's.
 import calls
 import server/backend { Staff }
 import ../share/night { Change }
@@ -14,13 +14,16 @@ export mutation update(_: Staff, edit db: State, revision: Int, change: Change) 
   // Refusing every change would keep that claim, so this says just when one is taken.
   claim if revision == (old db).revisions.size()
       and (old db).revisions.row(revision) is some(current)
-      and (old db).saved_night(revision).staffed.all(id => current.layout.has_desk(id)) {
+      and (old db).saved_night(revision).staffed.all(id => current.layout.has_desk(id))
+      and (old db).saved_night(revision).required.all(id => current.layout.has_desk(id))
+      and (old db).saved_night(revision).critical.all(id => current.layout.has_point(id)) {
     succeeds == match change {
-      :tick(id) => current.layout.has_desk(id)
+      :tick(id) | :mark_required(id) => current.layout.has_desk(id)
+      :mark_critical(id) => current.layout.has_point(id)
       :staff_pair(one, other) => {
         one != other and current.layout.has_desk(one) and current.layout.has_desk(other)
       }
-      :untick(_) | :count(_) => true
+      :untick(_) | :count(_) | :clear_critical(_) | :clear_required(_) => true
     }
   }
 
@@ -31,8 +34,12 @@ export mutation update(_: Staff, edit db: State, revision: Int, change: Change) 
 
   var plan = db.night(revision)
   plan.apply(change)
-  if not plan.staffed.all(id => layout.has_desk(id)) {
+  if not (plan.staffed + plan.required).all(id => layout.has_desk(id)) {
     fail calls.not_found("That desk isn't in revision {revision}.")
+  }
+
+  if not plan.critical.all(id => layout.has_point(id)) {
+    fail calls.not_found("That point isn't in revision {revision}.")
   }
 
   db.nights.put(revision, plan)

@@ -49,6 +49,8 @@ export query survey(_: User, db: State, wanted: Int?) -> Survey? {
   claim if succeeds and result is some(found) {
     found.night.standard == db.saved_night(asked).standard and every id: Int {
       found.night.staffed.has(id) == db.saved_night(asked).staffed.has(id)
+        and found.night.critical.has(id) == db.saved_night(asked).critical.has(id)
+        and found.night.required.has(id) == db.saved_night(asked).required.has(id)
     }
   }
 

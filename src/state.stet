@@ -72,15 +72,21 @@ pub fn State.layout(self, revision: Int) -> Layout {
   @revisions.get(revision)?.layout else Layout {}
 }
 
-// Until a lead has changed it, nobody is staffed and standing counts.
+// Until a lead has changed it, nobody is staffed, standing counts and nothing is marked.
 pub spec fn State.saved_night(self, revision: Int) -> Night {
-  @nights.row(revision) else Night { staffed: [], standard: :may_stand }
+  @nights.row(revision) else Night { staffed: [], standard: :may_stand, critical: [], required: [] }
 }
 
-// An earlier release could save a desk twice, so this drops any repeat.
+// Nights aren't checked at a start, and an earlier release could save a desk twice. So this drops
+// any repeat.
 pub fn State.night(self, revision: Int) -> Night {
   saved = @nights.get(revision) else Night {}
-  Night { ..saved, staffed: Set.of(saved.staffed).into_list() }
+  Night {
+    ..saved,
+    staffed: Set.of(saved.staffed).into_list(),
+    critical: Set.of(saved.critical).into_list(),
+    required: Set.of(saved.required).into_list(),
+  }
 }
 
 pub fn State.reports_about(self, line: Sightline) -> List<Private<Report>> {
@@ -237,6 +243,24 @@ pub State is saved_state.Stored {
 
     kept_no_repeats = tx.keeps_rule("a night lists each desk once", have_no_repeats)
     proved require kept_no_repeats
+
+    are_real_marks = nights.all_changes(before.nights, (number, _, changed) => {
+      plan = changed else return true
+      revisions.get(number) is some(revision)
+        and plan.critical.all(id => revision.layout.has_point(id))
+        and plan.required.all(id => revision.layout.has_desk(id))
+    })
+
+    kept_real_marks = tx.keeps_rule("a mark is on its revision's point or desk", are_real_marks)
+    proved require kept_real_marks
+
+    are_marked_once = nights.all_changes(before.nights, (_, _, changed) => {
+      plan = changed else return true
+      all_differ(plan.critical) and all_differ(plan.required)
+    })
+
+    kept_marked_once = tx.keeps_rule("a night lists each mark once", are_marked_once)
+    proved require kept_marked_once
 
     // Every change keeps the layouts well formed by itself, and not because `invariants` stops it.
     if not tx.skips_proof {

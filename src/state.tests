@@ -141,6 +141,17 @@ test "a night lists each desk once" {
   expect not is_allowed("lee", db => db.nights.put(2, Night { staffed: [air, air] }))
 }
 
+test "a mark is on its revision's point or desk" {
+  expect is_allowed("lee", db => db.nights.put(2, Night { critical: [apron], required: [air] }))
+  expect not is_allowed("lee", db => db.nights.put(2, Night { critical: [air] }))
+  expect not is_allowed("lee", db => db.nights.put(2, Night { required: [apron] }))
+}
+
+test "a night lists each mark once" {
+  expect not is_allowed("lee", db => db.nights.put(2, Night { critical: [apron, apron] }))
+  expect not is_allowed("lee", db => db.nights.put(2, Night { required: [air, air] }))
+}
+
 test "a night that was saved with a desk twice is read with it once" {
   var db = sample_state()
   db.nights.put(2, Night { staffed: [air, air], standard: :seated_only })
