@@ -12,6 +12,17 @@ pub data Night {
 // Everyone may see all of it, so it's sent as it's saved.
 pub Night is Json
 
+// What counts as coverage on the night. By default nothing is critical, and standing counts.
+pub data Criteria { standard: Standard = :may_stand, critical: List<Int> = [] }
+
+pub fn Night.criteria(self) -> Criteria { Criteria { standard: @standard, critical: @critical } }
+
+pub fn Criteria.standard_for(self, point_id: Int) -> Standard {
+  claim (result == :seated_only) == (@standard == :seated_only or @critical.has(point_id))
+
+  if @critical.has(point_id) { :seated_only } else { @standard }
+}
+
 pub type Change =
   | tick(Int)
   | untick(Int)

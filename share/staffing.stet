@@ -1,5 +1,6 @@
 // What can still be seen when only some of the desks are staffed.
 import ./coverage { Grid, Row, Standard }
+import ./night { Criteria }
 
 // What becomes of a point. One that's `lost` is covered only by empty desks, and one that's `blind`
 // isn't covered by any. They go from best to worst.
@@ -9,13 +10,12 @@ fn is_watched(row: Row, staffed: [Int], standard: Standard) -> Bool {
   row.cells.any(cell => staffed.has(cell.desk_id) and cell.tally.meets(standard))
 }
 
-pub fn outcome(row: Row, staffed: [Int], standard: Standard) -> Outcome {
-  spec by_staffed = any cell in row.cells {
-    cell.tally.meets(standard) and staffed.has(cell.desk_id)
-  }
+pub fn outcome(row: Row, staffed: [Int], criteria: Criteria) -> Outcome {
+  spec needed = criteria.standard_for(row.point.id)
+  spec by_staffed = any cell in row.cells { cell.tally.meets(needed) and staffed.has(cell.desk_id) }
 
   spec by_empty = any cell in row.cells {
-    cell.tally.meets(standard) and not staffed.has(cell.desk_id)
+    cell.tally.meets(needed) and not staffed.has(cell.desk_id)
   }
 
   spec seated_by_staffed = any cell in row.cells {
@@ -37,8 +37,9 @@ pub fn outcome(row: Row, staffed: [Int], standard: Standard) -> Outcome {
     }
   }
 
-  // Nor are they told that it's seen seated, if someone had to stand at each such desk.
-  claim if result == :seated {
+  // Nor are they told that it's seen seated, or that a critical point is in view at all, if someone
+  // had to stand at each such desk.
+  claim if result == :seated or (result == :standing and criteria.critical.has(row.point.id)) {
     any cell in row.cells {
       staffed.has(cell.desk_id)
         and cell.tally.seated > 0
@@ -46,62 +47,96 @@ pub fn outcome(row: Row, staffed: [Int], standard: Standard) -> Outcome {
     }
   }
 
-  claim if standard == :seated_only { result != :standing }
+  claim if criteria.standard == :seated_only { result != :standing }
 
+  standard = criteria.standard_for(row.point.id)
   if is_watched(row, staffed, :seated_only) { return :seated }
   if is_watched(row, staffed, standard) { return :standing }
   if row.is_covered(standard) { :lost } else { :blind }
 }
 
 // Calling in another controller never takes a point out of view, or makes anyone stand for it.
-pub proof fn more_desks_never_see_less(row: Row, fewer: [Int], more: [Int], standard: Standard) {
+pub proof fn more_desks_never_see_less(row: Row, fewer: [Int], more: [Int], criteria: Criteria) {
   require every id in fewer { more.has(id) }
-  claim Int(outcome(row, more, standard)) <= Int(outcome(row, fewer, standard))
+  claim Int(outcome(row, more, criteria)) <= Int(outcome(row, fewer, criteria))
 }
+
+// ## Comparing staffings
+
+// These count points. `missed` is how many critical ones are out of view.
+pub data Score { covered: Size, missed: Size, seated: Size }
+
+pub fn Score.new(grid: Grid, staffed: [Int], criteria: Criteria) -> Score {
+  claim result.is_shown_by(grid, staffed, criteria)
+
+  Score {
+    covered: grid.rows.count(row => is_watched(row, staffed, criteria.standard_for(row.point.id))),
+    missed: grid.rows.count(row => {
+      criteria.critical.has(row.point.id) and not is_watched(row, staffed, :seated_only)
+    }),
+    seated: grid.rows.count(row => is_watched(row, staffed, :seated_only)),
+  }
+}
+
+// Whether the night has these figures, once just those desks are ticked.
+pub spec fn Score.is_shown_by(self, grid: Grid, staffed: [Int], criteria: Criteria) -> Bool {
+  @covered == grid.rows.count(row => outcome(row, staffed, criteria) is :seated | :standing)
+    and @seated == grid.rows.count(row => outcome(row, staffed, criteria) == :seated)
+    and @missed == grid.rows.count(row => {
+      criteria.critical.has(row.point.id) and outcome(row, staffed, criteria) is :lost | :blind
+    })
+}
+
+// Covering more points is better. A tie goes to more critical points, and then to more seen seated.
+pub spec fn Score.beats(self, other: Score) -> Bool {
+  if @covered != other.covered { return @covered > other.covered }
+  if @missed != other.missed { return @missed < other.missed }
+  @seated > other.seated
+}
+
+// A better score has a lower rank.
+pub fn Score.rank(self) -> (Int, Int, Int) { (-Int(@covered), @missed, -Int(@seated)) }
 
 // ## Pairs of desks
 
-// `first` and `second` are positions among the grid's desks. The others count points.
-pub data Pair { first: Size, second: Size, covered: Size, seated: Size }
-
-pub fn Pair.score(self) -> (Size, Size) { (@covered, @seated) }
+// `first` and `second` are positions among the grid's desks.
+pub data Pair { first: Size, second: Size, score: Score }
 
 pub fn Pair.name(self, grid: Grid) -> Text {
   "{grid.desks[@first].details.name} and {grid.desks[@second].details.name}"
 }
 
-fn Pair.new(grid: Grid, first: Size, second: Size, standard: Standard) -> Pair {
+fn Pair.new(grid: Grid, first: Size, second: Size, criteria: Criteria) -> Pair {
   staffed = [grid.desks[first].id, grid.desks[second].id]
-  Pair {
-    first,
-    second,
-    covered: grid.rows.count(row => is_watched(row, staffed, standard)),
-    seated: grid.rows.count(row => is_watched(row, staffed, :seated_only)),
+  Pair { first, second, score: Score(grid, staffed, criteria) }
+}
+
+spec fn either_sees(grid: Grid, first: Int, second: Int, row: Row, standard: Standard) -> Bool {
+  any cell in row.cells {
+    (cell.desk_id == grid.desks.get(first)?.id or cell.desk_id == grid.desks.get(second)?.id)
+      and cell.tally.meets(standard)
   }
 }
 
 // A point that both desks see counts once.
-spec fn points_seen(grid: Grid, first: Int, second: Int, standard: Standard) -> Int {
-  grid.rows.count(row => any cell in row.cells {
-    (cell.desk_id == grid.desks.get(first)?.id or cell.desk_id == grid.desks.get(second)?.id)
-      and cell.tally.meets(standard)
-  })
+spec fn points_seen(grid: Grid, first: Int, second: Int, criteria: Criteria) -> Int {
+  grid.rows.count(row => either_sees(grid, first, second, row, criteria.standard_for(row.point.id)))
 }
 
-// The pair that covers more points comes first. A tie goes to the one that sees more of them
-// seated, and after that the pairs stay in the layout's order.
+// Pairs that have the same score stay in the layout's order.
 spec fn outranks(a: Pair, b: Pair) -> Bool {
-  if a.covered != b.covered { return a.covered > b.covered }
-  if a.seated != b.seated { return a.seated > b.seated }
+  if a.score != b.score { return a.score.beats(b.score) }
   a.first < b.first or (a.first == b.first and a.second < b.second)
 }
 
 // Returns every pair, with the best first.
-pub fn ranked_pairs(grid: Grid, standard: Standard) -> List<Pair> {
+pub fn ranked_pairs(grid: Grid, criteria: Criteria) -> List<Pair> {
   claim every pair in result {
-    pair.first < pair.second < grid.desks.size
-      and pair.covered == points_seen(grid, pair.first, pair.second, standard)
-      and pair.seated == points_seen(grid, pair.first, pair.second, :seated_only)
+    Pair { first, second, score } = pair
+    first < second < grid.desks.size
+      and score.covered == points_seen(grid, first, second, criteria)
+      and score.seated
+        == grid.rows.count(row => either_sees(grid, first, second, row, :seated_only))
   }
 
   // Each pair is listed, and only once.
@@ -119,23 +154,22 @@ pub fn ranked_pairs(grid: Grid, standard: Standard) -> List<Pair> {
 
   claim every first in 0..grid.desks.size {
     every second in first + 1..grid.desks.size {
-      result.first() is some(best) and best.covered >= points_seen(grid, first, second, standard)
+      result.first() is some(best)
+        and best.score.covered >= points_seen(grid, first, second, criteria)
     }
   }
 
   positions(grid.desks.size)
-    .map(((first, second)) => Pair(grid, first, second, standard))
-    .sorted_by(pair => (-Int(pair.covered), -Int(pair.seated), pair.first, pair.second))
+    .map(((first, second)) => Pair(grid, first, second, criteria))
+    .sorted_by(pair => (pair.score.rank(), pair.first, pair.second))
 }
 
 // The harm to rule out is that a lead staffs a pair for what it's said to cover, and gets less.
-pub proof fn a_pair_covers_what_its_night_shows(grid: Grid, standard: Standard, pair: Pair) {
-  require ranked_pairs(grid, standard).has(pair)
+pub proof fn a_pair_covers_what_its_night_shows(grid: Grid, criteria: Criteria, pair: Pair) {
+  require ranked_pairs(grid, criteria).has(pair)
 
   spec staffed = [grid.desks[pair.first].id, grid.desks[pair.second].id]
-  claim pair.seated == grid.rows.count(row => outcome(row, staffed, standard) == :seated)
-  claim pair.covered
-    == grid.rows.count(row => outcome(row, staffed, standard) is :seated | :standing)
+  claim pair.score.is_shown_by(grid, staffed, criteria)
 }
 
 // Returns each way to choose two of `count` desks.

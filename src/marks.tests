@@ -1,14 +1,17 @@
 // Critical points and required desks, on the quiet night.
 import calls { Edit, Seen }
 import tasks
+import test_tabs { BrowserTab, css, wait }
 import server/scenarios { kill, start }
 import ../share/layout { PointDetails }
 import ../share/night { Change, Night }
 import ./account { signed_in }
 import ./draft { drafted, publish_draft }
 import ./main { play }
-import ./mock_up { marked_tower, published_tower, survey_of, tower }
-import ./nights
+import ./mock_up {
+  marked_tower, on_plan, published_tower, report, report_tower_views, survey_of, tower,
+}
+import ./nights { listed, ranking, verdict }
 
 with scenarios
 
@@ -94,5 +97,53 @@ test "a new revision keeps the marks of what remains, and the old one keeps all 
       critical: [tower.west, tower.east],
       required: [tower.air, tower.supervisor],
     }
+  })
+}
+
+// ## Through the page
+
+test "a critical point that's only seen standing is lost, and has no line of sight" with test_tabs {
+  play(() => {
+    tab = marked_tower().1.open_tab("/night")
+    expect verdict(tab) == "4 1 1 0"
+    expect listed(tab, "lost")
+      == ["West threshold", "Seen seated from Supervisor. Seen standing from Air."]
+    expect listed(tab, "standing")[0] == "Apron"
+    expect on_plan(tab, "missing") == ["1"] and on_plan(tab, "standing") == ["4"]
+
+    // Air's standing views of both thresholds have no line, which leaves Ground's of the apron.
+    expect tab.count(css(".ray")) == 5 and tab.count(css(".ray.dashed")) == 1
+  })
+}
+
+test "pairs count critical points seated, and say how many they miss" with test_tabs {
+  play(() => {
+    tab = marked_tower().0.open_tab("/night")
+    tab.click("Compare the other pairs")
+    expect tab.texts(ranking) == [
+      "Air and Ground", "Best", "Covers 5 of 6, with 4 seated", "Misses 1 critical point",
+      "Delivery and Supervisor", "Covers 4 of 6, with 4 seated",
+      "Ground and Supervisor", "Covers 4 of 6, with 3 seated",
+      "Air and Delivery", "Covers 4 of 6, with 4 seated", "Misses 1 critical point",
+      "Air and Supervisor", "Covers 4 of 6, with 4 seated", "Misses 1 critical point",
+      "Ground and Delivery", "Covers 3 of 6, with 3 seated", "Misses 1 critical point",
+    ]
+  })
+}
+
+test "Coverage, its download, Revisions and a desk's screen ignore the marks" with test_tabs {
+  play(() => {
+    (lead, ann) = marked_tower()
+    lead.send(Server.nights.update(1, :mark_required(tower.delivery)))
+    tab = ann.open_tab("/")
+    expect tab.is_visible("West threshold from Air: Standing only")
+    tab.click("Download")
+    expect tab.downloads()[0].text().lines()[1]
+      == "West threshold,Standing only,Hidden,Hidden,Seated"
+    tab.click("Revisions")
+    expect tab.is_visible("Air and Ground, covering 6")
+    tab.visit("/report/1/{tower.air}")
+    expect on_plan(tab, "standing") == ["1", "2"] and tab.count(css(".ray.dashed")) == 2
+    expect not tab.screen().contains("Critical") and tab.count(css(".critical")) == 0
   })
 }

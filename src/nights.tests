@@ -55,13 +55,13 @@ test "a pair needs two different desks" {
 // ## Through the page
 
 // How many points are seen seated, seen standing, lost and never covered.
-fn verdict(tab: BrowserTab) -> Text { tab.texts(css(".verdict dd")).join(" ") }
+pub fn verdict(tab: BrowserTab) -> Text { tab.texts(css(".verdict dd")).join(" ") }
 
-fn listed(tab: BrowserTab, outcome: Str) -> List<Text> {
+pub fn listed(tab: BrowserTab, outcome: Str) -> List<Text> {
   tab.texts(css("[data-outcome={outcome}] b, [data-outcome={outcome}] small"))
 }
 
-const ranking = css(".pairs b, .pairs .badge, .pairs small")
+pub const ranking = css(".pairs b, .pairs .badge, .pairs small")
 
 test "a lead ticks desks, and sees which points are lost and what would help" with test_tabs {
   play(() => {

@@ -51,6 +51,12 @@ pub spec fn is_seen_and_never_hidden(db: State, line: Sightline) -> Bool {
     }
 }
 
+pub spec fn is_seen_and_always_seated(db: State, line: Sightline) -> Bool {
+  is_seen_and_never_hidden(db, line) and every row in db.reports.entries() {
+    not is_about(row.0, line) or contents(row.1)?.sight != :standing
+  }
+}
+
 pub proof fn gathering_keeps_the_count(
   rows: [(ReportKey, Private<Report>)],
   line: Sightline,

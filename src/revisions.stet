@@ -4,11 +4,11 @@ import server/backend { User }
 import ../share/changes { changes_between }
 import ../share/coverage { Cell, Figures, Grid, Row, Sightline }
 import ../share/layout { Layout }
-import ../share/night { Night }
+import ../share/night { Criteria, Night }
 import ../share/staffing { ranked_pairs }
 import ./access
 import ./account
-import ./report_specs { is_seen_and_never_hidden, is_tally_of }
+import ./report_specs { is_seen_and_always_seated, is_seen_and_never_hidden, is_tally_of }
 import ./state { Revision, State }
 
 // What a screen says about the revision that it shows.
@@ -107,10 +107,27 @@ pub proof fn a_point_in_view_has_been_seen(
   plan: Night,
 ) {
   require is_row_of(row, db, revision, layout)
-  claim if staffing.outcome(row, plan.staffed, plan.standard) is :seated | :standing {
+  claim if staffing.outcome(row, plan.staffed, plan.criteria()) is :seated | :standing {
     any cell in row.cells {
       line = Sightline { revision, desk_id: cell.desk_id, point_id: row.point.id }
       plan.staffed.has(cell.desk_id) and is_seen_and_never_hidden(db, line)
+    }
+  }
+}
+
+// A critical point is held to more: at some staffed desk, every saved report of it says seated.
+pub proof fn a_critical_point_in_view_is_seen_seated(
+  row: Row,
+  db: State,
+  revision: Int,
+  layout: Layout,
+  plan: Night,
+) {
+  require is_row_of(row, db, revision, layout) and plan.critical.has(row.point.id)
+  claim if staffing.outcome(row, plan.staffed, plan.criteria()) is :seated | :standing {
+    any cell in row.cells {
+      line = Sightline { revision, desk_id: cell.desk_id, point_id: row.point.id }
+      plan.staffed.has(cell.desk_id) and is_seen_and_always_seated(db, line)
     }
   }
 }
@@ -134,14 +151,14 @@ export query history(_: User, db: State) -> List<HistoryEntry> {
   db.revisions.all().reversed().map(row => history_entry(db, row.key(), row.value()))
 }
 
-// Standing always counts here, so that one revision can be compared with another.
+// Standing always counts here and marks don't, so that one revision can be compared with another.
 fn history_entry(db: State, number: Int, revision: Revision) -> HistoryEntry {
   found = grid(db, number, revision.layout)
-  best = ranked_pairs(found, :may_stand).first_where(pair => pair.covered > 0)
+  best = ranked_pairs(found, Criteria {}).first_where(pair => pair.score.covered > 0)
   HistoryEntry {
     heading: heading(db, number, revision),
     changes: changes_between(db.layout(number - 1), revision.layout),
     figures: found.figures(),
-    best_pair: best.map(pair => BestPair { name: pair.name(found), covered: pair.covered }),
+    best_pair: best.map(pair => BestPair { name: pair.name(found), covered: pair.score.covered }),
   }
 }

@@ -5,7 +5,8 @@ import ../../share/staffing { Outcome, outcome }
 import ./markers { PointMarker }
 
 pub fn outcomes(grid: Grid, plan: Night) -> List<Outcome> {
-  grid.rows.map(row => outcome(row, plan.staffed, plan.standard))
+  criteria = plan.criteria()
+  grid.rows.map(row => outcome(row, plan.staffed, criteria))
 }
 
 pub table outcome_label(kind: Outcome) -> Str {
@@ -70,7 +71,7 @@ view PointGroup(grid: Grid, plan: Night, kind: Outcome, title: Str) {
 
 // Says which desks would do better, and which might, if only someone tried them.
 fn advice(grid: Grid, row: Row, plan: Night) -> Text {
-  untested_matters = outcome(row, plan.staffed, plan.standard) is :lost | :blind
+  untested_matters = outcome(row, plan.staffed, plan.criteria()) is :lost | :blind
   sentences = [
     naming_desks("Seen seated from", grid, row, tally => tally.worst() == :seated),
     naming_desks("Seen standing from", grid, row, tally => tally.worst() == :standing),

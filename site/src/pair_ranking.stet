@@ -6,8 +6,8 @@ import ./markers { DeskMarker }
 
 pub view PairRanking(grid: Grid, plan: Night, may_change: Bool, on.pick: Change) {
   var shows_all = false
-  live standard = plan.standard
-  live pairs = ranked_pairs(grid, @standard).filter(pair => pair.covered > 0)
+  live criteria = plan.criteria()
+  live pairs = ranked_pairs(grid, @criteria).filter(pair => pair.score.covered > 0)
 
   <div class="pairs">
     <h2>"The pair that covers the most"</h2>
@@ -16,7 +16,7 @@ pub view PairRanking(grid: Grid, plan: Night, may_change: Bool, on.pick: Change)
         for rank, pair in @pairs key (pair.first, pair.second) {
           if rank > 0 and not @shows_all { continue }
           (one, other) = (grid.desks[pair.first].id, grid.desks[pair.second].id)
-          <PairRow grid={grid} pair={pair} is_best={pair.score() == best.score()}>
+          <PairRow grid={grid} pair={pair} is_best={pair.score == best.score}>
             if plan.staffed.size == 2 and plan.staffed.has(one) and plan.staffed.has(other) {
               <span class="status success">"Staffed"</span>
             } else if may_change {
@@ -31,7 +31,7 @@ pub view PairRanking(grid: Grid, plan: Night, may_change: Bool, on.pick: Change)
           </PairRow>
         }
       </ol>
-      ties = @pairs.count(it => it.score() == best.score())
+      ties = @pairs.count(it => it.score == best.score)
       <div class="row">
         if ties > 1 { <p class="muted">"{ties} pairs are equally good."</p> }
         if @pairs.size > 1 {
@@ -56,9 +56,10 @@ view PairRow(grid: Grid, pair: Pair, is_best: Bool, children: view()) {
     <div>
       <b>{pair.name(grid)}</b>
       if is_best { <span class="badge primary">"Best"</span> }
-      <small class="muted">
-        "Covers {pair.covered} of {grid.rows.size}, with {pair.seated} seated"
-      </small>
+      <small class="muted">"Covers {pair.score.covered} of {grid.rows.size}, with {pair.score.seated} seated"</small>
+      if pair.score.missed > 0 {
+        <small class="danger">"Misses {pair.score.missed.with_noun("critical point", "critical points")}"</small>
+      }
     </div>
     children()
   </li>

@@ -15,10 +15,11 @@ table outcome_tone(outcome: Outcome) -> Tone {
 }
 
 fn night_rays(grid: Grid, plan: Night) -> List<Ray> {
+  criteria = plan.criteria()
   grid.desks.filter(desk => plan.staffed.has(desk.id)).flat_map(desk => {
     grid.rows.filter_map(row => {
       tally = row.tally_from(desk.id)
-      if not tally.meets(plan.standard) { return none }
+      if not tally.meets(criteria.standard_for(row.point.id)) { return none }
       Ray { desk, point: row.point, sight: try tally.worst() }
     })
   })
