@@ -5,11 +5,12 @@ import test_tabs { BrowserTab, css, wait }
 import server/scenarios { kill, start }
 import ../share/layout { PointDetails }
 import ../share/night { Change, Night }
-import ./account { signed_in }
+import ./account { joined, signed_in }
 import ./draft { drafted, publish_draft }
 import ./main { play }
 import ./mock_up {
-  marked_tower, on_plan, published_tower, report, report_tower_views, survey_of, tower,
+  marked_tower, on_plan, revised_mock_up, helipad, supervisor, published_tower, report,
+  report_tower_views, survey_of, tower,
 }
 import ./nights { listed, ranking, verdict }
 
@@ -145,5 +146,109 @@ test "Coverage, its download, Revisions and a desk's screen ignore the marks" wi
     tab.visit("/report/1/{tower.air}")
     expect on_plan(tab, "standing") == ["1", "2"] and tab.count(css(".ray.dashed")) == 2
     expect not tab.screen().contains("Critical") and tab.count(css(".critical")) == 0
+  })
+}
+
+pub fn warnings(tab: BrowserTab) -> List<Text> {
+  tab.texts(css(".critical-points, .required-desks"))
+}
+
+// Returns the names of the required desks, and then of the critical points.
+pub fn marked(tab: BrowserTab) -> List<Text> {
+  tab.texts(css(".mark:has(:checked) > :nth-child(2)"))
+}
+
+fn marker_spots(tab: BrowserTab) -> List<Text?> {
+  List
+    .filled_by(6, at => css(":nth-child({at + 1} of .plan-point) circle"))
+    .flat_map(circle => [tab.attribute(circle, "cx"), tab.attribute(circle, "cy")])
+}
+
+test "marking both thresholds loses one and moves no marker, and clearing the marks undoes that"
+    with test_tabs {
+  play(() => {
+    lead = published_tower()
+    report_tower_views(joined("ann"))
+    tab = lead.open_tab("/night")
+    (unmarked, spots) = (tab.screen(), marker_spots(tab))
+    expect verdict(tab) == "4 2 0 0" and warnings(tab) == [] and marked(tab) == []
+    expect tab.texts(css("[data-outcome=standing] b")) == ["West threshold", "Apron"]
+
+    tab.click("Critical: East threshold")
+    expect warnings(tab) == ["All critical points are seen seated."]
+    tab.click("Critical: West threshold")
+    tab.reload()
+    expect marked(tab) == ["West threshold", "East threshold"] and verdict(tab) == "4 1 1 0"
+    expect warnings(tab) == ["1 critical point is out of view: West threshold."]
+    expect marker_spots(tab) == spots
+
+    tab.click("Critical: West threshold")
+    tab.click("Critical: East threshold")
+    expect tab.screen() == unmarked and survey_of(lead, 1).night.critical == []
+  })
+}
+
+test "the warning names each critical point that's out of view, even one that no desk covers"
+    with test_tabs {
+  play(() => {
+    tab = marked_tower().0.open_tab("/night")
+    tab.click("Staff Ground")
+    expect warnings(tab)
+      == ["2 critical points are out of view: West threshold and East threshold."]
+
+    report(joined("bo"), tower.supervisor, tower.west, :standing)
+    wait(15s)
+    for desk in ["Ground", "Delivery", "Supervisor"] { tab.click("Staff {desk}") }
+    expect verdict(tab) == "5 0 0 1" and listed(tab, "blind")[0] == "West threshold"
+    expect warnings(tab) == ["1 critical point is out of view: West threshold."]
+    expect not tab.is_visible("Every point stays in view.")
+  })
+}
+
+test "requiring a desk doesn't tick it or limit the pairs, but the night warns until it's ticked"
+    with test_tabs {
+  play(() => {
+    (lead, _) = revised_mock_up()
+    tab = lead.open_tab("/night")
+    tab.click("Required: Delivery")
+    tab.click("Required: Supervisor")
+    expect warnings(tab) == ["Delivery and Supervisor are required and aren't staffed."]
+    expect tab.texts(css(".tick:has(small) .marker")) == ["B", "C"]
+    tab.click("Staff only Ground and Supervisor")
+    expect warnings(tab) == ["Delivery is required and isn't staffed."]
+    tab.click("Required: Delivery")
+    expect warnings(tab) == []
+
+    tab.click("Critical: Helipad")
+    night = survey_of(lead, 2).night
+    expect night.required == [supervisor] and night.critical == [helipad]
+    expect survey_of(lead, 1).night == Night {}
+  })
+}
+
+test "a controller follows the marks but can't change them, and nor can a lead in an old revision"
+    with test_tabs {
+  play(() => {
+    (lead, ann) = marked_tower()
+    tab = ann.open_tab("/night")
+    expect marked(tab) == ["West threshold", "East threshold"]
+    expect tab.is_disabled("Critical: Hold") and tab.is_disabled("Required: Air")
+
+    revise_marked_tower(lead)
+    wait(15s)
+    expect marked(tab) == ["Air", "Runway 27"] and verdict(tab) == "0 0 0 5"
+    expect warnings(tab) == ["1 critical point is out of view: Runway 27."]
+
+    earlier = lead.open_tab("/night?revision=1")
+    expect marked(earlier) == ["Air", "Supervisor", "West threshold", "East threshold"]
+    expect earlier.is_disabled("Critical: Hold") and earlier.is_disabled("Required: Air")
+  })
+}
+
+test "the link to the marks stays on the night" with test_tabs {
+  play(() => {
+    tab = published_tower().open_tab("/night")
+    tab.click("Mark critical points and required desks")
+    expect tab.address() == "/night#marks" and tab.count(css("#marks .mark")) == 10
   })
 }

@@ -3,6 +3,7 @@ import ../../share/coverage { Grid, Row, Tally }
 import ../../share/night { Night }
 import ../../share/staffing { Outcome, outcome }
 import ./markers { PointMarker }
+import ./wording { in_words }
 
 pub fn outcomes(grid: Grid, plan: Night) -> List<Outcome> {
   criteria = plan.criteria()
@@ -14,6 +15,33 @@ pub table outcome_label(kind: Outcome) -> Str {
   :standing => "Standing only"
   :lost     => "Lost"
   :blind    => "Never covered"
+}
+
+pub view Warnings(grid: Grid, plan: Night) {
+  live missed = grid.rows
+    .filter(row => plan.critical.has(row.point.id))
+    .filter(row => outcome(row, plan.staffed, plan.criteria()) is :lost | :blind)
+    .map(row => Text(row.point.details.name))
+  live unstaffed = grid.desks
+    .filter(desk => plan.required.has(desk.id) and not plan.staffed.has(desk.id))
+    .map(desk => Text(desk.details.name))
+
+  if not @missed.is_empty() {
+    <p class="alert danger critical-points" role="status">
+      "{@missed.size.with_noun("critical point is", "critical points are")} out of view: {in_words(@missed)}."
+    </p>
+  } else if not plan.critical.is_empty() {
+    <p class="alert success critical-points" role="status">"All critical points are seen seated."</p>
+  }
+  if not @unstaffed.is_empty() {
+    <p class="alert warning required-desks" role="status">
+      if @unstaffed.size == 1 {
+        "{@unstaffed[0]} is required and isn't staffed."
+      } else {
+        "{in_words(@unstaffed)} are required and aren't staffed."
+      }
+    </p>
+  }
 }
 
 pub view Verdict(grid: Grid, plan: Night) {

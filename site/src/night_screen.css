@@ -1,7 +1,7 @@
 fieldset { display: grid; gap: 0.9rem; max-width: none; margin-block-end: 1.5rem }
 .ticks { max-width: none; display: grid; grid-template-columns: repeat(auto-fill, minmax(10.5rem, 1fr)); gap: 0.5rem }
 
-.tick {
+.tick, .mark {
   display: flex;
   align-items: center;
   gap: 0.6rem;
@@ -14,5 +14,6 @@ fieldset { display: grid; gap: 0.9rem; max-width: none; margin-block-end: 1.5rem
   opacity: 1;
 }
 
-.tick > span { flex: 1; overflow-wrap: anywhere }
-.tick:has(:checked) { border-color: var(--primary); box-shadow: inset 0 0 0 1px var(--primary); font-weight: 600 }
+:is(.tick, .mark) > span { flex: 1; overflow-wrap: anywhere }
+.tick small { display: block; font-weight: 400 }
+:is(.tick, .mark):has(:checked) { border-color: var(--primary); box-shadow: inset 0 0 0 1px var(--primary); font-weight: 600 }

@@ -4,9 +4,9 @@ import ../../share/night { Change, Night }
 import ../../src/account
 import ../../src/nights
 import ../../src/revisions { Survey }
-import ./blind_spots { BlindSpots, Verdict }
+import ./blind_spots { BlindSpots, Verdict, Warnings }
 import ./frame { Shell }
-import ./markers { DeskMarker }
+import ./markers { DeskMarker, PointMarker }
 import ./notices { NothingPublished, ReplacedNotice }
 import ./pair_ranking { PairRanking }
 import ./plans { NightPlan }
@@ -32,7 +32,8 @@ view NightPlanner(survey: Survey, may_change: Bool) {
     <h1>"A quiet night in revision {@number}"</h1>
     <p>
       if may_change {
-        "Tick the desks that stay staffed. Everyone sees your choice."
+        "Tick the desks that stay staffed. Everyone sees your choice. "
+        <a href="#marks">"Mark critical points and required desks"</a>
       } else {
         "The design lead chooses which desks stay staffed."
       }
@@ -47,6 +48,7 @@ view NightPlanner(survey: Survey, may_change: Bool) {
   />
   <div class="beside-plan">
     <div class="stack">
+      <Warnings grid={survey.grid} plan={@plan}/>
       <Verdict grid={survey.grid} plan={@plan}/>
       <PairRanking
         grid={survey.grid}
@@ -58,6 +60,12 @@ view NightPlanner(survey: Survey, may_change: Bool) {
     </div>
     <NightPlan grid={survey.grid} plan={@plan}/>
   </div>
+  <Marks
+    grid={survey.grid}
+    plan={@plan}
+    may_change={may_change}
+    on.pick={Server.nights.update(@number, value)}
+  />
 }
 
 fn after_changes(take plan: Night, changes: [Change]) -> Night {
@@ -71,7 +79,10 @@ view Controls(grid: Grid, plan: Night, may_change: Bool, on.pick: Change) {
       for position, desk in grid.desks {
         <label class="tick">
           <DeskMarker position={position}/>
-          <span>{desk.details.name}</span>
+          <span>
+            {desk.details.name}
+            if plan.required.has(desk.id) { <small class="muted">"Required"</small> }
+          </span>
           <input
             type="checkbox"
             aria-label="Staff {desk.details.name}"
@@ -91,4 +102,50 @@ view Controls(grid: Grid, plan: Night, may_change: Bool, on.pick: Change) {
       "Count seated views only"
     </label>
   </fieldset>
+}
+
+// There may be 99 points to list, so this comes after the night's findings.
+view Marks(grid: Grid, plan: Night, may_change: Bool, on.pick: Change) {
+  <section id="marks">
+    <fieldset aria-label="Required desks" disabled={not may_change}>
+      <hgroup>
+        <h2>"Required desks"</h2>
+        <p>"Each suggestion includes these. Requiring a desk doesn't tick it."</p>
+      </hgroup>
+      <div class="ticks">
+        for position, desk in grid.desks {
+          <label class="mark">
+            <DeskMarker position={position}/>
+            <span>{desk.details.name}</span>
+            <input
+              type="checkbox"
+              aria-label="Required: {desk.details.name}"
+              checked={plan.required.has(desk.id)}
+              on.change={on.pick(if checked { :mark_required(desk.id) } else { :clear_required(desk.id) })}
+            />
+          </label>
+        }
+      </div>
+    </fieldset>
+    <fieldset aria-label="Critical points" disabled={not may_change}>
+      <hgroup>
+        <h2>"Critical points"</h2>
+        <p>"Only a seated view covers these on the night."</p>
+      </hgroup>
+      <div class="ticks">
+        for position, point in grid.layout().points {
+          <label class="mark">
+            <PointMarker position={position}/>
+            <span>{point.details.name}</span>
+            <input
+              type="checkbox"
+              aria-label="Critical: {point.details.name}"
+              checked={plan.critical.has(point.id)}
+              on.change={on.pick(if checked { :mark_critical(point.id) } else { :clear_critical(point.id) })}
+            />
+          </label>
+        }
+      </div>
+    </fieldset>
+  </section>
 }
