@@ -252,3 +252,19 @@ test "the link to the marks stays on the night" with test_tabs {
     expect tab.address() == "/night#marks" and tab.count(css("#marks .mark")) == 10
   })
 }
+
+test "critical points have a shape of their own on the plan and in its legend, and a word in lists"
+    with test_tabs {
+  play(() => {
+    tab = revised_mock_up().0.open_tab("/night")
+    tab.click("Staff Ground")
+    expect tab.count(css(".critical, .plan-point polygon")) == 0
+    tab.click("Critical: Apron")
+    tab.click("Critical: Helipad")
+    tab.click("Critical: Fuel farm")
+    expect tab.texts(css(".plan-point:has(polygon) text")) == ["2", "3", "4"]
+    expect tab.texts(css(".legend.critical")) == ["Critical"]
+    expect tab.texts(css("[data-outcome] :is(b, .badge)"))
+      == ["Hold", "Helipad", "Critical", "Fuel farm", "Critical"]
+  })
+}

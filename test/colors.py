@@ -64,6 +64,23 @@ def check_screens(tab, air):
     call("nights/update", revision=1, change={"count": "may_stand"})
 
 
+def white_share(tab, selector):
+    pixels = tab.pixels(selector)
+    return sum(min(pixel) >= 245 for pixel in pixels) / len(pixels)
+
+
+# A critical point keeps its color, inside a white diamond. The hold is only seen standing.
+def check_critical_points(tab, point_ids):
+    for point_id in point_ids:
+        call("nights/update", revision=1, change={"mark_critical": point_id})
+    tab.visit("/night", ".plan-point.critical")
+    for number, color in enumerate(["green", "red", "red"], 1):
+        expect_color(tab, marker(number), color)
+        assert white_share(tab, f":nth-child({number} of .plan-point) polygon") > 0.08
+    for point_id in point_ids:
+        call("nights/update", revision=1, change={"clear_critical": point_id})
+
+
 with server():
     ids = publish(
         [("Air", 0), ("Ground", 180)], [("Threshold", 0, 2000), ("Hold", 90, 500), ("Apron", 180, 200)]
@@ -77,3 +94,4 @@ with server():
         for scheme in ["light", "dark"]:
             tab.set_color_scheme(scheme)
             check_screens(tab, ids["Air"])
+            check_critical_points(tab, [ids[name] for name, _, _ in POINTS])

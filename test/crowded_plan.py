@@ -7,10 +7,12 @@ from itertools import combinations
 from chromium import open_tab
 from served import call, publish, report, server
 
-# `reach` is from a marker's middle to the outside of its outline, in the plan's units.
+# `reach` is from a marker's middle to the outside of its outline, in the plan's units. A critical
+# point's outermost shape is its diamond.
 MARKERS = """selector => [...document.querySelectorAll(selector)].map(marker => {
-  const [shape, label] = marker.children, box = shape.getBBox(), text = label.getBBox()
-  const outline = parseFloat(getComputedStyle(shape).strokeWidth.replace('calc(', ''))
+  const shape = marker.firstElementChild, label = marker.lastElementChild
+  const box = shape.getBBox(), text = label.getBBox(), { stroke, strokeWidth } = getComputedStyle(shape)
+  const outline = stroke == 'none' ? 0 : parseFloat(strokeWidth.replace('calc(', ''))
   return {
     label: label.textContent,
     at: [box.x + box.width / 2, box.y + box.height / 2],
@@ -47,6 +49,8 @@ with server():
     report(ids["Desk 0"], ids["Point 97"], "seated")
     report(ids["Desk 0"], ids["Point 98"], "standing")
     call("nights/update", revision=1, change={"tick": ids["Desk 0"]})
+    for n in range(0, 99, 3):
+        call("nights/update", revision=1, change={"mark_critical": ids[f"Point {n}"]})
 
     with open_tab() as tab:
         tab.visit("/night", ".plan-point")

@@ -2,7 +2,7 @@
 import extra/zoomable { Zoomable }
 import ../../share/coverage { Sight }
 import ../../share/layout { Desk, Layout, Point }
-import ./marker_placement { Placement, place }
+import ./marker_placement { Kind, Placement, place }
 import ./markers { desk_letter }
 import ./plan_geometry {
   Spot, cab_radius, desk_spot, edge_radius, point_spot, radius_at, range_for, spot,
@@ -14,10 +14,11 @@ pub type Tone = plain | clear | standing | missing | blind
 // A line from a desk to a point that can be seen from it.
 pub data Ray { desk: Desk, point: Point, sight: Sight }
 
-// `lit` has the ids of the desks that stand out. `tones` is in the order of the layout's points.
+// `lit` and `critical` have the ids of the desks and the points that stand out. `tones` is in the order of the layout's points.
 pub view AirfieldPlan(
   layout: Layout,
   lit: [Int],
+  critical: [Int] = [],
   tones: [Tone] = [],
   rays: [Ray] = [],
   children: view(),
@@ -63,8 +64,10 @@ pub view AirfieldPlan(
         }
         for position, point in layout.points {
           (at, tone) = (@points.markers[position].at, tones.get(position) else :plain)
-          <g class="plan-point" data-tone={tone.name} style.--scale={@points.scale}>
-            <circle cx={at.x} cy={at.y} r={14.0 * @points.scale}>
+          is_critical = critical.has(point.id)
+          <g class="plan-point" class.critical={is_critical} data-tone={tone.name} style.--scale={@points.scale}>
+            if is_critical { <polygon points={diamond(at, Kind.point.reach * @points.scale)}/> }
+            <circle cx={at.x} cy={at.y} r={(if is_critical { 10.0 } else { 14.0 }) * @points.scale}>
               <title>{point.details.name}</title>
             </circle>
             <text x={at.x} y={at.y}>"{position + 1}"</text>
@@ -74,6 +77,14 @@ pub view AirfieldPlan(
     </Zoomable>
     <figcaption>children()</figcaption>
   </figure>
+}
+
+// A critical point is set in this. It takes no more room than another, so marking moves nothing.
+fn diamond(at: Spot, reach: F64) -> Text {
+  [0, 90, 180, 270]
+    .map(bearing => at.moved_by(spot(bearing, reach)))
+    .map(corner => Text("{corner.x},{corner.y}"))
+    .join(" ")
 }
 
 // No desk has the same id as a point.
@@ -104,6 +115,10 @@ view Tethers(placement: Placement) {
 // One entry in a plan's caption.
 pub view Legend(tone: Tone, label: Str) {
   <span class="legend" data-tone={tone.name}>{label}</span>
+}
+
+pub view CriticalLegend() {
+  <span class="legend critical" data-tone="plain">"Critical"</span>
 }
 
 // The range rings, the compass and the cab.

@@ -1,4 +1,5 @@
 // What the night's staffing leaves out of view, and why.
+import icons { Icon }
 import ../../share/coverage { Grid, Row, Tally }
 import ../../share/night { Night }
 import ../../share/staffing { Outcome, outcome }
@@ -90,6 +91,9 @@ view PointGroup(grid: Grid, plan: Night, kind: Outcome, title: Str) {
             <div>
               <b>{row.point.details.name}</b><small class="muted">{advice(grid, row, plan)}</small>
             </div>
+            if plan.critical.has(row.point.id) {
+              <span class="badge critical"><Icon name={icons.diamond}/>"Critical"</span>
+            }
           </li>
         }
       </ul>

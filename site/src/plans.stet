@@ -4,7 +4,7 @@ import ../../share/layout { Desk, Layout }
 import ../../share/night { Night }
 import ../../share/staffing { Outcome }
 import ../../src/reports { OwnReport }
-import ./airfield_plan { AirfieldPlan, Legend, Ray, Tone }
+import ./airfield_plan { AirfieldPlan, CriticalLegend, Legend, Ray, Tone }
 import ./blind_spots { outcome_label, outcomes }
 
 table outcome_tone(outcome: Outcome) -> Tone {
@@ -29,12 +29,14 @@ pub view NightPlan(grid: Grid, plan: Night) {
   <AirfieldPlan
     layout={grid.layout()}
     lit={plan.staffed}
+    critical={plan.critical}
     tones={outcomes(grid, plan).map(outcome_tone)}
     rays={night_rays(grid, plan)}
   >
     for kind in Outcome.all {
       <Legend tone={outcome_tone(kind)} label={outcome_label(kind)}/>
     }
+    if not plan.critical.is_empty() { <CriticalLegend/> }
   </AirfieldPlan>
 }
 
