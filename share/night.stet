@@ -27,13 +27,14 @@ pub type Change =
   | tick(Int)
   | untick(Int)
   | staff_pair(Int, Int)
+  | staff_only(List<Int>)
   | count(Standard)
   | mark_critical(Int)
   | clear_critical(Int)
   | mark_required(Int)
   | clear_required(Int)
 
-// A change touches only the tick or the mark that it names, unless it staffs a pair.
+// A change touches only the tick or the mark that it names, unless it staffs a pair or a set.
 pub spec fn Night.follows_from(self, was: Night, change: Change) -> Bool {
   @standard == (if change is :count(standard) { standard } else { was.standard })
     and every id: Int {
@@ -41,6 +42,7 @@ pub spec fn Night.follows_from(self, was: Night, change: Change) -> Bool {
         :tick(ticked) => id == ticked or was.staffed.has(id)
         :untick(unticked) => id != unticked and was.staffed.has(id)
         :staff_pair(first, second) => id == first or id == second
+        :staff_only(ids) => ids.has(id)
         else => was.staffed.has(id)
       }
     }
@@ -67,6 +69,7 @@ pub fn Night.apply(edit self, change: Change) {
     :tick(desk_id) => if not @staffed.has(desk_id) { @staffed.push(desk_id) }
     :untick(desk_id) => @staffed.retain(id => id != desk_id)
     :staff_pair(first_id, second_id) => @staffed = [first_id, second_id]
+    :staff_only(desk_ids) => @staffed = Set.of(desk_ids).into_list()
     :count(standard) => @standard = standard
     :mark_critical(point_id) => if not @critical.has(point_id) { @critical.push(point_id) }
     :clear_critical(point_id) => @critical.retain(id => id != point_id)

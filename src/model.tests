@@ -36,6 +36,7 @@ type Action =
   | tick(AnyDesk, Screen)
   | untick(AnyDesk)
   | staff_pair(AnyDesk, AnyDesk)
+  | staff_only(List<AnyDesk>, Screen)
   | count(Standard)
   | mark_critical(AnyPoint, Screen)
   | clear_critical(AnyPoint)
@@ -123,6 +124,14 @@ fn Model.take_action(edit self, team: Team, action: Action) {
       is_valid = one != other and @is_open(current, one.id) and @is_open(current, other.id)
       expect team.changes_night(current, :staff_pair(one.id, other.id)) == is_valid
       if is_valid { @trials[current - 1].staffed = [one.id, other.id] }
+    }
+    :staff_only(desks, screen) => {
+      (revision, ids) = (@revision_on(screen), desks.map(desk => desk.id))
+      is_valid = revision == current and ids.all(id => @is_open(current, id))
+      expect team.changes_night(revision, :staff_only(ids)) == is_valid
+      if is_valid {
+        @trials[current - 1].staffed = @trials[current - 1].desks.filter(id => ids.has(id))
+      }
     }
     :count(standard) => {
       expect team.changes_night(current, :count(standard))
@@ -300,6 +309,9 @@ test "the server agrees with the model over a trial of three layouts" with scena
     :mark_required(:delivery, :fresh),
     :mark_required(:ground, :stale),
     :clear_required(:air),
+    :staff_only([:air], :stale),
+    :staff_only([:air, :delivery], :fresh),
+    :staff_only([:air, :ground, :air], :fresh),
     :disable_bo,
     :report(:bo, :ground, :hold, :hidden, :fresh),
     :crash,

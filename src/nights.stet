@@ -23,6 +23,7 @@ export mutation update(_: Staff, edit db: State, revision: Int, change: Change) 
       :staff_pair(one, other) => {
         one != other and current.layout.has_desk(one) and current.layout.has_desk(other)
       }
+      :staff_only(ids) => ids.all(id => current.layout.has_desk(id))
       :untick(_) | :count(_) | :clear_critical(_) | :clear_required(_) => true
     }
   }

@@ -52,6 +52,23 @@ test "a pair needs two different desks" {
   })
 }
 
+test "staffing a set ticks exactly its desks, unless one of them isn't in the revision" {
+  play(() => {
+    (lead, ann) = revised_mock_up()
+    lead.send(Server.nights.update(2, :tick(delivery)))
+    lead.send(Server.nights.update(2, :mark_required(delivery)))
+    lead.send(Server.nights.update(2, :staff_only([supervisor, ground, supervisor])))
+    expect lead.send(Server.nights.update(2, :staff_only([delivery, each(air, apron)]))) fails e
+      and e.message == "That desk isn't in revision 2."
+    expect lead.send(Server.nights.update(1, :staff_only([delivery]))) fails e
+      and e.message.contains("has replaced this layout")
+    expect ann.send(Server.nights.update(2, :staff_only([delivery]))) fails e
+      and e.kind is :forbidden
+    expect survey_of(lead, 2).night == Night { staffed: [supervisor, ground], required: [delivery] }
+    expect survey_of(lead, 1).night == Night {}
+  })
+}
+
 // ## Through the page
 
 // How many points are seen seated, seen standing, lost and never covered.
