@@ -12,7 +12,7 @@ pub fn only_desk(position: Int) -> DeskSet { u32(1) << (max_desks - 1 - position
 // The desks that cover a point, and those of them that see it seated.
 pub data Viewers { covering: DeskSet, seated: DeskSet, is_critical: Bool }
 
-data Choice { desks: DeskSet, score: Score }
+pub data Choice { desks: DeskSet, score: Score }
 
 fn Choice.new(points: [Viewers], desks: DeskSet) -> Choice {
   score = Score {
@@ -30,10 +30,10 @@ fn Choice.outranks(self, other: Choice) -> Bool {
 
 // Returns the best set that includes `required`, and has a desk from each of `needs`. None of those
 // may be empty. `points` has every point, since one that isn't needed still counts in a score.
-pub fn best_set(points: [Viewers], needs: [DeskSet], required: DeskSet) -> DeskSet {
+pub fn best_choice(points: [Viewers], needs: [DeskSet], required: DeskSet) -> Choice {
   var best = Choice(points, u32.max_value())
   search(points, needs.filter(need => need & required == 0), required, 0, edit best)
-  best.desks
+  best
 }
 
 // Replaces `best` if there's a better set that has all of `chosen` and none of `barred`. `unmet`

@@ -5,6 +5,7 @@ import ../../src/account
 import ../../src/nights
 import ../../src/revisions { Survey }
 import ./blind_spots { BlindSpots, Verdict, Warnings }
+import ./fewest_desks { FewestDesks }
 import ./frame { Shell }
 import ./markers { DeskMarker, PointMarker }
 import ./notices { NothingPublished, ReplacedNotice }
@@ -50,6 +51,13 @@ view NightPlanner(survey: Survey, may_change: Bool) {
     <div class="stack">
       <Warnings grid={survey.grid} plan={@plan}/>
       <Verdict grid={survey.grid} plan={@plan}/>
+      <FewestDesks
+        key={@number}
+        grid={survey.grid}
+        plan={@plan}
+        may_change={may_change}
+        on.pick={Server.nights.update(@number, value)}
+      />
       <PairRanking
         grid={survey.grid}
         plan={@plan}

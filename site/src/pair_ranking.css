@@ -14,5 +14,4 @@ li {
 li.best { border-color: var(--primary); background: var(--card) }
 li > div { flex: 1 1 11rem; overflow-wrap: anywhere }
 li b { margin-inline-end: 0.5rem; font-weight: 600 }
-li small { display: block }
 .markers { display: flex; gap: 0.2rem }

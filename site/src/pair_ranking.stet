@@ -3,6 +3,7 @@ import ../../share/coverage { Grid }
 import ../../share/night { Change, Night }
 import ../../share/staffing { Pair, ranked_pairs }
 import ./markers { DeskMarker }
+import ./staffing_parts { ScoreLines, StaffButton }
 
 pub view PairRanking(grid: Grid, plan: Night, may_change: Bool, on.pick: Change) {
   var shows_all = false
@@ -17,17 +18,13 @@ pub view PairRanking(grid: Grid, plan: Night, may_change: Bool, on.pick: Change)
           if rank > 0 and not @shows_all { continue }
           (one, other) = (grid.desks[pair.first].id, grid.desks[pair.second].id)
           <PairRow grid={grid} pair={pair} is_best={pair.score == best.score}>
-            if plan.staffed.size == 2 and plan.staffed.has(one) and plan.staffed.has(other) {
-              <span class="status success">"Staffed"</span>
-            } else if may_change {
-              <button
-                class="small"
-                aria-label="Staff only {pair.name(grid)}"
-                on.click={on.pick(:staff_pair(one, other))}
-              >
-                "Staff only these"
-              </button>
-            }
+            <StaffButton
+              desk_ids={[one, other]}
+              plan={plan}
+              may_change={may_change}
+              aria-label="Staff only {pair.name(grid)}"
+              on.click={on.pick(:staff_pair(one, other))}
+            />
           </PairRow>
         }
       </ol>
@@ -56,10 +53,7 @@ view PairRow(grid: Grid, pair: Pair, is_best: Bool, children: view()) {
     <div>
       <b>{pair.name(grid)}</b>
       if is_best { <span class="badge primary">"Best"</span> }
-      <small class="muted">"Covers {pair.score.covered} of {grid.rows.size}, with {pair.score.seated} seated"</small>
-      if pair.score.missed > 0 {
-        <small class="danger">"Misses {pair.score.missed.with_noun("critical point", "critical points")}"</small>
-      }
+      <ScoreLines score={pair.score} points={grid.rows.size}/>
     </div>
     children()
   </li>

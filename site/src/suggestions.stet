@@ -3,7 +3,7 @@ import ../../share/coverage { Grid, Row, Standard }
 import ../../share/layout { Desk }
 import ../../share/night { Criteria }
 import ../../share/staffing { Score }
-import ./desk_search { DeskSet, Viewers, best_set, only_desk }
+import ./desk_search { DeskSet, Viewers, best_choice, only_desk }
 
 pub table Aim     | label: Str {
   critical_points | "Keeps the critical points"
@@ -13,22 +13,31 @@ pub table Aim     | label: Str {
 // `desk_ids` are in the layout's order. `left_aside` counts the aim's points that no desk covers.
 pub data Suggestion { key aim: Aim, desk_ids: List<Int>, score: Score, left_aside: Size }
 
-pub fn suggestions(grid: Grid, criteria: Criteria, required: [Int]) -> List<Suggestion> {
-  Aim.all.filter_map(aim => suggest(grid, criteria, required, aim))
+// All that the suggestions depend on. A tick leaves it as it is, and so does a report that changes
+// no coverage.
+pub data Question { desks: List<Desk>, points: List<Viewers>, required: DeskSet }
+
+pub fn Question.new(grid: Grid, criteria: Criteria, required: [Int]) -> Question {
+  Question {
+    desks: grid.desks,
+    points: grid.rows.map(row => viewers_of(grid.desks, row, criteria)),
+    required: set_of(grid.desks, required),
+  }
 }
 
+pub fn Question.suggestions(self) -> List<Suggestion> { Aim.all.filter_map(aim => @suggest(aim)) }
+
 // Returns none if no desk covers any of the aim's points.
-fn suggest(grid: Grid, criteria: Criteria, required: [Int], aim: Aim) -> Suggestion? {
-  points = grid.rows.map(row => viewers_of(grid.desks, row, criteria))
-  wanted = points.filter(point => aim == :all_points or point.is_critical)
+fn Question.suggest(self, aim: Aim) -> Suggestion? {
+  wanted = @points.filter(point => aim == :all_points or point.is_critical)
   needs = wanted.map(point => point.covering).filter(desks => desks != 0)
   if needs.is_empty() { return none }
 
-  desk_ids = ids_in(grid.desks, best_set(points, needs, set_of(grid.desks, required)))
+  best = best_choice(@points, needs, @required)
   Suggestion {
     aim,
-    desk_ids,
-    score: Score(grid, desk_ids, criteria),
+    desk_ids: ids_in(@desks, best.desks),
+    score: best.score,
     left_aside: wanted.count(point => point.covering == 0),
   }
 }

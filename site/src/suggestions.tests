@@ -65,11 +65,8 @@ fn Puzzle.solved(self) -> List<Suggestion> {
     critical: @critical.map(point => first_point + point),
   }
 
-  suggestions(
-    grid_of(@lines.map(line => line[..])),
-    criteria,
-    @required.map(desk => first_desk + desk),
-  )
+  grid = grid_of(@lines.map(line => line[..]))
+  Question(grid, criteria, @required.map(desk => first_desk + desk)).suggestions()
 }
 
 // Most views are hidden or untested, so that a suggestion often takes several desks.
