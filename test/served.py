@@ -57,6 +57,6 @@ def publish(desks, points):
     return {it["details"]["name"]: it["id"] for it in layout["desks"] + layout["points"]}
 
 
-def report(desk_id, point_id, sight):
-    line = {"revision": 1, "desk_id": desk_id, "point_id": point_id}
+def report(desk_id, point_id, sight, revision=1):
+    line = {"revision": revision, "desk_id": desk_id, "point_id": point_id}
     call("reports/set_sight", line=line, sight=sight)

@@ -12,7 +12,9 @@ data Answer { question: Question, suggestions: List<Suggestion> }
 
 pub view FewestDesks(grid: Grid, plan: Night, may_change: Bool, on.pick: Change) {
   var answer: Answer? = none
-  live question = Question(grid, plan.criteria(), plan.required)
+  live criteria = plan.criteria()
+  live required = plan.required
+  live question = Question(grid, @criteria, @required)
   live is_stale = @answer?.question != @question
 
   task work_out {
