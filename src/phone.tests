@@ -1,11 +1,12 @@
 // Lays the screens out at a phone's width, which needs a real browser.
 import calls { Edit }
-import test_tabs { css }
+import test_tabs { css, wait }
 import server/scenarios
 import ../share/coverage { Sightline }
 import ./draft { desk_at, drafted, point_at, publish_draft }
 import ./main { play }
-import ./mock_up { published_mock_up, report }
+import ./mock_up { marked_tower, published_mock_up, report }
+import ./nights
 import ./reports
 
 with scenarios, test_tabs
@@ -43,6 +44,7 @@ test "the longest names, summary and note fit each of the tower's screens, even 
     report(lead, desk_id, point_id, :standing, revision: 2)
     line = Sightline { revision: 2, desk_id, point_id }
     _ = lead.send(Server.reports.set_note(line, Edit.of("", "N".repeat(200))))
+    lead.send(Server.nights.update(2, :mark_required(desk_id)))
     lead.send(Server.draft.add_desk(desk_at("X".repeat(60), 0)))
 
     tab = lead.open_tab("/")
@@ -56,5 +58,28 @@ test "the longest names, summary and note fit each of the tower's screens, even 
     expect too_wide == []
     tab.click("{point} from {desk}: Standing only")
     expect not tab.overflows_horizontally(css("dialog"))
+
+    // The night then has both names in its warnings, and the desk's in a suggestion.
+    report(lead, desk_id, point_id, :seated, revision: 2)
+    tab.visit("/night")
+    tab.click("Critical: {point}")
+    wait(1s)
+    expect tab.texts(css(".fewest b")) == [desk]
+      and tab.count(css(".critical-points, .required-desks")) == 2
+    expect not tab.overflows_horizontally(css("html, main :is(p, li, label)"))
+  })
+}
+
+test "the night's warning is above its figures, and all its findings are above the points to mark" {
+  set_time_limit(2m)
+  play(() => {
+    tab = marked_tower().0.open_tab("/night")
+    tab.resize(390, 800)
+    parts: List<Text> = [
+      ".critical-points", ".verdict", ".fewest", ".pairs", "[data-outcome=lost]", "figure",
+      "#marks",
+    ]
+    boxes = parts.map(part => tab.bounding_boxes(css(part))[0])
+    for at in 1..boxes.size { expect boxes[at - 1].y + boxes[at - 1].height <= boxes[at].y }
   })
 }

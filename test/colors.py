@@ -69,14 +69,14 @@ def white_share(tab, selector):
     return sum(min(pixel) >= 245 for pixel in pixels) / len(pixels)
 
 
-# A critical point keeps its color, inside a white diamond. The hold is only seen standing.
+# A critical point keeps its color, as a diamond on a white disc. The hold is only seen standing.
 def check_critical_points(tab, point_ids):
     for point_id in point_ids:
         call("nights/update", revision=1, change={"mark_critical": point_id})
     tab.visit("/night", ".plan-point.critical")
     for number, color in enumerate(["green", "red", "red"], 1):
         expect_color(tab, marker(number), color)
-        assert white_share(tab, f":nth-child({number} of .plan-point) polygon") > 0.08
+        assert white_share(tab, marker(number)) > 0.15
     for point_id in point_ids:
         call("nights/update", revision=1, change={"clear_critical": point_id})
 

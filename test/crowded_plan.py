@@ -7,12 +7,11 @@ from itertools import combinations
 from chromium import open_tab
 from served import call, publish, report, server
 
-# `reach` is from a marker's middle to the outside of its outline, in the plan's units. A critical
-# point's outermost shape is its diamond.
+# `reach` is from a marker's middle to the outside of its outline, in the plan's units.
 MARKERS = """selector => [...document.querySelectorAll(selector)].map(marker => {
   const shape = marker.firstElementChild, label = marker.lastElementChild
-  const box = shape.getBBox(), text = label.getBBox(), { stroke, strokeWidth } = getComputedStyle(shape)
-  const outline = stroke == 'none' ? 0 : parseFloat(strokeWidth.replace('calc(', ''))
+  const box = shape.getBBox(), text = label.getBBox()
+  const outline = parseFloat(getComputedStyle(shape).strokeWidth.replace('calc(', ''))
   return {
     label: label.textContent,
     at: [box.x + box.width / 2, box.y + box.height / 2],

@@ -34,12 +34,15 @@ text { font-size: calc(14px * var(--scale)); font-weight: 650; text-anchor: midd
 .plan-point[data-tone=missing] circle { stroke-width: calc(6px * var(--scale)); paint-order: stroke }
 .plan-point[data-tone=blind] circle { stroke-dasharray: calc(4px * var(--scale)) calc(3px * var(--scale)) }
 
-.plan-point.critical polygon { fill: white }
-.plan-point.critical[data-tone] circle { stroke-width: calc(2px * var(--scale)) }
-.plan-point.critical text { font-size: calc(12.5px * var(--scale)) }
+.plan-point.critical[data-tone] circle { fill: white; stroke: white; stroke-width: calc(2px * var(--scale)); stroke-dasharray: none }
+.plan-point polygon { fill: var(--fill); stroke: #0b1a2a; stroke-width: calc(1.2px * var(--scale)); stroke-linejoin: round; pointer-events: none; transition: fill 0.2s }
+.plan-point[data-tone=blind] polygon { stroke: var(--edge); stroke-width: calc(2px * var(--scale)); stroke-dasharray: calc(4px * var(--scale)) calc(3px * var(--scale)) }
 
 figcaption { display: flex; flex-wrap: wrap; justify-content: center; gap: 0.3rem 1.1rem; margin: 0; padding: 0.5rem 1rem 0.9rem; color: inherit; font-size: 0.82rem }
 .legend { display: flex; align-items: center; gap: 0.4rem }
 .legend::before { content: ""; width: 0.8rem; height: 0.8rem; border: 1.5px solid var(--edge); border-radius: 50%; background: var(--fill) }
 .legend[data-tone=blind]::before { border-style: dashed }
-.legend.critical::before { border: 0; border-radius: 0; background: radial-gradient(var(--fill) 52%, white 58%); rotate: 45deg }
+.legend.critical::before { content: none }
+.legend svg { width: 1rem; background: none }
+.legend circle { fill: white }
+.legend polygon { fill: var(--fill) }

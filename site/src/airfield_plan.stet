@@ -2,7 +2,7 @@
 import extra/zoomable { Zoomable }
 import ../../share/coverage { Sight }
 import ../../share/layout { Desk, Layout, Point }
-import ./marker_placement { Kind, Placement, place }
+import ./marker_placement { Placement, place }
 import ./markers { desk_letter }
 import ./plan_geometry {
   Spot, cab_radius, desk_spot, edge_radius, point_spot, radius_at, range_for, spot,
@@ -14,7 +14,8 @@ pub type Tone = plain | clear | standing | missing | blind
 // A line from a desk to a point that can be seen from it.
 pub data Ray { desk: Desk, point: Point, sight: Sight }
 
-// `lit` and `critical` have the ids of the desks and the points that stand out. `tones` is in the order of the layout's points.
+// `lit` and `critical` have the ids of the desks and the points that stand out. `tones` is in the
+// order of the layout's points.
 pub view AirfieldPlan(
   layout: Layout,
   lit: [Int],
@@ -65,11 +66,16 @@ pub view AirfieldPlan(
         for position, point in layout.points {
           (at, tone) = (@points.markers[position].at, tones.get(position) else :plain)
           is_critical = critical.has(point.id)
-          <g class="plan-point" class.critical={is_critical} data-tone={tone.name} style.--scale={@points.scale}>
-            if is_critical { <polygon points={diamond(at, Kind.point.reach * @points.scale)}/> }
-            <circle cx={at.x} cy={at.y} r={(if is_critical { 10.0 } else { 14.0 }) * @points.scale}>
+          <g
+            class="plan-point"
+            class.critical={is_critical}
+            data-tone={tone.name}
+            style.--scale={@points.scale}
+          >
+            <circle cx={at.x} cy={at.y} r={(if is_critical { 16.0 } else { 14.0 }) * @points.scale}>
               <title>{point.details.name}</title>
             </circle>
+            if is_critical { <polygon points={diamond(at, 15.5 * @points.scale)}/> }
             <text x={at.x} y={at.y}>"{position + 1}"</text>
           </g>
         }
@@ -79,7 +85,8 @@ pub view AirfieldPlan(
   </figure>
 }
 
-// A critical point is set in this. It takes no more room than another, so marking moves nothing.
+// A critical point is this, on a white disc. That's no wider than a lost point's ring, so marking
+// moves nothing.
 fn diamond(at: Spot, reach: F64) -> Text {
   [0, 90, 180, 270]
     .map(bearing => at.moved_by(spot(bearing, reach)))
@@ -118,7 +125,12 @@ pub view Legend(tone: Tone, label: Str) {
 }
 
 pub view CriticalLegend() {
-  <span class="legend critical" data-tone="plain">"Critical"</span>
+  <span class="legend critical" data-tone="plain">
+    <svg viewBox="-17 -17 34 34" aria-hidden="true">
+      <circle r="17"/><polygon points={diamond(Spot { x: 0.0, y: 0.0 }, 15.5)}/>
+    </svg>
+    "Critical"
+  </span>
 }
 
 // The range rings, the compass and the cab.

@@ -32,7 +32,9 @@ pub view Warnings(grid: Grid, plan: Night) {
       "{@missed.size.with_noun("critical point is", "critical points are")} out of view: {in_words(@missed)}."
     </p>
   } else if not plan.critical.is_empty() {
-    <p class="alert success critical-points" role="status">"All critical points are seen seated."</p>
+    <p class="alert success critical-points" role="status">
+      "All critical points are seen seated."
+    </p>
   }
   if not @unstaffed.is_empty() {
     <p class="alert warning required-desks" role="status">

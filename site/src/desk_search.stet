@@ -25,7 +25,8 @@ fn Choice.new(points: [Viewers], desks: DeskSet) -> Choice {
 }
 
 fn Choice.outranks(self, other: Choice) -> Bool {
-  (@desks.count_ones(), @score.rank(), other.desks) < (other.desks.count_ones(), other.score.rank(), @desks)
+  (@desks.count_ones(), @score.rank(), other.desks)
+    < (other.desks.count_ones(), other.score.rank(), @desks)
 }
 
 // Returns the best set that includes `required`, and has a desk from each of `needs`. None of those
@@ -38,7 +39,13 @@ pub fn best_choice(points: [Viewers], needs: [DeskSet], required: DeskSet) -> Ch
 
 // Replaces `best` if there's a better set that has all of `chosen` and none of `barred`. `unmet`
 // has the needs that `chosen` doesn't meet.
-fn search(points: [Viewers], unmet: [DeskSet], chosen: DeskSet, barred: DeskSet, edit best: Choice) {
+fn search(
+  points: [Viewers],
+  unmet: [DeskSet],
+  chosen: DeskSet,
+  barred: DeskSet,
+  edit best: Choice,
+) {
   if unmet.is_empty() {
     found = Choice(points, chosen)
     if found.outranks(best) { best = found }

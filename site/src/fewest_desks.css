@@ -15,7 +15,7 @@ li {
   background: var(--card);
 }
 
-header { display: flex; flex: 0 0 100%; flex-wrap: wrap; gap: 0.3rem }
+header { display: flex; flex: 0 0 100%; flex-wrap: wrap; align-items: center; gap: 0.4rem }
 li > div { flex: 1 1 11rem; overflow-wrap: anywhere }
 li b { font-weight: 600 }
 li small { display: block }

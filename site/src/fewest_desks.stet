@@ -1,5 +1,6 @@
 // The two suggested staffings. They're worked out in a worker, on the reader's own device, so that
-// a hard layout holds up neither the server nor the page.
+// a hard layout holds up neither the server nor the page. A live value wouldn't do, since the
+// server draws a screen's first view.
 import worker
 import ../../share/coverage { Grid }
 import ../../share/night { Change, Night }
@@ -65,15 +66,16 @@ fn names_of(grid: Grid, desk_ids: [Int]) -> Text {
 
 view SuggestionRow(grid: Grid, alike: [Suggestion], children: view()) {
   Suggestion { desk_ids, score, .. } = alike[0]
+
   <li>
     <header>
       for suggestion in alike { <span class="badge primary">{suggestion.aim.label}</span> }
+      <span class="markers">
+        for position, desk in grid.desks {
+          if desk_ids.has(desk.id) { <DeskMarker position={position}/> }
+        }
+      </span>
     </header>
-    <span class="markers">
-      for position, desk in grid.desks {
-        if desk_ids.has(desk.id) { <DeskMarker position={position}/> }
-      }
-    </span>
     <div>
       <b>{names_of(grid, desk_ids)}</b>
       <ScoreLines score={score} points={grid.rows.size}/>
@@ -88,8 +90,10 @@ fn left_aside_note(alike: [Suggestion]) -> Text? {
   all = alike.first_where(it => it.aim == :all_points)?.left_aside
   match (critical, all) {
     (_, some(0)) | (some(0), none) | (none, none) => none
-    (some(count), none) => "Leaves aside {count.with_noun("critical point", "critical points")} that no desk covers"
+    (some(count), none) =>
+      "Leaves aside {count.with_noun("critical point", "critical points")} that no desk covers"
     (none, some(count)) => "Leaves aside {count.with_noun("point", "points")} that no desk covers"
-    (some(part), some(count)) => "Leaves aside {count.with_noun("point", "points")} that no desk covers ({part} critical)"
+    (some(part), some(count)) =>
+      "Leaves aside {count.with_noun("point", "points")} that no desk covers ({part} critical)"
   }
 }

@@ -129,7 +129,9 @@ view Marks(grid: Grid, plan: Night, may_change: Bool, on.pick: Change) {
               type="checkbox"
               aria-label="Required: {desk.details.name}"
               checked={plan.required.has(desk.id)}
-              on.change={on.pick(if checked { :mark_required(desk.id) } else { :clear_required(desk.id) })}
+              on.change={on.pick(
+                if checked { :mark_required(desk.id) } else { :clear_required(desk.id) }
+              )}
             />
           </label>
         }
@@ -149,7 +151,9 @@ view Marks(grid: Grid, plan: Night, may_change: Bool, on.pick: Change) {
               type="checkbox"
               aria-label="Critical: {point.details.name}"
               checked={plan.critical.has(point.id)}
-              on.change={on.pick(if checked { :mark_critical(point.id) } else { :clear_critical(point.id) })}
+              on.change={on.pick(
+                if checked { :mark_critical(point.id) } else { :clear_critical(point.id) }
+              )}
             />
           </label>
         }
