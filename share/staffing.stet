@@ -107,7 +107,17 @@ pub fn Pair.name(self, grid: Grid) -> Text {
 }
 
 fn Pair.new(grid: Grid, first: Size, second: Size, criteria: Criteria) -> Pair {
+  claim result.first == first
+    and result.second == second
+    and result.is_counted_right(grid, criteria)
+
   staffed = [grid.desks[first].id, grid.desks[second].id]
+  prove every row in grid.rows {
+    every standard: Standard {
+      is_watched(row, staffed, standard) == either_sees(grid, first, second, row, standard)
+    }
+  }
+
   Pair { first, second, score: Score(grid, staffed, criteria) }
 }
 
@@ -123,6 +133,12 @@ spec fn points_seen(grid: Grid, first: Int, second: Int, criteria: Criteria) -> 
   grid.rows.count(row => either_sees(grid, first, second, row, criteria.standard_for(row.point.id)))
 }
 
+spec fn Pair.is_counted_right(self, grid: Grid, criteria: Criteria) -> Bool {
+  @score.covered == points_seen(grid, @first, @second, criteria)
+    and @score.seated
+      == grid.rows.count(row => either_sees(grid, @first, @second, row, :seated_only))
+}
+
 // Pairs that have the same score stay in the layout's order.
 spec fn outranks(a: Pair, b: Pair) -> Bool {
   if a.score != b.score { return a.score.beats(b.score) }
@@ -132,11 +148,7 @@ spec fn outranks(a: Pair, b: Pair) -> Bool {
 // Returns every pair, with the best first.
 pub fn ranked_pairs(grid: Grid, criteria: Criteria) -> List<Pair> {
   claim every pair in result {
-    Pair { first, second, score } = pair
-    first < second < grid.desks.size
-      and score.covered == points_seen(grid, first, second, criteria)
-      and score.seated
-        == grid.rows.count(row => either_sees(grid, first, second, row, :seated_only))
+    pair.first < pair.second < grid.desks.size and pair.is_counted_right(grid, criteria)
   }
 
   // Each pair is listed, and only once.

@@ -14,7 +14,7 @@ pub data Viewers { covering: DeskSet, seated: DeskSet, is_critical: Bool }
 
 pub data Choice { desks: DeskSet, score: Score }
 
-fn Choice.new(points: [Viewers], desks: DeskSet) -> Choice {
+pub fn Choice.new(points: [Viewers], desks: DeskSet) -> Choice {
   score = Score {
     covered: points.count(point => point.covering & desks != 0),
     missed: points.count(point => point.is_critical and point.seated & desks == 0),
@@ -24,14 +24,25 @@ fn Choice.new(points: [Viewers], desks: DeskSet) -> Choice {
   Choice { desks, score }
 }
 
-fn Choice.outranks(self, other: Choice) -> Bool {
+pub fn Choice.outranks(self, other: Choice) -> Bool {
   (@desks.count_ones(), @score.rank(), other.desks)
     < (other.desks.count_ones(), other.score.rank(), @desks)
+}
+
+pub spec fn will_do(set: DeskSet, needs: [DeskSet], required: DeskSet) -> Bool {
+  set & required == required and every need in needs { need & set != 0 }
 }
 
 // Returns the best set that includes `required`, and has a desk from each of `needs`. None of those
 // may be empty. `points` has every point, since one that isn't needed still counts in a score.
 pub fn best_choice(points: [Viewers], needs: [DeskSet], required: DeskSet) -> Choice {
+  proved require every need in needs { need != 0 }
+
+  claim result == Choice(points, result.desks) and will_do(result.desks, needs, required)
+  claim every set: DeskSet {
+    if will_do(set, needs, required) { not Choice(points, set).outranks(result) }
+  }
+
   var best = Choice(points, u32.max_value())
   search(points, needs.filter(need => need & required == 0), required, 0, edit best)
   best
@@ -46,6 +57,21 @@ fn search(
   barred: DeskSet,
   edit best: Choice,
 ) {
+  proved require every need in unmet { need & chosen == 0 }
+
+  claim best == old best
+    or (best == Choice(points, best.desks) and will_do(best.desks, unmet, chosen))
+  claim not (old best).outranks(best)
+  claim every set: DeskSet {
+    if will_do(set, unmet, chosen) and set & barred == 0 { not Choice(points, set).outranks(best) }
+  }
+
+  prove every set: DeskSet {
+    if set & chosen == chosen and set != chosen { set.count_ones() > chosen.count_ones() }
+  } by {
+    a_part_is_smaller(chosen, set)
+  }
+
   if unmet.is_empty() {
     found = Choice(points, chosen)
     if found.outranks(best) { best = found }
@@ -58,9 +84,48 @@ fn search(
   // The need that has the fewest desks left to meet it gives the fewest sets to try.
   hardest = unmet.min_by(need => (need & ~barred).count_ones()) else panic("a need is unmet")
   options = hardest & ~barred
+  prove every set: DeskSet {
+    if options == 0 and set & barred == 0 { not will_do(set, unmet, chosen) }
+  } by {
+    barred_desks_meet_nothing(set, hardest, barred)
+  }
+
   if options == 0 { return }
 
-  desk = options & ~(options - 1)  // This is its lowest bit.
-  search(points, unmet.filter(need => need & desk == 0), chosen | desk, barred, edit best)
+  desk = last_desk_in(options)
+  still_unmet = unmet.filter(need => need & desk == 0)
+  prove every set: DeskSet {
+    will_do(set, still_unmet, chosen | desk) == (will_do(set, unmet, chosen) and set & desk == desk)
+  } by {
+    choosing_meets_needs(set, unmet, chosen, desk)
+  }
+
+  search(points, still_unmet, chosen | desk, barred, edit best)
   search(points, unmet, chosen, barred | desk, edit best)
+}
+
+fn last_desk_in(desks: DeskSet) -> DeskSet {
+  proved require desks != 0
+  claim every set: DeskSet { set & result == result or set & result == 0 }
+
+  desks & ~(desks - 1)
+}
+
+proof fn a_part_is_smaller(part: DeskSet, whole: DeskSet) {
+  claim if whole & part == part and whole != part { whole.count_ones() > part.count_ones() }
+}
+
+proof fn barred_desks_meet_nothing(set: DeskSet, need: DeskSet, barred: DeskSet) {
+  claim if need & ~barred == 0 and set & barred == 0 { need & set == 0 }
+}
+
+proof fn choosing_meets_needs(set: DeskSet, needs: [DeskSet], chosen: DeskSet, added: DeskSet) {
+  claim will_do(set, needs.filter(need => need & added == 0), chosen | added)
+    == (will_do(set, needs, chosen) and set & added == added)
+
+  prove (set & (chosen | added) == chosen | added)
+    == (set & chosen == chosen and set & added == added)
+  prove every need in needs {
+    if set & added == added and need & added != 0 { need & set != 0 }
+  }
 }
