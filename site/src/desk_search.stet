@@ -1,13 +1,7 @@
 // Finds the best of the smallest sets of desks that cover some points. There may be 67 million
 // sets, so each is held as the bits of a number, and most are ruled out without being tried.
-import ../../share/layout { max_desks }
 import ../../share/staffing { Score }
-
-// The layout's first desk has the highest bit. So of two sets of one size, the one that comes first
-// in the layout's order is the larger number.
-pub type DeskSet = u32
-
-pub fn only_desk(position: Int) -> DeskSet { u32(1) << (max_desks - 1 - position) }
+import ./desk_sets { DeskSet, a_part_is_smaller }
 
 // The desks that cover a point, and those of them that see it seated.
 pub data Viewers { covering: DeskSet, seated: DeskSet, is_critical: Bool }
@@ -109,10 +103,6 @@ fn last_desk_in(desks: DeskSet) -> DeskSet {
   claim every set: DeskSet { set & result == result or set & result == 0 }
 
   desks & ~(desks - 1)
-}
-
-proof fn a_part_is_smaller(part: DeskSet, whole: DeskSet) {
-  claim if whole & part == part and whole != part { whole.count_ones() > part.count_ones() }
 }
 
 proof fn barred_desks_meet_nothing(set: DeskSet, need: DeskSet, barred: DeskSet) {

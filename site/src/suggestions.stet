@@ -1,9 +1,12 @@
 // The fewest desks that will do for a quiet night.
 import ../../share/coverage { Grid, Row, Standard }
-import ../../share/layout { Desk }
+import ../../share/layout { Desk, max_desks }
 import ../../share/night { Criteria }
-import ../../share/staffing { Score }
-import ./desk_search { DeskSet, Viewers, best_choice, only_desk }
+import ../../share/staffing { Score, outcome }
+import ./desk_search { Choice, Viewers, best_choice, will_do }
+import ./desk_sets { DeskSet, ids_in, set_of, stands_for }
+
+part suggestion_proofs
 
 pub table Aim     | label: Str {
   critical_points | "Keeps the critical points"
@@ -18,6 +21,9 @@ pub data Suggestion { key aim: Aim, desk_ids: List<Int>, score: Score, left_asid
 pub data Question { desks: List<Desk>, points: List<Viewers>, required: DeskSet }
 
 pub fn Question.new(grid: Grid, criteria: Criteria, required: [Int]) -> Question {
+  require grid.desks.size <= max_desks
+  claim never panics
+
   Question {
     desks: grid.desks,
     points: grid.rows.map(row => viewers_of(grid.desks, row, criteria)),
@@ -29,8 +35,7 @@ pub fn Question.suggestions(self) -> List<Suggestion> { Aim.all.filter_map(aim =
 
 // Returns none if no desk covers any of the aim's points.
 fn Question.suggest(self, aim: Aim) -> Suggestion? {
-  wanted = @points.filter(point => aim == :all_points or point.is_critical)
-  needs = wanted.map(point => point.covering).filter(desks => desks != 0)
+  needs = @needs(aim)
   if needs.is_empty() { return none }
 
   best = best_choice(@points, needs, @required)
@@ -38,8 +43,19 @@ fn Question.suggest(self, aim: Aim) -> Suggestion? {
     aim,
     desk_ids: ids_in(@desks, best.desks),
     score: best.score,
-    left_aside: wanted.count(point => point.covering == 0),
+    left_aside: @left_aside(aim),
   }
+}
+
+fn Aim.wants(self, point: Viewers) -> Bool { self == :all_points or point.is_critical }
+
+// Returns the desks that cover each of the aim's points, apart from those that are left aside.
+fn Question.needs(self, aim: Aim) -> List<DeskSet> {
+  @points.filter(point => aim.wants(point) and point.covering != 0).map(point => point.covering)
+}
+
+fn Question.left_aside(self, aim: Aim) -> Size {
+  @points.count(point => aim.wants(point) and point.covering == 0)
 }
 
 fn viewers_of(desks: [Desk], row: Row, criteria: Criteria) -> Viewers {
@@ -52,22 +68,4 @@ fn viewers_of(desks: [Desk], row: Row, criteria: Criteria) -> Viewers {
 
 fn desks_that_cover(row: Row, standard: Standard) -> List<Int> {
   row.cells.filter(cell => cell.tally.meets(standard)).map(cell => cell.desk_id)
-}
-
-fn set_of(desks: [Desk], ids: [Int]) -> DeskSet {
-  var set: DeskSet = 0
-  for position, desk in desks {
-    if ids.has(desk.id) { set |= only_desk(position) }
-  }
-
-  set
-}
-
-fn ids_in(desks: [Desk], set: DeskSet) -> List<Int> {
-  var ids = List<Int>()
-  for position, desk in desks {
-    if set & only_desk(position) != 0 { ids.push(desk.id) }
-  }
-
-  ids
 }
