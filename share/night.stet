@@ -62,8 +62,13 @@ pub spec fn Night.follows_from(self, was: Night, change: Change) -> Bool {
     }
 }
 
+pub spec fn Night.lists_each_mark_once(self) -> Bool {
+  @critical.all_distinct(id => id) and @required.all_distinct(id => id)
+}
+
 pub fn Night.apply(edit self, change: Change) {
   claim @follows_from(old self, change)
+  claim if (old self).lists_each_mark_once() { @lists_each_mark_once() }
 
   match change {
     :tick(desk_id) => if not @staffed.has(desk_id) { @staffed.push(desk_id) }

@@ -35,6 +35,7 @@ export mutation update(_: Staff, edit db: State, revision: Int, change: Change) 
 
   var plan = db.night(revision)
   plan.apply(change)
+  prove plan.lists_each_mark_once()
   if not (plan.staffed + plan.required).all(id => layout.has_desk(id)) {
     fail calls.not_found("That desk isn't in revision {revision}.")
   }

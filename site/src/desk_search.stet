@@ -80,8 +80,6 @@ fn search(
   options = hardest & ~barred
   prove every set: DeskSet {
     if options == 0 and set & barred == 0 { not will_do(set, unmet, chosen) }
-  } by {
-    barred_desks_meet_nothing(set, hardest, barred)
   }
 
   if options == 0 { return }
@@ -105,17 +103,7 @@ fn last_desk_in(desks: DeskSet) -> DeskSet {
   desks & ~(desks - 1)
 }
 
-proof fn barred_desks_meet_nothing(set: DeskSet, need: DeskSet, barred: DeskSet) {
-  claim if need & ~barred == 0 and set & barred == 0 { need & set == 0 }
-}
-
 proof fn choosing_meets_needs(set: DeskSet, needs: [DeskSet], chosen: DeskSet, added: DeskSet) {
   claim will_do(set, needs.filter(need => need & added == 0), chosen | added)
     == (will_do(set, needs, chosen) and set & added == added)
-
-  prove (set & (chosen | added) == chosen | added)
-    == (set & chosen == chosen and set & added == added)
-  prove every need in needs {
-    if set & added == added and need & added != 0 { need & set != 0 }
-  }
 }

@@ -108,7 +108,6 @@ proof fn sets_tell_who_covers(
     == any cell in row.cells { cell.tally.meets(standard) and staffed.has(cell.desk_id) }
 
   prove every cell in row.cells { not cell.tally.meets(standard) or ids.has(cell.desk_id) }
-  desk_sets.sets_compare_as_ids_do(desks, set_of(desks, ids), ids, ids)
   desk_sets.sets_compare_as_ids_do(desks, set, staffed, ids)
 }
 
