@@ -34,14 +34,21 @@ def report_views(ids, is_seen, revision):
         list(pool.map(lambda view: report(*view, "seated", revision), views))
 
 
+def seconds_to_open(tab):
+    start = time.monotonic()
+    tab.visit("/night", SETTLED)
+    return time.monotonic() - start
+
+
 def check_scattered_views(tab, ids):
     report_views(ids, lambda desk, point: desk * point % 101 < 24, revision=1)
     for point in range(31, 61):
         call("nights/update", revision=1, change={"mark_critical": ids[f"Point {point}"]})
 
-    start = time.monotonic()
-    tab.visit("/night", SETTLED)
-    took = time.monotonic() - start
+    # The other scripts are starting their own browsers beside this one, so the best time counts.
+    tab.send("Network.enable")
+    tab.send("Network.setCacheDisabled", cacheDisabled=True)
+    took = min(seconds_to_open(tab) for _ in range(4))
     print(f"scattered views: shown after {took:.2f} s")
     assert tab.run(SUGGESTED) == [
         [
