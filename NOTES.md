@@ -76,7 +76,7 @@ Critical points and required desks:
 - Marks work like ticks. Everyone sees them, marking needs no new revision, and two leads' changes don't undo each other. Clearing a mark that isn't there changes nothing.
 - On the night, only a seated view covers a critical point, whatever the switch says. The figures, lists, pairs, suggestions, plan and lines of sight all follow that. Coverage, its download, Revisions and a desk's screen ignore the marks.
 - Above the figures, a warning names each critical point that's lost or never covered. If there are critical points and none is out of view, it says that all are seen seated.
-- A critical point stands out by more than color in the night's lists, plan and legend.
+- A critical point stands out by more than color. It's labeled in the night's lists, and is a diamond on a white disc on the plan and in its legend.
 - A pair or a suggestion says how many critical points it misses, if any. That includes those that no desk covers.
 - Requiring a desk doesn't tick it, and doesn't limit the ticks or the pairs. The night warns while a required desk is unticked.
 - The lists for marking come after the night's findings and its plan.

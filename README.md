@@ -5,7 +5,7 @@ Controllers report what they can see from each desk in a mock control tower, and
 - **Draft.** A design lead lists the desks and the airfield points, and publishes them as a numbered revision.
 - **Try a desk.** A controller sits at a desk with a phone, and taps Seated, Standing only or Hidden for each point.
 - **Coverage.** A grid shows the worst reported view of each point from each desk, with the reports and notes behind it. It downloads as a spreadsheet.
-- **Quiet night.** The lead ticks the staffed desks, and sees the lost points on a plan of the airfield, along with the pair of desks that covers the most.
+- **Quiet night.** The lead ticks the staffed desks, and sees the lost points on a plan of the airfield, along with the pair of desks that covers the most. They can mark points as critical, which must be seen seated, and desks as required. The night then suggests the fewest desks that keep the critical points, and the fewest that lose nothing.
 - **Revisions.** Each layout keeps its own reports, so one can be compared with the next.
 
 [NOTES.md](NOTES.md) has the rules.
@@ -33,7 +33,7 @@ For every change that the server can make, in src/state.stet:
 - A published layout never changes. Only a lead edits the draft or publishes, and each revision takes the next number.
 - No change takes the draft or a published layout over 26 desks or 99 points, gives two of its desks or points the same id, or gives two desks or two points the same name.
 - Only the current revision's reports change, each by its own author, and each is about a desk and a point of that revision.
-- Only a lead changes a quiet night, only in the current revision, and only with that revision's desks, each listed once.
+- Only a lead changes a quiet night, only in the current revision, and only with that revision's desks and points. Each tick and each mark is listed once.
 
 From a tap to the quiet night, for every input:
 
@@ -41,11 +41,18 @@ From a tap to the quiet night, for every input:
 - A note or a withdrawal touches only the report that it names, and a note never changes the view. That a valid one is taken is only tested.
 - The grid that the server sends has the revision's desks and points, in order. Each cell counts every report for that revision, desk and point once, and no others.
 - The worst of a cell's reports decides it, and a cell with none never counts as coverage.
-- A point is called seen seated exactly when a staffed desk's worst view of it is seated, and standing only when staffed desks cover it but none does so seated. It's lost exactly when an empty desk covers it and no staffed one does.
-- So a point is only called in view if a staffed desk has a saved report of it in that revision, and none that says hidden. Staffing one more desk never makes a point worse off.
-- Each pair of desks is ranked once, by the points that it covers, then by those that it covers seated, and then in the layout's order. Both counts are right, and are what staffing that pair would give.
-- A tick or an untick changes only its own desk in the saved night, and a lead's change to the current night is refused only if it would staff a desk that isn't there, or a pair of one desk. The night that's sent with a grid is the one that's saved for that revision.
-- What's published is the layout that the lead's screen sent, under the number that it sent. Its night keeps the ticks of just the desks that remain, and whether standing counts. That a valid layout is taken, and that an open dialog keeps to its own number, are only tested.
+- A point is called seen seated exactly when a staffed desk's worst view of it is seated, and standing only when staffed desks cover it but none does so seated. It's lost exactly when an empty desk covers it and no staffed one does. Only a seated view covers a critical point.
+- So a point is only called in view if a staffed desk has a saved report of it in that revision, and none that says hidden. For a critical point, none says standing either. Staffing one more desk never makes a point worse off.
+- Each pair of desks is ranked once, by the points that it covers, then by the critical points that it misses, then by the points that it covers seated, and then in the layout's order. All three counts are what staffing that pair would give.
+- Setting or clearing a tick or a mark changes nothing else in the saved night, and staffing a set ticks exactly its desks. A lead's change to the current night is refused only if it would staff or mark a desk or a point that isn't there, or staff a pair of one desk. The night that's sent with a grid is the one that's saved for that revision.
+- What's published is the layout that the lead's screen sent, under the number that it sent. Its night keeps the ticks and marks of just the desks and points that remain, and whether standing counts. That a valid layout is taken, and that an open dialog keeps to its own number, are only tested.
+
+For the fewest desks, in site/src/suggestion_proofs.stet, on any grid of up to 26 desks like those that the server sends:
+
+- Ticking just a suggestion's desks staffs every required desk, and loses none of the points that it's for. The night then has the figures that the suggestion gives, and the points that it left aside are those that are never covered.
+- No smaller set that includes the required desks would do, and none of the same size ranks higher by its figures. That a full tie goes by the layout's order is only tested.
+- A suggestion is left out exactly when no desk covers any of its points.
+- That the search ends, and how soon, are only tested.
 
 On the plan, in site/src/marker_placement.stet:
 
@@ -66,9 +73,10 @@ What's kept from a controller:
 
 ## What's only tested
 
-- Everything that the page shows, including the grid, the plan, the spreadsheet, and which pairs are marked as equally good. The largest layout is taken through each of the tower's screens, and so are the longest words at a phone's width. The links in the bar and on the screens that show a published layout are each pressed.
-- That a marker only moves if it has no room, stays nearby and is joined to its true place, and that ticks and reports move nothing. src/plan.tests reads the plan back for generated layouts, and for the most crowded one, whose outlines and labels test/crowded_plan.py also measures in Chromium.
-- That views and points are green, amber or red as they should be. test/colors.py reads Chromium's pixels, in light and dark, for the grid, the plan, the night's legend and list of lost points, and a desk's answers.
+- Everything that the page shows, including the grid, the plan, the spreadsheet, the night's warnings, which pairs are marked as equally good, and that the suggestions follow reports and marks. The largest layout is taken through each of the tower's screens, and so are the longest words at a phone's width. The links in the bar and on the screens that show a published layout are each pressed.
+- That a marker only moves if it has no room, stays nearby and is joined to its true place, and that ticks, marks and reports move nothing. src/plan.tests reads the plan back for generated layouts, and for the most crowded one, whose outlines and labels test/crowded_plan.py also measures in Chromium.
+- That views and points are green, amber or red as they should be. test/colors.py reads Chromium's pixels, in light and dark, for the grid, the plan, the night's legend and list of lost points, and a desk's answers. It also checks that a critical point keeps its color, and has its white disc.
+- The suggestions' speed. They're worked out in a Web Worker on the reader's device, so the server does none of that work. test/fewest_desks.py times 26 desks and 99 points in Chromium against two seconds. It also tries the hardest layout that we know of, where 490,000 sets tie, and checks that the page doesn't freeze. That took about half a second on a desktop. site/src/suggestions.tests compares the search with trying every set, on up to nine desks.
 - That a name is refused if it only looks the same as another, as with a second space or an invisible character.
 - The figures above the grid, the list of revisions, and the answers that a desk's screen is sent. src/model.tests compares the server with a plain model on generated actions.
 - That an invitation's sender is recorded, and which invitations end when someone is disabled or demoted. src/people_model.tests compares the server with a plain model of that.
@@ -80,11 +88,11 @@ No test looks at the icons, the other colors, or the names that appear when a po
 
 ## Reading the code
 
-Start with share/coverage.stet and share/staffing.stet, which the server and the page both use. In src/, state.stet has the saved data and its rules, access.stet says who may see what, and the other files export what the screens in site/src/ call. report_specs.stet and well_formed.stet define the words that the claims use. src/mock_up.tests has the small tower that the tests share, in two revisions.
+Start with share/coverage.stet and share/staffing.stet, which the server and the page both use. In src/, state.stet has the saved data and its rules, access.stet says who may see what, and the other files export what the screens in site/src/ call. report_specs.stet and well_formed.stet define the words that the claims use. src/mock_up.tests has the two small towers that the tests share.
 
-In site/src/, plan_geometry.stet gives each marker's true place, and marker_placement.stet moves them apart.
+In site/src/, plan_geometry.stet gives each marker's true place, and marker_placement.stet moves them apart. suggestions.stet turns a grid into a question about sets of desks, desk_search.stet answers it, and fewest_desks.stet shows the answer.
 
-The page uses Stet's look, data tables, sortable lists, zoomable pictures, dialogs, menus, toasts and icons. It leaves out the data table's cell cursor, since nobody edits the grid; tabs, since each screen has its own address; and tooltips, since a controller's phone has no pointer to hover.
+The page uses Stet's look, data tables, sortable lists, zoomable pictures, dialogs, menus, toasts and icons. It leaves out the data table's cell cursor, since nobody edits the grid; tabs, since each screen has its own address; the combobox's MultiSelect, since marks work like ticks, a box for each, and a lead shouldn't have to search for each point; and tooltips, since a controller's phone has no pointer to hover.
 
 ## Putting it online
 Stet's pages are experimental, and `stet doc KNOWN.pages` lists their known bugs.
