@@ -17,3 +17,6 @@ fieldset { display: grid; gap: 0.9rem; max-width: none; margin-block-end: 1.5rem
 :is(.tick, .mark) > span { flex: 1; overflow-wrap: anywhere }
 .tick small { display: block; font-weight: 400 }
 :is(.tick, .mark):has(:checked) { border-color: var(--primary); box-shadow: inset 0 0 0 1px var(--primary); font-weight: 600 }
+
+/* So that the link to the marks doesn't leave their heading under the bar. */
+#marks { scroll-margin-block-start: 4.5rem }
