@@ -2,7 +2,7 @@
 
 ## Open questions
 
-There are none.
+- **Should controllers see who else has tried a desk?** The ticket for that line doesn't say who reads it, and its cases show only a lead's screen. Controllers use "Try a desk" too, and a rule below says that they're never sent who reported. With names and counts beside the grid, they could often tell who reported which view. So the rule stands, and only leads see other people's names and counts. Showing those to controllers would mean giving up that rule.
 
 ## Rules that always hold
 
@@ -37,6 +37,11 @@ Coverage:
 - Staffing a suggestion gives just what it says, and no smaller set that includes the required desks would do.
 - Working out the suggestions never holds up anyone's report.
 
+Who has tried a desk:
+
+- Nobody is listed for a desk unless they have a report from it in the current revision, and nobody is listed twice for one desk.
+- The count beside a name is exactly the number of points that the person has reported from that desk.
+
 The plan:
 
 - No marker on the plan hides another, on any screen and in any layout that the limits allow.
@@ -70,6 +75,14 @@ The tower:
 - A lead may publish the same desks and points again, as after changing the mock-up itself.
 - The grid's figures and the list of revisions always count standing views, whatever the quiet night counts.
 - The reports of someone who has been disabled still count.
+
+The line under each desk on "Try a desk":
+
+- A lead sees everyone who has a report from that desk in the current revision, whatever its view, as in "Tried by Bo (3), Ann (2) and Lee (1)". That includes leads, and people who have since been disabled.
+- Whoever has reported the most points comes first, and ties go by name, ignoring capitals. Two people with the same name are listed apart.
+- A controller sees only their own name and count. Anyone else is "others", however many they are, as in "Tried by Ann (2) and others" or "Tried by others". The screen then says that only leads see other people's names.
+- A desk with no reports says "Nobody has tried this desk yet", to everyone.
+- The line follows reports and new revisions without a reload. Long names and a large team wrap inside the desk's card.
 
 Critical points and required desks:
 
