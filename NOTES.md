@@ -79,7 +79,7 @@ The tower:
 The line under each desk on "Try a desk":
 
 - A lead sees everyone who has a report from that desk in the current revision, whatever its view, as in "Tried by Bo (3), Ann (2) and Lee (1)". That includes leads, and people who have since been disabled.
-- Whoever has reported the most points comes first, and ties go by name, ignoring capitals. Two people with the same name are listed apart.
+- Whoever has reported the most points comes first, and ties go by name, ignoring capitals. An accented letter comes just after its plain one. Two people with the same name are listed apart.
 - A controller sees only their own name and count. Anyone else is "others", however many they are, as in "Tried by Ann (2) and others" or "Tried by others". The screen then says that only leads see other people's names.
 - A desk with no reports says "Nobody has tried this desk yet", to everyone.
 - The line follows reports and new revisions without a reload. Long names and a large team wrap inside the desk's card.

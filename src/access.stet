@@ -77,6 +77,11 @@ pub fn own_report(db: State, user: User, line: Sightline) -> Report? {
   read_report(user, try db.reports.get(report_key(line, user.id)))
 }
 
+// Whether the user may be told which desks this person has tried, and how many points from each.
+pub fn may_know_of_reports_by(user: User, author_id: Str) -> Bool {
+  is_lead(user) or author_id == user.id
+}
+
 // Everyone may have this, since it says nothing of who reported what.
 pub fn tally(db: State, line: Sightline) -> Tally {
   claim is_tally_of(result, db, line)

@@ -48,7 +48,7 @@ const only_for_admins = """
 
 const not_for_controllers = """
   /* except /_calls/account/* /_calls/reset/* /_calls/session /_calls/sign_out /_calls/live
-  /_calls/revisions/* /_calls/reports/* /_calls/report_log/*
+  /_calls/revisions/* /_calls/reports/* /_calls/report_log/* /_calls/testers/by_desk
   """
 
 fn play_with_mock_up(scene: fn()) {

@@ -12,6 +12,7 @@ import ./people { invited }
 import ./report_log
 import ./reports { OwnReport }
 import ./revisions
+import ./testers
 
 // There are few of each, so that two actions often name the same one.
 type Person = lee | ann | bo
@@ -259,6 +260,27 @@ fn Model.expect_reports(self, reader: TestClient, person: Person) {
   }
 }
 
+// A lead is told who has tried each desk, and a controller only whether anyone else has.
+fn Model.expect_testers(self, reader: TestClient, person: Person) {
+  sent = reader.send(Server.testers.by_desk())
+  expect sent.map(desk => desk.desk_id) == @trials[@trials.size - 1].desks
+  for desk in sent {
+    said = @said.filter(it => it.line.revision == @trials.size and it.line.desk_id == desk.desk_id)
+    readable = said.filter(it => person == :lee or it.author == person)
+    var expected = List<(Text, Int)>()
+    for points in reverse 1..=AnyPoint.all.size {
+      for author in [Person.ann, Person.bo, Person.lee] {
+        if readable.count(it => it.author == author) == points {
+          expected.push((author.name, points))
+        }
+      }
+    }
+
+    expect desk.named.map(tester => (tester.name, tester.points)) == expected
+    expect desk.has_others == (readable.size < said.size)
+  }
+}
+
 fn compare_after(actions: [Action]) {
   play(() => {
     (lee, (ann, _), (bo, bo_id)) = (published_mock_up(), invited("ann"), invited("bo"))
@@ -267,6 +289,7 @@ fn compare_after(actions: [Action]) {
     for action in actions {
       model.take_action(team, action)
       model.expect_surveys(team.of(:ann))
+      for person in [Person.lee, Person.ann] { model.expect_testers(team.of(person), person) }
     }
 
     model.expect_history(team.of(:ann))

@@ -10,10 +10,15 @@ import ./roles { Role }
 
 // Returns someone whom the admin has invited, and their account's id.
 pub fn invited(name: Str, role: Role = :controller) -> (TestClient, Text) {
+  invited_as(name, name, role)
+}
+
+// For a name that couldn't start an address, or that two people share.
+pub fn invited_as(name: Str, mailbox: Str, role: Role = :controller) -> (TestClient, Text) {
   (admin, since) = (signed_in("admin"), checkpoint())
-  admin.send(Server.people.invite(name, "{name}@example.com", role))
-  anonymous().send(Server.reset.set_password(mailed_code(name, since), "a-password"))
-  (signed_in(name), id_of(admin, name))
+  admin.send(Server.people.invite(name, "{mailbox}@example.com", role))
+  anonymous().send(Server.reset.set_password(mailed_code(mailbox, since), "a-password"))
+  (signed_in(mailbox), id_of(admin, mailbox))
 }
 
 pub fn id_of(staff: TestClient, name: Str) -> Text {

@@ -6,9 +6,10 @@ import ./report_log { NotedReport, SignedReport }
 import ./reports { OwnReport }
 import ./revisions { HistoryEntry, Survey }
 import ./state { State }
+import ./testers { DeskTesters }
 
 // Each query about the tower that a controller may call, with its arguments. Add each new one.
-pub type Query = survey(Int?) | history | mine(Int?) | about(Sightline) | notes(Int)
+pub type Query = survey(Int?) | history | mine(Int?) | about(Sightline) | notes(Int) | testers
 
 type Reply =
   | survey(Survey?)
@@ -16,6 +17,7 @@ type Reply =
   | mine(List<OwnReport>)
   | about(List<SignedReport>)
   | notes(List<NotedReport>)
+  | testers(List<DeskTesters>)
 
 fn reply_to(user: User, db: State, query: Query) -> Reply {
   match query {
@@ -24,6 +26,7 @@ fn reply_to(user: User, db: State, query: Query) -> Reply {
     :mine(wanted) => :mine(reports.mine(user, db, wanted))
     :about(line) => :about(report_log.about(user, db, line))
     :notes(revision) => :notes(report_log.notes(user, db, revision))
+    :testers => :testers(testers.by_desk(user, db))
   }
 }
 

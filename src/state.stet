@@ -116,6 +116,16 @@ pub fn State.reports_about(self, line: Sightline) -> List<Private<Report>> {
   rows.map(row => row.1)
 }
 
+// How many points each person has reported from this desk, by their id.
+pub fn State.points_by_author(self, revision: Int, desk_id: Int) -> Map<Text, Int> {
+  var counts = Map<Text, Int>()
+  for (_, _, _, author_id) in @reports.all().under((revision, desk_id)).keys() {
+    counts.get_or_insert(author_id, 0) += 1
+  }
+
+  counts
+}
+
 spec fn State.is_valid(self) -> Bool {
   is_well_formed(@draft, @last_id) and @has_well_formed_revisions()
 }
