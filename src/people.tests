@@ -10,7 +10,7 @@ import ./roles { Role }
 
 // Returns someone whom the admin has invited, and their account's id.
 pub fn invited(name: Str, role: Role = :controller) -> (TestClient, Text) {
-  invited_as(name, name, role)
+  invited_as(name, name.lower_ascii(), role)
 }
 
 // For a name that couldn't start an address, or that two people share.

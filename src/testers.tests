@@ -1,13 +1,18 @@
-import calls { Edit }
+import calls { Edit, Seen }
 import tasks
-import server/scenarios { TestClient, anonymous }
+import test_tabs { BrowserTab, css, wait }
+import server/scenarios { TestClient, anonymous, kill, start }
 import server/two_worlds
 import ../share/coverage { Sightline }
 import ./access { try_to_publish }
 import ./account { joined, signed_in }
+import ./draft { desk_at, point_at, publish_draft }
 import ./main { play }
-import ./mock_up { air, apron, hold, published_mock_up, report, threshold }
-import ./people { invited_as }
+import ./mock_up {
+  air, apron, delivery, ground, hold, published_mock_up, report, revised_mock_up, threshold,
+}
+import ./people
+import ./people { id_of, invited, invited_as }
 import ./reports
 
 with scenarios
@@ -70,5 +75,110 @@ test "a controller can't tell who else has tried a desk, or how many people have
     noting = Server.reports.set_note(line, Edit.of("", "Glare"))
     expect ann.send(noting) fails e and e.kind is :invalid
     expect anonymous().send(noting) fails e and e.kind is :signed_out
+    _ = ann.send(
+      Server.reports.set_note(Sightline { ..line, point_id: threshold }, Edit.of("", "Glare"))
+    )
+  })
+}
+
+// ## Through the page
+
+const nobody = "Nobody has tried this desk yet"
+const only_leads = "Only design leads see other people's names."
+
+// Gives the open screen time to follow the latest change.
+fn lines(tab: BrowserTab) -> List<Text> {
+  wait(15s)
+  tab.texts(css(".tried-by"))
+}
+
+fn withdraw(author: TestClient, desk_id: Int, point_id: Int) {
+  line = Sightline { revision: 1, desk_id, point_id }
+  own = author.send(Server.reports.mine(1)).first_where(it => it.line == line)
+    else panic("they haven't reported that")
+  author.send(Server.reports.withdraw(Seen.of(own)))
+}
+
+// The desks and points have the same ids as the mock-up's. Returns Lee.
+fn three_desks_and_points() -> TestClient {
+  (lee, _) = invited("Lee", :lead)
+  for desk in [desk_at("Air", 0), desk_at("Ground", 90), desk_at("Delivery", 180)] {
+    lee.send(Server.draft.add_desk(desk))
+  }
+
+  points = [point_at("Threshold", 0, 2000), point_at("Hold", 90, 500), point_at("Apron", 180, 125)]
+  for point in points { lee.send(Server.draft.add_point(point)) }
+  publish_draft(lee)
+  lee
+}
+
+test "a lead's open screen follows who has tried each desk, into a new revision" with test_tabs {
+  play(() => {
+    (lee, (ann, _), (bo, bo_id)) = (three_desks_and_points(), invited("Ann"), invited("Bo"))
+    tab = lee.open_tab("/report")
+    expect lines(tab) == [nobody, nobody, nobody]
+
+    report(ann, air, threshold, :seated)
+    report(ann, air, hold, :hidden)
+    for point_id in [threshold, hold, apron] { report(bo, air, point_id, :hidden) }
+    report(lee, air, apron, :standing)
+    report(ann, ground, apron, :seated)
+    first_tries: List<Text> = ["Tried by Bo (3), Ann (2) and Lee (1)", "Tried by Ann (1)", nobody]
+    expect lines(tab) == first_tries
+    expect tab.texts(css(".progress"))[0] == "You've reported 1 of 3"
+    expect not tab.is_visible(only_leads)
+
+    report(ann, air, hold, :standing)
+    corrected = Sightline { revision: 1, desk_id: air, point_id: hold }
+    _ = ann.send(Server.reports.set_note(corrected, Edit.of("", "Just over the sill")))
+    expect lines(tab) == first_tries
+    withdraw(bo, air, hold)
+    expect lines(tab) == ["Tried by Ann (2), Bo (2) and Lee (1)", "Tried by Ann (1)", nobody]
+    withdraw(ann, ground, apron)
+    expect lines(tab) == ["Tried by Ann (2), Bo (2) and Lee (1)", nobody, nobody]
+
+    ((other_ann, _), (al, _)) = (invited_as("Ann", "other-ann"), invited("al"))
+    for newcomer in [other_ann, al] { report(newcomer, air, threshold, :seated) }
+    all_five = "Tried by Ann (2), Bo (2), al (1), Ann (1) and Lee (1)"
+    expect lines(tab) == [all_five, nobody, nobody]
+
+    lee.send(Server.people.set_disabled(bo_id, true))
+    kill()
+    start([])
+    expect lines(tab) == [all_five, nobody, nobody]
+    expect lines(lee.open_tab("/report")) == [all_five, nobody, nobody]
+
+    publish_draft(lee)
+    expect lines(tab) == [nobody, nobody, nobody]
+    report(al, delivery, hold, :seated, revision: 2)
+    expect lines(tab) == [nobody, nobody, "Tried by al (1)"]
+  })
+}
+
+test "a controller's lines name only them, and never say nobody of a tried desk" with test_tabs {
+  play(() => {
+    (lee, (ann, _), (bo, _)) = (three_desks_and_points(), invited("Ann"), invited("Bo"))
+    tab = ann.open_tab("/report")
+    report(ann, air, threshold, :seated)
+    report(ann, air, hold, :hidden)
+    expect lines(tab) == ["Tried by Ann (2)", nobody, nobody] and not tab.is_visible(only_leads)
+
+    for point_id in [threshold, hold, apron] { report(bo, air, point_id, :hidden) }
+    report(lee, air, apron, :standing)
+    report(bo, delivery, apron, :seated)
+    expect lines(tab) == ["Tried by Ann (2) and others", nobody, "Tried by others"]
+    expect tab.is_visible(only_leads)
+  })
+}
+
+test "each line is under its own desk, and its names go when a lead is demoted" with test_tabs {
+  play(() => {
+    tab = revised_mock_up().0.open_tab("/report")
+    expect lines(tab)
+      == ["Tried by ann (4), bo (1) and lee (1)", "Tried by ann (3)", "Tried by ann (3)"]
+
+    admin = signed_in("admin")
+    admin.send(Server.people.set_role(id_of(admin, "lee"), :controller))
+    expect lines(tab) == ["Tried by lee (1) and others", "Tried by others", "Tried by others"]
   })
 }

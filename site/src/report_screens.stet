@@ -3,15 +3,18 @@ import icons { Icon }
 import ../../share/coverage { Sightline }
 import ../../src/reports { OwnReport }
 import ../../src/revisions
+import ../../src/testers { DeskTesters }
 import ./frame { Shell }
 import ./markers { DeskLabel, desk_place }
 import ./notices { NothingPublished, ReplacedNotice }
 import ./plans { DeskPlan }
 import ./report_row { ReportRow }
+import ./wording { in_words }
 
 view DeskChooser() at "/report" in Shell {
   live survey = await Server.revisions.survey(none)
   live mine = await Server.reports.mine(none)
+  live tried = await Server.testers.by_desk()
 
   <title>"Try a desk"</title>
   if @survey is some(survey) {
@@ -27,16 +30,29 @@ view DeskChooser() at "/report" in Shell {
             class="card stack"
             href="/report/{number}/{desk.id}"
             aria-label="Try {desk.details.name}"
+            aria-describedby="tried-{desk.id}"
           >
             <DeskLabel position={position} desk={desk.details}/>
             <Progress mine={@mine} desk_id={desk.id} points={survey.grid.rows.size}/>
+            if @tried.first_where(it => it.desk_id == desk.id) is some(found) {
+              <small id="tried-{desk.id}" class="tried-by muted">{tried_by(found)}</small>
+            }
           </a>
         </li>
       }
     </ul>
+    if @tried.any(it => it.has_others) {
+      <p class="muted">"Only design leads see other people's names."</p>
+    }
   } else {
     <NothingPublished/>
   }
+}
+
+fn tried_by(desk: DeskTesters) -> Text {
+  var people = desk.named.map(tester => Text("{tester.name} ({tester.points})"))
+  if desk.has_others { people.push("others") }
+  if people.is_empty() { "Nobody has tried this desk yet" } else { "Tried by {in_words(people)}" }
 }
 
 // The revision is in the address, so this screen never moves on to a new layout by itself. If it

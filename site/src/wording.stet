@@ -1,4 +1,4 @@
-// Phrases that several parts of the quiet night use.
+// Phrases that several parts of the page use.
 
 pub fn in_words(names: [Text]) -> Text {
   if names.size < 2 { return names.join("") }
