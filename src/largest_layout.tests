@@ -5,14 +5,14 @@ import ./account { signed_in }
 import ./draft { desk_at, point_at, publish_draft }
 import ./main { play }
 import ./mock_up { on_plan, report }
+import ./people { invited_as }
 
 with scenarios, test_tabs
 
 // Desk n has the id n, and so point n has this one.
 fn id_of_point(number: Int) -> Int { 26 + number }
 
-// Desk 3 sees points 1 to 50, and desk 26 sees points 41 to 98 standing. Nobody has tried point 99.
-fn with_largest_layout() -> TestClient {
+fn untried_largest_layout() -> TestClient {
   lead = signed_in("admin")
   for number in 1..=26 {
     lead.send(Server.draft.add_desk(desk_at("Desk {number}", number * 13)))
@@ -23,6 +23,12 @@ fn with_largest_layout() -> TestClient {
   }
 
   publish_draft(lead)
+  lead
+}
+
+// Desk 3 sees points 1 to 50, and desk 26 sees points 41 to 98 standing. Nobody has tried point 99.
+fn with_largest_layout() -> TestClient {
+  lead = untried_largest_layout()
   for number in 1..=50 { report(lead, 3, id_of_point(number), :seated) }
   for number in 41..=98 { report(lead, 26, id_of_point(number), :standing) }
   lead
@@ -80,6 +86,38 @@ test "the last point of the largest layout can be reported from its last desk" {
     tab.click("Revisions")
     expect tab.texts(css("tbody tr > :not(:first-child)"))
       == ["The first layout", "109 of 2574", "99 of 99", "Desk 3 and Desk 26, covering 99"]
+  })
+}
+
+test "twelve people with the longest names are listed inside their desk's card on a phone" {
+  set_time_limit(3m)
+  play(() => {
+    lead = untried_largest_layout()
+    names = List.filled_by(12, at => Text("{"W".repeat(99)}{"aBcDeFgHiJkL"[at..at + 1]}"))
+    for at, name in reverse names {
+      (tester, _) = invited_as(name, "tester{at}")
+      for number in 1..=99 { report(tester, 1, id_of_point(number), :seated) }
+    }
+
+    tab = lead.open_tab("/report")
+    tab.resize(390, 800)
+    lines = tab.texts(css(".tried-by"))
+    expect lines[0] == "Tried by {names[..11].join(" (99), ")} (99) and {names[11]} (99)"
+    expect lines[1..] == List.filled(25, Text("Nobody has tried this desk yet"))
+    expect not tab.overflows_horizontally(css("html, .desks a"))
+
+    card = tab.bounding_boxes(css(".desks a"))[0]
+    bar = tab.bounding_boxes(css(".progress"))[0]
+    line = tab.bounding_boxes(css(".tried-by"))[0]
+    expect bar.y + bar.height <= line.y and line.y + line.height <= card.y + card.height
+    expect card.x <= line.x and line.x + line.width <= card.x + card.width
+
+    // On a wide screen, that line doesn't push down what's in the next card.
+    tab.resize(1280, 900)
+    for part in [".labeled b", ".progress"] {
+      boxes = tab.bounding_boxes(css(part))
+      expect boxes[1].y == boxes[0].y
+    }
   })
 }
 

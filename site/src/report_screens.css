@@ -1,7 +1,11 @@
 .desks, .points { padding: 0; list-style: none }
 .desks { display: grid; grid-template-columns: repeat(auto-fill, minmax(17rem, 1fr)); gap: 1rem }
-.desks a { height: 100%; color: inherit; text-decoration: none }
+.desks a { color: inherit; text-decoration: none }
 .desks a:hover { border-color: var(--primary) }
+
+/* Cards that are side by side keep their names and bars level, however many have tried one. */
+.desks li, .desks a { display: grid; grid-row: span 3; grid-template: subgrid / minmax(0, 1fr) }
+.tried-by { margin-block-start: -0.6rem }
 
 .back { display: flex; align-items: center; gap: 0.3rem; width: fit-content; text-decoration: none }
 .progress { display: grid; gap: 0.3rem; min-width: 11rem }

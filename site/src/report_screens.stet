@@ -27,7 +27,7 @@ view DeskChooser() at "/report" in Shell {
       for position, desk in survey.grid.desks {
         <li>
           <a
-            class="card stack"
+            class="card"
             href="/report/{number}/{desk.id}"
             aria-label="Try {desk.details.name}"
             aria-describedby="tried-{desk.id}"
