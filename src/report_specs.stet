@@ -44,6 +44,15 @@ pub spec fn is_tally_of(counts: Tally, db: State, line: Sightline) -> Bool {
     and counts.hidden == times_reported(db, line, :hidden)
 }
 
+pub spec fn is_from(key: ReportKey, revision: Int, desk_id: Int) -> Bool {
+  key.0 == revision and key.1 == desk_id
+}
+
+// The rest of a key is the point, so each of these reports is about a different one.
+pub spec fn points_reported(db: State, revision: Int, desk_id: Int, author_id: Str) -> Int {
+  db.reports.entries().count(row => is_from(row.0, revision, desk_id) and row.0.3 == author_id)
+}
+
 pub spec fn is_seen_and_never_hidden(db: State, line: Sightline) -> Bool {
   (any row in db.reports.entries() { is_about(row.0, line) })
     and every row in db.reports.entries() {
@@ -65,4 +74,15 @@ pub proof fn gathering_keeps_the_count(
   spec gathered = rows.filter(row => is_about(row.0, line)).map(row => row.1)
   claim gathered.filter_map(stored => contents(stored)?.sight).count(it => it == sight)
     == rows.count(row => is_about(row.0, line) and contents(row.1)?.sight == sight)
+}
+
+pub proof fn narrowing_keeps_the_count(
+  rows: [(ReportKey, Private<Report>)],
+  revision: Int,
+  desk_id: Int,
+  author_id: Str,
+) {
+  spec keys = rows.map(row => row.0).filter(key => is_from(key, revision, desk_id))
+  claim keys.count(key => key.3 == author_id)
+    == rows.count(row => is_from(row.0, revision, desk_id) and row.0.3 == author_id)
 }

@@ -8,7 +8,7 @@ import ../share/coverage { Sight, Sightline }
 import ../share/layout { Layout }
 import ../share/night { Night }
 import ./access
-import ./report_specs { is_about }
+import ./report_specs { is_about, is_from, narrowing_keeps_the_count, points_reported }
 import ./roles { Role }
 import ./well_formed { all_differ, is_well_formed }
 
@@ -118,9 +118,31 @@ pub fn State.reports_about(self, line: Sightline) -> List<Private<Report>> {
 
 // How many points each person has reported from this desk, by their id.
 pub fn State.points_by_author(self, revision: Int, desk_id: Int) -> Map<Text, Int> {
+  claim every id, points in result {
+    points > 0 and points == points_reported(self, revision, desk_id, id)
+  }
+
+  claim every id: Text {
+    result.has(id) or points_reported(self, revision, desk_id, id) == 0
+  }
+
+  keys = @reports.all().under((revision, desk_id)).keys()
+  spec wanted = @reports.entries().map(row => row.0).filter(key => is_from(key, revision, desk_id))
+  proof same_members_sorted(keys, wanted, (a, b) => a < b)
   var counts = Map<Text, Int>()
-  for (_, _, _, author_id) in @reports.all().under((revision, desk_id)).keys() {
-    counts.get_or_insert(author_id, 0) += 1
+  for at, key in keys {
+    invariant every _, points in counts { points > 0 }
+    invariant every id: Text {
+      (counts.get(id) else 0) == keys[..at].count(it => it.3 == id)
+    }
+
+    counts.get_or_insert(key.3, 0) += 1
+  }
+
+  prove every id: Text {
+    keys.count(it => it.3 == id) == points_reported(self, revision, desk_id, id)
+  } by {
+    narrowing_keeps_the_count(@reports.entries(), revision, desk_id, id)
   }
 
   counts
