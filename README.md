@@ -3,7 +3,7 @@
 Controllers report what they can see from each desk in a mock control tower, and this web app finds the blind spots that open when desks are unstaffed.
 
 - **Draft.** A design lead lists the desks and the airfield points, and publishes them as a numbered revision.
-- **Try a desk.** A controller sits at a desk with a phone, and taps Seated, Standing only or Hidden for each point.
+- **Try a desk.** A controller sits at a desk with a phone, and taps Seated, Standing only or Hidden for each point. Under each desk, a lead sees who has tried it, and how many points each has reported. A controller sees only their own name there, and whether others have tried it.
 - **Coverage.** A grid shows the worst reported view of each point from each desk, with the reports and notes behind it. It downloads as a spreadsheet.
 - **Quiet night.** The lead ticks the staffed desks, and sees the lost points on a plan of the airfield, along with the pair of desks that covers the most. They can mark points as critical, which must be seen seated, and desks as required. The night then suggests the fewest desks that keep the critical points, and the fewest that lose nothing.
 - **Revisions.** Each layout keeps its own reports, so one can be compared with the next.
@@ -47,6 +47,12 @@ From a tap to the quiet night, for every input:
 - Setting or clearing a tick or a mark changes nothing else in the saved night, and staffing a set ticks exactly its desks. A lead's change to the current night is refused only if it would staff or mark a desk or a point that isn't there, or staff a pair of one desk. The night that's sent with a grid is the one that's saved for that revision.
 - What's published is the layout that the lead's screen sent, under the number that it sent. Its night keeps the ticks and marks of just the desks and points that remain, and whether standing counts. That a valid layout is taken, and that an open dialog keeps to its own number, are only tested.
 
+For who has tried each desk, in src/testers.stet:
+
+- The server sends a list for each desk of the current revision. A lead's has exactly the people who have a report from that desk in that revision, each once and under their own name.
+- The count beside a name is the number of points that the person has reported from that desk in that revision.
+- The order of the names, and the line that the page makes of them, are only tested.
+
 For the fewest desks, in site/src/suggestion_proofs.stet, on any grid of up to 26 desks like those that the server sends:
 
 - Ticking just a suggestion's desks staffs every required desk, and loses none of the points that it's for. The night then has the figures that the suggestion gives, and the points that it left aside are those that are never covered.
@@ -60,8 +66,9 @@ On the plan, in site/src/marker_placement.stet:
 
 What's kept from a controller:
 
-- The draft makes no difference to what the five queries in src/privacy.stet send or refuse, which are all that a controller has about the tower. That a mutation's reply doesn't give it away, and that the draft's own calls refuse a controller, are only tested.
+- The draft makes no difference to what the six queries in src/privacy.stet send or refuse, which are all that a controller has about the tower. That a mutation's reply doesn't give it away, and that the draft's own calls refuse a controller, are only tested.
 - The reports behind a cell, and the notes under the grid, include only a controller's own. That a lead gets them all is only tested.
+- A controller's list of who has tried a desk names nobody else. It has them if they've tried it, and says whether anyone else has. That they can't tell how many others there are is only tested.
 - The function that opens a report gives it only to its author or a lead. The compiler checks that the only other code that can look inside one is the function that counts a cell's views.
 
 ## What's checked as it runs
@@ -73,7 +80,7 @@ What's kept from a controller:
 
 ## What's only tested
 
-- Everything that the page shows, including the grid, the plan, the spreadsheet, the night's warnings, which pairs are marked as equally good, and that the suggestions follow reports and marks. The largest layout is taken through each of the tower's screens, and so are the longest words at a phone's width. The links in the bar and on the screens that show a published layout are each pressed.
+- Everything that the page shows, including the grid, the plan, the spreadsheet, the night's warnings, which pairs are marked as equally good, that the suggestions follow reports and marks, and that the line under each desk follows reports. The largest layout is taken through each of the tower's screens, and so are the longest words at a phone's width. The links in the bar and on the screens that show a published layout are each pressed.
 - That a marker only moves if it has no room, stays nearby and is joined to its true place, and that ticks, marks and reports move nothing. src/plan.tests reads the plan back for generated layouts, and for the most crowded one, whose outlines and labels test/crowded_plan.py also measures in Chromium.
 - That views and points are green, amber or red as they should be. test/colors.py reads Chromium's pixels, in light and dark, for the grid, the plan, the night's legend and list of lost points, and a desk's answers. It also checks that a critical point keeps its color, and has its white disc.
 - The suggestions' speed. They're worked out in a Web Worker on the reader's device, so the server does none of that work. test/fewest_desks.py times 26 desks and 99 points in Chromium against two seconds. It also tries the hardest layout that we know of, where 490,000 sets tie, and checks that the page doesn't freeze. That took about half a second on a desktop. site/src/suggestions.tests compares the search with trying every set, on up to nine desks.
