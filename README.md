@@ -27,23 +27,26 @@ Disabling or demoting someone ends the open invitations that they couldn't send 
 
 The proofs take Stet's word for its store, for who is signed in, and for which names differ only in their capitals.
 
+They cover what the server saves and sends, and the calculations behind the screens. It's only tested that a tap sends the right call, that a screen gives those calculations the right ticks, marks and "Count seated views only" switch, and that it shows their answers.
+
 For every change that the server can make, in src/state.stet:
 
-- A sender is only ever recorded by a lead, under their own name.
+- Only a lead is recorded as an invitation's sender, and only by a change that they made themselves.
 - A published layout never changes. Only a lead edits the draft or publishes, and each revision takes the next number.
 - No change takes the draft or a published layout over 26 desks or 99 points, gives two of its desks or points the same id, or gives two desks or two points the same name.
 - Only the current revision's reports change, each by its own author, and each is about a desk and a point of that revision.
 - Only a lead changes a quiet night, only in the current revision, and only with that revision's desks and points. Each tick and each mark is listed once.
 
-From a tap to the quiet night, for every input:
+From a report to the quiet night, for every input:
 
 - A report is taken exactly when it names the current revision, and one of its desks and points. Its view is saved under that revision, desk and point, and no other report changes. That an open screen keeps naming its own revision is only tested.
 - A note or a withdrawal touches only the report that it names, and a note never changes the view. That a valid one is taken is only tested.
 - The grid that the server sends has the revision's desks and points, in order. Each cell counts every report for that revision, desk and point once, and no others.
 - The worst of a cell's reports decides it, and a cell with none never counts as coverage.
-- A point is called seen seated exactly when a staffed desk's worst view of it is seated, and standing only when staffed desks cover it but none does so seated. It's lost exactly when an empty desk covers it and no staffed one does. Only a seated view covers a critical point.
-- So a point is only called in view if a staffed desk has a saved report of it in that revision, and none that says hidden. For a critical point, none says standing either. Staffing one more desk never makes a point worse off.
-- Each pair of desks is ranked once, by the points that it covers, then by the critical points that it misses, then by the points that it covers seated, and then in the layout's order. All three counts are what staffing that pair would give.
+- On the night, a desk covers a point if its worst view is seated. Standing only also covers it, unless the point is critical or only seated views count.
+- A point is "Seen seated" exactly when a staffed desk covers it seated, and "Standing only" when staffed desks cover it but none does so seated. It's "Lost" exactly when an empty desk covers it and no staffed one does.
+- So a point is only called in view if someone has reported it from a staffed desk in that revision, and nobody has reported it hidden from that same desk. For a critical point, nobody had to stand there either. Staffing one more desk never makes a point worse off.
+- Each pair of desks is ranked once: by the most points covered, then the fewest critical points missed, then the most points seen seated, and then in the layout's order. All three counts are what staffing that pair would give.
 - Setting or clearing a tick or a mark changes nothing else in the saved night, and staffing a set ticks exactly its desks. A lead's change to the current night is refused only if it would staff or mark a desk or a point that isn't there, or staff a pair of one desk. The night that's sent with a grid is the one that's saved for that revision.
 - What's published is the layout that the lead's screen sent, under the number that it sent. Its night keeps the ticks and marks of just the desks and points that remain, and whether standing counts. That a valid layout is taken, and that an open dialog keeps to its own number, are only tested.
 
@@ -51,7 +54,7 @@ For who has tried each desk, in src/testers.stet:
 
 - The server sends a list for each desk of the current revision. A lead's has exactly the people who have a report from that desk in that revision, each once and under their own name.
 - The count beside a name is the number of points that the person has reported from that desk in that revision.
-- The order of the names, and the line that the page makes of them, are only tested.
+- The order of the names is only tested.
 
 For the fewest desks, in site/src/suggestion_proofs.stet, on any grid of up to 26 desks like those that the server sends:
 
@@ -66,10 +69,10 @@ On the plan, in site/src/marker_placement.stet:
 
 What's kept from a controller:
 
-- The draft makes no difference to what the six queries in src/privacy.stet send or refuse, which are all that a controller has about the tower. That a mutation's reply doesn't give it away, and that the draft's own calls refuse a controller, are only tested.
+- Nothing in the draft affects what a controller gets from the six queries that their screens use to read the tower. Those are listed by hand in src/privacy.stet. That no other call gives the draft away, and that the draft's own calls refuse a controller, are only tested.
 - The reports behind a cell, and the notes under the grid, include only a controller's own. That a lead gets them all is only tested.
-- A controller's list of who has tried a desk names nobody else. It has them if they've tried it, and says whether anyone else has. That they can't tell how many others there are is only tested.
-- The function that opens a report gives it only to its author or a lead. The compiler checks that the only other code that can look inside one is the function that counts a cell's views.
+- A controller's list of who has tried a desk names nobody else. It has them if they've tried it, and says whether anyone else has. That the list doesn't give away how many others is only tested. The grid does give a minimum, since a cell with six reports was tried by six people.
+- A report's view and note are opened only for its author or a lead, or to count a cell's views. The compiler checks that no other code opens one. That doesn't protect who made a report, so it's only tested that no other reply names them.
 
 ## What's checked as it runs
 
