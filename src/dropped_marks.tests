@@ -1,0 +1,103 @@
+// What a lead is told of the marks that publishing would drop.
+import calls { Edit, Seen }
+import test_tabs { BrowserTab, css, wait }
+import server/scenarios { TestClient }
+import ../share/layout { DeskDetails, PointDetails }
+import ../share/night { Night }
+import ./account { signed_in }
+import ./draft { desk_at, drafted, point_at }
+import ./main { play }
+import ./mock_up { marked_airfield, small, survey_of }
+import ./nights
+
+with scenarios, test_tabs
+
+// Gives the open screen time to follow the latest change.
+fn warnings_in(tab: BrowserTab, part: Str) -> List<Text> {
+  wait(15s)
+  tab.texts(css("{part} li")).filter(line => line.contains("will no longer be"))
+}
+
+fn remove(lead: TestClient, id: Int) {
+  layout = drafted(lead)
+  if layout.desks.first_where(it => it.id == id) is some(desk) {
+    lead.send(Server.draft.remove_desk(Seen.of(desk)))
+  }
+
+  if layout.points.first_where(it => it.id == id) is some(point) {
+    lead.send(Server.draft.remove_point(Seen.of(point)))
+  }
+}
+
+fn rename(lead: TestClient, id: Int, name: layout.Name) {
+  layout = drafted(lead)
+  if layout.desks.first_where(it => it.id == id)?.details is some(desk) {
+    _ = lead.send(Server.draft.update_desk(id, Edit.of(desk, DeskDetails { ..desk, name })))
+  }
+
+  if layout.points.first_where(it => it.id == id)?.details is some(point) {
+    _ = lead.send(Server.draft.update_point(id, Edit.of(point, PointDetails { ..point, name })))
+  }
+}
+
+test "a point and a desk that are removed and added again lose their marks, with a warning" {
+  set_time_limit(2m)
+  play(() => {
+    lead = marked_airfield()
+    (tab, before) = (lead.open_tab("/draft"), survey_of(lead, 1).night)
+    for id in [small.threshold, small.ground] { remove(lead, id) }
+    lead.send(Server.draft.add_point(point_at("Threshold", 155, 2000)))
+    lead.send(Server.draft.add_desk(desk_at("Ground", 180)))
+    both: List<Text> = ["Threshold will no longer be critical", "Ground will no longer be required"]
+    expect warnings_in(tab, ".unpublished") == both
+    tab.click("Publish…")
+    expect warnings_in(tab, "dialog") == both
+
+    tab.click("Publish")
+    expect survey_of(lead, 2).night == Night { staffed: [small.air], critical: [small.hold] }
+    expect survey_of(lead, 1).night == before
+    tab.click("Revisions")
+    expect not tab.screen().contains("no longer")
+  })
+}
+
+test "an open Publish dialog follows another lead's marks, and publishes at the first press" {
+  set_time_limit(2m)
+  play(() => {
+    (lead, other) = (marked_airfield(), signed_in("admin"))
+    rename(lead, small.threshold, "Runway 27")
+    moving = Edit.of(desk_at("Ground", 180), desk_at("Ground", 200))
+    _ = lead.send(Server.draft.update_desk(small.ground, moving))
+    remove(lead, small.apron)
+    tab = lead.open_tab("/draft")
+    expect warnings_in(tab, ".unpublished") == []
+    tab.click("Publish…")
+    expect warnings_in(tab, "dialog") == []
+
+    other.send(Server.nights.update(1, :mark_critical(small.apron)))
+    expect warnings_in(tab, "dialog") == ["Apron will no longer be critical"]
+    other.send(Server.nights.update(1, :clear_critical(small.apron)))
+    expect warnings_in(tab, "dialog") == []
+    tab.click("Publish")
+    expect survey_of(lead, 2).night == Night {
+      staffed: [small.air],
+      critical: [small.threshold, small.hold],
+      required: [small.ground],
+    }
+  })
+}
+
+test "a warning has the current revision's name, and goes when the changes are discarded" {
+  set_time_limit(2m)
+  play(() => {
+    lead = marked_airfield()
+    rename(lead, small.hold, "Hold A1")
+    tab = lead.open_tab("/draft")
+    tab.click("Remove Hold A1")
+    tab.click("Remove")
+    expect warnings_in(tab, ".unpublished") == ["Hold will no longer be critical"]
+    tab.click("Discard changes")
+    tab.click("Discard")
+    expect warnings_in(tab, "body") == []
+  })
+}
