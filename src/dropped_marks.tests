@@ -7,7 +7,7 @@ import ../share/night { Night }
 import ./account { signed_in }
 import ./draft { desk_at, drafted, point_at }
 import ./main { play }
-import ./mock_up { marked_airfield, small, survey_of }
+import ./mock_up { marked_airfield, revised_mock_up, small, survey_of }
 import ./nights
 
 with scenarios, test_tabs
@@ -99,5 +99,80 @@ test "a warning has the current revision's name, and goes when the changes are d
     tab.click("Discard changes")
     tab.click("Discard")
     expect warnings_in(tab, "body") == []
+  })
+}
+
+// ## Any draft, with any marks
+
+type Fate = kept | renamed | removed | renamed_and_removed | added_again
+
+// What happens to one desk or point. `flips_mark` is whether its mark is set or cleared at the last
+// moment, with the Publish dialog open.
+data Story { is_marked: Bool, fate: Fate, flips_mark: Bool }
+
+data Item { id: Int, name: layout.Name, is_desk: Bool }
+
+fn items_of(shown: layout.Layout) -> List<Item> {
+  shown.points.map(point => Item { id: point.id, name: point.details.name, is_desk: false })
+    + shown.desks.map(desk => Item { id: desk.id, name: desk.details.name, is_desk: true })
+}
+
+fn set_mark(lead: TestClient, item: Item, is_marked: Bool) {
+  change: night.Change = match (item.is_desk, is_marked) {
+    (true, true) => :mark_required(item.id)
+    (true, false) => :clear_required(item.id)
+    (false, true) => :mark_critical(item.id)
+    (false, false) => :clear_critical(item.id)
+  }
+
+  lead.send(Server.nights.update(2, change))
+}
+
+fn add(lead: TestClient, name: layout.Name, is_desk: Bool) {
+  if is_desk {
+    lead.send(Server.draft.add_desk(desk_at(name, 0)))
+  } else {
+    lead.send(Server.draft.add_point(point_at(name, 0, 100)))
+  }
+}
+
+// This goes by the two nights that were saved, and not by how the draft was edited.
+fn marks_lost(items: [Item], before: Night, after: Night) -> List<Text> {
+  (had, has) = (before.critical + before.required, after.critical + after.required)
+  items
+    .filter(item => had.has(item.id) and not has.has(item.id))
+    .map(
+      item => Text(
+        "{item.name} will no longer be {if item.is_desk { "required" } else { "critical" }}"
+      )
+    )
+}
+
+test "the draft and its dialog name just the marks that publishing then drops" (
+  stories: [Story; 7],
+) {
+  set_time_limit(3m)
+  play(() => {
+    (lead, other) = (revised_mock_up().0, signed_in("admin"))
+    items = items_of(drafted(lead))
+    for is_desk in [true, false] { add(other, "Spare", is_desk) }
+    for at, item in items {
+      Story { is_marked, fate, .. } = stories[at]
+      set_mark(other, item, is_marked)
+      if fate is :renamed | :renamed_and_removed { rename(other, item.id, "New {item.name}") }
+      if fate is :removed | :renamed_and_removed | :added_again { remove(other, item.id) }
+      if fate == :added_again { add(other, item.name, item.is_desk) }
+    }
+
+    tab = lead.open_tab("/draft")
+    tab.click("Publish…")
+    for at, item in items {
+      if stories[at].flips_mark { set_mark(other, item, not stories[at].is_marked) }
+    }
+
+    (listed, in_dialog) = (warnings_in(tab, ".unpublished"), warnings_in(tab, "dialog"))
+    tab.click("Publish")
+    lost = marks_lost(items, survey_of(lead, 2).night, survey_of(lead, 3).night)
+    expect listed == lost and in_dialog == lost
   })
 }
