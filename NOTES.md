@@ -25,6 +25,7 @@ Revisions and reports:
 - Once a revision is replaced, its reports and its quiet night stay as they were, marks included.
 - Nobody can make, change or withdraw a report for someone else. So a lead can't strike one out, even if its author has left.
 - Only a desk of that revision can be ticked or required for its quiet night, and only a point of it can be critical. The night lists each tick and each mark once.
+- Publishing drops no critical or required mark that the lead's screen, once up to date, hasn't named, and it names none that stays.
 
 Coverage:
 
@@ -92,6 +93,9 @@ Critical points and required desks:
 - A critical point stands out by more than color. It's labeled in the night's lists, and is a diamond on a white disc on the plan and in its legend.
 - A pair or a suggestion says how many critical points it misses, if any. That includes those that no desk covers.
 - Requiring a desk doesn't tick it, and doesn't limit the ticks or the pairs. The night warns while a required desk is unticked.
+- The draft's list of changes and the Publish dialog each say "Threshold will no longer be critical" or "Ground will no longer be required", once for each mark that publishing would drop. They use the current revision's names and order, with the points first.
+- Those warnings follow the draft and the marks without a reload, and never stop a lead from publishing. A dialog whose revision has already been published has none.
+- A desk or a point that's removed and added again is new, and starts unmarked.
 - The lists for marking come after the night's findings and its plan.
 
 The fewest desks:

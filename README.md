@@ -2,7 +2,7 @@
 
 Controllers report what they can see from each desk in a mock control tower, and this web app finds the blind spots that open when desks are unstaffed.
 
-- **Draft.** A design lead lists the desks and the airfield points, and publishes them as a numbered revision.
+- **Draft.** A design lead lists the desks and the airfield points, and publishes them as a numbered revision. They're warned first of each critical or required mark that would go.
 - **Try a desk.** A controller sits at a desk with a phone, and taps Seated, Standing only or Hidden for each point. Under each desk, a lead sees who has tried it, and how many points each has reported. A controller sees only their own name there, and whether others have tried it.
 - **Coverage.** A grid shows the worst reported view of each point from each desk, with the reports and notes behind it. It downloads as a spreadsheet.
 - **Quiet night.** The lead ticks the staffed desks, and sees the lost points on a plan of the airfield, along with the pair of desks that covers the most. They can mark points as critical, which must be seen seated, and desks as required. The night then suggests the fewest desks that keep the critical points, and the fewest that lose nothing.
@@ -49,6 +49,7 @@ From a report to the quiet night, for every input:
 - Each pair of desks is ranked once: by the most points covered, then the fewest critical points missed, then the most points seen seated, and then in the layout's order. All three counts are what staffing that pair would give.
 - Setting or clearing a tick or a mark changes nothing else in the saved night, and staffing a set ticks exactly its desks. A lead's change to the current night is refused only if it would staff or mark a desk or a point that isn't there, or staff a pair of one desk. The night that's sent with a grid is the one that's saved for that revision.
 - What's published is the layout that the lead's screen sent, under the number that it sent. Its night keeps the ticks and marks of just the desks and points that remain, and whether standing counts. That a valid layout is taken, and that an open dialog keeps to its own number, are only tested.
+- The warnings that the server sends a lead name just the current revision's critical points and required desks whose marks publishing would drop, each once and under that revision's name. That the draft and its Publish dialog show them, and follow the draft and the marks, is only tested.
 
 For who has tried each desk, in src/testers.stet:
 

@@ -45,6 +45,16 @@ export mutation publish(
     }
   }
 
+  // The marks that go are just those that `dropped_marks` warns of.
+  claim if succeeds {
+    (was, carried) =
+      ((old db).saved_night(seen.value.number - 1), db.saved_night(seen.value.number))
+    every id: Int {
+      (was.critical.has(id) and not carried.critical.has(id)) == drops_critical(old db, id)
+        and (was.required.has(id) and not carried.required.has(id)) == drops_required(old db, id)
+    }
+  }
+
   Proposal { number, layout: draft } = proposal(db)
   if seen.value.number < number {
     fail calls.invalid("Revision {seen.value.number} has already been published.")
@@ -69,6 +79,37 @@ export mutation publish(
 // How the draft differs from the current revision.
 export query changes(_: Staff, db: State) -> List<Text> {
   changes_between(db.layout(db.current_number()), db.draft)
+}
+
+// The current revision's critical points and required desks that the draft doesn't have. They
+// aren't part of the Proposal, or a change to a mark would stop a lead from publishing.
+pub data DroppedMarks { points: List<Point>, desks: List<Desk> }
+
+spec fn drops_critical(db: State, point_id: Int) -> Bool {
+  db.saved_night(db.revisions.size()).critical.has(point_id) and not db.draft.has_point(point_id)
+}
+
+spec fn drops_required(db: State, desk_id: Int) -> Bool {
+  db.saved_night(db.revisions.size()).required.has(desk_id) and not db.draft.has_desk(desk_id)
+}
+
+export query dropped_marks(_: Staff, db: State) -> DroppedMarks {
+  claim if succeeds and db.revisions.row(db.revisions.size()) is some(current) {
+    result.points == current.layout.points.filter(point => drops_critical(db, point.id))
+      and result.desks == current.layout.desks.filter(desk => drops_required(db, desk.id))
+  }
+
+  Layout { desks, points } = db.layout(db.current_number())
+  night = db.night(db.current_number())
+  prove every id: Int {
+    night.critical.has(id) == db.saved_night(db.revisions.size()).critical.has(id)
+      and night.required.has(id) == db.saved_night(db.revisions.size()).required.has(id)
+  }
+
+  DroppedMarks {
+    points: points.filter(it => night.critical.has(it.id) and not db.draft.has_point(it.id)),
+    desks: desks.filter(it => night.required.has(it.id) and not db.draft.has_desk(it.id)),
+  }
 }
 
 // allow(mass-assignment): the layout that's sent is only compared with the saved draft.

@@ -186,7 +186,7 @@ test "two leads who publish at once make one revision" {
 // ## Through the page
 // The sortable lists need a real browser, which can be slow to start.
 
-fn fill_in(tab: BrowserTab, button: Str, fields: [(Str, Str)]) {
+pub fn fill_in(tab: BrowserTab, button: Str, fields: [(Str, Str)]) {
   tab.click(button)
   for (label, text) in fields { tab.type(label, text) }
   tab.click("Save")

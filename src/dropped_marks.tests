@@ -5,7 +5,7 @@ import server/scenarios { TestClient }
 import ../share/layout { DeskDetails, PointDetails }
 import ../share/night { Night }
 import ./account { signed_in }
-import ./draft { desk_at, drafted, point_at }
+import ./draft { desk_at, drafted, fill_in, point_at, publish_draft }
 import ./main { play }
 import ./mock_up { marked_airfield, revised_mock_up, small, survey_of }
 import ./nights
@@ -45,9 +45,15 @@ test "a point and a desk that are removed and added again lose their marks, with
   play(() => {
     lead = marked_airfield()
     (tab, before) = (lead.open_tab("/draft"), survey_of(lead, 1).night)
-    for id in [small.threshold, small.ground] { remove(lead, id) }
-    lead.send(Server.draft.add_point(point_at("Threshold", 155, 2000)))
-    lead.send(Server.draft.add_desk(desk_at("Ground", 180)))
+    for name in ["Threshold", "Ground"] {
+      tab.click("Remove {name}")
+      tab.click("Remove")
+    }
+
+    fill_in(tab, "Add point", [
+      ("Name", "Threshold"), ("Bearing", "155"), ("Distance in meters", "2000"),
+    ])
+    fill_in(tab, "Add desk", [("Name", "Ground"), ("Bearing", "180")])
     both: List<Text> = ["Threshold will no longer be critical", "Ground will no longer be required"]
     expect warnings_in(tab, ".unpublished") == both
     tab.click("Publish…")
@@ -99,6 +105,19 @@ test "a warning has the current revision's name, and goes when the changes are d
     tab.click("Discard changes")
     tab.click("Discard")
     expect warnings_in(tab, "body") == []
+  })
+}
+
+test "a dialog whose revision has been published doesn't warn of the next one's marks" {
+  set_time_limit(2m)
+  play(() => {
+    (tab, other) = (marked_airfield().open_tab("/draft"), signed_in("admin"))
+    tab.click("Publish…")
+    publish_draft(other)
+    remove(other, small.hold)
+    expect warnings_in(tab, "dialog") == []
+    tab.click("Cancel")
+    expect warnings_in(tab, ".unpublished") == ["Hold will no longer be critical"]
   })
 }
 

@@ -1,10 +1,12 @@
 // Takes the largest layout through each screen. test/largest_layout.py fills in all of its views.
+import calls { Seen }
 import test_tabs { css }
 import server/scenarios { TestClient }
 import ./account { signed_in }
-import ./draft { desk_at, point_at, publish_draft }
+import ./draft { desk_at, drafted, point_at, publish_draft }
 import ./main { play }
 import ./mock_up { on_plan, report }
+import ./nights
 import ./people { invited_as }
 
 with scenarios, test_tabs
@@ -131,5 +133,33 @@ test "a full draft is listed, and says why it takes no more" {
     tab.type("Bearing", "0")
     tab.click("Save")
     expect tab.is_visible("A layout can have up to 26 desks.")
+  })
+}
+
+test "a draft that drops every mark of the largest layout can be published from a phone" {
+  set_time_limit(3m)
+  play(() => {
+    lead = untried_largest_layout()
+    full = drafted(lead)
+    for desk in full.desks {
+      lead.send(Server.nights.update(1, :mark_required(desk.id)))
+      lead.send(Server.draft.remove_desk(Seen.of(desk)))
+    }
+
+    for point in full.points {
+      lead.send(Server.nights.update(1, :mark_critical(point.id)))
+      lead.send(Server.draft.remove_point(Seen.of(point)))
+    }
+
+    lead.send(Server.draft.add_desk(desk_at("Air", 0)))
+    lead.send(Server.draft.add_point(point_at("Apron", 0, 100)))
+    tab = lead.open_tab("/draft")
+    tab.resize(390, 800)
+    tab.click("Publish…")
+    expect tab.texts(css("dialog li"))
+      == List.filled_by(99, at => Text("Point {at + 1} will no longer be critical"))
+        + List.filled_by(26, at => Text("Desk {at + 1} will no longer be required"))
+    tab.click("Publish")
+    expect lead.send(Server.draft.get()).number == 3
   })
 }

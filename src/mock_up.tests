@@ -196,7 +196,13 @@ pub fn marked_tower() -> (TestClient, TestClient) {
 // ## A small airfield with marks
 
 // The ids that `marked_airfield` gives its desks, and then its points.
-pub data AirfieldIds { air: Int = 1, ground: Int = 2, threshold: Int = 3, hold: Int = 4, apron: Int = 5 }
+pub data AirfieldIds {
+  air: Int = 1,
+  ground: Int = 2,
+  threshold: Int = 3,
+  hold: Int = 4,
+  apron: Int = 5,
+}
 
 pub const small = AirfieldIds {}
 
@@ -205,7 +211,9 @@ pub const small = AirfieldIds {}
 pub fn marked_airfield() -> TestClient {
   (lead, _) = invited("lee", :lead)
   for desk in [desk_at("Air", 0), desk_at("Ground", 180)] { lead.send(Server.draft.add_desk(desk)) }
-  points = [point_at("Threshold", 155, 2000), point_at("Hold", 100, 1500), point_at("Apron", 270, 300)]
+  points = [
+    point_at("Threshold", 155, 2000), point_at("Hold", 100, 1500), point_at("Apron", 270, 300),
+  ]
   for point in points { lead.send(Server.draft.add_point(point)) }
   publish_draft(lead)
   for id in [small.threshold, small.hold] { lead.send(Server.nights.update(1, :mark_critical(id))) }

@@ -281,6 +281,14 @@ fn Model.expect_testers(self, reader: TestClient, person: Person) {
   }
 }
 
+// The actions remove no point from the draft, so only a desk's mark can be dropped.
+fn Model.expect_dropped_marks(self, lead: TestClient) {
+  (trial, dropped) = (@trials[@trials.size - 1], lead.send(Server.draft.dropped_marks()))
+  expect dropped.points.is_empty()
+  expect dropped.desks.map(desk => desk.id)
+    == trial.desks.filter(id => trial.required.has(id) and not @draft.has(id))
+}
+
 fn compare_after(actions: [Action]) {
   play(() => {
     (lee, (ann, _), (bo, bo_id)) = (published_mock_up(), invited("ann"), invited("bo"))
@@ -289,6 +297,7 @@ fn compare_after(actions: [Action]) {
     for action in actions {
       model.take_action(team, action)
       model.expect_surveys(team.of(:ann))
+      model.expect_dropped_marks(team.of(:lee))
       for person in [Person.lee, Person.ann] { model.expect_testers(team.of(person), person) }
     }
 

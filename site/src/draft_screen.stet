@@ -3,7 +3,7 @@ import calls
 import router
 import widgets/dialog { Dialog }
 import widgets/toasts
-import ../../src/draft { Proposal }
+import ../../src/draft { DroppedMarks, Proposal }
 import ./airfield_plan { AirfieldPlan }
 import ./draft_lists { DeskList, PointList }
 import ./frame { Field, Shell }
@@ -11,6 +11,7 @@ import ./frame { Field, Shell }
 view DraftScreen() at "/draft" in Shell {
   live proposal = await Server.draft.get()
   live changes = await Server.draft.changes()
+  live dropped = await Server.draft.dropped_marks()
   live decision = calls.deciding_on(@proposal)
   var is_publishing = false
 
@@ -33,6 +34,7 @@ view DraftScreen() at "/draft" in Shell {
       if @proposal.number > 1 and not @changes.is_empty() {
         <UnpublishedChanges
           changes={@changes}
+          dropped={@dropped}
           on.discard={await Server.draft.discard_changes(@decision.seen)}
         />
       }
@@ -44,11 +46,16 @@ view DraftScreen() at "/draft" in Shell {
     </AirfieldPlan>
   </div>
   if @is_publishing {
-    <PublishDialog proposal={@proposal} seen={@decision.seen} on.close={@is_publishing = false}/>
+    <PublishDialog
+      proposal={@proposal}
+      dropped={@dropped}
+      seen={@decision.seen}
+      on.close={@is_publishing = false}
+    />
   }
 }
 
-view UnpublishedChanges(changes: [Text], on.discard) {
+view UnpublishedChanges(changes: [Text], dropped: DroppedMarks, on.discard) {
   <div class="card stack unpublished">
     <div class="row">
       <h2>"Not published yet"</h2>
@@ -69,13 +76,30 @@ view UnpublishedChanges(changes: [Text], on.discard) {
         "Discard changes"
       </button>
     </div>
+    <MarkWarnings dropped={dropped}/>
     <ul>
       for i, change in changes key i { <li>{change}</li> }
     </ul>
   </div>
 }
 
-view PublishDialog(proposal: Proposal, seen: calls.Seen<Proposal>, on.close) {
+view MarkWarnings(dropped: DroppedMarks) {
+  if not dropped.points.is_empty() or not dropped.desks.is_empty() {
+    <div class="alert warning" role="status">
+      <ul>
+        for point in dropped.points { <li>"{point.details.name} will no longer be critical"</li> }
+        for desk in dropped.desks { <li>"{desk.details.name} will no longer be required"</li> }
+      </ul>
+    </div>
+  }
+}
+
+view PublishDialog(
+  proposal: Proposal,
+  dropped: DroppedMarks,
+  seen: calls.Seen<Proposal>,
+  on.close,
+) {
   // This stays as it was when the dialog opened. If it followed the draft once another lead had
   // published, the next press would publish a copy, and close their revision for good.
   var number = proposal.number
@@ -96,6 +120,7 @@ view PublishDialog(proposal: Proposal, seen: calls.Seen<Proposal>, on.close) {
           " Revision {@number - 1} will close and keep its reports, and every view in the new one starts untested."
         }
       </p>
+      if not @is_published { <MarkWarnings dropped={dropped}/> }
       <Field label="Summary (optional)" name="summary" placeholder="Ground desk raised by 30 cm"/>
       if @is_published {
         <p class="alert" role="status">"Revision {@number} has now been published."</p>
