@@ -1,0 +1,65 @@
+// The plan's zoom buttons, which need a real browser. test/uncovered_plan.py looks for anything
+// else that might cover a marker.
+import test_tabs { BrowserTab, css, wait }
+import server/scenarios
+import ./account { signed_in }
+import ./draft { desk_at, point_at, publish_draft }
+import ./main { play }
+import ./mock_up { marked_airfield, on_plan, report, small }
+
+with scenarios, test_tabs
+
+fn markers_under_buttons(tab: BrowserTab) -> Int {
+  buttons = tab.bounding_boxes(css("figure button"))
+  tab.bounding_boxes(css(".plan-point, .plan-desk"))
+    .count(marker => buttons.any(button => button.overlaps(marker)))
+}
+
+fn threshold_width(tab: BrowserTab) -> F64 {
+  wait(1s)
+  tab.bounding_boxes(css(".plan-point"))[0].width
+}
+
+test "a lost point in the corner of a phone's plan is clear of the buttons, which still zoom" {
+  set_time_limit(2m)
+  play(() => {
+    lead = marked_airfield()
+    report(lead, small.ground, small.threshold, :seated)
+    report(lead, small.air, small.apron, :seated)
+    tab = lead.open_tab("/night")
+    tab.resize(360, 800)
+    tab.set_reduced_motion(true)
+    expect on_plan(tab, "missing") == ["1"] and markers_under_buttons(tab) == 0
+
+    whole = threshold_width(tab)
+    for (button, scale) in [
+      ("Zoom in", 2.0), ("Zoom in", 4.0), ("Zoom out", 2.0), ("Show all", 1.0),
+    ] {
+      tab.click(button)
+      expect (threshold_width(tab) - scale * whole).abs() < 0.5
+    }
+  })
+}
+
+test "no button overlaps a ring of points, on the night's plan, the draft's or a desk's" {
+  set_time_limit(3m)
+  play(() => {
+    lead = signed_in("admin")
+    lead.send(Server.draft.add_desk(desk_at("Air", 0)))
+    for n in 1..=36 {
+      lead.send(Server.draft.add_point(point_at("Point {n}", n * 10, 2000)))
+    }
+
+    publish_draft(lead)
+    tab = lead.open_tab("/")
+    for screen in ["/night", "/draft", "/report/1/1"] {
+      tab.visit(screen)
+      covered_at = [320, 360, 390, 412, 768, 1024, 1280].filter(width => {
+        tab.resize(width, 800)
+        markers_under_buttons(tab) > 0
+      })
+
+      expect covered_at == []
+    }
+  })
+}
