@@ -18,8 +18,7 @@ class Tab:
         self.session = self.send("Target.attachToTarget", **target, flatten=True)
         for cookie in cookies:
             self.send("Network.setCookie", name=cookie.name, value=cookie.value, url=URL)
-        window = {"width": 1280, "height": 1200, "deviceScaleFactor": 2, "mobile": False}
-        self.send("Emulation.setDeviceMetricsOverride", **window)
+        self.resize(1280, 1200)
 
     def send(self, method, **params):
         self.last_id += 1
@@ -56,6 +55,10 @@ class Tab:
                 return
             time.sleep(0.1)
         raise TimeoutError(f"{path} doesn't show {selector}")
+
+    def resize(self, width, height):
+        window = {"width": width, "height": height, "deviceScaleFactor": 2, "mobile": False}
+        self.send("Emulation.setDeviceMetricsOverride", **window)
 
     def set_color_scheme(self, scheme):
         features = [{"name": "prefers-color-scheme", "value": scheme}]
