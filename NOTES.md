@@ -46,6 +46,7 @@ Who has tried a desk:
 The plan:
 
 - No marker on the plan hides another, on any screen and in any layout that the limits allow.
+- While a plan is shown whole, nothing covers a marker, at any width from 320 pixels. The zoom buttons are below the picture.
 - Desks stay inside the cab. Points stay outside it, and within the plan.
 - Where a marker goes depends on the layout alone, so ticks, marks and reports move nothing.
 

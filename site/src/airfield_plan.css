@@ -1,5 +1,9 @@
 figure { overflow: hidden; margin: 0; border-radius: 0.9rem; background: #0b1a2a; color: #c3d5e6; print-color-adjust: exact }
 figure > :global(div) { border: 0; background: none }
+
+/* The zoom buttons go beside the caption, since in the picture's corner they could cover a marker. */
+figure :global(.zoomable-buttons) { position: static; float: right; margin: 0.25rem 0.6rem 0.6rem 0 }
+
 svg { display: block; width: 100%; height: auto; background: #0b1a2a }
 
 /* In a crowded layout, --scale shrinks a marker with its outline and its label. */
@@ -38,7 +42,7 @@ text { font-size: calc(14px * var(--scale)); font-weight: 650; text-anchor: midd
 .plan-point polygon { fill: var(--fill); stroke: #0b1a2a; stroke-width: calc(1.2px * var(--scale)); stroke-linejoin: round; pointer-events: none; transition: fill 0.2s }
 .plan-point[data-tone=blind] polygon { stroke: var(--edge); stroke-width: calc(2px * var(--scale)); stroke-dasharray: calc(4px * var(--scale)) calc(3px * var(--scale)) }
 
-figcaption { display: flex; flex-wrap: wrap; justify-content: center; gap: 0.3rem 1.1rem; margin: 0; padding: 0.5rem 1rem 0.9rem; color: inherit; font-size: 0.82rem }
+figcaption { display: flex; flex-wrap: wrap; gap: 0.3rem 1.1rem; margin: 0; padding: 0.5rem 1rem 0.9rem; color: inherit; font-size: 0.82rem }
 .legend { display: flex; align-items: center; gap: 0.4rem }
 .legend::before { content: ""; width: 0.8rem; height: 0.8rem; border: 1.5px solid var(--edge); border-radius: 50%; background: var(--fill) }
 .legend[data-tone=blind]::before { border-style: dashed }

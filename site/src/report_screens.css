@@ -11,5 +11,6 @@
 .progress { display: grid; gap: 0.3rem; min-width: 11rem }
 .progress progress { width: 100% }
 
-/* Someone who is far down the list still has to learn that the layout has changed. */
+/* Someone who is far down the list still has to learn that the layout has changed. It's in the
+   list's column, so that it never covers the plan. */
 .pinned { position: sticky; top: 4rem; z-index: 1 }

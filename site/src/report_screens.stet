@@ -74,24 +74,26 @@ view DeskScreen(revision: Int, desk_id: Int) at "/report/{revision}/{desk_id}" i
       </hgroup>
       <Progress mine={@mine} desk_id={desk_id} points={survey.grid.rows.size}/>
     </header>
-    if not survey.heading.is_current {
-      <div class="pinned"><ReplacedNotice number={revision} current_href="/report"/></div>
-    }
     <div class="beside-plan small-plan">
-      <ul class="points">
-        for position, row in survey.grid.rows key row.point.id {
-          line = Sightline { revision, desk_id, point_id: row.point.id }
-
-          // allow(old-index): a published layout's points never move.
-          <ReportRow
-            line={line}
-            position={position}
-            point={row.point.details}
-            saved={@mine.first_where(own => own.line == line)}
-            is_open={survey.heading.is_current}
-          />
+      <div class="stack">
+        if not survey.heading.is_current {
+          <div class="pinned"><ReplacedNotice number={revision} current_href="/report"/></div>
         }
-      </ul>
+        <ul class="points">
+          for position, row in survey.grid.rows key row.point.id {
+            line = Sightline { revision, desk_id, point_id: row.point.id }
+
+            // allow(old-index): a published layout's points never move.
+            <ReportRow
+              line={line}
+              position={position}
+              point={row.point.details}
+              saved={@mine.first_where(own => own.line == line)}
+              is_open={survey.heading.is_current}
+            />
+          }
+        </ul>
+      </div>
       <DeskPlan layout={survey.grid.layout()} desk={desk} mine={@mine}/>
     </div>
     <p><a class="button primary" href="/report">"Choose another desk"</a></p>
