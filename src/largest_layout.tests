@@ -1,6 +1,6 @@
 // Takes the largest layout through each screen. test/largest_layout.py fills in all of its views.
 import calls { Seen }
-import test_tabs { css }
+import test_tabs { BrowserTab, css, wait }
 import server/scenarios { TestClient }
 import ./account { signed_in }
 import ./draft { desk_at, drafted, point_at, publish_draft }
@@ -53,6 +53,37 @@ test "the grid and its spreadsheet have every cell of the largest layout" {
     lines = tab.downloads()[0].text().lines().map(line => Text(line))
     expect lines.size == 100 and lines[0].ends_with(",Desk 25,Desk 26")
     expect lines[50] == "Point 50,Untested,Untested,Seated,{"Untested,".repeat(22)}Standing only"
+  })
+}
+
+fn expect_desks_named_above(tab: BrowserTab, cell: Str) {
+  wait(1s)
+  (bar, chosen) = (tab.bounding_box(css(".shell > header")), tab.bounding_box(cell))
+  for part in tab.bounding_boxes(css(".desk-heading > *")) {
+    expect bar.y + bar.height <= part.y and part.y + part.height <= chosen.y
+  }
+}
+
+test "far down and across the largest grid, a cell still has its desk's and its point's names" {
+  set_time_limit(3m)
+  play(() => {
+    tab = with_largest_layout().open_tab("/")
+    width = each(1280, 390)
+    tab.resize(width, 800)
+    for (point, desk, view, tally) in [(50, 3, "Seated", "100"), (99, 26, "Untested", "")] {
+      cell = css("[aria-label='Point {point} from Desk {desk}: {view}']")
+      tab.hover(cell)
+      expect_desks_named_above(tab, cell)
+      (chosen, name) = (tab.bounding_box(cell), tab.bounding_box(css("b", text: "Point {point}")))
+      heading = tab.bounding_box(css(".desk-heading > span", text: "Desk {desk}"))
+      expect 0.0 <= name.x and name.x + name.width <= chosen.x
+      expect (heading.x + heading.width / 2.0 - chosen.x - chosen.width / 2.0).abs() < 2.0
+
+      tab.click(cell)
+      expect tab.texts(css("dialog h2")) == ["Point {point} from Desk {desk}"]
+      expect tab.texts(css("dialog dd")).join("") == tally
+      tab.click("Close")
+    }
   })
 }
 
