@@ -75,6 +75,7 @@ The tower:
 - A desk's screen stays on its revision when a new one is published, and says that it's closed. The other screens move on to the new revision, unless an older one was asked for.
 - A desk's screen shows only the person's own answers, so that others' don't sway them.
 - A lead may publish the same desks and points again, as after changing the mock-up itself.
+- Whenever the grid's rows are in view, each column's letter and name are above it, clear of the app's bar, and the points' names stay at the left. On a screen, a grid that's taller than the window scrolls in a box of its own. On paper it has every row.
 - The grid's figures and the list of revisions always count standing views, whatever the quiet night counts.
 - The reports of someone who has been disabled still count.
 

@@ -16,14 +16,17 @@ SCROLL = """async (page, across, down) => {
   for (const _ of [1, 2, 3]) await new Promise(requestAnimationFrame)
 }"""
 
-# Returns each cell whose middle is in view, and whether its headings are too.
+# Returns each cell whose middle is in view, and whether its headings are too. Chromium finds a cell
+# that's behind one of the grid's scroll bars, so those are ruled out first.
 CELLS = """() => {
-  const table = document.querySelector('.coverage-grid table')
+  const table = document.querySelector('.coverage-grid table'), grid = table.parentElement
+  const corner = grid.getBoundingClientRect()
+  const right = corner.left + grid.clientWidth, bottom = corner.top + grid.clientHeight
   const shows = (element, x, y) => element.contains(document.elementFromPoint(x, y))
   return [...table.querySelectorAll('.cell')].flatMap(cell => {
     const { left, top, width, height } = cell.getBoundingClientRect()
     const x = left + width / 2, y = top + height / 2
-    if (y < 0 || y > innerHeight || !shows(cell, x, y)) return []
+    if (x >= right || y >= bottom || y < 0 || !shows(cell, x, y)) return []
 
     const heading = table.rows[0].cells[cell.closest('td').cellIndex]
     const has_desk = [...heading.children].every(part => {

@@ -2,6 +2,15 @@
 .coverage-grid :global(:is(th, td):first-child) { min-width: min(15rem, 42vw); text-align: start }
 .coverage-grid :global(td:has(> button)) { padding: 3px }
 
+/* The rows scroll under the desks' names, which stay clear of the app's bar. Paper has no limit. */
+@media screen {
+  .rows { max-height: calc(100dvh - var(--look-bars)); scroll-padding-block-start: min(11rem, 40dvh) }
+  .rows :global(thead th) { translate: 0 var(--under-bar, 0) }
+}
+
+/* In the table's own padding, a sliver of a column would show to the left of the points' names. */
+.rows { margin-inline-start: 0; padding-inline-start: 0 }
+
 .desk-heading { padding: 0.6rem 0.25rem; color: var(--foreground); text-align: center; white-space: normal }
 .desk-heading > span { display: block; margin-block-start: 0.25rem }
 
@@ -33,5 +42,7 @@
 
 @media (max-width: 40rem) {
   .desk-heading { vertical-align: top }
-  .desk-heading > span { max-height: 7rem; margin: 0.35rem auto 0; text-align: start; overflow-wrap: break-word; writing-mode: vertical-rl }
+
+  /* Without a height, a name of several words can run out of its heading and over the rows. */
+  .desk-heading > span { height: max-content; max-height: min(7rem, 20vh); margin: 0.35rem auto 0; text-align: start; overflow-wrap: break-word; writing-mode: vertical-rl }
 }

@@ -1,4 +1,5 @@
 // The grid has a row for each point, and a column for each desk.
+import browser
 import fields
 import extra/data_table
 import ../../share/coverage { Grid, Row, Sightline, Tally }
@@ -45,7 +46,13 @@ pub view CoverageGrid(revision: Int, grid: Grid) {
   )
 
   <div class="coverage-grid">
-    <data_table.Table table={@table} label="Coverage" cards={false} class="pin-first">
+    <data_table.Table
+      table={@table}
+      label="Coverage"
+      cards={false}
+      class="rows pin-first"
+      on.mount={keep_headings_clear(element)}
+    >
       view header(index, column) {
         if column.has_data {
           <data_table.Header table={@table} index={index} column={column}/>
@@ -72,6 +79,23 @@ pub view CoverageGrid(revision: Int, grid: Grid) {
   if @opened is some((line, name)) {
     <SightlineDialog line={line} name={name} tally={grid.tally(line)} on.close={@opened = none}/>
   }
+}
+
+// The headings stick to the top of the grid's own box, but the page can scroll that under the app's
+// bar. They then move down by as much.
+fn keep_headings_clear(box: HTMLElement) {
+  lower_headings(box)
+  window.on_scroll(_ => lower_headings(box))
+  window.on_resize(_ => lower_headings(box))
+}
+
+// Set on the box, the variable would have the browser restyle every cell at each step of a scroll.
+fn lower_headings(box: HTMLElement) {
+  bar = document.query_selector(".shell > header") else panic("each screen is under the bar")
+  headings = box.query_selector("thead")?.as<HTMLElement>() else panic("a table has headings")
+  covered = bar.get_bounding_client_rect().bottom - box.get_bounding_client_rect().top
+  room = F64(box.client_height - headings.offset_height)
+  headings.style.set_property("--under-bar", "{max(0.0, min(covered, room))}px")
 }
 
 view GridCell(name: Str, tally: Tally, on.open) {
