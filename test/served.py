@@ -3,6 +3,7 @@ import contextlib
 import http.cookiejar
 import json
 import os
+import re
 import subprocess
 import time
 import urllib.request
@@ -15,7 +16,7 @@ client = urllib.request.build_opener(
 )
 
 
-def call(name, **arguments):
+def call(name, /, **arguments):
     headers = {"content-type": "application/json", "origin": URL}
     request = urllib.request.Request(f"{URL}/_calls/{name}", json.dumps(arguments).encode(), headers)
     with client.open(request, timeout=30) as reply:
@@ -33,7 +34,7 @@ def wait_until_ready():
 
 @contextlib.contextmanager
 def server():
-    settings = {**os.environ, "ADMIN_EMAIL": EMAIL, "ADMIN_PASSWORD": PASSWORD}
+    settings = {**os.environ, "ADMIN_EMAIL": EMAIL, "ADMIN_PASSWORD": PASSWORD, "SMTP": "log"}
     with open("server.log", "w") as log:
         process = subprocess.Popen([os.environ["PROGRAM"]], env=settings, stdout=log, stderr=log)
     try:
@@ -43,6 +44,30 @@ def server():
     finally:
         process.terminate()
         process.wait()
+
+
+def mailed_codes():
+    with open("server.log") as log:
+        return re.findall(r"/reset#([\w.-]+)", log.read())
+
+
+# Invites a controller, and makes the calls inside it as them.
+@contextlib.contextmanager
+def as_new_controller(name):
+    sent = len(mailed_codes())
+    email = f"controller{sent}@example.com"
+    call("people/invite", name=name, email=email, role="controller")
+    for _ in range(300):
+        if len(mailed_codes()) > sent:
+            break
+        time.sleep(0.1)
+    admins_cookies = list(cookies)
+    cookies.clear()
+    call("reset/set_password", code=mailed_codes()[sent], password=PASSWORD)
+    call("account/sign_in", email=email, password=PASSWORD)
+    yield
+    for cookie in admins_cookies:
+        cookies.set_cookie(cookie)
 
 
 # A desk is a name and a bearing, and a point has a distance too. Returns each one's id by its name.
