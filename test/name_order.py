@@ -1,10 +1,12 @@
 #!/usr/bin/env python3
 # A scene reads a sentence in the order that it's stored, but a browser may draw it in another. This
 # measures where Chromium draws each character of the sentences that list names.
+import random
+import re
 from collections import namedtuple
 
 from chromium import open_tab
-from served import as_new_controller, call, publish, report, server
+from served import as_newcomer, call, publish, report, server
 
 Character = namedtuple("Character", "text x y")
 
@@ -64,7 +66,7 @@ def check_arabic_names(tab):
     points = ["ممر", "ساحة", "مدرج"] + [f"Point {n}" for n in range(20)]
     ids = publish([("Air", 0)], [(name, 0, 900) for name in points])
     for name, count in [("Ann", 23), ("محمد", 12), ("علي", 8), ("Bo", 4)]:
-        with as_new_controller(name):
+        with as_newcomer(name):
             for point in points[:count]:
                 report(ids["Air"], ids[point], "hidden")
     for point in points[:3]:
@@ -79,5 +81,78 @@ def check_arabic_names(tab):
     expect_parts(warning, [opening, points[0], ",", points[1], "and", points[2], "."])
 
 
+# Whether each reads from right to left. Some start or end with something that doesn't, and the last
+# four have direction marks or a paragraph break that could reach beyond the name.
+NAMES = {
+    "Tower": False,
+    "برج": True,
+    "מגדל צפון": True,
+    "موقف B": True,
+    "27 طريق": True,
+    "Pier رصيف": False,
+    "Gate\u202e12": False,
+    "Bay \u2067خليج": False,
+    "Dock\u2069 حوض": False,
+    "Lane\u2029مسار": False,
+}
+READS_LEFTWARD = {shown(name): is_leftward for name, is_leftward in NAMES.items()}
+ANY_NAME = re.compile(f"({'|'.join(READS_LEFTWARD)})")
+chance = random.Random(1)
+
+
+# Returns how many names it has.
+def expect_names_in_order(sentence):
+    text = text_of(sentence)
+    expect_parts(sentence, ANY_NAME.split(text))
+    found = list(ANY_NAME.finditer(text))
+    for name in found:
+        first, last = sentence[name.start()], sentence[name.end() - 1]
+        if len(found) > 1 and is_level(first, last):
+            assert (last.x < first.x) == READS_LEFTWARD[name[0]], f"{name[0]!a} is backward in {text!a}"
+        if text[name.end() :].startswith("("):
+            assert is_level(last, sentence[name.end()]), f"{name[0]!a} has lost its count"
+    return len(found)
+
+
+def shuffled_names():
+    return chance.sample(list(NAMES), len(NAMES))
+
+
+def empty_the_draft():
+    layout = call("draft/get")["layout"]
+    for kind in ["desk", "point"]:
+        for item in layout[f"{kind}s"]:
+            call(f"draft/remove_{kind}", seen=item)
+
+
+# Desks, points and people all have those names, in different orders.
+def check_every_sentence(tab):
+    empty_the_draft()
+    with as_newcomer("Gate\u202e12", "lead"):
+        publish([(name, 0) for name in shuffled_names()], [(name, 0, 900) for name in shuffled_names()])
+    layout = call("draft/get")["layout"]
+    desks, points = ([it["id"] for it in layout[kind]] for kind in ["desks", "points"])
+    for count, name in enumerate(shuffled_names(), 1):
+        with as_newcomer(name):
+            for point in points[:count]:
+                report(desks[0], point, "hidden", 2)
+    for desk in desks[1:]:
+        for point in chance.sample(points, 6):
+            report(desk, point, chance.choice(["seated", "standing"]), 2)
+    for change in [{"mark_required": it} for it in desks] + [{"mark_critical": it} for it in points]:
+        call("nights/update", revision=2, change=change)
+    call("nights/update", revision=2, change={"tick": desks[0]})
+    empty_the_draft()
+
+    screens = {"/report": ".tried-by", "/night": ".fewest b", "/revisions": "td", "/draft": ".alert"}
+    for screen, awaited in screens.items():
+        tab.visit(screen, awaited)
+        tab.run("() => document.querySelector('.pairs .link')?.click()")
+        for width in [320, 390, 1280]:
+            tab.resize(width, 800)
+            assert sum(map(expect_names_in_order, sentences(tab, "main"))) >= len(NAMES)
+
+
 with server(), open_tab() as tab:
     check_arabic_names(tab)
+    check_every_sentence(tab)

@@ -51,12 +51,12 @@ def mailed_codes():
         return re.findall(r"/reset#([\w.-]+)", log.read())
 
 
-# Invites a controller, and makes the calls inside it as them.
+# Invites someone, and makes the calls inside it as them.
 @contextlib.contextmanager
-def as_new_controller(name):
+def as_newcomer(name, role="controller"):
     sent = len(mailed_codes())
-    email = f"controller{sent}@example.com"
-    call("people/invite", name=name, email=email, role="controller")
+    email = f"newcomer{sent}@example.com"
+    call("people/invite", name=name, email=email, role=role)
     for _ in range(300):
         if len(mailed_codes()) > sent:
             break
