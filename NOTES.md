@@ -67,6 +67,7 @@ The tower:
 - There's no limit on revisions, or on one person's calls.
 - The leads share one draft. Editing it changes nothing for controllers until it's published.
 - A desk or a point can't be given a name that differs from another's only in its spacing or in invisible characters, or one that's all invisible. A name is saved as it was typed.
+- Wherever a sentence lists names, they run from left to right in the list's order, with any count just to the right of its own name. Each name reads in its own direction, which is that of its first letter.
 - A Publish dialog is for one revision. Once another lead has published that, it says so and publishes nothing.
 - A report can have a note of up to 200 characters, which stays when its view is corrected, and goes when it's withdrawn.
 - Of two pairs that cover as many points, the better is the one that covers more critical points, and then the one that covers more points seated. Pairs that still tie are shown as equally good, in the layout's order.

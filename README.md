@@ -88,6 +88,7 @@ What's kept from a controller:
 - That a marker only moves if it has no room, stays nearby and is joined to its true place, and that ticks, marks and reports move nothing. src/plan.tests reads the plan back for generated layouts, and for the most crowded one, whose outlines and labels test/crowded_plan.py also measures in Chromium.
 - That nothing covers a marker while a plan is shown whole. test/uncovered_plan.py asks Chromium what's on top wherever a marker could be, on each screen that has a plan, at widths from 320 to 1,920 pixels. It doesn't open dialogs or menus, or wait for a toast, which all go over the page for a while.
 - That the grid's headings stay in view. test/grid_headings.py scrolls both the page and the grid in Chromium, in five sizes of window.
+- That a sentence's names are drawn in order, whatever their scripts. test/name_order.py measures each character in Chromium.
 - That views and points are green, amber or red as they should be. test/colors.py reads Chromium's pixels, in light and dark, for the grid, the plan, the night's legend and list of lost points, and a desk's answers. It also checks that a critical point keeps its color, and has its white disc.
 - The suggestions' speed. They're worked out in a Web Worker on the reader's device, so the server does none of that work. test/fewest_desks.py times 26 desks and 99 points in Chromium against two seconds. It also tries the hardest layout that we know of, where 490,000 sets tie, and checks that the page doesn't freeze. That took about half a second on a desktop. site/src/suggestions.tests compares the search with trying every set, on up to nine desks.
 - That a name is refused if it only looks the same as another, as with a second space or an invisible character.

@@ -102,8 +102,8 @@ pub fn Score.rank(self) -> (Int, Int, Int) { (-Int(@covered), @missed, -Int(@sea
 // `first` and `second` are positions among the grid's desks.
 pub data Pair { first: Size, second: Size, score: Score }
 
-pub fn Pair.name(self, grid: Grid) -> Text {
-  "{grid.desks[@first].details.name} and {grid.desks[@second].details.name}"
+pub fn Pair.names(self, grid: Grid) -> List<Text> {
+  [Text(grid.desks[@first].details.name), Text(grid.desks[@second].details.name)]
 }
 
 fn Pair.new(grid: Grid, first: Size, second: Size, criteria: Criteria) -> Pair {

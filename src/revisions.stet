@@ -134,7 +134,7 @@ pub proof fn a_critical_point_in_view_is_seen_seated(
 
 // ## The history
 
-pub data BestPair { name: Text, covered: Int }
+pub data BestPair { names: List<Text>, covered: Int }
 
 // `changes` are those since the revision before it.
 pub data HistoryEntry {
@@ -159,6 +159,6 @@ fn history_entry(db: State, number: Int, revision: Revision) -> HistoryEntry {
     heading: heading(db, number, revision),
     changes: changes_between(db.layout(number - 1), revision.layout),
     figures: found.figures(),
-    best_pair: best.map(pair => BestPair { name: pair.name(found), covered: pair.score.covered }),
+    best_pair: best.map(pair => BestPair { names: pair.names(found), covered: pair.score.covered }),
   }
 }

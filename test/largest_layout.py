@@ -21,7 +21,7 @@ with server():
 
     [entry] = call("revisions/history")
     assert entry["figures"]["tested"] == 26 * 99 and entry["figures"]["covered"] == 90, entry
-    assert entry["best_pair"] == {"name": "Desk 3 and Desk 25", "covered": 90}, entry
+    assert entry["best_pair"] == {"names": ["Desk 3", "Desk 25"], "covered": 90}, entry
 
     tried = [[(it["name"], it["points"]) for it in desk["named"]] for desk in call("testers/by_desk")]
     assert tried == [[("Admin", 99)]] * 26, tried

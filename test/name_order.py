@@ -17,6 +17,7 @@ SENTENCES = """selector => {
     const texts = document.createTreeWalker(root, NodeFilter.SHOW_TEXT)
     for (let text; text = texts.nextNode();) {
       let block = text.parentElement
+      if (!block.checkVisibility()) continue
       while (getComputedStyle(block).display == 'inline') block = block.parentElement
       if (!sentences.has(block)) sentences.set(block, [])
       for (const found of text.data.matchAll(/[^\\s\\p{C}]/gu)) {

@@ -4,7 +4,7 @@ import ../../share/coverage { Grid, Row, Tally }
 import ../../share/night { Night }
 import ../../share/staffing { Outcome, outcome }
 import ./markers { PointMarker }
-import ./wording { in_words }
+import ./wording { Names }
 
 pub fn outcomes(grid: Grid, plan: Night) -> List<Outcome> {
   criteria = plan.criteria()
@@ -28,22 +28,28 @@ pub view Warnings(grid: Grid, plan: Night) {
     .map(desk => Text(desk.details.name))
 
   if not @missed.is_empty() {
-    <p class="alert danger critical-points" role="status">
-      "{@missed.size.with_noun("critical point is", "critical points are")} out of view: {in_words(@missed)}."
-    </p>
+    <div class="alert danger critical-points" role="status">
+      <p>
+        "{@missed.size.with_noun("critical point is", "critical points are")} out of view: "
+        <Names names={@missed}/>"."
+      </p>
+    </div>
   } else if not plan.critical.is_empty() {
     <p class="alert success critical-points" role="status">
       "All critical points are seen seated."
     </p>
   }
   if not @unstaffed.is_empty() {
-    <p class="alert warning required-desks" role="status">
-      if @unstaffed.size == 1 {
-        "{@unstaffed[0]} is required and isn't staffed."
-      } else {
-        "{in_words(@unstaffed)} are required and aren't staffed."
-      }
-    </p>
+    <div class="alert warning required-desks" role="status">
+      <p>
+        <Names names={@unstaffed}/>
+        if @unstaffed.size == 1 {
+          " is required and isn't staffed."
+        } else {
+          " are required and aren't staffed."
+        }
+      </p>
+    </div>
   }
 }
 
@@ -91,7 +97,8 @@ view PointGroup(grid: Grid, plan: Night, kind: Outcome, title: Str) {
           <li>
             <PointMarker position={position}/>
             <div>
-              <b>{row.point.details.name}</b><small class="muted">{advice(grid, row, plan)}</small>
+              <b>{row.point.details.name}</b>
+              <small class="muted"><Advice grid={grid} row={row} plan={plan}/></small>
             </div>
             if plan.critical.has(row.point.id) {
               <span class="badge critical"><Icon name={icons.diamond}/>"Critical"</span>
@@ -104,7 +111,7 @@ view PointGroup(grid: Grid, plan: Night, kind: Outcome, title: Str) {
 }
 
 // Says which desks would do better, and which might, if only someone tried them.
-fn advice(grid: Grid, row: Row, plan: Night) -> Text {
+view Advice(grid: Grid, row: Row, plan: Night) {
   untested_matters = outcome(row, plan.staffed, plan.criteria()) is :lost | :blind
   sentences = [
     naming_desks("Seen seated from", grid, row, tally => tally.worst() == :seated),
@@ -112,11 +119,17 @@ fn advice(grid: Grid, row: Row, plan: Night) -> Text {
     naming_desks("Untested from", grid, row, tally => untested_matters and tally.worst() is none),
   ].filter_map(sentence => sentence)
 
-  if sentences.is_empty() { "Hidden from every desk." } else { sentences.join(" ") }
+  if sentences.is_empty() { "Hidden from every desk." }
+  for at, sentence in sentences key at {
+    if at > 0 { " " }
+    "{sentence.opening} "<Names names={sentence.names} last_joint=", "/>"."
+  }
 }
 
-fn naming_desks(opening: Str, grid: Grid, row: Row, applies: fn(Tally) -> Bool) -> Text? {
+data Sentence { opening: Text, names: List<Text> }
+
+fn naming_desks(opening: Str, grid: Grid, row: Row, applies: fn(Tally) -> Bool) -> Sentence? {
   desks = grid.desks.filter(desk => applies(row.tally_from(desk.id)))
   if desks.is_empty() { return none }
-  "{opening} {desks.map(desk => Text(desk.details.name)).join(", ")}."
+  Sentence { opening, names: desks.map(desk => Text(desk.details.name)) }
 }

@@ -7,6 +7,7 @@ import ../../src/draft { DroppedMarks, Proposal }
 import ./airfield_plan { AirfieldPlan }
 import ./draft_lists { DeskList, PointList }
 import ./frame { Field, Shell }
+import ./wording { Name }
 
 view DraftScreen() at "/draft" in Shell {
   live proposal = await Server.draft.get()
@@ -87,8 +88,12 @@ view MarkWarnings(dropped: DroppedMarks) {
   if not dropped.points.is_empty() or not dropped.desks.is_empty() {
     <div class="alert warning" role="status">
       <ul>
-        for point in dropped.points { <li>"{point.details.name} will no longer be critical"</li> }
-        for desk in dropped.desks { <li>"{desk.details.name} will no longer be required"</li> }
+        for point in dropped.points {
+          <li><Name name={point.details.name}/>" will no longer be critical"</li>
+        }
+        for desk in dropped.desks {
+          <li><Name name={desk.details.name}/>" will no longer be required"</li>
+        }
       </ul>
     </div>
   }

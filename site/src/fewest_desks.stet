@@ -7,7 +7,7 @@ import ../../share/night { Change, Night }
 import ./markers { DeskMarker }
 import ./staffing_parts { ScoreLines, StaffButton }
 import ./suggestions { Question, Suggestion }
-import ./wording { in_words }
+import ./wording { Names, in_words }
 
 data Answer { question: Question, suggestions: List<Suggestion> }
 
@@ -39,7 +39,7 @@ pub view FewestDesks(grid: Grid, plan: Night, may_change: Bool, on.pick: Change)
               desk_ids={desk_ids}
               plan={plan}
               may_change={may_change}
-              aria-label="Staff only these: {names_of(grid, desk_ids)}"
+              aria-label="Staff only these: {in_words(names_of(grid, desk_ids))}"
               disabled={@is_stale}
               on.click={on.pick(:staff_only(desk_ids))}
             />
@@ -60,8 +60,8 @@ fn grouped(found: [Suggestion]) -> List<List<Suggestion>> {
   found.map(alone => [alone])
 }
 
-fn names_of(grid: Grid, desk_ids: [Int]) -> Text {
-  in_words(grid.desks.filter(desk => desk_ids.has(desk.id)).map(desk => Text(desk.details.name)))
+fn names_of(grid: Grid, desk_ids: [Int]) -> List<Text> {
+  grid.desks.filter(desk => desk_ids.has(desk.id)).map(desk => Text(desk.details.name))
 }
 
 view SuggestionRow(grid: Grid, alike: [Suggestion], children: view()) {
@@ -77,7 +77,7 @@ view SuggestionRow(grid: Grid, alike: [Suggestion], children: view()) {
       </span>
     </header>
     <div>
-      <b>{names_of(grid, desk_ids)}</b>
+      <b><Names names={names_of(grid, desk_ids)}/></b>
       <ScoreLines score={score} points={grid.rows.size}/>
       if left_aside_note(alike) is some(note) { <small class="muted">{note}</small> }
     </div>

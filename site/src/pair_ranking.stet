@@ -4,6 +4,7 @@ import ../../share/night { Change, Night }
 import ../../share/staffing { Pair, ranked_pairs }
 import ./markers { DeskMarker }
 import ./staffing_parts { ScoreLines, StaffButton }
+import ./wording { Names, in_words }
 
 pub view PairRanking(grid: Grid, plan: Night, may_change: Bool, on.pick: Change) {
   var shows_all = false
@@ -22,7 +23,7 @@ pub view PairRanking(grid: Grid, plan: Night, may_change: Bool, on.pick: Change)
               desk_ids={[one, other]}
               plan={plan}
               may_change={may_change}
-              aria-label="Staff only {pair.name(grid)}"
+              aria-label="Staff only {in_words(pair.names(grid))}"
               on.click={on.pick(:staff_pair(one, other))}
             />
           </PairRow>
@@ -51,7 +52,7 @@ view PairRow(grid: Grid, pair: Pair, is_best: Bool, children: view()) {
       <DeskMarker position={pair.first}/><DeskMarker position={pair.second}/>
     </span>
     <div>
-      <b>{pair.name(grid)}</b>
+      <b><Names names={pair.names(grid)}/></b>
       if is_best { <span class="badge primary">"Best"</span> }
       <ScoreLines score={pair.score} points={grid.rows.size}/>
     </div>

@@ -9,7 +9,7 @@ import ./markers { DeskLabel, desk_place }
 import ./notices { NothingPublished, ReplacedNotice }
 import ./plans { DeskPlan }
 import ./report_row { ReportRow }
-import ./wording { in_words }
+import ./wording { Name, joint_before }
 
 view DeskChooser() at "/report" in Shell {
   live survey = await Server.revisions.survey(none)
@@ -35,7 +35,7 @@ view DeskChooser() at "/report" in Shell {
             <DeskLabel position={position} desk={desk.details}/>
             <Progress mine={@mine} desk_id={desk.id} points={survey.grid.rows.size}/>
             if @tried.first_where(it => it.desk_id == desk.id) is some(found) {
-              <small id="tried-{desk.id}" class="tried-by muted">{tried_by(found)}</small>
+              <small id="tried-{desk.id}" class="tried-by muted"><TriedBy desk={found}/></small>
             }
           </a>
         </li>
@@ -49,10 +49,16 @@ view DeskChooser() at "/report" in Shell {
   }
 }
 
-fn tried_by(desk: DeskTesters) -> Text {
-  var people = desk.named.map(tester => Text("{tester.name} ({tester.points})"))
-  if desk.has_others { people.push("others") }
-  if people.is_empty() { "Nobody has tried this desk yet" } else { "Tried by {in_words(people)}" }
+view TriedBy(desk: DeskTesters) {
+  live count = desk.named.size + (if desk.has_others { 1 } else { 0 })
+
+  if @count == 0 { "Nobody has tried this desk yet" } else { "Tried by " }
+  for at, tester in desk.named key tester.id {
+    {joint_before(at, @count)}
+    <Name name={tester.name}/>
+    <span class="count">" ({tester.points})"</span>
+  }
+  if desk.has_others { "{joint_before(@count - 1, @count)}others" }
 }
 
 // The revision is in the address, so this screen never moves on to a new layout by itself. If it

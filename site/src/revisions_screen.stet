@@ -3,6 +3,7 @@ import locale
 import extra/data_table { column }
 import ../../src/revisions { Heading, HistoryEntry }
 import ./frame { Shell }
+import ./wording { Name, Names }
 
 view RevisionsScreen() at "/revisions" in Shell {
   live history = await Server.revisions.history()
@@ -44,7 +45,11 @@ view HistoryCell(entry: HistoryEntry, field: Str) {
     "figures.covered" => "{entry.figures.covered} of {entry.figures.points}"
     else => {
       <a href="/night?revision={entry.heading.number}">
-        if entry.best_pair is some(pair) { "{pair.name}, covering {pair.covered}" } else { "None" }
+        if entry.best_pair is some(pair) {
+          <Names names={pair.names}/>", covering {pair.covered}"
+        } else {
+          "None"
+        }
       </a>
     }
   }
@@ -57,6 +62,8 @@ view RevisionCell(heading: Heading) {
       if heading.is_current { <span class="badge success">"Current"</span> }
     </div>
     if not heading.summary.is_blank() { <p>{heading.summary}</p> }
-    <small class="muted">"{heading.publisher}, {locale.date_time(heading.published)}"</small>
+    <small class="muted">
+      <Name name={heading.publisher}/>", {locale.date_time(heading.published)}"
+    </small>
   </div>
 }
