@@ -81,6 +81,34 @@ test "a name isn't made new by a second space, and can't be invisible" {
   })
 }
 
+test "a blank Braille cell or a control character is no name, and doesn't make a new one" {
+  play(() => {
+    lead = with_small_draft()
+    lead.send(Server.draft.add_point(point_at("Stand 1", 0, 50)))
+    (before, blank) = (drafted(lead), each("\u{2800}", "\u{1}"))
+    apron = before.points[0]
+    refusals: [(layout.Name, Text)] = [
+      ("Stand 1{blank}", "Another point has that name."),
+      ("{blank}", "Enter a name."),
+    ]
+
+    for (name, message) in refusals {
+      renaming = Edit.of(apron.details, point_at(name, 0, 50))
+      expect lead.send(Server.draft.add_point(point_at(name, 0, 50))) fails e
+        and e.message == message
+      expect lead.send(Server.draft.update_point(apron.id, renaming)) fails e
+        and e.message == message
+    }
+
+    expect drafted(lead) == before
+    for name in ["Stand1", "IŞIK", "Işık"] {
+      lead.send(Server.draft.add_point(point_at(name, 0, 50)))
+    }
+
+    expect drafted(lead).points.size == 5
+  })
+}
+
 // What can come between two words, and still look like one space if there's a space among it.
 table Filler  | text: Str {
   space       | " "
