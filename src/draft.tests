@@ -118,14 +118,17 @@ table Filler  | text: Str {
   zero_width  | "\u{200b}"
   direction   | "\u{200e}"
   soft_hyphen | "\u{ad}"
+  braille     | "\u{2800}"
+  control     | "\u{1}"
 }
 
 type Fillers = List<Filler> where it.size <= 4
 
 fn spell(fillers: [Filler]) -> Text { fillers.map(filler => filler.text).join("") }
 
-// Tries the name in each call that takes one, and returns how many of them refused it as taken.
-fn times_taken(lead: TestClient, name: layout.Name) -> Int {
+// Tries the name in each call that takes one, and returns how many of them refused it for that
+// reason.
+fn times_refused(lead: TestClient, name: layout.Name, reason: Str = "has that name.") -> Int {
   (desk, point) = (copy drafted(lead).desks[0], copy drafted(lead).points[0])
   [
     lead.post_call(Server.draft.add_desk(desk_at(name, 0))),
@@ -134,7 +137,7 @@ fn times_taken(lead: TestClient, name: layout.Name) -> Int {
     lead.post_call(
       Server.draft.update_point(point.id, Edit.of(point.details, point_at(name, 0, 1)))
     ),
-  ].count(reply => reply.contains("has that name."))
+  ].count(reply => reply.contains(reason))
 }
 
 test "no call takes a name that reads as another does, but one that reads differently is taken" (
@@ -148,11 +151,38 @@ test "no call takes a name that reads as another does, but one that reads differ
     lead.send(Server.draft.add_desk(desk_at("North 2", 0)))
     lead.send(Server.draft.add_point(point_at("North 2", 0, 1)))
     (start, end) = ("{spell(before)}NORTH{spell(between)} ", spell(after))
-    expect times_taken(lead, "{start}2{end}") == 4
+    expect times_refused(lead, "{start}2{end}") == 4
 
     other: layout.Name = "{start}3{end}"
     lead.send(Server.draft.add_desk(desk_at(other, 0)))
     expect drafted(lead).desks.map(desk => desk.details.name) == ["Air", "North 2", other]
+  })
+}
+
+// Characters that have no ink of their own, apart from spaces and Unicode's other ignorable ones.
+data Inkless { first: Int, last: Int, takes_room: Bool }
+
+const inkless: List<Inkless> = [
+  (0x0, 0x8), (0xe, 0x1f), (0x7f, 0x84), (0x86, 0x9f), (0xfff9, 0xfffc),
+].map(((first, last)) => Inkless { first, last, takes_room: false })
+  + [0x115f, 0x1160, 0x2800, 0x3164, 0xffa0, 0x13441, 0x13442, 0x16fe4, 0x1d159].map(
+    code => Inkless { first: code, last: code, takes_room: true }
+  )
+
+test "a character with no ink is no name, and doesn't make a new one wherever it's put" {
+  set_time_limit(2m)
+  play(() => {
+    lead = with_small_draft()
+    lead.send(Server.draft.add_desk(desk_at("North 2", 0)))
+    lead.send(Server.draft.add_point(point_at("North 2", 0, 1)))
+    Inkless { first, last, takes_room } = each(inkless)
+    for code in first..=last {
+      blank = Char.of(code) else panic("each of those is a character")
+      expect times_refused(lead, "{blank} {blank}", reason: "Enter a name.") == 4
+      look_alikes: [layout.Name] = ["{blank}North 2", "No{blank}rth 2", "North 2{blank}"]
+      for name in look_alikes { expect times_refused(lead, name) == 4 }
+      if takes_room { expect times_refused(lead, "No\u{1}rth{blank}2") == 4 }
+    }
   })
 }
 

@@ -209,6 +209,15 @@ test "no two desks share a name, and nor do two points" {
   expect times_allowed(layout) == 0
 }
 
+// A release checks the saved layouts by these rules before it starts.
+test "a layout that was saved with a blank name, or two that read alike, still passes" {
+  var layout = layout_of(3, 3)
+  blank = each("\u{2800}", "\u{1}")
+  (layout.desks[1].details.name, layout.desks[2].details.name) = ("Desk 0{blank}", "{blank}")
+  (layout.points[1].details.name, layout.points[2].details.name) = ("Point 0{blank}", "{blank}")
+  expect times_allowed(layout) == 2
+}
+
 test "the count of ids never goes back" {
   expect not is_allowed("lee", db => { db.last_id -= 1 })
 }
