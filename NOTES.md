@@ -66,7 +66,8 @@ The tower:
 - A lead may report, under their own name.
 - There's no limit on revisions, or on one person's calls.
 - The leads share one draft. Editing it changes nothing for controllers until it's published.
-- A desk or a point can't be given a name that differs from another's only in its spacing or in invisible characters, or one that's all invisible. A name is saved as it was typed.
+- A desk or a point can't be given a name that differs from another's only in how many spaces come between or around its words, or in invisible characters. Nor can it be given one that's all invisible. Control characters and blanks, such as the blank Braille cell, count as invisible, and a blank can't stand in for a space either.
+- A name is saved as it was typed. A layout that already has such names still opens and can be published, and those desks and points can be moved without being renamed.
 - Wherever a sentence lists names, they run from left to right in the list's order, with any count just to the right of its own name. Each name reads in its own direction, which is that of its first letter.
 - A Publish dialog is for one revision. Once another lead has published that, it says so and publishes nothing.
 - A report can have a note of up to 200 characters, which stays when its view is corrected, and goes when it's withdrawn.

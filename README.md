@@ -91,7 +91,7 @@ What's kept from a controller:
 - That a sentence's names are drawn in order, whatever their scripts. test/name_order.py measures each character in Chromium.
 - That views and points are green, amber or red as they should be. test/colors.py reads Chromium's pixels, in light and dark, for the grid, the plan, the night's legend and list of lost points, and a desk's answers. It also checks that a critical point keeps its color, and has its white disc.
 - The suggestions' speed. They're worked out in a Web Worker on the reader's device, so the server does none of that work. test/fewest_desks.py times 26 desks and 99 points in Chromium against two seconds. It also tries the hardest layout that we know of, where 490,000 sets tie, and checks that the page doesn't freeze. That took about half a second on a desktop. site/src/suggestions.tests compares the search with trying every set, on up to nine desks.
-- That a name is refused if it only looks the same as another, as with a second space or an invisible character.
+- That a name is refused if it only looks the same as another, as with a second space, an invisible or control character, or the blank Braille cell. Letters of different scripts that look alike aren't noticed.
 - The figures above the grid, the list of revisions, and the answers that a desk's screen is sent. src/model.tests compares the server with a plain model on generated actions.
 - That an invitation's sender is recorded, and which invitations end when someone is disabled or demoted. src/people_model.tests compares the server with a plain model of that.
 - That visitors and people who have left get nothing, and that a disabled person's reports still count.

@@ -186,6 +186,13 @@ test "a character with no ink is no name, and doesn't make a new one wherever it
   })
 }
 
+test "a point that was saved with such a name can be moved without being renamed" {
+  names: [layout.Name] = ["Stand 1", "Stand 1\u{2800}", "\u{1}"]
+  name = each(names)
+  expect check_name(name, names, "point", is_new: false) succeeds
+  expect check_name(name, names, "point") fails _
+}
+
 test "a layout has room for 26 desks and 99 points" {
   play(() => {
     lead = with_small_draft()
