@@ -2,7 +2,7 @@
 
 ## Open questions
 
-- **Should controllers see who else has tried a desk?** The ticket for that line doesn't say who reads it, and its cases show only a lead's screen. Controllers use "Try a desk" too, and a rule below says that they're never sent who reported. With names and counts beside the grid, they could often tell who reported which view. So the rule stands, and only leads see other people's names and counts. Showing those to controllers would mean giving up that rule.
+There are none.
 
 ## Rules that always hold
 
@@ -84,7 +84,7 @@ The tower:
 The line under each desk on "Try a desk":
 
 - A lead sees everyone who has a report from that desk in the current revision, whatever its view, as in "Tried by Bo (3), Ann (2) and Lee (1)". That includes leads, and people who have since been disabled.
-- Whoever has reported the most points comes first, and ties go by name, ignoring capitals. An accented letter comes just after its plain one. Two people with the same name are listed apart.
+- Whoever has reported the most points comes first, and ties go by name, ignoring capitals. An accented letter, such as É or Ö, comes just after its plain one, but Ł, Đ and Ø count as letters of their own, after Z. Two people with the same name are listed apart.
 - A controller sees only their own name and count. Anyone else is "others", however many they are, as in "Tried by Ann (2) and others" or "Tried by others". The screen then says that only leads see other people's names.
 - A desk with no reports says "Nobody has tried this desk yet", to everyone.
 - The line follows reports and new revisions without a reload. Long names and a large team wrap inside the desk's card.

@@ -10,6 +10,16 @@ Controllers report what they can see from each desk in a mock control tower, and
 
 [NOTES.md](NOTES.md) has the rules.
 
+## Limits
+
+- Controllers don't see who else has tried a desk, only whether anyone has.
+- "Stand 1" and "Stand1" are different names, as are the Turkish "IŞIK" and "Işık". So a layout can have both.
+- Where people are listed by name under a desk, Ł, Đ and Ø count as letters of their own, after Z.
+- A very wide grid doesn't print whole. The download has every desk.
+- A person's name can't be corrected once they've joined.
+- Only the server's log tells of an invitation that couldn't be delivered.
+- An invitation with no known sender still works. That's one that was saved before the app recorded senders. To end it, withdraw it under People. Sending it again or changing its role gives it a sender.
+
 ## Starting it
 
 It's written in Stet. Its tests and `stet run --watch` need Node 22.15 or later, and a few tests need Chromium or Python.
@@ -18,7 +28,7 @@ It's written in Stet. Its tests and `stet run --watch` need Node 22.15 or later,
 
 Sign in at http://127.0.0.1:8081, publish a layout under Draft, and invite controllers and leads under People. `stet run` prints each invitation in place of mailing it. The server also starts with no settings, but nobody can sign in until those two have added an admin. Admins give roles, and can demote or disable each other.
 
-Disabling or demoting someone ends the open invitations that they couldn't send now. An invitation that was saved before the app recorded senders has no known sender, and is left alone. To end one of those, withdraw it under People. Sending it again or changing its role gives it a sender.
+Disabling or demoting someone ends the open invitations that they couldn't send now.
 
     stet prove --thorough
     stet test --thorough --scripts

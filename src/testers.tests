@@ -40,6 +40,17 @@ test "the most points come first, and ties go by name, whatever its capitals or 
   })
 }
 
+test "Ł, Đ and Ø are letters of their own, after Z" {
+  play(() => {
+    lead = published_mock_up()
+    for at, name in ["Łukasz", "Zoe", "Đorđe", "Øystein", "Ölaf"] {
+      report(invited_as(name, "tester{at}").0, air, hold, :seated)
+    }
+
+    expect from_air(lead) == ["Ölaf 1", "Zoe 1", "Øystein 1", "Đorđe 1", "Łukasz 1"]
+  })
+}
+
 test "reports that are made at the same time, or sent twice, each count once" {
   play(() => {
     people = [published_mock_up(), joined("ann"), joined("bo")]
