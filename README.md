@@ -15,6 +15,7 @@ Controllers report what they can see from each desk in a mock control tower, and
 - Controllers don't see who else has tried a desk, only whether anyone has.
 - "Stand 1" and "Stand1" are different names, as are the Turkish "IŞIK" and "Işık". So a layout can have both.
 - Where people are listed by name under a desk, Ł, Đ and Ø count as letters of their own, after Z.
+- There's no limit on revisions, or on one person's calls.
 - A very wide grid doesn't print whole. The download has every desk.
 - A person's name can't be corrected once they've joined.
 - Only the server's log tells of an invitation that couldn't be delivered.
