@@ -2,12 +2,11 @@ import calls { Seen }
 import server/access_test { Customer }
 import server/scenarios { TestClient, anonymous }
 import server/two_worlds
-import ../share/layout { Layout }
-import ./account { joined, signed_in }
-import ./draft { Proposal }
 import ./main { play }
-import ./mock_up { air, apron, published_mock_up, report, survey_of }
-import ./people { invited }
+import ./people
+import ./testing/accounts { invited, invited_with_id, signed_in }
+import ./testing/actions { report, survey_of, try_to_publish }
+import ./testing/towers { air, apron, published_mock_up }
 
 // Everyone works on the same tower, so this test is for the roles. It finds each export by itself,
 // and fails if a visitor, someone who has left or a role that's too low can use it.
@@ -21,7 +20,7 @@ test "each route refuses those who may not use it" with scenarios {
 test "only a lead can tell what a controller's email address is" with scenarios {
   set_time_limit(5m)
   two_worlds.run(play, worlds => {
-    (admin, (bo, _)) = (signed_in("admin"), invited("bo"))
+    (admin, bo) = (signed_in("admin"), invited("bo"))
     _ = worlds.secretly_either(
       owner: admin,
       outsiders: [bo, anonymous()],
@@ -31,13 +30,6 @@ test "only a lead can tell what a controller's email address is" with scenarios 
 
     try_to_publish(bo)
   })
-}
-
-// two_worlds can't make up this call's arguments by itself.
-pub fn try_to_publish(outsider: TestClient) {
-  publishing = Server.draft.publish(Seen.of(Proposal { number: 1, layout: Layout {} }), "")
-  expect outsider.send(publishing) fails e and e.kind is :forbidden
-  expect anonymous().send(publishing) fails e and e.kind is :signed_out
 }
 
 // List what a lower role may use after `except`, so that a route that's added later is refused too.
@@ -60,8 +52,9 @@ fn play_with_mock_up(scene: fn()) {
 
 // This is called for each of two users, on one server.
 fn set_up_users(name: Str) -> Customer {
-  (controller, admin) = (joined(name), signed_in("admin"))
-  ((lead, _), (leaver, leaver_id)) = (invited("lead-{name}", :lead), invited("left-{name}", :lead))
+  (controller, admin) = (invited(name), signed_in("admin"))
+  (lead, (leaver, leaver_id)) =
+    (invited("lead-{name}", :lead), invited_with_id("left-{name}", :lead))
   admin.send(Server.people.set_disabled(leaver_id, true))
   report(controller, air, apron, :hidden)
   _ = survey_of(controller, 1)

@@ -1,31 +1,13 @@
 import tasks
 import test_tabs { BrowserTab, css }
 import server/scenarios { TestClient }
-import ./account { signed_in }
 import ./main { play }
-import ./mock_up { survey_of }
-import ./people { invited }
 import ./revisions
+import ./testing/accounts { invited, signed_in }
+import ./testing/actions { desk_at, drafted, point_at, publish_draft, survey_of }
+import ./testing/screens { fill_in }
 
 with scenarios
-
-pub fn desk_at(name: layout.Name, bearing: layout.Bearing) -> DeskDetails {
-  DeskDetails { name, bearing, row: :window }
-}
-
-pub fn point_at(
-  name: layout.Name,
-  bearing: layout.Bearing,
-  distance: layout.Meters,
-) -> PointDetails {
-  PointDetails { name, bearing, distance }
-}
-
-pub fn drafted(lead: TestClient) -> Layout { lead.send(Server.draft.get()).layout }
-
-pub fn publish_draft(lead: TestClient, summary: Summary = "") {
-  lead.send(Server.draft.publish(Seen.of(lead.send(Server.draft.get())), summary))
-}
 
 // Returns a lead whose draft has one desk and one point.
 fn with_small_draft() -> TestClient {
@@ -213,7 +195,7 @@ test "a layout has room for 26 desks and 99 points" {
 
 test "a lead whose screen is out of date can't edit, remove or publish what they haven't seen" {
   play(() => {
-    (lead, (other, _)) = (with_small_draft(), invited("lee", :lead))
+    (lead, other) = (with_small_draft(), invited("lee", :lead))
     seen = other.send(Server.draft.get())
     (desk, point) = (seen.layout.desks[0], seen.layout.points[0])
     _ = lead.send(Server.draft.update_desk(desk.id, Edit.of(desk.details, desk_at("Air", 45))))
@@ -240,7 +222,7 @@ test "a lead whose screen is out of date can't edit, remove or publish what they
 
 test "two leads who publish at once make one revision" {
   play(() => {
-    leads = [with_small_draft(), invited("lee", :lead).0]
+    leads = [with_small_draft(), invited("lee", :lead)]
     publishing = Server.draft.publish(Seen.of(leads[0].send(Server.draft.get())), "")
     replies = simulate(only: [], () => tasks.map_index(2, i => leads[i].post_call(publishing)))
     expect replies.count(reply => reply.contains("Revision 1 has already been published.")) == 1
@@ -250,12 +232,6 @@ test "two leads who publish at once make one revision" {
 
 // ## Through the page
 // The sortable lists need a real browser, which can be slow to start.
-
-pub fn fill_in(tab: BrowserTab, button: Str, fields: [(Str, Str)]) {
-  tab.click(button)
-  for (label, text) in fields { tab.type(label, text) }
-  tab.click("Save")
-}
 
 test "a lead lists desks and points, corrects their mistakes, and publishes" with test_tabs {
   set_time_limit(2m)
@@ -317,7 +293,7 @@ test "Publish is stopped once if another lead has just changed the draft" with t
   set_time_limit(2m)
   play(() => {
     lead = with_small_draft()
-    tab = invited("lee", :lead).0.open_tab("/draft")
+    tab = invited("lee", :lead).open_tab("/draft")
     tab.click("Publish…")
     lead.send(Server.draft.add_desk(desk_at("Ground", 90)))
     test_tabs.wait(15s)
@@ -341,7 +317,7 @@ test "a dialog for a revision that another lead has published can't publish the 
   set_time_limit(2m)
   play(() => {
     lead = with_small_draft()
-    tab = invited("lee", :lead).0.open_tab("/draft")
+    tab = invited("lee", :lead).open_tab("/draft")
     tab.click("Publish…")
     tab.type("Summary (optional)", "First try")
     publish_draft(lead)
@@ -363,7 +339,7 @@ test "a Publish dialog ends in just the revision that it was opened for, whateve
   play(() => {
     other = with_small_draft()
     publish_draft(other)
-    tab = invited("lee", :lead).0.open_tab("/draft")
+    tab = invited("lee", :lead).open_tab("/draft")
     tab.click("Publish…")
     meanwhile = each(Meanwhile.all)
     if each(false, true) {
@@ -386,7 +362,7 @@ test "a controller isn't offered the draft, and can't open it" with test_tabs {
   set_time_limit(2m)
   play(() => {
     _ = with_small_draft()
-    tab = invited("ann").0.open_tab("/")
+    tab = invited("ann").open_tab("/")
     expect not tab.is_visible("Draft")
     tab.visit("/draft")
     expect tab.texts(css("h1")) == ["You don't have permission to do that."]
@@ -420,7 +396,7 @@ test "a lead edits the row that they chose, and loses nothing by canceling" with
     publish_draft(lead)
     lead.send(Server.draft.add_desk(desk_at("Ground", 90)))
     lead.send(Server.draft.add_point(point_at("Helipad", 90, 400)))
-    tab = invited("lee", :lead).0.open_tab("/")
+    tab = invited("lee", :lead).open_tab("/")
     tab.click("Draft")
     fill_in(tab, "Edit Ground", [("Bearing", "100")])
     fill_in(tab, "Edit Helipad", [("Bearing", "110")])
@@ -458,7 +434,7 @@ test "an editor doesn't come back with a desk or a point that had been removed" 
   play(() => {
     lead = with_small_draft()
     publish_draft(lead)
-    (tab, published) = (invited("lee", :lead).0.open_tab("/draft"), drafted(lead))
+    (tab, published) = (invited("lee", :lead).open_tab("/draft"), drafted(lead))
     for button in ["Edit Air", "Edit Apron"] {
       tab.click(button)
       if button == "Edit Air" {

@@ -4,11 +4,13 @@ import test_tabs { BrowserTab, css, wait }
 import server/scenarios { TestClient }
 import ../share/layout { DeskDetails, PointDetails }
 import ../share/night { Night }
-import ./account { signed_in }
-import ./draft { desk_at, drafted, fill_in, point_at, publish_draft }
+import ./draft
 import ./main { play }
-import ./mock_up { marked_airfield, revised_mock_up, small, survey_of }
 import ./nights
+import ./testing/accounts { signed_in }
+import ./testing/actions { desk_at, drafted, point_at, publish_draft, survey_of }
+import ./testing/screens { fill_in, listed }
+import ./testing/towers { marked_airfield, revised_mock_up, small }
 
 with scenarios, test_tabs
 

@@ -3,20 +3,20 @@ import calls { Seen }
 import test_tabs { BrowserTab, css, wait }
 import server/scenarios
 import ../share/coverage { Sightline }
-import ./account { joined }
 import ./main { play }
-import ./marks { revise_marked_tower, warnings }
-import ./mock_up {
-  ground, helipad, marked_tower, published_tower, report, report_tower_views, revised_mock_up,
-  supervisor, survey_of, tower,
-}
-import ./nights { verdict }
 import ./reports { OwnReport }
+import ./testing/accounts { invited }
+import ./testing/actions { report, survey_of }
+import ./testing/screens { verdict, warnings }
+import ./testing/towers {
+  ground, marked_tower, published_tower, report_tower_views, revise_marked_tower, revised_mock_up,
+  supervisor, tower,
+}
 
 with scenarios, test_tabs
 
 // Returns a line for each suggestion, once they've been worked out.
-pub fn suggested(tab: BrowserTab) -> List<Text> {
+fn suggested(tab: BrowserTab) -> List<Text> {
   wait(1s)
   expect tab.attribute(css(".fewest"), "aria-busy") == "false"
   List.filled_by(tab.count(css(".fewest li")), at => {
@@ -34,7 +34,7 @@ test "there's no suggestion before any report, and just one while nothing is cri
     tab = published_tower().open_tab("/night")
     expect suggested(tab) == []
     expect tab.is_visible("There's nothing to suggest until a desk covers a point.")
-    report_tower_views(joined("ann"))
+    report_tower_views(invited("ann"))
     wait(15s)
     expect suggested(tab)
       == ["Loses nothing | Air and Ground | Covers 6 of 6, with 4 seated | Staffed"]
@@ -93,7 +93,7 @@ test "the suggestions include the required desks, and follow the switch" {
 
 test "a point that no desk covers is left aside, until the report that hid it is withdrawn" {
   play(() => {
-    (tab, bo) = (marked_tower().0.open_tab("/night"), joined("bo"))
+    (tab, bo) = (marked_tower().0.open_tab("/night"), invited("bo"))
     report(bo, tower.supervisor, tower.west, :standing)
     wait(15s)
     expect suggested(tab) == [

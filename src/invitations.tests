@@ -6,25 +6,21 @@ import server/password_reset
 import server/rules
 import server/saved_state
 import server/scenarios { TestClient, anonymous, checkpoint, kill, start, wait }
-import ./account { mailed_code, signed_in }
+import ./account
 import ./main { play, play_after }
-import ./people { id_of, invited }
+import ./people
 import ./reset
 import ./roles { Role }
 import ./state { database }
+import ./testing/accounts { id_of, invited, invited_with_id, lets_in, mailed_code, signed_in }
 
 with scenarios
 
 // Returns the code in their link.
-pub fn send_invitation(sender: TestClient, name: Str, role: Role) -> Text {
+fn send_invitation(sender: TestClient, name: Str, role: Role) -> Text {
   since = checkpoint()
   sender.send(Server.people.invite(name, "{name}@example.com", role))
   mailed_code(name, since)
-}
-
-pub fn lets_in(code: Str) -> Bool {
-  anonymous().send(Server.reset.set_password(code, "a-password")) catch _ { return false }
-  true
 }
 
 fn listed_names(staff: TestClient) -> List<Text> {
@@ -47,7 +43,7 @@ fn is_mailed_a_reset(name: Str) -> Bool {
 
 test "disabling someone ends their open invitations for good, even after a restart" with test_tabs {
   play(() => {
-    (admin, (bea, bea_id)) = (signed_in("admin"), invited("bea", :admin))
+    (admin, (bea, bea_id)) = (signed_in("admin"), invited_with_id("bea", :admin))
     links = [send_invitation(bea, "sam", :admin), send_invitation(bea, "pat", :controller)]
     expect lets_in(send_invitation(bea, "ann", :lead))
     expect shown_invitations(admin) == ["Controller Invited by bea", "Admin Invited by bea"]
@@ -70,7 +66,7 @@ test "disabling someone ends their open invitations for good, even after a resta
 
 test "demoting someone ends the invitations that they couldn't send now" {
   play(() => {
-    (admin, (cy, cy_id)) = (signed_in("admin"), invited("cy", :admin))
+    (admin, (cy, cy_id)) = (signed_in("admin"), invited_with_id("cy", :admin))
     links = Role.all.map(role => send_invitation(cy, "new-{role.name}", role))
     admin.send(Server.people.set_role(cy_id, :lead))
     expect listed_names(admin) == ["Admin", "cy", "new-controller"]
@@ -85,7 +81,7 @@ test "demoting someone ends the invitations that they couldn't send now" {
 test "whoever sends an invitation again, or changes its role, becomes its sender" with test_tabs {
   play(() => {
     (admin, (bea, bea_id), (lee, lee_id)) =
-      (signed_in("admin"), invited("bea", :admin), invited("lee", :lead))
+      (signed_in("admin"), invited_with_id("bea", :admin), invited_with_id("lee", :lead))
     links = ["pat", "quin"].map(name => send_invitation(lee, name, :controller))
     expect shown_invitations(admin) == ["Controller Invited by lee", "Controller Invited by lee"]
     second_link = send_invitation(bea, "pat", :controller)
@@ -101,7 +97,7 @@ test "whoever sends an invitation again, or changes its role, becomes its sender
 
 test "someone who accepts just as their sender is disabled either has an account or isn't listed" {
   play(() => {
-    (admin, (bea, bea_id)) = (signed_in("admin"), invited("bea", :admin))
+    (admin, (bea, bea_id)) = (signed_in("admin"), invited_with_id("bea", :admin))
     link = send_invitation(bea, "sam", :admin)
     replies = simulate(only: [], () => tasks.map_index(2, i => {
       if i == 0 {
@@ -124,7 +120,7 @@ test "someone who accepts just as their sender is disabled either has an account
 
 test "an invitation that's sent just as its sender is removed doesn't outlast them" {
   play(() => {
-    (admin, (bea, bea_id)) = (signed_in("admin"), invited("bea", :admin))
+    (admin, (bea, bea_id)) = (signed_in("admin"), invited_with_id("bea", :admin))
     demotes = each(true, false)
     replies = simulate(only: [], () => tasks.map_index(2, i => {
       if i == 0 {
@@ -154,7 +150,7 @@ test "an invitation that has no known sender is left alone" with test_tabs {
     () => invite_with_no_sender() catch e { panic("not saved: {e}") },
     () => {
       link = mailed_code("sam", scenarios.Checkpoint {})
-      (bea, _) = invited("bea", :admin)
+      bea = invited("bea", :admin)
       bea.send(Server.people.set_role(id_of(bea, "admin"), :controller))
       bea.send(Server.people.set_disabled(id_of(bea, "admin"), true))
       expect shown_invitations(bea) == ["Controller Invited"] and lets_in(link)

@@ -2,12 +2,12 @@
 import calls { Seen }
 import test_tabs { BrowserTab, css, wait }
 import server/scenarios { TestClient }
-import ./account { signed_in }
-import ./draft { desk_at, drafted, point_at, publish_draft }
+import ./draft
 import ./main { play }
-import ./mock_up { on_plan, report }
 import ./nights
-import ./people { invited_as }
+import ./testing/accounts { invited_as, signed_in }
+import ./testing/actions { desk_at, drafted, point_at, publish_draft, report }
+import ./testing/screens { on_plan }
 
 with scenarios, test_tabs
 
@@ -128,7 +128,7 @@ test "twelve people with the longest names are listed inside their desk's card o
     lead = untried_largest_layout()
     names = List.filled_by(12, at => Text("{"W".repeat(99)}{"aBcDeFgHiJkL"[at..at + 1]}"))
     for at, name in reverse names {
-      (tester, _) = invited_as(name, "tester{at}")
+      tester = invited_as(name, "tester{at}")
       for number in 1..=99 { report(tester, 1, id_of_point(number), :seated) }
     }
 

@@ -2,7 +2,7 @@
 import test_tabs { BrowserTab, css }
 import server/scenarios
 import ./main { play }
-import ./mock_up { air, ground, revised_mock_up }
+import ./testing/towers { air, ground, revised_mock_up }
 
 with scenarios, test_tabs
 

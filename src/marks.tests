@@ -3,16 +3,16 @@ import calls { Edit, Seen }
 import tasks
 import test_tabs { BrowserTab, css, wait }
 import server/scenarios { kill, start }
-import ../share/layout { PointDetails }
 import ../share/night { Change, Night }
-import ./account { joined, signed_in }
-import ./draft { drafted, publish_draft }
 import ./main { play }
-import ./mock_up {
-  marked_tower, on_plan, revised_mock_up, helipad, supervisor, published_tower, report,
-  report_tower_views, survey_of, tower,
+import ./nights
+import ./testing/accounts { invited, signed_in }
+import ./testing/actions { report, survey_of }
+import ./testing/screens { listed, on_plan, ranking, verdict, warnings }
+import ./testing/towers {
+  helipad, marked_tower, published_tower, report_tower_views, revise_marked_tower, revised_mock_up,
+  supervisor, tower,
 }
-import ./nights { listed, ranking, verdict }
 
 with scenarios
 
@@ -59,19 +59,6 @@ test "only a lead marks, and only the revision's own points and desks" {
 
     expect survey_of(ann, 1).night == before
   })
-}
-
-// Requires Air and Supervisor. Then publishes revision 2, which has no West threshold or
-// Supervisor, and calls East threshold "Runway 27".
-pub fn revise_marked_tower(lead: scenarios.TestClient) {
-  for id in [tower.air, tower.supervisor] { lead.send(Server.nights.update(1, :mark_required(id))) }
-  first = drafted(lead)
-  lead.send(Server.draft.remove_point(Seen.of(first.points[0])))
-  lead.send(Server.draft.remove_desk(Seen.of(first.desks[3])))
-  east = first.points[1].details
-  renaming = Edit.of(east, PointDetails { ..east, name: "Runway 27" })
-  _ = lead.send(Server.draft.update_point(tower.east, renaming))
-  publish_draft(lead)
 }
 
 test "a new revision keeps the marks of what remains, and the old one keeps all of its own" {
@@ -149,14 +136,8 @@ test "Coverage, its download, Revisions and a desk's screen ignore the marks" wi
   })
 }
 
-pub fn warnings(tab: BrowserTab) -> List<Text> {
-  tab.texts(css(".critical-points, .required-desks"))
-}
-
 // Returns the names of the required desks, and then of the critical points.
-pub fn marked(tab: BrowserTab) -> List<Text> {
-  tab.texts(css(".mark:has(:checked) > :nth-child(2)"))
-}
+fn marked(tab: BrowserTab) -> List<Text> { tab.texts(css(".mark:has(:checked) > :nth-child(2)")) }
 
 fn marker_spots(tab: BrowserTab) -> List<Text?> {
   List
@@ -168,7 +149,7 @@ test "marking both thresholds loses one and moves no marker, and clearing the ma
     with test_tabs {
   play(() => {
     lead = published_tower()
-    report_tower_views(joined("ann"))
+    report_tower_views(invited("ann"))
     tab = lead.open_tab("/night")
     (unmarked, spots) = (tab.screen(), marker_spots(tab))
     expect verdict(tab) == "4 2 0 0" and warnings(tab) == [] and marked(tab) == []
@@ -196,7 +177,7 @@ test "the warning names each critical point that's out of view, even one that no
     expect warnings(tab)
       == ["2 critical points are out of view: West threshold and East threshold."]
 
-    report(joined("bo"), tower.supervisor, tower.west, :standing)
+    report(invited("bo"), tower.supervisor, tower.west, :standing)
     wait(15s)
     for desk in ["Ground", "Delivery", "Supervisor"] { tab.click("Staff {desk}") }
     expect verdict(tab) == "5 0 0 1" and listed(tab, "blind")[0] == "West threshold"

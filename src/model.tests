@@ -4,15 +4,17 @@ import calls { Seen }
 import server/scenarios { TestClient, kill, start }
 import ../share/coverage { Figures, Sight, Sightline, Standard }
 import ../share/night { Change }
-import ./draft { drafted, publish_draft }
+import ./draft
 import ./main { play }
-import ./mock_up { air, apron, delivery, ground, hold, published_mock_up, survey_of }
 import ./nights
-import ./people { invited }
+import ./people
 import ./report_log
 import ./reports { OwnReport }
 import ./revisions
 import ./testers
+import ./testing/accounts { invited, invited_with_id }
+import ./testing/actions { drafted, publish_draft, report, survey_of }
+import ./testing/towers { air, apron, delivery, ground, hold, published_mock_up }
 
 // There are few of each, so that two actions often name the same one.
 type Person = lee | ann | bo
@@ -291,7 +293,7 @@ fn Model.expect_dropped_marks(self, lead: TestClient) {
 
 fn compare_after(actions: [Action]) {
   play(() => {
-    (lee, (ann, _), (bo, bo_id)) = (published_mock_up(), invited("ann"), invited("bo"))
+    (lee, ann, (bo, bo_id)) = (published_mock_up(), invited("ann"), invited_with_id("bo"))
     team = Team { clients: [lee, ann, bo], bo_id }
     var model = Model {}
     for action in actions {

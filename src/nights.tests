@@ -3,12 +3,14 @@ import tasks
 import test_tabs { BrowserTab, becomes_true, css, wait }
 import server/scenarios { kill, start }
 import ../share/night { Night }
-import ./account { signed_in }
-import ./draft { desk_at, drafted, publish_draft }
+import ./draft
 import ./main { play }
-import ./mock_up {
-  air, apron, delivery, fuel_farm, ground, on_plan, published_mock_up, report, revised_mock_up,
-  supervisor, survey_of, tried_mock_up,
+import ./testing/accounts { signed_in }
+import ./testing/actions { drafted, publish_draft, report, survey_of }
+import ./testing/screens { listed, on_plan, ranking, verdict }
+import ./testing/towers {
+  air, apron, delivery, fuel_farm, ground, published_mock_up, revised_mock_up, supervisor,
+  tried_mock_up,
 }
 
 with scenarios
@@ -70,15 +72,6 @@ test "staffing a set ticks exactly its desks, unless one of them isn't in the re
 }
 
 // ## Through the page
-
-// How many points are seen seated, seen standing, lost and never covered.
-pub fn verdict(tab: BrowserTab) -> Text { tab.texts(css(".verdict dd")).join(" ") }
-
-pub fn listed(tab: BrowserTab, outcome: Str) -> List<Text> {
-  tab.texts(css("[data-outcome={outcome}] b, [data-outcome={outcome}] small"))
-}
-
-pub const ranking = css(".pairs b, .pairs .badge, .pairs small")
 
 test "a lead ticks desks, and sees which points are lost and what would help" with test_tabs {
   play(() => {

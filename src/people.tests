@@ -1,30 +1,12 @@
 import tasks
 import test_tabs { css, open_tab }
 import server/scenarios { TestClient, anonymous, checkpoint }
-import ./account { mailed_code, signed_in }
+import ./account
 import ./main { play }
-import ./mock_up { expect_search_finds_each }
 import ./people
 import ./reset
-import ./roles { Role }
-
-// Returns someone whom the admin has invited, and their account's id.
-pub fn invited(name: Str, role: Role = :controller) -> (TestClient, Text) {
-  invited_as(name, name.lower_ascii(), role)
-}
-
-// For a name that couldn't start an address, or that two people share.
-pub fn invited_as(name: Str, mailbox: Str, role: Role = :controller) -> (TestClient, Text) {
-  (admin, since) = (signed_in("admin"), checkpoint())
-  admin.send(Server.people.invite(name, "{mailbox}@example.com", role))
-  anonymous().send(Server.reset.set_password(mailed_code(mailbox, since), "a-password"))
-  (signed_in(mailbox), id_of(admin, mailbox))
-}
-
-pub fn id_of(staff: TestClient, name: Str) -> Text {
-  everyone = staff.send(Server.people.list())
-  copy (everyone.first_where(it => it.email == "{name}@example.com") else panic("not listed")).id
-}
+import ./testing/accounts { id_of, invited, invited_with_id, mailed_code, signed_in }
+import ./testing/screens { expect_search_finds_each }
 
 test "an admin invites someone as a lead, demotes them, and disables them"
     with scenarios, test_tabs {
@@ -51,7 +33,7 @@ test "an admin invites someone as a lead, demotes them, and disables them"
 
 test "a lead can't give a role, or change their equals or an admin" with scenarios {
   play(() => {
-    ((ann, _), _) = (invited("ann", :lead), invited("bo", :lead))
+    (ann, _) = (invited("ann", :lead), invited("bo", :lead))
     inviting = Server.people.invite("cy", "cy@example.com", :lead)
     expect ann.send(inviting) fails e and e.kind is :forbidden
     for person in ann.send(Server.people.list()) {
@@ -62,7 +44,7 @@ test "a lead can't give a role, or change their equals or an admin" with scenari
 
 test "an admin can disable another, even the first, but not themselves" with scenarios {
   play(() => {
-    ((ann, ann_id), first) = (invited("ann", :admin), signed_in("admin"))
+    ((ann, ann_id), first) = (invited_with_id("ann", :admin), signed_in("admin"))
     ann.send(Server.people.set_disabled(id_of(ann, "admin"), true))
     expect first.send(Server.people.list()) fails e and e.kind is :signed_out
     expect ann.send(Server.people.set_disabled(ann_id, true)) fails e and e.kind is :forbidden
@@ -71,7 +53,7 @@ test "an admin can disable another, even the first, but not themselves" with sce
 
 test "of two admins who remove each other at once, one is left" with scenarios {
   play(() => {
-    admins = [invited("ann", :admin), invited("bo", :admin)]
+    admins = [invited_with_id("ann", :admin), invited_with_id("bo", :admin)]
     demotes = each(true, false)
     replies = simulate(only: [], () => tasks.map_index(2, i => {
       (admin, other_id) = (admins[i].0, admins[1 - i].1)
@@ -89,7 +71,7 @@ test "of two admins who remove each other at once, one is left" with scenarios {
 test "a lead is offered only what they may do, and can undo a disabling or an invitation"
     with scenarios, test_tabs {
   play(() => {
-    ((lead, _), _) = (invited("lee", :lead), invited("ann"))
+    (lead, _) = (invited("lee", :lead), invited("ann"))
     tab = lead.open_tab("/people")
     expect not tab.is_visible("Manage admin@example.com")
     tab.click("Invite someone")
@@ -114,7 +96,7 @@ test "a lead is offered only what they may do, and can undo a disabling or an in
 test "each address and role is found by a search for what the list shows"
     with scenarios, test_tabs {
   play(() => {
-    ((lead, _), _) = (invited("lee", :lead), invited("ann"))
+    (lead, _) = (invited("lee", :lead), invited("ann"))
     tab = lead.open_tab("/people")
     cells = "tbody tr > :is(:nth-child(2), :nth-child(3))"
     expect tab.texts(css(cells)).size == 6

@@ -1,11 +1,10 @@
 // Runs generated changes to people's accounts on both the server and a plain model of NOTES.md, and
 // compares who is listed and which links let someone in. The model calls none of the app's rules.
 import server/scenarios { TestClient, checkpoint, kill, start }
-import ./account { mailed_code, signed_in }
-import ./invitations { lets_in }
 import ./main { play }
-import ./people { invited }
+import ./people
 import ./roles { Role }
+import ./testing/accounts { invited_with_id, lets_in, mailed_code, signed_in }
 
 with scenarios
 
@@ -148,7 +147,7 @@ fn compare_after(actions: [Action]) {
     var model = Model {}
     staff: [(Who, Role)] = [(:bea, :admin), (:cy, :admin), (:lee, :lead)]
     for (who, role) in staff {
-      model.accounts[who] = Account { id: invited(who.name, role).1, role }
+      model.accounts[who] = Account { id: invited_with_id(who.name, role).1, role }
     }
 
     model.take_action(:invite(:bea, :sam, :admin))

@@ -3,11 +3,12 @@ import calls { Edit }
 import test_tabs { css, wait }
 import server/scenarios
 import ../share/coverage { Sightline }
-import ./draft { desk_at, drafted, point_at, publish_draft }
+import ./draft
 import ./main { play }
-import ./mock_up { marked_tower, published_mock_up, report }
 import ./nights
 import ./reports
+import ./testing/actions { desk_at, drafted, point_at, publish_draft, report }
+import ./testing/towers { marked_tower, published_mock_up }
 
 with scenarios, test_tabs
 

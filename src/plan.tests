@@ -5,10 +5,10 @@ import server/scenarios { TestClient }
 import ../share/layout {
   Bearing, DeskDetails, DeskRow, Meters, PointDetails, max_desks, max_points,
 }
-import ./account { signed_in }
-import ./draft { desk_at, drafted, point_at, publish_draft }
+import ./draft
 import ./main { play }
-import ./mock_up { report }
+import ./testing/accounts { signed_in }
+import ./testing/actions { desk_at, drafted, point_at, publish_draft, report }
 
 with scenarios, test_tabs
 

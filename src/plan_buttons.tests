@@ -2,10 +2,12 @@
 // else that might cover a marker.
 import test_tabs { BrowserTab, css, wait }
 import server/scenarios
-import ./account { signed_in }
-import ./draft { desk_at, point_at, publish_draft }
+import ./draft
 import ./main { play }
-import ./mock_up { marked_airfield, on_plan, report, small }
+import ./testing/accounts { signed_in }
+import ./testing/actions { desk_at, point_at, publish_draft, report }
+import ./testing/screens { on_plan }
+import ./testing/towers { marked_airfield, small }
 
 with scenarios, test_tabs
 

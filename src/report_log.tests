@@ -2,11 +2,12 @@ import calls { Edit }
 import test_tabs { css, wait }
 import server/scenarios
 import ./main { play }
-import ./mock_up {
-  expect_search_finds_each, air, apron, delivery, ground, helipad, hold, report, revised_mock_up,
-  threshold, tried_mock_up,
-}
 import ./reports
+import ./testing/actions { report }
+import ./testing/screens { expect_search_finds_each }
+import ./testing/towers {
+  air, apron, delivery, ground, helipad, hold, revised_mock_up, threshold, tried_mock_up,
+}
 
 with scenarios
 

@@ -1,22 +1,24 @@
 import tasks
 import test_tabs { BrowserTab, css, wait }
 import server/scenarios { TestClient, kill, start }
-import ./account { joined }
-import ./draft { desk_at, drafted, publish_draft }
+import ./draft
 import ./main { play }
-import ./mock_up { air, apron, ground, on_plan, published_mock_up, report, revised_mock_up }
+import ./testing/accounts { invited }
+import ./testing/actions { desk_at, drafted, publish_draft, report }
+import ./testing/screens { on_plan }
+import ./testing/towers { air, apron, ground, published_mock_up, revised_mock_up }
 
 with scenarios
 
 const air_to_apron = Sightline { revision: 1, desk_id: air, point_id: apron }
 
-pub fn sights_by(author: TestClient, revision: Int) -> List<Sight> {
+fn sights_by(author: TestClient, revision: Int) -> List<Sight> {
   author.send(Server.reports.mine(revision)).map(own => own.sight)
 }
 
 test "a correction replaces only its author's report, keeps the note, and outlasts a restart" {
   play(() => {
-    (lead, ann) = (published_mock_up(), joined("ann"))
+    (lead, ann) = (published_mock_up(), invited("ann"))
     report(lead, air, apron, :seated)
     report(ann, air, apron, :hidden)
     _ = ann.send(Server.reports.set_note(air_to_apron, Edit.of("", "A mullion")))
@@ -31,7 +33,7 @@ test "a correction replaces only its author's report, keeps the note, and outlas
 
 test "only its author withdraws a report, and only as they last saw it" {
   play(() => {
-    (lead, ann) = (published_mock_up(), joined("ann"))
+    (lead, ann) = (published_mock_up(), invited("ann"))
     report(ann, air, apron, :seated)
     earlier = ann.send(Server.reports.mine(1))[0]
     report(ann, air, apron, :hidden)
@@ -50,7 +52,7 @@ test "only its author withdraws a report, and only as they last saw it" {
 
 test "a replaced revision keeps its reports as they were, and the new one starts with none" {
   play(() => {
-    (lead, ann) = (published_mock_up(), joined("ann"))
+    (lead, ann) = (published_mock_up(), invited("ann"))
     report(ann, air, apron, :hidden)
     own = ann.send(Server.reports.mine(1))[0]
     publish_draft(lead)
@@ -78,7 +80,7 @@ test "a report needs a desk, a point and a revision that have been published" {
 
 test "reports that race with a new revision land in the old one, or are refused" {
   play(() => {
-    people = [published_mock_up(), joined("ann"), joined("bo")]
+    people = [published_mock_up(), invited("ann"), invited("bo")]
     publishing = Server.draft.publish(Seen.of(people[0].send(Server.draft.get())), "")
     reporting = Server.reports.set_sight(air_to_apron, :seated)
     replies = simulate(only: [], () => {
@@ -94,7 +96,7 @@ test "reports that race with a new revision land in the old one, or are refused"
 
 test "a report that was confirmed is kept, even if the server crashes or its disk fails" {
   play(() => {
-    (_, ann) = (published_mock_up(), joined("ann"))
+    (_, ann) = (published_mock_up(), invited("ann"))
     reply = simulate(() => ann.post_call(Server.reports.set_sight(air_to_apron, :hidden)))
     if reply.end is :status(200) { expect sights_by(ann, 1) == [:hidden] }
     report(ann, air, apron, :hidden)
@@ -108,7 +110,7 @@ fn answers(tab: BrowserTab) -> List<Text> { tab.texts(css("main [aria-pressed=tr
 
 test "a controller reports, notes and withdraws, and sees only their own progress" with test_tabs {
   play(() => {
-    (lead, ann) = (published_mock_up(), joined("ann"))
+    (lead, ann) = (published_mock_up(), invited("ann"))
     report(lead, ground, apron, :seated)
     report(ann, air, apron, :seated)
     tab = ann.open_tab("/report")
@@ -139,7 +141,7 @@ test "a controller reports, notes and withdraws, and sees only their own progres
 
 test "a screen that's left open stays on its revision, and says that it's closed" with test_tabs {
   play(() => {
-    (lead, ann) = (published_mock_up(), joined("ann"))
+    (lead, ann) = (published_mock_up(), invited("ann"))
     tab = ann.open_tab("/report/1/{air}")
     tab.click("Apron: Hidden")
     publish_draft(lead)
@@ -157,7 +159,7 @@ test "a screen that's left open stays on its revision, and says that it's closed
 
 test "a tap that's overtaken by a new revision is taken back, with the reason" with test_tabs {
   play(() => {
-    (lead, ann) = (published_mock_up(), joined("ann"))
+    (lead, ann) = (published_mock_up(), invited("ann"))
     tab = ann.open_tab("/report/1/{air}")
     tab.set_network(:late_request(2s))
     tab.click("Apron: Seated")
@@ -171,7 +173,7 @@ test "a tap that's overtaken by a new revision is taken back, with the reason" w
 
 test "a quick correction stands, whatever the network does to the first tap" with test_tabs {
   play(() => {
-    (_, ann) = (published_mock_up(), joined("ann"))
+    (_, ann) = (published_mock_up(), invited("ann"))
     tab = ann.open_tab("/report/1/{air}")
     tab.set_network(each(:late_request(5s), :lost_request(1), :lost_reply(1), :repeat(5s)))
     tab.click("Apron: Seated")
@@ -201,7 +203,7 @@ test "each desk's screen shows its own revision's answers" with test_tabs {
 
 test "a note can be edited, but not once its revision has been replaced" with test_tabs {
   play(() => {
-    (lead, ann) = (published_mock_up(), joined("ann"))
+    (lead, ann) = (published_mock_up(), invited("ann"))
     report(ann, air, apron, :hidden)
     _ = ann.send(Server.reports.set_note(air_to_apron, Edit.of("", "Glare")))
     tab = ann.open_tab("/report/1/{air}")
@@ -224,7 +226,7 @@ test "a note can be edited, but not once its revision has been replaced" with te
 
 test "a note's editor doesn't come back once its report has been withdrawn" with test_tabs {
   play(() => {
-    (_, ann) = (published_mock_up(), joined("ann"))
+    (_, ann) = (published_mock_up(), invited("ann"))
     tab = ann.open_tab("/report/1/{air}")
     tab.click("Apron: Hidden")
     tab.click("Note or withdraw Apron")

@@ -2,23 +2,22 @@ import calls { Edit, Seen }
 import test_tabs { css, wait }
 import server/scenarios { Reply, TestClient, anonymous, kill, start }
 import server/two_worlds
-import ./account { joined }
-import ./access { try_to_publish }
-import ./draft { desk_at, drafted, publish_draft }
+import ./draft
 import ./main { play }
-import ./mock_up {
-  air, apron, fuel_farm, ground, published_mock_up, report, revised_mock_up, survey_of,
-  tried_mock_up,
-}
-import ./people { invited }
+import ./people
 import ./report_log
 import ./reports
+import ./testing/accounts { invited, invited_with_id }
+import ./testing/actions { desk_at, drafted, publish_draft, report, survey_of, try_to_publish }
+import ./testing/towers {
+  air, apron, fuel_farm, ground, published_mock_up, revised_mock_up, tried_mock_up,
+}
 
 with scenarios
 
 test "a new server has no revisions, and shows a visitor nothing" with test_tabs {
   play(() => {
-    expect joined("ann").open_tab("/").is_visible("No layout has been published yet")
+    expect invited("ann").open_tab("/").is_visible("No layout has been published yet")
     expect anonymous().send(Server.revisions.history()) fails e and e.kind is :signed_out
   })
 }
@@ -53,7 +52,7 @@ test "each revision's grid has its own layout and its own reports" {
 
 test "a disabled person's reports still count, and a lead can still read them" with test_tabs {
   play(() => {
-    (lead, ann, (bo, bo_id)) = (published_mock_up(), joined("ann"), invited("bo"))
+    (lead, ann, (bo, bo_id)) = (published_mock_up(), invited("ann"), invited_with_id("bo"))
     _ = disagree(bo, ann, "A mullion")
     report(bo, ground, fuel_farm, :seated)
     (before, history) = (survey_of(ann, 1), ann.send(Server.revisions.history()))
@@ -90,7 +89,7 @@ fn disagree(blocked: TestClient, clear: TestClient, note: state.Note) -> Reply {
 test "a controller can't tell who reported a view, or what they noted" {
   set_time_limit(5m)
   two_worlds.run(play, worlds => {
-    (lead, ann, bo, cy) = (published_mock_up(), joined("ann"), joined("bo"), joined("cy"))
+    (lead, ann, bo, cy) = (published_mock_up(), invited("ann"), invited("bo"), invited("cy"))
 
     // The worlds differ in who reported at all, as well as in which of them was blocked.
     _ = worlds.secretly_either(
@@ -110,7 +109,7 @@ test "a controller can't tell who reported a view, or what they noted" {
 test "a controller can't tell what's in the draft" {
   set_time_limit(5m)
   two_worlds.run(play, worlds => {
-    (lead, ann) = (published_mock_up(), joined("ann"))
+    (lead, ann) = (published_mock_up(), invited("ann"))
     _ = worlds.secretly(owner: lead, outsiders: [ann, anonymous()], () => {
       lead.post_call(Server.draft.add_desk(desk_at("Supervisor", 270)))
     })

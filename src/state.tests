@@ -1,7 +1,7 @@
 // These tests break each rule on purpose. The mutations never do, so nothing else would notice if
 // a rule were weakened or removed.
 import ../share/layout { Desk, DeskDetails, Point, PointDetails }
-import ./draft { desk_at, point_at }
+import ./testing/actions { desk_at, point_at }
 
 const air = 1
 const apron = 2

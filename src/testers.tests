@@ -4,16 +4,15 @@ import test_tabs { BrowserTab, css, wait }
 import server/scenarios { TestClient, anonymous, kill, start }
 import server/two_worlds
 import ../share/coverage { Sightline }
-import ./access { try_to_publish }
-import ./account { joined, signed_in }
-import ./draft { desk_at, point_at, publish_draft }
+import ./draft
 import ./main { play }
-import ./mock_up {
-  air, apron, delivery, ground, hold, published_mock_up, report, revised_mock_up, threshold,
-}
 import ./people
-import ./people { id_of, invited, invited_as }
 import ./reports
+import ./testing/accounts { id_of, invited, invited_as, invited_with_id, signed_in }
+import ./testing/actions { desk_at, point_at, publish_draft, report, try_to_publish }
+import ./testing/towers {
+  air, apron, delivery, ground, hold, published_mock_up, revised_mock_up, threshold,
+}
 
 with scenarios
 
@@ -31,7 +30,7 @@ test "the most points come first, and ties go by name, whatever its capitals or 
   play(() => {
     lead = published_mock_up()
     for at, name in ["Zoe", "Émile", "bea", "élodie", "Bo", "Fay"] {
-      tester = invited_as(name, "tester{at}").0
+      tester = invited_as(name, "tester{at}")
       report(tester, air, hold, :seated)
       if name == "Fay" { report(tester, air, apron, :hidden) }
     }
@@ -44,7 +43,7 @@ test "Ł, Đ and Ø are letters of their own, after Z" {
   play(() => {
     lead = published_mock_up()
     for at, name in ["Łukasz", "Zoe", "Đorđe", "Øystein", "Ölaf"] {
-      report(invited_as(name, "tester{at}").0, air, hold, :seated)
+      report(invited_as(name, "tester{at}"), air, hold, :seated)
     }
 
     expect from_air(lead) == ["Ölaf 1", "Zoe 1", "Øystein 1", "Đorđe 1", "Łukasz 1"]
@@ -53,7 +52,7 @@ test "Ł, Đ and Ø are letters of their own, after Z" {
 
 test "reports that are made at the same time, or sent twice, each count once" {
   play(() => {
-    people = [published_mock_up(), joined("ann"), joined("bo")]
+    people = [published_mock_up(), invited("ann"), invited("bo")]
     points = [hold, hold, apron]
     _ = simulate(only: [], () => {
       tasks.map_index(9, i => {
@@ -70,7 +69,7 @@ test "reports that are made at the same time, or sent twice, each count once" {
 test "a controller can't tell who else has tried a desk, or how many people have" {
   set_time_limit(5m)
   two_worlds.run(play, worlds => {
-    (lead, ann, bo, cy) = (published_mock_up(), joined("ann"), joined("bo"), joined("cy"))
+    (lead, ann, bo, cy) = (published_mock_up(), invited("ann"), invited("bo"), invited("cy"))
     report(ann, air, threshold, :seated)
     report(bo, air, hold, :seated)
     line = Sightline { revision: 1, desk_id: air, point_id: apron }
@@ -112,7 +111,7 @@ fn withdraw(author: TestClient, desk_id: Int, point_id: Int) {
 
 // The desks and points have the same ids as the mock-up's. Returns Lee.
 fn three_desks_and_points() -> TestClient {
-  (lee, _) = invited("Lee", :lead)
+  lee = invited("Lee", :lead)
   for desk in [desk_at("Air", 0), desk_at("Ground", 90), desk_at("Delivery", 180)] {
     lee.send(Server.draft.add_desk(desk))
   }
@@ -125,7 +124,7 @@ fn three_desks_and_points() -> TestClient {
 
 test "a lead's open screen follows who has tried each desk, into a new revision" with test_tabs {
   play(() => {
-    (lee, (ann, _), (bo, bo_id)) = (three_desks_and_points(), invited("Ann"), invited("Bo"))
+    (lee, ann, (bo, bo_id)) = (three_desks_and_points(), invited("Ann"), invited_with_id("Bo"))
     tab = lee.open_tab("/report")
     expect lines(tab) == [nobody, nobody, nobody]
 
@@ -148,7 +147,7 @@ test "a lead's open screen follows who has tried each desk, into a new revision"
     withdraw(ann, ground, apron)
     expect lines(tab) == ["Tried by Ann (2), Bo (2) and Lee (1)", nobody, nobody]
 
-    ((other_ann, _), (al, _)) = (invited_as("Ann", "other-ann"), invited("al"))
+    (other_ann, al) = (invited_as("Ann", "other-ann"), invited("al"))
     for newcomer in [other_ann, al] { report(newcomer, air, threshold, :seated) }
     all_five = "Tried by Ann (2), Bo (2), al (1), Ann (1) and Lee (1)"
     expect lines(tab) == [all_five, nobody, nobody]
@@ -168,7 +167,7 @@ test "a lead's open screen follows who has tried each desk, into a new revision"
 
 test "a controller's lines name only them, and never say nobody of a tried desk" with test_tabs {
   play(() => {
-    (lee, (ann, _), (bo, _)) = (three_desks_and_points(), invited("Ann"), invited("Bo"))
+    (lee, ann, bo) = (three_desks_and_points(), invited("Ann"), invited("Bo"))
     tab = ann.open_tab("/report")
     report(ann, air, threshold, :seated)
     report(ann, air, hold, :hidden)

@@ -1,15 +1,12 @@
 // The mock-ups that the scenes share.
-import calls { Seen }
-import test_tabs { BrowserTab, css, wait }
+import calls { Edit, Seen }
 import server/scenarios { TestClient }
-import ../share/coverage { Sight, Sightline }
-import ../share/layout
-import ./account { joined, signed_in }
-import ./draft { desk_at, drafted, point_at, publish_draft }
-import ./nights
-import ./people { invited }
-import ./reports
-import ./revisions { Survey }
+import ../../share/coverage { Sight, Sightline }
+import ../../share/layout { PointDetails }
+import ../draft
+import ../nights
+import ./accounts { invited, signed_in }
+import ./actions { desk_at, drafted, point_at, publish_draft, report }
 
 // The ids that `published_mock_up` gives its desks, and then its points.
 pub const air = 1
@@ -24,7 +21,7 @@ pub const supervisor = 9  // `revised_mock_up` adds this desk.
 
 // Publishes revision 1, and returns its lead.
 pub fn published_mock_up() -> TestClient {
-  (lead, _) = invited("lee", :lead)
+  lead = invited("lee", :lead)
   for desk in [desk_at("Air", 0), desk_at("Ground", 90), desk_at("Delivery", 180)] {
     lead.send(Server.draft.add_desk(desk))
   }
@@ -42,10 +39,6 @@ pub fn published_mock_up() -> TestClient {
   lead
 }
 
-pub fn report(author: TestClient, desk_id: Int, point_id: Int, sight: Sight, revision: Int = 1) {
-  author.send(Server.reports.set_sight(Sightline { revision, desk_id, point_id }, sight))
-}
-
 // Publishes revision 1, and has Ann and Bo report on it. Returns the lead and Ann. Where there are
 // two views, Ann's comes first.
 //
@@ -56,7 +49,7 @@ pub fn report(author: TestClient, desk_id: Int, point_id: Int, sight: Sight, rev
 //   Helipad     -                 hidden            standing
 //   Fuel farm   hidden            -                 -
 pub fn tried_mock_up() -> (TestClient, TestClient) {
-  (lead, ann, bo) = (published_mock_up(), joined("ann"), joined("bo"))
+  (lead, ann, bo) = (published_mock_up(), invited("ann"), invited("bo"))
   for (desk_id, point_id) in [
     (air, threshold),
     (air, hold),
@@ -120,24 +113,6 @@ pub fn revised_mock_up() -> (TestClient, TestClient) {
   (lead, ann)
 }
 
-pub fn survey_of(reader: TestClient, revision: Int) -> Survey {
-  reader.send(Server.revisions.survey(revision)) else panic("a numbered revision is never none")
-}
-
-// Returns the numbers of the points that have this color on the plan of the airfield.
-pub fn on_plan(tab: BrowserTab, tone: Str) -> List<Text> {
-  tab.texts(css(".plan-point[data-tone={tone}] text"))
-}
-
-// A table searches its rows' fields, which may not be what its cells draw.
-pub fn expect_search_finds_each(tab: BrowserTab, cells: Str) {
-  for shown in tab.texts(css(cells)) {
-    tab.type(css("input[type=search]"), shown)
-    wait(1s)
-    expect tab.texts(css(cells)).has(shown)
-  }
-}
-
 // ## A tower with two thresholds
 
 // The ids that `published_tower` gives its desks, and then its points.
@@ -165,7 +140,7 @@ const tower_views: List<(layout.Name, List<Sight?>)> = [
 
 // Publishes revision 1 with Air and Ground ticked, and returns its lead.
 pub fn published_tower() -> TestClient {
-  (lead, _) = invited("lee", :lead)
+  lead = invited("lee", :lead)
   desks: [layout.Name] = ["Air", "Ground", "Delivery", "Supervisor"]
   for at, name in desks { lead.send(Server.draft.add_desk(desk_at(name, at * 90))) }
   for at, (name, _) in tower_views {
@@ -187,10 +162,23 @@ pub fn report_tower_views(author: TestClient) {
 
 // Ann has reported those views, and both thresholds are critical. Returns the lead and Ann.
 pub fn marked_tower() -> (TestClient, TestClient) {
-  (lead, ann) = (published_tower(), joined("ann"))
+  (lead, ann) = (published_tower(), invited("ann"))
   report_tower_views(ann)
   for id in [tower.west, tower.east] { lead.send(Server.nights.update(1, :mark_critical(id))) }
   (lead, ann)
+}
+
+// Requires Air and Supervisor. Then publishes revision 2, which has no West threshold or
+// Supervisor, and calls East threshold "Runway 27".
+pub fn revise_marked_tower(lead: TestClient) {
+  for id in [tower.air, tower.supervisor] { lead.send(Server.nights.update(1, :mark_required(id))) }
+  first = drafted(lead)
+  lead.send(Server.draft.remove_point(Seen.of(first.points[0])))
+  lead.send(Server.draft.remove_desk(Seen.of(first.desks[3])))
+  east = first.points[1].details
+  renaming = Edit.of(east, PointDetails { ..east, name: "Runway 27" })
+  _ = lead.send(Server.draft.update_point(tower.east, renaming))
+  publish_draft(lead)
 }
 
 // ## A small airfield with marks
@@ -209,7 +197,7 @@ pub const small = AirfieldIds {}
 // Publishes revision 1, and returns its lead. Threshold and Hold are critical, Ground is required,
 // and only Air is ticked.
 pub fn marked_airfield() -> TestClient {
-  (lead, _) = invited("lee", :lead)
+  lead = invited("lee", :lead)
   for desk in [desk_at("Air", 0), desk_at("Ground", 180)] { lead.send(Server.draft.add_desk(desk)) }
   points = [
     point_at("Threshold", 155, 2000), point_at("Hold", 100, 1500), point_at("Apron", 270, 300),

@@ -1,0 +1,59 @@
+// Gets the people for a scene. `Server.FILE.NAME(…)` makes the call that the page would. A client's
+// `send` sends it and returns the result, or fails as it would on the page. `post_call` returns the
+// whole reply.
+import test_tabs { BrowserTab }
+import server/scenarios {
+  Checkpoint, TestClient, anonymous, as_user, becomes_true, checkpoint, last_as_reply,
+}
+import ../account
+import ../people
+import ../reset
+import ../roles { Role }
+
+// The settings in `play` add an admin, who is `signed_in("admin")`.
+pub fn signed_in(name: Str) -> TestClient {
+  signing_in = Server.account.sign_in("{name}@example.com", "a-password")
+  as_user(name).with_login(anonymous().post_call(signing_in))
+}
+
+pub fn sign_in_by_form(tab: BrowserTab, name: Str, password: Str) {
+  tab.type("Email", "{name}@example.com")
+  tab.type("Password", password)
+  tab.click("Sign in")
+}
+
+// Returns someone who has accepted the admin's invitation, and is signed in.
+pub fn invited(name: Str, role: Role = :controller) -> TestClient {
+  invited_as(name, name.lower_ascii(), role)
+}
+
+pub fn invited_with_id(name: Str, role: Role = :controller) -> (TestClient, Text) {
+  client = invited(name, role)
+  (client, id_of(signed_in("admin"), name.lower_ascii()))
+}
+
+// For a name that couldn't start an address, or that two people share.
+pub fn invited_as(name: Str, mailbox: Str, role: Role = :controller) -> TestClient {
+  (admin, since) = (signed_in("admin"), checkpoint())
+  admin.send(Server.people.invite(name, "{mailbox}@example.com", role))
+  anonymous().send(Server.reset.set_password(mailed_code(mailbox, since), "a-password"))
+  signed_in(mailbox)
+}
+
+pub fn id_of(staff: TestClient, name: Str) -> Text {
+  everyone = staff.send(Server.people.list())
+  copy (everyone.first_where(it => it.email == "{name}@example.com") else panic("not listed")).id
+}
+
+// Returns the code in the newest mail to them, whose first line is a link that ends in it.
+pub fn mailed_code(name: Str, since: Checkpoint) -> Text {
+  to_them: Text = "MAIL {name.lower_ascii()}@example.com"
+  expect becomes_true(20s, () => not since.outgoing_calls(to_them).is_empty())
+  line = copy last_as_reply(since.outgoing_calls(to_them)).body.lines()[0]
+  Text(line.cut('#').1 else panic("the mail has no link"))
+}
+
+pub fn lets_in(code: Str) -> Bool {
+  anonymous().send(Server.reset.set_password(code, "a-password")) catch _ { return false }
+  true
+}
