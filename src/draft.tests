@@ -5,7 +5,7 @@ import ./main { play }
 import ./revisions
 import ./testing/accounts { invited, signed_in }
 import ./testing/actions { desk_at, drafted, point_at, publish_draft, survey_of }
-import ./testing/screens { fill_in }
+import ./testing/screens { fill_in, wait_for_live_updates }
 
 with scenarios
 
@@ -258,7 +258,7 @@ test "a lead lists desks and points, corrects their mistakes, and publishes" wit
     tab.type("Summary (optional)", "First try")
     tab.set_network(each(:ok, :lost_reply(1)))
     tab.click("Publish")
-    test_tabs.wait(20s)
+    test_tabs.wait(20s)  // A lost reply is asked for again.
     expect tab.address() == "/"
     expect lead.send(Server.draft.get()).number == 2
   })
@@ -296,7 +296,7 @@ test "Publish is stopped once if another lead has just changed the draft" with t
     tab = invited("lee", :lead).open_tab("/draft")
     tab.click("Publish…")
     lead.send(Server.draft.add_desk(desk_at("Ground", 90)))
-    test_tabs.wait(15s)
+    wait_for_live_updates()
     tab.click("Publish")
     expect lead.send(Server.draft.get()).number == 1
     tab.click("Publish")
@@ -321,7 +321,7 @@ test "a dialog for a revision that another lead has published can't publish the 
     tab.click("Publish…")
     tab.type("Summary (optional)", "First try")
     publish_draft(lead)
-    test_tabs.wait(15s)
+    wait_for_live_updates()
     insist_on_publishing(tab)
     expect lead.send(Server.revisions.history()).size == 1
     expect tab.texts(css("dialog h2")) == ["Publish revision 1?"]
@@ -352,7 +352,7 @@ test "a Publish dialog ends in just the revision that it was opened for, whateve
       other.send(Server.draft.add_desk(desk_at("Ground", 90)))
     }
 
-    test_tabs.wait(15s)
+    wait_for_live_updates()
     insist_on_publishing(tab)
     expect other.send(Server.revisions.history()).size == 2
   })
@@ -443,9 +443,9 @@ test "an editor doesn't come back with a desk or a point that had been removed" 
         lead.send(Server.draft.remove_point(Seen.of(published.points[0])))
       }
 
-      test_tabs.wait(15s)
+      wait_for_live_updates()
       lead.send(Server.draft.discard_changes(Seen.of(lead.send(Server.draft.get()))))
-      test_tabs.wait(15s)
+      wait_for_live_updates()
       expect tab.count(css("dialog")) == 0 and tab.is_visible(button)
     }
   })

@@ -9,14 +9,13 @@ import ./main { play }
 import ./nights
 import ./testing/accounts { signed_in }
 import ./testing/actions { desk_at, drafted, point_at, publish_draft, survey_of }
-import ./testing/screens { fill_in, listed }
+import ./testing/screens { fill_in, listed, wait_for_live_updates }
 import ./testing/towers { marked_airfield, revised_mock_up, small }
 
 with scenarios, test_tabs
 
-// Gives the open screen time to follow the latest change.
 fn warnings_in(tab: BrowserTab, part: Str) -> List<Text> {
-  wait(15s)
+  wait_for_live_updates()
   tab.texts(css("{part} li")).filter(line => line.contains("will no longer be"))
 }
 

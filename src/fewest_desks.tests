@@ -7,7 +7,7 @@ import ./main { play }
 import ./reports { OwnReport }
 import ./testing/accounts { invited }
 import ./testing/actions { report, survey_of }
-import ./testing/screens { verdict, warnings }
+import ./testing/screens { verdict, wait_for_live_updates, warnings }
 import ./testing/towers {
   ground, marked_tower, published_tower, report_tower_views, revise_marked_tower, revised_mock_up,
   supervisor, tower,
@@ -35,7 +35,7 @@ test "there's no suggestion before any report, and just one while nothing is cri
     expect suggested(tab) == []
     expect tab.is_visible("There's nothing to suggest until a desk covers a point.")
     report_tower_views(invited("ann"))
-    wait(15s)
+    wait_for_live_updates()
     expect suggested(tab)
       == ["Loses nothing | Air and Ground | Covers 6 of 6, with 4 seated | Staffed"]
 
@@ -54,7 +54,7 @@ test "staffing a suggestion gives what it says, and a controller's open screen f
     expect anns_tab.count(css(".fewest button")) == 0
 
     leads_tab.click("Staff only these: Air, Delivery and Supervisor")
-    wait(15s)
+    wait_for_live_updates()
     for tab in [leads_tab, anns_tab] {
       expect tab.texts(css(".tick:has(:checked) .marker")) == ["A", "C", "D"]
       expect verdict(tab) == "6 0 0 0" and warnings(tab) == ["All critical points are seen seated."]
@@ -95,7 +95,7 @@ test "a point that no desk covers is left aside, until the report that hid it is
   play(() => {
     (tab, bo) = (marked_tower().0.open_tab("/night"), invited("bo"))
     report(bo, tower.supervisor, tower.west, :standing)
-    wait(15s)
+    wait_for_live_updates()
     expect suggested(tab) == [
       "Keeps the critical points | Ground | Covers 3 of 6, with 2 seated | Misses 1 critical point | Leaves aside 1 critical point that no desk covers",
       "Loses nothing | Air and Ground | Covers 5 of 6, with 4 seated | Misses 1 critical point | Leaves aside 1 point that no desk covers | Staffed",
@@ -103,7 +103,7 @@ test "a point that no desk covers is left aside, until the report that hid it is
 
     line = Sightline { revision: 1, desk_id: tower.supervisor, point_id: tower.west }
     bo.send(Server.reports.withdraw(Seen.of(OwnReport { line, sight: :standing, note: "" })))
-    wait(15s)
+    wait_for_live_updates()
     expect suggested(tab) == for_both_thresholds
   })
 }
@@ -113,7 +113,7 @@ test "a replaced revision shows its own suggestions, which can't be staffed" {
     (lead, _) = marked_tower()
     tab = lead.open_tab("/night")
     revise_marked_tower(lead)
-    wait(15s)
+    wait_for_live_updates()
     expect suggested(tab) == []
     tab.visit("/night?revision=1")
     expect suggested(tab) == ["Keeps the critical points | " + for_both_thresholds[1]]

@@ -57,7 +57,7 @@ test "the grid and its spreadsheet have every cell of the largest layout" {
 }
 
 fn expect_desks_named_above(tab: BrowserTab, cell: Str) {
-  wait(1s)
+  wait(1s)  // The headings move once the scrolling has ended.
   (bar, chosen) = (tab.bounding_box(css(".shell > header")), tab.bounding_box(cell))
   for part in tab.bounding_boxes(css(".desk-heading > *")) {
     expect bar.y + bar.height <= part.y and part.y + part.height <= chosen.y

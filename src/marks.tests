@@ -8,7 +8,7 @@ import ./main { play }
 import ./nights
 import ./testing/accounts { invited, signed_in }
 import ./testing/actions { report, survey_of }
-import ./testing/screens { listed, on_plan, ranking, verdict, warnings }
+import ./testing/screens { listed, on_plan, ranking, verdict, wait_for_live_updates, warnings }
 import ./testing/towers {
   helipad, marked_tower, published_tower, report_tower_views, revise_marked_tower, revised_mock_up,
   supervisor, tower,
@@ -178,7 +178,7 @@ test "the warning names each critical point that's out of view, even one that no
       == ["2 critical points are out of view: West threshold and East threshold."]
 
     report(invited("bo"), tower.supervisor, tower.west, :standing)
-    wait(15s)
+    wait_for_live_updates()
     for desk in ["Ground", "Delivery", "Supervisor"] { tab.click("Staff {desk}") }
     expect verdict(tab) == "5 0 0 1" and listed(tab, "blind")[0] == "West threshold"
     expect warnings(tab) == ["1 critical point is out of view: West threshold."]
@@ -216,7 +216,7 @@ test "a controller follows the marks but can't change them, and nor can a lead i
     expect tab.is_disabled("Critical: Hold") and tab.is_disabled("Required: Air")
 
     revise_marked_tower(lead)
-    wait(15s)
+    wait_for_live_updates()
     expect marked(tab) == ["Air", "Runway 27"] and verdict(tab) == "0 0 0 5"
     expect warnings(tab) == ["1 critical point is out of view: Runway 27."]
 

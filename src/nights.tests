@@ -7,7 +7,7 @@ import ./draft
 import ./main { play }
 import ./testing/accounts { signed_in }
 import ./testing/actions { drafted, publish_draft, report, survey_of }
-import ./testing/screens { listed, on_plan, ranking, verdict }
+import ./testing/screens { listed, on_plan, ranking, verdict, wait_for_live_updates }
 import ./testing/towers {
   air, apron, delivery, fuel_farm, ground, published_mock_up, revised_mock_up, supervisor,
   tried_mock_up,
@@ -114,7 +114,7 @@ test "the best pair can be staffed, and depends on whether standing counts" with
     expect verdict(tab) == "2 2 0 1" and tab.texts(css(".best .status")) == ["Staffed"]
     expect not tab.is_visible("Every point stays in view.")
     report(ann, delivery, fuel_farm, :standing)
-    wait(15s)
+    wait_for_live_updates()
     expect tab.is_visible("Every point stays in view.")
 
     tab.click("Count seated views only")
@@ -129,7 +129,7 @@ test "no pair is best before there are reports, and a tie is shown as one" with 
     tab.click("Staff Air")
     expect verdict(tab) == "0 0 0 5" and tab.is_visible("No pair covers any point yet.")
     report(lead, delivery, apron, :seated)
-    wait(15s)
+    wait_for_live_updates()
     tab.click("Compare the other pairs")
     expect tab.texts(css(".best b")) == ["Air and Delivery", "Ground and Delivery"]
     expect tab.is_visible("2 pairs are equally good.")
@@ -141,7 +141,7 @@ test "a controller follows the lead's ticks, but can't make any" with test_tabs 
     (lead, ann) = tried_mock_up()
     tab = ann.open_tab("/night")
     lead.send(Server.nights.update(1, :tick(air)))
-    wait(15s)
+    wait_for_live_updates()
     expect tab.is_checked("Staff Air") and verdict(tab) == "1 1 2 1"
     expect tab.is_disabled("Staff Air") and not tab.is_visible("Staff only Air and Delivery")
     expect ann.send(Server.nights.update(1, :untick(air))) fails e and e.kind is :forbidden
@@ -154,7 +154,7 @@ test "a tick shows at once, and goes back if it can't be saved" with test_tabs {
     tab.set_network(:offline)
     tab.click("Staff Air")
     expect verdict(tab) == "1 1 2 1"
-    wait(1m)
+    wait(1m)  // The page gives up after 30 seconds.
     expect not tab.is_checked("Staff Air") and verdict(tab) == "0 0 4 1"
   })
 }
@@ -262,7 +262,7 @@ test "a tick that's overtaken by a new revision never shows in that one" with te
     publish_draft(lead)
     expect becomes_true(15s, () => tab.is_visible("A quiet night in revision 2"))
     expect not tab.is_checked("Staff Air")
-    wait(30s)
+    wait(30s)  // The tick reaches the server at last.
     expect survey_of(lead, 1).night == Night {} and survey_of(lead, 2).night == Night {}
   })
 }

@@ -64,7 +64,7 @@ test "the longest names, summary and note fit each of the tower's screens, even 
     report(lead, desk_id, point_id, :seated, revision: 2)
     tab.visit("/night")
     tab.click("Critical: {point}")
-    wait(1s)
+    wait(1s)  // The suggestions are being worked out.
     expect tab.texts(css(".fewest b")) == [desk]
       and tab.count(css(".critical-points, .required-desks")) == 2
     expect not tab.overflows_horizontally(css("html, main :is(p, li, label)"))

@@ -205,7 +205,7 @@ test "an open plan follows the layout, and a marker goes back once it has room" 
     lead.send(Server.draft.remove_desk(Seen.of(first.desks[0])))
     for point in first.points[..3] { lead.send(Server.draft.remove_point(Seen.of(point))) }
     publish_draft(lead)
-    wait(10s)
+    wait(10s)  // Both open screens follow the change.
     for tab in [draft_tab, night_tab] {
       _ = expect_clear_plan(tab, desks[1..], points[3..])
       expect tab.count(css(".tether")) == 0

@@ -18,7 +18,7 @@ fn markers_under_buttons(tab: BrowserTab) -> Int {
 }
 
 fn threshold_width(tab: BrowserTab) -> F64 {
-  wait(1s)
+  wait(1s)  // The zoom settles.
   tab.bounding_boxes(css(".plan-point"))[0].width
 }
 

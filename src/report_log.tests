@@ -4,7 +4,7 @@ import server/scenarios
 import ./main { play }
 import ./reports
 import ./testing/actions { report }
-import ./testing/screens { expect_search_finds_each }
+import ./testing/screens { expect_search_finds_each, search_for }
 import ./testing/towers {
   air, apron, delivery, ground, helipad, hold, revised_mock_up, threshold, tried_mock_up,
 }
@@ -75,8 +75,7 @@ test "a search of the notes finds a view by the words that are shown for it" wit
     line = Sightline { revision: 1, desk_id: delivery, point_id: helipad }
     _ = ann.send(Server.reports.set_note(line, Edit.of("", "Just over the sill")))
     tab = lead.open_tab("/")
-    tab.type(css("input[type=search]"), "Standing only")
-    wait(1s)
+    search_for(tab, "Standing only")
     expect tab.texts(css(".notes tbody .badge")) == ["Standing only"]
   })
 }

@@ -5,7 +5,7 @@ import ./draft
 import ./main { play }
 import ./testing/accounts { invited }
 import ./testing/actions { desk_at, drafted, publish_draft, report }
-import ./testing/screens { on_plan }
+import ./testing/screens { on_plan, wait_for_live_updates }
 import ./testing/towers { air, apron, ground, published_mock_up, revised_mock_up }
 
 with scenarios
@@ -145,7 +145,7 @@ test "a screen that's left open stays on its revision, and says that it's closed
     tab = ann.open_tab("/report/1/{air}")
     tab.click("Apron: Hidden")
     publish_draft(lead)
-    wait(15s)
+    wait_for_live_updates()
     expect tab.has_text(css("main"), "Revision 1 has been replaced")
     expect tab.is_disabled("Hold: Seated") and not tab.is_visible("Note or withdraw Apron")
 
@@ -165,7 +165,7 @@ test "a tap that's overtaken by a new revision is taken back, with the reason" w
     tab.click("Apron: Seated")
     expect answers(tab) == ["Seated"]
     publish_draft(lead)
-    wait(5s)
+    wait(5s)  // The tap reaches the server, and is refused.
     expect tab.has_text(css("body"), "Revision 2 has replaced this layout, so that wasn't saved.")
     expect answers(tab).is_empty() and sights_by(ann, 1).is_empty() and sights_by(ann, 2).is_empty()
   })
@@ -179,7 +179,7 @@ test "a quick correction stands, whatever the network does to the first tap" wit
     tab.click("Apron: Seated")
     tab.set_network(:ok)
     tab.click("Apron: Hidden")
-    wait(45s)
+    wait(45s)  // Any late or repeated call has arrived by then.
     expect sights_by(ann, 1) == [:hidden] and answers(tab) == ["Hidden"]
   })
 }
@@ -239,9 +239,9 @@ test "a note's editor doesn't come back once its report has been withdrawn" with
       ann.send(Server.reports.withdraw(Seen.of(ann.send(Server.reports.mine(1))[0])))
     }
 
-    wait(15s)
+    wait_for_live_updates()
     if each(true, false) { tab.click("Apron: Seated") } else { report(ann, air, apron, :seated) }
-    wait(15s)
+    wait_for_live_updates()
     expect answers(tab) == ["Seated"] and tab.count(css("form")) == 0
   })
 }

@@ -9,6 +9,7 @@ import ./report_log
 import ./reports
 import ./testing/accounts { invited, invited_with_id }
 import ./testing/actions { desk_at, drafted, publish_draft, report, survey_of, try_to_publish }
+import ./testing/screens { wait_for_live_updates }
 import ./testing/towers {
   air, apron, fuel_farm, ground, published_mock_up, revised_mock_up, tried_mock_up,
 }
@@ -147,7 +148,7 @@ test "the grid shows the worst view from each desk, and follows new reports" wit
     tab.click("Seen from")
     expect tab.texts(css("tbody b"))[..4] == ["Fuel farm", "Hidden", "Untested", "Untested"]
     report(ann, ground, fuel_farm, :standing)
-    wait(15s)
+    wait_for_live_updates()
     expect tab.texts(totals) == ["5 of 5", "3 of 5", "12 of 15", "2"]
   })
 }
@@ -158,7 +159,7 @@ test "a new revision's grid starts untested, and the old one can still be read" 
     tab = ann.open_tab("/")
     lead.send(Server.draft.remove_point(Seen.of(drafted(lead).points[0])))
     publish_draft(lead)
-    wait(15s)
+    wait_for_live_updates()
     expect tab.texts(totals) == ["0 of 4", "0 of 4", "0 of 12", "0"]
     expect tab.count(css(".cell.untested")) == 12
 
@@ -259,7 +260,7 @@ test "a cell that's open closes when a new revision takes the grid's place" with
     tab = ann.open_tab("/")
     tab.click("Apron from Air: Hidden")
     publish_draft(lead)
-    wait(15s)
+    wait_for_live_updates()
     expect tab.count(css("dialog")) == 0 and tab.is_visible("Apron from Air: Untested")
   })
 }

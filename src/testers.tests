@@ -10,6 +10,7 @@ import ./people
 import ./reports
 import ./testing/accounts { id_of, invited, invited_as, invited_with_id, signed_in }
 import ./testing/actions { desk_at, point_at, publish_draft, report, try_to_publish }
+import ./testing/screens { wait_for_live_updates }
 import ./testing/towers {
   air, apron, delivery, ground, hold, published_mock_up, revised_mock_up, threshold,
 }
@@ -96,9 +97,8 @@ test "a controller can't tell who else has tried a desk, or how many people have
 const nobody = "Nobody has tried this desk yet"
 const only_leads = "Only design leads see other people's names."
 
-// Gives the open screen time to follow the latest change.
 fn lines(tab: BrowserTab) -> List<Text> {
-  wait(15s)
+  wait_for_live_updates()
   tab.texts(css(".tried-by"))
 }
 

@@ -1,6 +1,15 @@
 // What scenes do on a screen, and what they read from it.
 import test_tabs { BrowserTab, css, wait }
 
+// Gives each open screen time to show what was changed elsewhere, even after a server's restart.
+pub fn wait_for_live_updates() { wait(15s) }
+
+// A table's search starts once the typing has paused.
+pub fn search_for(tab: BrowserTab, text: Str) {
+  tab.type(css("input[type=search]"), text)
+  wait(1s)
+}
+
 pub fn fill_in(tab: BrowserTab, button: Str, fields: [(Str, Str)]) {
   tab.click(button)
   for (label, text) in fields { tab.type(label, text) }
@@ -15,8 +24,7 @@ pub fn on_plan(tab: BrowserTab, tone: Str) -> List<Text> {
 // A table searches its rows' fields, which may not be what its cells draw.
 pub fn expect_search_finds_each(tab: BrowserTab, cells: Str) {
   for shown in tab.texts(css(cells)) {
-    tab.type(css("input[type=search]"), shown)
-    wait(1s)
+    search_for(tab, shown)
     expect tab.texts(css(cells)).has(shown)
   }
 }
