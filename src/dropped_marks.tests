@@ -8,9 +8,11 @@ import ./draft
 import ./main { play }
 import ./nights
 import ./testing/accounts { signed_in }
-import ./testing/actions { desk_at, drafted, point_at, publish_draft, survey_of }
+import ./testing/actions {
+  desk_at, drafted, point_at, publish_draft, remove_from_draft, rename_in_draft, survey_of,
+}
 import ./testing/screens { fill_in, listed, wait_for_live_updates }
-import ./testing/towers { marked_airfield, revised_mock_up, small }
+import ./testing/towers { air, apron, ground, hold, marked_small_tower, revised_mock_up, threshold }
 
 with scenarios, test_tabs
 
@@ -19,32 +21,10 @@ fn warnings_in(tab: BrowserTab, part: Str) -> List<Text> {
   tab.texts(css("{part} li")).filter(line => line.contains("will no longer be"))
 }
 
-fn remove(lead: TestClient, id: Int) {
-  layout = drafted(lead)
-  if layout.desks.first_where(it => it.id == id) is some(desk) {
-    lead.send(Server.draft.remove_desk(Seen.of(desk)))
-  }
-
-  if layout.points.first_where(it => it.id == id) is some(point) {
-    lead.send(Server.draft.remove_point(Seen.of(point)))
-  }
-}
-
-fn rename(lead: TestClient, id: Int, name: layout.Name) {
-  layout = drafted(lead)
-  if layout.desks.first_where(it => it.id == id)?.details is some(desk) {
-    _ = lead.send(Server.draft.update_desk(id, Edit.of(desk, DeskDetails { ..desk, name })))
-  }
-
-  if layout.points.first_where(it => it.id == id)?.details is some(point) {
-    _ = lead.send(Server.draft.update_point(id, Edit.of(point, PointDetails { ..point, name })))
-  }
-}
-
 test "a point and a desk that are removed and added again lose their marks, with a warning" {
   set_time_limit(2m)
   play(() => {
-    lead = marked_airfield()
+    lead = marked_small_tower()
     (tab, before) = (lead.open_tab("/draft"), survey_of(lead, 1).night)
     for name in ["Threshold", "Ground"] {
       tab.click("Remove {name}")
@@ -61,7 +41,7 @@ test "a point and a desk that are removed and added again lose their marks, with
     expect warnings_in(tab, "dialog") == both
 
     tab.click("Publish")
-    expect survey_of(lead, 2).night == Night { staffed: [small.air], critical: [small.hold] }
+    expect survey_of(lead, 2).night == Night { staffed: [air], critical: [hold] }
     expect survey_of(lead, 1).night == before
     tab.click("Revisions")
     expect not tab.screen().contains("no longer")
@@ -71,34 +51,31 @@ test "a point and a desk that are removed and added again lose their marks, with
 test "an open Publish dialog follows another lead's marks, and publishes at the first press" {
   set_time_limit(2m)
   play(() => {
-    (lead, other) = (marked_airfield(), signed_in("admin"))
-    rename(lead, small.threshold, "Runway 27")
+    (lead, other) = (marked_small_tower(), signed_in("admin"))
+    rename_in_draft(lead, threshold, "Runway 27")
     moving = Edit.of(desk_at("Ground", 180), desk_at("Ground", 200))
-    _ = lead.send(Server.draft.update_desk(small.ground, moving))
-    remove(lead, small.apron)
+    _ = lead.send(Server.draft.update_desk(ground, moving))
+    remove_from_draft(lead, apron)
     tab = lead.open_tab("/draft")
     expect warnings_in(tab, ".unpublished") == []
     tab.click("Publish…")
     expect warnings_in(tab, "dialog") == []
 
-    other.send(Server.nights.update(1, :mark_critical(small.apron)))
+    other.send(Server.nights.update(1, :mark_critical(apron)))
     expect warnings_in(tab, "dialog") == ["Apron will no longer be critical"]
-    other.send(Server.nights.update(1, :clear_critical(small.apron)))
+    other.send(Server.nights.update(1, :clear_critical(apron)))
     expect warnings_in(tab, "dialog") == []
     tab.click("Publish")
-    expect survey_of(lead, 2).night == Night {
-      staffed: [small.air],
-      critical: [small.threshold, small.hold],
-      required: [small.ground],
-    }
+    expect survey_of(lead, 2).night
+      == Night { staffed: [air], critical: [threshold, hold], required: [ground] }
   })
 }
 
 test "a warning has the current revision's name, and goes when the changes are discarded" {
   set_time_limit(2m)
   play(() => {
-    lead = marked_airfield()
-    rename(lead, small.hold, "Hold A1")
+    lead = marked_small_tower()
+    rename_in_draft(lead, hold, "Hold A1")
     tab = lead.open_tab("/draft")
     tab.click("Remove Hold A1")
     tab.click("Remove")
@@ -112,10 +89,10 @@ test "a warning has the current revision's name, and goes when the changes are d
 test "a dialog whose revision has been published doesn't warn of the next one's marks" {
   set_time_limit(2m)
   play(() => {
-    (tab, other) = (marked_airfield().open_tab("/draft"), signed_in("admin"))
+    (tab, other) = (marked_small_tower().open_tab("/draft"), signed_in("admin"))
     tab.click("Publish…")
     publish_draft(other)
-    remove(other, small.hold)
+    remove_from_draft(other, hold)
     expect warnings_in(tab, "dialog") == []
     tab.click("Cancel")
     expect warnings_in(tab, ".unpublished") == ["Hold will no longer be critical"]
@@ -179,8 +156,14 @@ test "the draft and its dialog name just the marks that publishing then drops" (
     for at, item in items {
       Story { is_marked, fate, .. } = stories[at]
       set_mark(other, item, is_marked)
-      if fate is :renamed | :renamed_and_removed { rename(other, item.id, "New {item.name}") }
-      if fate is :removed | :renamed_and_removed | :added_again { remove(other, item.id) }
+      if fate is :renamed | :renamed_and_removed {
+        rename_in_draft(other, item.id, "New {item.name}")
+      }
+
+      if fate is :removed | :renamed_and_removed | :added_again {
+        remove_from_draft(other, item.id)
+      }
+
       if fate == :added_again { add(other, item.name, item.is_desk) }
     }
 

@@ -9,8 +9,8 @@ import ./testing/accounts { invited }
 import ./testing/actions { report, survey_of }
 import ./testing/screens { verdict, wait_for_live_updates, warnings }
 import ./testing/towers {
-  ground, marked_tower, published_tower, report_tower_views, revise_marked_tower, revised_mock_up,
-  supervisor, tower,
+  ground, marked_two_thresholds, published_two_thresholds, report_on_two_thresholds,
+  revise_two_thresholds, revised_mock_up, supervisor, west_threshold,
 }
 
 with scenarios, test_tabs
@@ -31,10 +31,10 @@ const for_both_thresholds: List<Text> = [
 
 test "there's no suggestion before any report, and just one while nothing is critical" {
   play(() => {
-    tab = published_tower().open_tab("/night")
+    tab = published_two_thresholds().open_tab("/night")
     expect suggested(tab) == []
     expect tab.is_visible("There's nothing to suggest until a desk covers a point.")
-    report_tower_views(invited("ann"))
+    report_on_two_thresholds(invited("ann"))
     wait_for_live_updates()
     expect suggested(tab)
       == ["Loses nothing | Air and Ground | Covers 6 of 6, with 4 seated | Staffed"]
@@ -47,7 +47,7 @@ test "there's no suggestion before any report, and just one while nothing is cri
 
 test "staffing a suggestion gives what it says, and a controller's open screen follows" {
   play(() => {
-    (lead, ann) = marked_tower()
+    (lead, ann) = marked_two_thresholds()
     (leads_tab, anns_tab) = (lead.open_tab("/night"), ann.open_tab("/night"))
     expect suggested(leads_tab) == for_both_thresholds
       and suggested(anns_tab) == for_both_thresholds
@@ -65,7 +65,7 @@ test "staffing a suggestion gives what it says, and a controller's open screen f
 
 test "the suggestions include the required desks, and follow the switch" {
   play(() => {
-    tab = marked_tower().0.open_tab("/night")
+    tab = marked_two_thresholds().0.open_tab("/night")
     tab.click("Required: Ground")
     expect suggested(tab) == [
       "Keeps the critical points | Ground and Supervisor | Covers 4 of 6, with 3 seated",
@@ -93,15 +93,15 @@ test "the suggestions include the required desks, and follow the switch" {
 
 test "a point that no desk covers is left aside, until the report that hid it is withdrawn" {
   play(() => {
-    (tab, bo) = (marked_tower().0.open_tab("/night"), invited("bo"))
-    report(bo, tower.supervisor, tower.west, :standing)
+    (tab, bo) = (marked_two_thresholds().0.open_tab("/night"), invited("bo"))
+    report(bo, supervisor, west_threshold, :standing)
     wait_for_live_updates()
     expect suggested(tab) == [
       "Keeps the critical points | Ground | Covers 3 of 6, with 2 seated | Misses 1 critical point | Leaves aside 1 critical point that no desk covers",
       "Loses nothing | Air and Ground | Covers 5 of 6, with 4 seated | Misses 1 critical point | Leaves aside 1 point that no desk covers | Staffed",
     ]
 
-    line = Sightline { revision: 1, desk_id: tower.supervisor, point_id: tower.west }
+    line = Sightline { revision: 1, desk_id: supervisor, point_id: west_threshold }
     bo.send(Server.reports.withdraw(Seen.of(OwnReport { line, sight: :standing, note: "" })))
     wait_for_live_updates()
     expect suggested(tab) == for_both_thresholds
@@ -110,9 +110,9 @@ test "a point that no desk covers is left aside, until the report that hid it is
 
 test "a replaced revision shows its own suggestions, which can't be staffed" {
   play(() => {
-    (lead, _) = marked_tower()
+    (lead, _) = marked_two_thresholds()
     tab = lead.open_tab("/night")
-    revise_marked_tower(lead)
+    revise_two_thresholds(lead)
     wait_for_live_updates()
     expect suggested(tab) == []
     tab.visit("/night?revision=1")

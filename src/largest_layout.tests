@@ -5,9 +5,10 @@ import server/scenarios { TestClient }
 import ./draft
 import ./main { play }
 import ./nights
-import ./testing/accounts { invited_as, signed_in }
-import ./testing/actions { desk_at, drafted, point_at, publish_draft, report }
+import ./testing/accounts { invited_as }
+import ./testing/actions { desk_at, drafted, point_at, report }
 import ./testing/screens { on_plan }
+import ./testing/towers { published_tower_with }
 
 with scenarios, test_tabs
 
@@ -15,17 +16,10 @@ with scenarios, test_tabs
 fn id_of_point(number: Int) -> Int { 26 + number }
 
 fn untried_largest_layout() -> TestClient {
-  lead = signed_in("admin")
-  for number in 1..=26 {
-    lead.send(Server.draft.add_desk(desk_at("Desk {number}", number * 13)))
-  }
-
-  for number in 1..=99 {
-    lead.send(Server.draft.add_point(point_at("Point {number}", number * 3, number * 202)))
-  }
-
-  publish_draft(lead)
-  lead
+  published_tower_with(
+    List.filled_by(26, at => desk_at("Desk {at + 1}", (at + 1) * 13)),
+    List.filled_by(99, at => point_at("Point {at + 1}", (at + 1) * 3, (at + 1) * 202)),
+  )
 }
 
 // Desk 3 sees points 1 to 50, and desk 26 sees points 41 to 98 standing. Nobody has tried point 99.

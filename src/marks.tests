@@ -10,16 +10,17 @@ import ./testing/accounts { invited, signed_in }
 import ./testing/actions { report, survey_of }
 import ./testing/screens { listed, on_plan, ranking, verdict, wait_for_live_updates, warnings }
 import ./testing/towers {
-  helipad, marked_tower, published_tower, report_tower_views, revise_marked_tower, revised_mock_up,
-  supervisor, tower,
+  air, delivery, east_threshold, ground, helipad, hold, marked_two_thresholds,
+  published_two_thresholds, report_on_two_thresholds, revise_two_thresholds, revised_mock_up,
+  supervisor, west_threshold,
 }
 
 with scenarios
 
 test "two leads mark at once, and both marks outlast a restart" {
   play(() => {
-    leads = [published_tower(), signed_in("admin")]
-    changes: [Change] = [:mark_critical(tower.hold), :mark_required(tower.air)]
+    leads = [published_two_thresholds(), signed_in("admin")]
+    changes: [Change] = [:mark_critical(hold), :mark_required(air)]
     _ = simulate(only: [], () => {
       tasks.map_index(2, i => leads[i].post_call(Server.nights.update(1, changes[i])))
     })
@@ -27,32 +28,32 @@ test "two leads mark at once, and both marks outlast a restart" {
     kill()
     start([])
     expect survey_of(leads[0], 1).night
-      == Night { staffed: [tower.air, tower.ground], critical: [tower.hold], required: [tower.air] }
+      == Night { staffed: [air, ground], critical: [hold], required: [air] }
   })
 }
 
 test "only a lead marks, and only the revision's own points and desks" {
   play(() => {
-    (lead, ann) = marked_tower()
-    lead.send(Server.nights.update(1, :mark_required(tower.air)))
+    (lead, ann) = marked_two_thresholds()
+    lead.send(Server.nights.update(1, :mark_required(air)))
     before = survey_of(ann, 1).night
     changes: [Change] = [
-      :mark_critical(tower.hold),
-      :clear_critical(tower.west),
-      :mark_required(tower.ground),
-      :clear_required(tower.air),
+      :mark_critical(hold),
+      :clear_critical(west_threshold),
+      :mark_required(ground),
+      :clear_required(air),
     ]
 
     for change in changes {
       expect ann.send(Server.nights.update(1, change)) fails e and e.kind is :forbidden
     }
 
-    for id in [tower.air, 99] {
+    for id in [air, 99] {
       expect lead.send(Server.nights.update(1, :mark_critical(id))) fails e
         and e.message == "That point isn't in revision 1."
     }
 
-    for id in [tower.hold, 99] {
+    for id in [hold, 99] {
       expect lead.send(Server.nights.update(1, :mark_required(id))) fails e
         and e.message == "That desk isn't in revision 1."
     }
@@ -63,13 +64,13 @@ test "only a lead marks, and only the revision's own points and desks" {
 
 test "a new revision keeps the marks of what remains, and the old one keeps all of its own" {
   play(() => {
-    (lead, _) = marked_tower()
-    revise_marked_tower(lead)
+    (lead, _) = marked_two_thresholds()
+    revise_two_thresholds(lead)
     changes: [Change] = [
-      :mark_critical(tower.hold),
-      :clear_critical(tower.east),
-      :mark_required(tower.ground),
-      :clear_required(tower.air),
+      :mark_critical(hold),
+      :clear_critical(east_threshold),
+      :mark_required(ground),
+      :clear_required(air),
     ]
 
     for change in changes {
@@ -77,14 +78,11 @@ test "a new revision keeps the marks of what remains, and the old one keeps all 
         and e.message.contains("has replaced this layout")
     }
 
-    staffed: List<Int> = [tower.air, tower.ground]
+    staffed: List<Int> = [air, ground]
     expect survey_of(lead, 2).night
-      == Night { staffed, critical: [tower.east], required: [tower.air] }
-    expect survey_of(lead, 1).night == Night {
-      staffed,
-      critical: [tower.west, tower.east],
-      required: [tower.air, tower.supervisor],
-    }
+      == Night { staffed, critical: [east_threshold], required: [air] }
+    expect survey_of(lead, 1).night
+      == Night { staffed, critical: [west_threshold, east_threshold], required: [air, supervisor] }
   })
 }
 
@@ -92,7 +90,7 @@ test "a new revision keeps the marks of what remains, and the old one keeps all 
 
 test "a critical point that's only seen standing is lost, and has no line of sight" with test_tabs {
   play(() => {
-    tab = marked_tower().1.open_tab("/night")
+    tab = marked_two_thresholds().1.open_tab("/night")
     expect verdict(tab) == "4 1 1 0"
     expect listed(tab, "lost")
       == ["West threshold", "Seen seated from Supervisor. Seen standing from Air."]
@@ -106,7 +104,7 @@ test "a critical point that's only seen standing is lost, and has no line of sig
 
 test "pairs count critical points seated, and say how many they miss" with test_tabs {
   play(() => {
-    tab = marked_tower().0.open_tab("/night")
+    tab = marked_two_thresholds().0.open_tab("/night")
     tab.click("Compare the other pairs")
     expect tab.texts(ranking) == [
       "Air and Ground", "Best", "Covers 5 of 6, with 4 seated", "Misses 1 critical point",
@@ -121,8 +119,8 @@ test "pairs count critical points seated, and say how many they miss" with test_
 
 test "Coverage, its download, Revisions and a desk's screen ignore the marks" with test_tabs {
   play(() => {
-    (lead, ann) = marked_tower()
-    lead.send(Server.nights.update(1, :mark_required(tower.delivery)))
+    (lead, ann) = marked_two_thresholds()
+    lead.send(Server.nights.update(1, :mark_required(delivery)))
     tab = ann.open_tab("/")
     expect tab.is_visible("West threshold from Air: Standing only")
     tab.click("Download")
@@ -130,7 +128,7 @@ test "Coverage, its download, Revisions and a desk's screen ignore the marks" wi
       == "West threshold,Standing only,Hidden,Hidden,Seated"
     tab.click("Revisions")
     expect tab.is_visible("Air and Ground, covering 6")
-    tab.visit("/report/1/{tower.air}")
+    tab.visit("/report/1/{air}")
     expect on_plan(tab, "standing") == ["1", "2"] and tab.count(css(".ray.dashed")) == 2
     expect not tab.screen().contains("Critical") and tab.count(css(".critical")) == 0
   })
@@ -148,8 +146,8 @@ fn marker_spots(tab: BrowserTab) -> List<Text?> {
 test "marking both thresholds loses one and moves no marker, and clearing the marks undoes that"
     with test_tabs {
   play(() => {
-    lead = published_tower()
-    report_tower_views(invited("ann"))
+    lead = published_two_thresholds()
+    report_on_two_thresholds(invited("ann"))
     tab = lead.open_tab("/night")
     (unmarked, spots) = (tab.screen(), marker_spots(tab))
     expect verdict(tab) == "4 2 0 0" and warnings(tab) == [] and marked(tab) == []
@@ -172,12 +170,12 @@ test "marking both thresholds loses one and moves no marker, and clearing the ma
 test "the warning names each critical point that's out of view, even one that no desk covers"
     with test_tabs {
   play(() => {
-    tab = marked_tower().0.open_tab("/night")
+    tab = marked_two_thresholds().0.open_tab("/night")
     tab.click("Staff Ground")
     expect warnings(tab)
       == ["2 critical points are out of view: West threshold and East threshold."]
 
-    report(invited("bo"), tower.supervisor, tower.west, :standing)
+    report(invited("bo"), supervisor, west_threshold, :standing)
     wait_for_live_updates()
     for desk in ["Ground", "Delivery", "Supervisor"] { tab.click("Staff {desk}") }
     expect verdict(tab) == "5 0 0 1" and listed(tab, "blind")[0] == "West threshold"
@@ -210,12 +208,12 @@ test "requiring a desk doesn't tick it or limit the pairs, but the night warns u
 test "a controller follows the marks but can't change them, and nor can a lead in an old revision"
     with test_tabs {
   play(() => {
-    (lead, ann) = marked_tower()
+    (lead, ann) = marked_two_thresholds()
     tab = ann.open_tab("/night")
     expect marked(tab) == ["West threshold", "East threshold"]
     expect tab.is_disabled("Critical: Hold") and tab.is_disabled("Required: Air")
 
-    revise_marked_tower(lead)
+    revise_two_thresholds(lead)
     wait_for_live_updates()
     expect marked(tab) == ["Air", "Runway 27"] and verdict(tab) == "0 0 0 5"
     expect warnings(tab) == ["1 critical point is out of view: Runway 27."]
@@ -228,7 +226,7 @@ test "a controller follows the marks but can't change them, and nor can a lead i
 
 test "the link to the marks stays on the night" with test_tabs {
   play(() => {
-    tab = published_tower().open_tab("/night")
+    tab = published_two_thresholds().open_tab("/night")
     tab.click("Mark critical points and required desks")
     expect tab.address() == "/night#marks" and tab.count(css("#marks .mark")) == 10
   })

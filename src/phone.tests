@@ -8,7 +8,7 @@ import ./main { play }
 import ./nights
 import ./reports
 import ./testing/actions { desk_at, drafted, point_at, publish_draft, report }
-import ./testing/towers { marked_tower, published_mock_up }
+import ./testing/towers { marked_two_thresholds, published_mock_up }
 
 with scenarios, test_tabs
 
@@ -74,7 +74,7 @@ test "the longest names, summary and note fit each of the tower's screens, even 
 test "the night's warning is above its figures, and all its findings are above the points to mark" {
   set_time_limit(2m)
   play(() => {
-    tab = marked_tower().0.open_tab("/night")
+    tab = marked_two_thresholds().0.open_tab("/night")
     tab.resize(390, 800)
     parts: List<Text> = [
       ".critical-points", ".verdict", ".fewest", ".pairs", "[data-outcome=lost]", "figure",

@@ -7,8 +7,8 @@ import ../share/layout {
 }
 import ./draft
 import ./main { play }
-import ./testing/accounts { signed_in }
 import ./testing/actions { desk_at, drafted, point_at, publish_draft, report }
+import ./testing/towers { published_tower_with }
 
 with scenarios, test_tabs
 
@@ -136,15 +136,6 @@ fn expect_clear_plan(
   markers
 }
 
-// The desks' ids count from 1, and the points' follow.
-fn published(desks: [DeskDetails], points: [PointDetails]) -> TestClient {
-  lead = signed_in("admin")
-  for desk in desks { lead.send(Server.draft.add_desk(desk)) }
-  for point in points { lead.send(Server.draft.add_point(point)) }
-  publish_draft(lead)
-  lead
-}
-
 const screens: List<Text> = ["/draft", "/report/1/1", "/night"]
 
 fn threshold_and_holds() -> List<PointDetails> {
@@ -160,7 +151,7 @@ fn threshold_and_holds() -> List<PointDetails> {
 test "holding points beside a threshold can all be read, on each screen" {
   play(() => {
     (desks, points) = ([desk_at("Air", 0)], threshold_and_holds())
-    tab = published(desks, points).open_tab("/")
+    tab = published_tower_with(desks, points).open_tab("/")
     for screen in screens {
       tab.visit(screen)
       markers = expect_clear_plan(tab, desks, points)
@@ -174,7 +165,7 @@ test "holding points beside a threshold can all be read, on each screen" {
 test "two staffed desks that stand side by side can both be read, and each has its own lines" {
   play(() => {
     (desks, points) = ([desk_at("Ground", 90), desk_at("Delivery", 92)], threshold_and_holds())
-    lead = published(desks, points)
+    lead = published_tower_with(desks, points)
     tab = lead.open_tab("/night")
     markers = expect_clear_plan(tab, desks, points)
 
@@ -197,7 +188,7 @@ test "two staffed desks that stand side by side can both be read, and each has i
 test "an open plan follows the layout, and a marker goes back once it has room" {
   play(() => {
     (desks, points) = ([desk_at("Ground", 90), desk_at("Delivery", 92)], threshold_and_holds())
-    lead = published(desks, points)
+    lead = published_tower_with(desks, points)
     report(lead, 2, 7, :seated)
     (draft_tab, night_tab) = (lead.open_tab("/draft"), lead.open_tab("/night"))
     night_tab.click("Staff Delivery")
@@ -240,7 +231,7 @@ fn expect_clear_crowds(desk_crowds: [Crowd], point_crowds: [Crowd]) {
   }
 
   play(() => {
-    _ = expect_clear_plan(published(desks, points).open_tab("/night"), desks, points)
+    _ = expect_clear_plan(published_tower_with(desks, points).open_tab("/night"), desks, points)
   })
 }
 

@@ -2,12 +2,10 @@
 // else that might cover a marker.
 import test_tabs { BrowserTab, css, wait }
 import server/scenarios
-import ./draft
 import ./main { play }
-import ./testing/accounts { signed_in }
-import ./testing/actions { desk_at, point_at, publish_draft, report }
+import ./testing/actions { desk_at, point_at, report }
 import ./testing/screens { on_plan }
-import ./testing/towers { marked_airfield, small }
+import ./testing/towers { air, apron, ground, marked_small_tower, published_tower_with, threshold }
 
 with scenarios, test_tabs
 
@@ -25,9 +23,9 @@ fn threshold_width(tab: BrowserTab) -> F64 {
 test "a lost point in the corner of a phone's plan is clear of the buttons, which still zoom" {
   set_time_limit(2m)
   play(() => {
-    lead = marked_airfield()
-    report(lead, small.ground, small.threshold, :seated)
-    report(lead, small.air, small.apron, :seated)
+    lead = marked_small_tower()
+    report(lead, ground, threshold, :seated)
+    report(lead, air, apron, :seated)
     tab = lead.open_tab("/night")
     tab.resize(360, 800)
     tab.set_reduced_motion(true)
@@ -46,14 +44,8 @@ test "a lost point in the corner of a phone's plan is clear of the buttons, whic
 test "no button overlaps a ring of points, on the night's plan, the draft's or a desk's" {
   set_time_limit(3m)
   play(() => {
-    lead = signed_in("admin")
-    lead.send(Server.draft.add_desk(desk_at("Air", 0)))
-    for n in 1..=36 {
-      lead.send(Server.draft.add_point(point_at("Point {n}", n * 10, 2000)))
-    }
-
-    publish_draft(lead)
-    tab = lead.open_tab("/")
+    ring = List.filled_by(36, at => point_at("Point {at + 1}", (at + 1) * 10, 2000))
+    tab = published_tower_with([desk_at("Air", 0)], ring).open_tab("/")
     for screen in ["/night", "/draft", "/report/1/1"] {
       tab.visit(screen)
       covered_at = [320, 360, 390, 412, 768, 1024, 1280].filter(width => {

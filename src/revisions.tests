@@ -11,7 +11,7 @@ import ./testing/accounts { invited, invited_with_id }
 import ./testing/actions { desk_at, drafted, publish_draft, report, survey_of, try_to_publish }
 import ./testing/screens { wait_for_live_updates }
 import ./testing/towers {
-  air, apron, fuel_farm, ground, published_mock_up, revised_mock_up, tried_mock_up,
+  air, apron, fuel_farm, ground, published_mock_up, revised_mock_up, supervisor, tried_mock_up,
 }
 
 with scenarios
@@ -115,7 +115,7 @@ test "a controller can't tell what's in the draft" {
       lead.post_call(Server.draft.add_desk(desk_at("Supervisor", 270)))
     })
 
-    unpublished = Sightline { revision: 1, desk_id: fuel_farm + 1, point_id: apron }
+    unpublished = Sightline { revision: 1, desk_id: supervisor, point_id: apron }
     _ = ann.send(Server.report_log.about(unpublished))
     expect anonymous().send(Server.report_log.about(unpublished)) fails _
     report(ann, air, apron, :hidden)

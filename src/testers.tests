@@ -4,15 +4,15 @@ import test_tabs { BrowserTab, css, wait }
 import server/scenarios { TestClient, anonymous, kill, start }
 import server/two_worlds
 import ../share/coverage { Sightline }
-import ./draft
+import ../share/layout { Layout }
 import ./main { play }
 import ./people
 import ./reports
 import ./testing/accounts { id_of, invited, invited_as, invited_with_id, signed_in }
-import ./testing/actions { desk_at, point_at, publish_draft, report, try_to_publish }
+import ./testing/actions { publish_draft, publish_layout, report, try_to_publish }
 import ./testing/screens { wait_for_live_updates }
 import ./testing/towers {
-  air, apron, delivery, ground, hold, published_mock_up, revised_mock_up, threshold,
+  air, apron, delivery, ground, hold, mock_up, published_mock_up, revised_mock_up, threshold,
 }
 
 with scenarios
@@ -109,16 +109,10 @@ fn withdraw(author: TestClient, desk_id: Int, point_id: Int) {
   author.send(Server.reports.withdraw(Seen.of(own)))
 }
 
-// The desks and points have the same ids as the mock-up's. Returns Lee.
+// Publishes the mock-up with just its first three points, and returns Lee.
 fn three_desks_and_points() -> TestClient {
   lee = invited("Lee", :lead)
-  for desk in [desk_at("Air", 0), desk_at("Ground", 90), desk_at("Delivery", 180)] {
-    lee.send(Server.draft.add_desk(desk))
-  }
-
-  points = [point_at("Threshold", 0, 2000), point_at("Hold", 90, 500), point_at("Apron", 180, 125)]
-  for point in points { lee.send(Server.draft.add_point(point)) }
-  publish_draft(lee)
+  publish_layout(lee, Layout { ..mock_up, points: mock_up.points[..3] })
   lee
 }
 

@@ -1,5 +1,6 @@
 // What people do in a scene by calling the server, and not through the page.
-import calls { Seen }
+import calls { Edit, Seen }
+import extra/sortable/moves
 import server/scenarios { TestClient, anonymous }
 import ../../share/coverage { Sight, Sightline }
 import ../../share/layout { DeskDetails, Layout, PointDetails }
@@ -20,10 +21,60 @@ pub fn point_at(
   PointDetails { name, bearing, distance }
 }
 
+// Publishes the layout as revision 1. The server gives out ids in turn, so the desks and points are
+// added in the order of theirs, which have to count from 1.
+pub fn publish_layout(lead: TestClient, wanted: Layout, summary: Summary = "") {
+  for id in 1..=wanted.desks.size + wanted.points.size {
+    if wanted.desks.first_where(it => it.id == id) is some(desk) {
+      lead.send(Server.draft.add_desk(desk.details))
+    }
+
+    if wanted.points.first_where(it => it.id == id) is some(point) {
+      lead.send(Server.draft.add_point(point.details))
+    }
+  }
+
+  if drafted(lead).points != wanted.points {
+    for point in wanted.points { move_point_to_end(lead, point.id) }
+  }
+
+  expect drafted(lead) == wanted
+  publish_draft(lead, summary)
+}
+
+fn move_point_to_end(lead: TestClient, id: Int) {
+  ids = drafted(lead).points.map(point => point.id)
+  if moves.plan([copy ids], id, moves.Place { list: 0, index: ids.size }) is some(move) {
+    lead.send(Server.draft.reorder_points(move))
+  }
+}
+
 pub fn drafted(lead: TestClient) -> Layout { lead.send(Server.draft.get()).layout }
 
 pub fn publish_draft(lead: TestClient, summary: Summary = "") {
   lead.send(Server.draft.publish(Seen.of(lead.send(Server.draft.get())), summary))
+}
+
+pub fn remove_from_draft(lead: TestClient, id: Int) {
+  layout = drafted(lead)
+  if layout.desks.first_where(it => it.id == id) is some(desk) {
+    lead.send(Server.draft.remove_desk(Seen.of(desk)))
+  }
+
+  if layout.points.first_where(it => it.id == id) is some(point) {
+    lead.send(Server.draft.remove_point(Seen.of(point)))
+  }
+}
+
+pub fn rename_in_draft(lead: TestClient, id: Int, name: layout.Name) {
+  layout = drafted(lead)
+  if layout.desks.first_where(it => it.id == id)?.details is some(desk) {
+    _ = lead.send(Server.draft.update_desk(id, Edit.of(desk, DeskDetails { ..desk, name })))
+  }
+
+  if layout.points.first_where(it => it.id == id)?.details is some(point) {
+    _ = lead.send(Server.draft.update_point(id, Edit.of(point, PointDetails { ..point, name })))
+  }
 }
 
 // two_worlds can't make up this call's arguments by itself.

@@ -1,43 +1,54 @@
-// The mock-ups that the scenes share.
-import calls { Edit, Seen }
+// The three towers that the scenes share. Lee is the lead of each.
 import server/scenarios { TestClient }
-import ../../share/coverage { Sight, Sightline }
-import ../../share/layout { PointDetails }
+import ../../share/coverage { Sight }
+import ../../share/layout { Desk, DeskDetails, Layout, Point, PointDetails }
 import ../draft
 import ../nights
+import ../state
 import ./accounts { invited, signed_in }
-import ./actions { desk_at, drafted, point_at, publish_draft, report }
+import ./actions {
+  desk_at, point_at, publish_draft, publish_layout, remove_from_draft, rename_in_draft, report,
+}
 
-// The ids that `published_mock_up` gives its desks, and then its points.
+// A desk or a point has the same id in every tower that has it. A tower's ids have to count from 1,
+// so those of the smallest come first.
 pub const air = 1
 pub const ground = 2
-pub const delivery = 3
-pub const threshold = 4
-pub const hold = 5
-pub const apron = 6
+pub const threshold = 3
+pub const hold = 4
+pub const apron = 5
+pub const delivery = 6
 pub const helipad = 7
 pub const fuel_farm = 8
-pub const supervisor = 9  // `revised_mock_up` adds this desk.
+pub const supervisor = 9
+pub const east_threshold = 10
+pub const west_threshold = threshold  // That's its name in the tower that has two.
 
-// Publishes revision 1, and returns its lead.
-pub fn published_mock_up() -> TestClient {
+fn published_by_lee(tower: Layout, summary: state.Summary = "") -> TestClient {
   lead = invited("lee", :lead)
-  for desk in [desk_at("Air", 0), desk_at("Ground", 90), desk_at("Delivery", 180)] {
-    lead.send(Server.draft.add_desk(desk))
-  }
-
-  points = [
-    point_at("Threshold", 0, 2000),
-    point_at("Hold", 90, 500),
-    point_at("Apron", 180, 125),
-    point_at("Helipad", 270, 500),
-    point_at("Fuel farm", 225, 900),
-  ]
-
-  for point in points { lead.send(Server.draft.add_point(point)) }
-  publish_draft(lead, "First try")
+  publish_layout(lead, tower, summary)
   lead
 }
+
+// ## The mock-up, which most scenes use
+
+pub const mock_up = Layout {
+  desks: [
+    Desk { id: air, details: desk_at("Air", 0) },
+    Desk { id: ground, details: desk_at("Ground", 90) },
+    Desk { id: delivery, details: desk_at("Delivery", 180) },
+  ],
+  points: [
+    Point { id: threshold, details: point_at("Threshold", 0, 2000) },
+    Point { id: hold, details: point_at("Hold", 90, 500) },
+    Point { id: apron, details: point_at("Apron", 180, 125) },
+    Point { id: helipad, details: point_at("Helipad", 270, 500) },
+    Point { id: fuel_farm, details: point_at("Fuel farm", 225, 900) },
+  ],
+}
+
+// Publishes revision 1, and returns its lead.
+pub fn published_mock_up() -> TestClient { published_by_lee(mock_up, "First try") }
 
 // Publishes revision 1, and has Ann and Bo report on it. Returns the lead and Ann. Where there are
 // two views, Ann's comes first.
@@ -88,10 +99,8 @@ pub fn tried_mock_up() -> (TestClient, TestClient) {
 //   Fuel farm   hidden                  hidden     hidden
 pub fn revised_mock_up() -> (TestClient, TestClient) {
   (lead, ann) = tried_mock_up()
-  first = drafted(lead)
-  lead.send(Server.draft.remove_desk(Seen.of(first.desks[0])))
-  lead.send(Server.draft.remove_point(Seen.of(first.points[0])))
-  lead.send(Server.draft.add_desk(layout.DeskDetails { ..desk_at("Supervisor", 270), row: :back }))
+  for id in [air, threshold] { remove_from_draft(lead, id) }
+  lead.send(Server.draft.add_desk(DeskDetails { ..desk_at("Supervisor", 270), row: :back }))
   publish_draft(lead, "No air desk")
 
   views: [(Int, Int, Sight)] = [
@@ -113,99 +122,104 @@ pub fn revised_mock_up() -> (TestClient, TestClient) {
   (lead, ann)
 }
 
-// ## A tower with two thresholds
+// ## A tower with two thresholds, for marks and suggestions
 
-// The ids that `published_tower` gives its desks, and then its points.
-pub data TowerIds {
-  air: Int = 1,
-  ground: Int = 2,
-  delivery: Int = 3,
-  supervisor: Int = 4,
-  west: Int = 5,
-  east: Int = 6,
-  hold: Int = 7,
+const two_thresholds = Layout {
+  desks: mock_up.desks + [Desk { id: supervisor, details: desk_at("Supervisor", 270) }],
+  points: [
+    Point { id: west_threshold, details: point_at("West threshold", 300, 1800) },
+    Point { id: east_threshold, details: point_at("East threshold", 245, 1550) },
+    Point { id: hold, details: point_at("Hold", 190, 1300) },
+    Point { id: apron, details: point_at("Apron", 135, 1050) },
+    Point { id: helipad, details: point_at("Helipad", 80, 800) },
+    Point { id: fuel_farm, details: point_at("Fuel farm", 25, 550) },
+  ],
 }
 
-pub const tower = TowerIds {}
-
-// A point's views are from Air, Ground, Delivery and Supervisor.
-const tower_views: List<(layout.Name, List<Sight?>)> = [
-  ("West threshold", [:standing, :hidden, :hidden, :seated]),
-  ("East threshold", [:standing, :seated, :seated, :hidden]),
-  ("Hold", [:seated, :hidden, none, :hidden]),
-  ("Apron", [:hidden, :standing, :seated, :hidden]),
-  ("Helipad", [:hidden, :seated, :hidden, :seated]),
-  ("Fuel farm", [:seated, :hidden, :hidden, none]),
-]
-
 // Publishes revision 1 with Air and Ground ticked, and returns its lead.
-pub fn published_tower() -> TestClient {
-  lead = invited("lee", :lead)
-  desks: [layout.Name] = ["Air", "Ground", "Delivery", "Supervisor"]
-  for at, name in desks { lead.send(Server.draft.add_desk(desk_at(name, at * 90))) }
-  for at, (name, _) in tower_views {
-    lead.send(Server.draft.add_point(point_at(name, 300 - at * 55, 1800 - at * 250)))
-  }
-
-  publish_draft(lead)
-  lead.send(Server.nights.update(1, :staff_pair(tower.air, tower.ground)))
+pub fn published_two_thresholds() -> TestClient {
+  lead = published_by_lee(two_thresholds)
+  lead.send(Server.nights.update(1, :staff_pair(air, ground)))
   lead
 }
 
-pub fn report_tower_views(author: TestClient) {
-  for row, (_, sights) in tower_views {
-    for column, sight in sights {
-      if sight is some(seen) { report(author, tower.air + column, tower.west + row, seen) }
+pub fn report_on_two_thresholds(author: TestClient) {
+  // A point's views are from Air, Ground, Delivery and Supervisor.
+  views: [(Int, List<Sight?>)] = [
+    (west_threshold, [:standing, :hidden, :hidden, :seated]),
+    (east_threshold, [:standing, :seated, :seated, :hidden]),
+    (hold, [:seated, :hidden, none, :hidden]),
+    (apron, [:hidden, :standing, :seated, :hidden]),
+    (helipad, [:hidden, :seated, :hidden, :seated]),
+    (fuel_farm, [:seated, :hidden, :hidden, none]),
+  ]
+
+  for (point_id, sights) in views {
+    for at, desk in two_thresholds.desks {
+      if sights[at] is some(sight) { report(author, desk.id, point_id, sight) }
     }
   }
 }
 
 // Ann has reported those views, and both thresholds are critical. Returns the lead and Ann.
-pub fn marked_tower() -> (TestClient, TestClient) {
-  (lead, ann) = (published_tower(), invited("ann"))
-  report_tower_views(ann)
-  for id in [tower.west, tower.east] { lead.send(Server.nights.update(1, :mark_critical(id))) }
+pub fn marked_two_thresholds() -> (TestClient, TestClient) {
+  (lead, ann) = (published_two_thresholds(), invited("ann"))
+  report_on_two_thresholds(ann)
+  for id in [west_threshold, east_threshold] {
+    lead.send(Server.nights.update(1, :mark_critical(id)))
+  }
+
   (lead, ann)
 }
 
 // Requires Air and Supervisor. Then publishes revision 2, which has no West threshold or
 // Supervisor, and calls East threshold "Runway 27".
-pub fn revise_marked_tower(lead: TestClient) {
-  for id in [tower.air, tower.supervisor] { lead.send(Server.nights.update(1, :mark_required(id))) }
-  first = drafted(lead)
-  lead.send(Server.draft.remove_point(Seen.of(first.points[0])))
-  lead.send(Server.draft.remove_desk(Seen.of(first.desks[3])))
-  east = first.points[1].details
-  renaming = Edit.of(east, PointDetails { ..east, name: "Runway 27" })
-  _ = lead.send(Server.draft.update_point(tower.east, renaming))
+pub fn revise_two_thresholds(lead: TestClient) {
+  for id in [air, supervisor] { lead.send(Server.nights.update(1, :mark_required(id))) }
+  for id in [west_threshold, supervisor] { remove_from_draft(lead, id) }
+  rename_in_draft(lead, east_threshold, "Runway 27")
   publish_draft(lead)
 }
 
-// ## A small airfield with marks
+// ## A small tower, whose threshold is drawn in a corner of the plan
 
-// The ids that `marked_airfield` gives its desks, and then its points.
-pub data AirfieldIds {
-  air: Int = 1,
-  ground: Int = 2,
-  threshold: Int = 3,
-  hold: Int = 4,
-  apron: Int = 5,
+const small_tower = Layout {
+  desks: [
+    Desk { id: air, details: desk_at("Air", 0) },
+    Desk { id: ground, details: desk_at("Ground", 180) },
+  ],
+  points: [
+    Point { id: threshold, details: point_at("Threshold", 155, 2000) },
+    Point { id: hold, details: point_at("Hold", 100, 1500) },
+    Point { id: apron, details: point_at("Apron", 270, 300) },
+  ],
 }
 
-pub const small = AirfieldIds {}
+// Publishes revision 1, and returns its lead.
+pub fn published_small_tower() -> TestClient { published_by_lee(small_tower) }
 
-// Publishes revision 1, and returns its lead. Threshold and Hold are critical, Ground is required,
-// and only Air is ticked.
-pub fn marked_airfield() -> TestClient {
-  lead = invited("lee", :lead)
-  for desk in [desk_at("Air", 0), desk_at("Ground", 180)] { lead.send(Server.draft.add_desk(desk)) }
-  points = [
-    point_at("Threshold", 155, 2000), point_at("Hold", 100, 1500), point_at("Apron", 270, 300),
-  ]
-  for point in points { lead.send(Server.draft.add_point(point)) }
-  publish_draft(lead)
-  for id in [small.threshold, small.hold] { lead.send(Server.nights.update(1, :mark_critical(id))) }
-  lead.send(Server.nights.update(1, :mark_required(small.ground)))
-  lead.send(Server.nights.update(1, :tick(small.air)))
+// Threshold and Hold are critical, Ground is required, and only Air is ticked. Returns the lead.
+pub fn marked_small_tower() -> TestClient {
+  lead = published_small_tower()
+  for id in [threshold, hold] { lead.send(Server.nights.update(1, :mark_critical(id))) }
+  lead.send(Server.nights.update(1, :mark_required(ground)))
+  lead.send(Server.nights.update(1, :tick(air)))
+  lead
+}
+
+// ## A tower of a scene's own
+
+// Publishes revision 1, and returns the admin who did. The ids above don't apply: the desks' count
+// from 1, and the points' follow.
+pub fn published_tower_with(desks: [DeskDetails], points: [PointDetails]) -> TestClient {
+  lead = signed_in("admin")
+  publish_layout(lead, Layout {
+    desks: List.filled_by(desks.size, at => Desk { id: 1 + at, details: desks[at] }),
+    points: List.filled_by(points.size, at => Point {
+      id: 1 + desks.size + at,
+      details: points[at],
+    }),
+  })
+
   lead
 }
