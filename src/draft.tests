@@ -2,10 +2,12 @@ import tasks
 import test_tabs { BrowserTab, css }
 import server/scenarios { TestClient }
 import ./main { play }
+import ./nights
 import ./revisions
 import ./testing/accounts { invited, signed_in }
-import ./testing/actions { desk_at, drafted, point_at, publish_draft, survey_of }
-import ./testing/screens { fill_in, wait_for_live_updates }
+import ./testing/actions { desk_at, drafted, point_at, publish_draft, rename_in_draft, survey_of }
+import ./testing/screens { fill_in, wait_for_live_updates, warnings }
+import ./testing/towers { air, apron, hold, marked_small_tower, published_small_tower }
 
 with scenarios
 
@@ -39,10 +41,10 @@ test "two desks can't share a name, however it's typed, and nor can two points" 
       and e.message == "Another point has that name."
 
     lead.send(Server.draft.add_desk(desk_at("Ground", 90)))
-    ground = drafted(lead).desks[1]
-    renaming = Server.draft.update_desk(ground.id, Edit.of(ground.details, desk_at("Air", 90)))
+    desk = drafted(lead).desks[1]
+    renaming = Server.draft.update_desk(desk.id, Edit.of(desk.details, desk_at("Air", 90)))
     expect lead.send(renaming) fails e and e.message == "Another desk has that name."
-    expect drafted(lead).desks.map(desk => desk.details.name) == ["Air", "Ground"]
+    expect drafted(lead).desks.map(it => it.details.name) == ["Air", "Ground"]
 
     lead.send(Server.draft.add_point(point_at("Helipad", 0, 50)))
     helipad = drafted(lead).points[1]
@@ -68,17 +70,17 @@ test "a blank Braille cell or a control character is no name, and doesn't make a
     lead = with_small_draft()
     lead.send(Server.draft.add_point(point_at("Stand 1", 0, 50)))
     (before, blank) = (drafted(lead), each("\u{2800}", "\u{1}"))
-    apron = before.points[0]
+    point = before.points[0]
     refusals: [(layout.Name, Text)] = [
       ("Stand 1{blank}", "Another point has that name."),
       ("{blank}", "Enter a name."),
     ]
 
     for (name, message) in refusals {
-      renaming = Edit.of(apron.details, point_at(name, 0, 50))
+      renaming = Edit.of(point.details, point_at(name, 0, 50))
       expect lead.send(Server.draft.add_point(point_at(name, 0, 50))) fails e
         and e.message == message
-      expect lead.send(Server.draft.update_point(apron.id, renaming)) fails e
+      expect lead.send(Server.draft.update_point(point.id, renaming)) fails e
         and e.message == message
     }
 
@@ -264,6 +266,12 @@ test "a lead lists desks and points, corrects their mistakes, and publishes" wit
   })
 }
 
+fn move_down(tab: BrowserTab, name: Str) {
+  tab.press_in("Move {name}", "space")
+  tab.press("arrowdown")
+  tab.press("space")
+}
+
 test "a lead puts desks and points in order, and removes them" with test_tabs {
   set_time_limit(2m)
   play(() => {
@@ -271,12 +279,7 @@ test "a lead puts desks and points in order, and removes them" with test_tabs {
     lead.send(Server.draft.add_desk(desk_at("Ground", 90)))
     lead.send(Server.draft.add_point(point_at("Helipad", 90, 400)))
     tab = lead.open_tab("/draft")
-    for name in ["Air", "Apron"] {
-      tab.press_in("Move {name}", "space")
-      tab.press("arrowdown")
-      tab.press("space")
-    }
-
+    for name in ["Air", "Apron"] { move_down(tab, name) }
     tab.reload()
     expect tab.texts(css(".labeled b")) == ["Ground", "Air", "Helipad", "Apron"]
     expect tab.texts(css(".marker")) == ["A", "B", "1", "2"]
@@ -448,5 +451,148 @@ test "an editor doesn't come back with a desk or a point that had been removed" 
       wait_for_live_updates()
       expect tab.count(css("dialog")) == 0 and tab.is_visible(button)
     }
+  })
+}
+
+test "before anything is published, only a lead is offered the draft, which says what to list"
+    with test_tabs {
+  set_time_limit(2m)
+  play(() => {
+    (anns_tab, tab) = (invited("ann").open_tab("/"), invited("lee", :lead).open_tab("/"))
+    expect anns_tab.is_visible(
+      "Once the design lead has published one, you can try its desks here."
+    )
+    expect anns_tab.count(css("a[href='/draft']")) == 0
+
+    tab.click("Draft the first layout")
+    expect tab.address() == "/draft" and tab.count(css(".labeled")) == 0
+    expect tab.texts(css("p.empty")) == [
+      "List each desk in the mock-up.",
+      "List the thresholds, holding points and stands that must be watched.",
+    ]
+  })
+}
+
+fn values_in(tab: BrowserTab, labels: [Str]) -> List<Text> { labels.map(label => tab.value(label)) }
+
+const point_fields: List<Str> = ["Name", "Bearing", "Distance in meters"]
+
+test "a point's dialog keeps to the limits, and forgets what was canceled" with test_tabs {
+  set_time_limit(2m)
+  play(() => {
+    lead = with_small_draft()
+    (tab, before) = (lead.open_tab("/draft"), drafted(lead))
+    for (name, distance, message) in [
+      (Text("Hold"), "20001", "Enter a distance from 1 to 20,000 meters."),
+      (Text("Hold"), "0", "Enter a distance from 1 to 20,000 meters."),
+      ("H".repeat(61), "500", "Enter a name of up to 60 characters."),
+    ] {
+      tab.click("Add point")
+      expect tab.texts(css("dialog h2")) == ["Add a point"]
+      expect values_in(tab, point_fields) == ["", "", ""]
+      for at, text in [name[..], "90", distance] { tab.type(point_fields[at], text) }
+      tab.click("Save")
+      expect tab.texts(css(".field-error")) == [message]
+      tab.click("Cancel")
+      expect drafted(lead) == before
+    }
+
+    tab.click("Add point")
+    expect values_in(tab, point_fields) == ["", "", ""]
+    for at, text in ["Hold", "360", "20000"] { tab.type(point_fields[at], text) }
+    tab.click("Save")
+    expect tab.texts(css(".labeled :is(b, small)"))[4..] == ["Hold", "360°, 20,000 m"]
+  })
+}
+
+test "an editor opens with what's saved, and takes new capitals or a desk's name for a point"
+    with test_tabs {
+  set_time_limit(2m)
+  play(() => {
+    tab = published_small_tower().open_tab("/draft")
+    tab.click("Edit Air")
+    expect tab.texts(css("dialog h2")) == ["Edit a desk"]
+    expect values_in(tab, ["Name", "Bearing"]) == ["Air", "0"]
+    expect tab.texts(css("dialog option:checked")) == ["At the window"]
+    tab.type("Name", "AIR")
+    tab.click("Save")
+
+    tab.click("Edit Apron")
+    expect tab.texts(css("dialog h2")) == ["Edit a point"]
+    expect values_in(tab, point_fields) == ["Apron", "270", "300"]
+    tab.type("Name", "Ground")
+    tab.click("Save")
+    expect tab.texts(css(".unpublished li"))
+      == ["Renamed desk Air to AIR", "Renamed point Apron to Ground"]
+  })
+}
+
+// A shape's title is the name that shows when a pointer rests on it.
+fn named_marker(tab: BrowserTab, at: Int) -> Text {
+  marker = ":nth-child({at + 1} of .plan-desk, .plan-point)"
+  "{tab.texts(css("{marker} text"))[0]} is {tab.name_of(css("{marker} :has(> title)"))}"
+}
+
+test "ticks and marks stay with their desks and points when those are reordered" with test_tabs {
+  set_time_limit(2m)
+  play(() => {
+    lead = marked_small_tower()
+    lead.send(Server.nights.update(1, :clear_critical(hold)))
+    tab = lead.open_tab("/draft")
+    for name in ["Air", "Threshold"] { move_down(tab, name) }
+    expect tab.texts(css(".unpublished li")) == ["Reordered the desks", "Reordered the points"]
+    tab.click("Publish…")
+    expect tab.count(css(".alert.warning")) == 0
+    tab.click("Publish")
+
+    tab.click("Quiet night")
+    expect tab.is_visible("A quiet night in revision 2")
+    expect tab.texts(css(".tick:has(:checked) > span")) == ["B", "Air"]
+    expect tab.texts(css(".mark:has(:checked) > span")) == ["A", "Ground", "2", "Threshold"]
+    expect warnings(tab)
+      == ["1 critical point is out of view: Threshold.", "Ground is required and isn't staffed."]
+    expect List.filled_by(5, at => named_marker(tab, at))
+      == ["A is Ground", "B is Air", "1 is Hold", "2 is Threshold", "3 is Apron"]
+  })
+}
+
+test "an open editor takes in another lead's change, and saves both" with test_tabs {
+  set_time_limit(2m)
+  play(() => {
+    (lead, other) = (published_small_tower(), signed_in("admin"))
+    tab = lead.open_tab("/draft")
+    for (id, name) in [(air, "Air"), (apron, "Apron")] {
+      tab.click("Edit {name}")
+      tab.type("Bearing", "45")
+      rename_in_draft(other, id, "New {name}")
+      wait_for_live_updates()
+      expect values_in(tab, ["Name", "Bearing"]) == ["New {name}", "45"]
+
+      // The first press is stopped, to show what has changed.
+      tab.click("Save")
+      expect tab.count(css("dialog")) == 1
+      tab.click("Save")
+      expect tab.count(css("dialog")) == 0
+    }
+
+    expect drafted(lead).desks[0].details == desk_at("New Air", 45)
+    expect drafted(lead).points[2].details == point_at("New Apron", 45, 300)
+  })
+}
+
+test "Remove is stopped once if another lead has just changed that row" with test_tabs {
+  set_time_limit(2m)
+  play(() => {
+    (lead, other) = (published_small_tower(), signed_in("admin"))
+    tab = lead.open_tab("/draft")
+    (id, name) = each((air, "Air"), (apron, "Apron"))
+    tab.click("Remove {name}")
+    rename_in_draft(other, id, "Spare")
+    wait_for_live_updates()
+    tab.click("Remove")
+    expect tab.texts(css(".labeled b")).has("Spare")
+    tab.click("Remove Spare")
+    tab.click("Remove")
+    expect not tab.texts(css(".labeled b")).has("Spare")
   })
 }

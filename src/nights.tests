@@ -6,11 +6,11 @@ import ../share/night { Night }
 import ./draft
 import ./main { play }
 import ./testing/accounts { signed_in }
-import ./testing/actions { drafted, publish_draft, report, survey_of }
+import ./testing/actions { desk_at, drafted, point_at, publish_draft, report, survey_of }
 import ./testing/screens { listed, on_plan, ranking, verdict, wait_for_live_updates }
 import ./testing/towers {
-  air, apron, delivery, fuel_farm, ground, published_mock_up, revised_mock_up, supervisor,
-  tried_mock_up,
+  air, apron, delivery, fuel_farm, ground, published_mock_up, published_tower_with, revised_mock_up,
+  supervisor, tried_mock_up,
 }
 
 with scenarios
@@ -119,6 +119,29 @@ test "the best pair can be staffed, and depends on whether standing counts" with
 
     tab.click("Count seated views only")
     expect tab.texts(ranking)[..3] == ["Air and Ground", "Best", "Covers 3 of 5, with 3 seated"]
+  })
+}
+
+test "the other pairs can be compared with the best, and hidden again" with test_tabs {
+  play(() => {
+    lead = published_tower_with(
+      [desk_at("Air", 0), desk_at("Ground", 90), desk_at("Delivery", 180)],
+      [point_at("Hold", 90, 500), point_at("Apron", 180, 125)],
+    )
+
+    layout = drafted(lead)
+    report(lead, layout.desks[0].id, layout.points[0].id, :seated)
+    report(lead, layout.desks[1].id, layout.points[1].id, :standing)
+    tab = lead.open_tab("/night")
+    tab.click("Compare the other pairs")
+    expect tab.texts(ranking) == [
+      "Air and Ground", "Best", "Covers 2 of 2, with 1 seated",
+      "Air and Delivery", "Covers 1 of 2, with 1 seated",
+      "Ground and Delivery", "Covers 1 of 2, with 0 seated",
+    ]
+
+    tab.click("Hide the other pairs")
+    expect tab.texts(ranking) == ["Air and Ground", "Best", "Covers 2 of 2, with 1 seated"]
   })
 }
 

@@ -16,9 +16,13 @@ class Tab:
         self.process, self.unread, self.last_id, self.session = process, b"", 0, {}
         target = self.send("Target.createTarget", url="about:blank")
         self.session = self.send("Target.attachToTarget", **target, flatten=True)
+        self.share_session()
+        self.resize(1280, 1200)
+
+    # Signs the tab in as whoever the script is calling as.
+    def share_session(self):
         for cookie in cookies:
             self.send("Network.setCookie", name=cookie.name, value=cookie.value, url=URL)
-        self.resize(1280, 1200)
 
     def send(self, method, **params):
         self.last_id += 1

@@ -154,6 +154,22 @@ def check_every_sentence(tab):
             assert sum(map(expect_names_in_order, sentences(tab, "main"))) >= len(NAMES)
 
 
+# The admin has reported too, so a controller's own name comes before "others".
+def check_a_controllers_line(tab):
+    empty_the_draft()
+    ids = publish([("Air", 0)], [("Hold", 0, 900), ("Apron", 90, 900)])
+    report(ids["Air"], ids["Hold"], "seated", 3)
+    with as_newcomer("محمد"):
+        for point in ["Hold", "Apron"]:
+            report(ids["Air"], ids[point], "seated", 3)
+        tab.share_session()
+
+    tab.visit("/report", ".tried-by")
+    [line] = sentences(tab, ".tried-by")
+    expect_parts(line, ["Tried by", "محمد", "(2)", "and others"])
+
+
 with server(), open_tab() as tab:
     check_arabic_names(tab)
     check_every_sentence(tab)
+    check_a_controllers_line(tab)
