@@ -10,7 +10,6 @@
 .sign-in-again[open] { display: grid; gap: 1rem }
 .sign-in-again > .row { order: -1 }
 .sign-in-again::backdrop { background: var(--background) }
-fieldset[name=code] { display: contents }
 
 .emblem { width: 2.75rem; height: 2.75rem; color: var(--primary-text) }
 .short-form { max-width: 28rem }

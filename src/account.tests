@@ -9,10 +9,6 @@ import ./testing/actions { report }
 import ./testing/screens { wait_for_live_updates }
 import ./testing/towers { air, apron, published_mock_up }
 
-fn post_join(name: Str, code: Text?) -> Reply {
-  anonymous().post_call(Server.account.join(name, "{name}@example.com", "a-password", code))
-}
-
 test "signing in takes the right password, which its owner can change" with scenarios, test_tabs {
   play(() => {
     (_, tab) = (invited("ann"), open_tab("/"))
@@ -27,17 +23,6 @@ test "signing in takes the right password, which its owner can change" with scen
   })
 }
 
-test "nobody joins without the code that was mailed to their address" with scenarios {
-  play(() => {
-    since = checkpoint()
-    _ = post_join("ann", none)
-    code = if anyone_may_join { mailed_code("ann", since) } else { "" }
-    refusal = if anyone_may_join { "That code is wrong" } else { "You need an invitation" }
-    expect post_join("bo", code).contains(refusal)
-    expect anonymous().send(Server.account.sign_in("bo@example.com", "a-password")) fails _
-  })
-}
-
 test "a visitor is told to ask for an invitation, and a call to join is refused"
     with scenarios, test_tabs {
   play(() => {
@@ -45,7 +30,7 @@ test "a visitor is told to ask for an invitation, and a call to join is refused"
     expect tab.is_visible("New here? Ask the design lead for an invitation.")
     expect tab.texts(css("button, a")) == ["Sign in", "Forgot your password?"]
 
-    code: Text? = each(none, some("k7qm-2x9d-ht4b"))
+    code: Text? = each(none, some(""), some("k7qm-2x9d-ht4b"))
     joining = Server.account.join("Zed", "zed@example.com", "a-password", code)
     expect anonymous().send(joining) fails e
       and e.kind is :forbidden
