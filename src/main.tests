@@ -7,7 +7,7 @@ pub fn play(scene: fn()) {
   play_after(() => {}, scene)
 }
 
-// `prepare` runs before each start. Put any settings that the server needs here, as in "LIMIT=5".
+// `prepare` runs before each start.
 pub fn play_after(prepare: concurrent fn(), scene: fn()) {
   settings: [Str] = [
     "ADMIN_EMAIL=admin@example.com",

@@ -4,7 +4,7 @@ import calls
 
 pub type Role = controller | lead | admin
 
-// The gap is for roles that you add later, since a saved rank can't change its meaning.
+// Ranks are saved with the accounts, so these numbers can't change.
 pub table Role.rank(self) -> Int {
   :controller => 0
   :lead       => 1

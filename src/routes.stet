@@ -13,7 +13,7 @@ import ./revisions
 import ./state { database }
 import ./testers
 
-// To keep one user from filling the server, add `calls_per_tenant` (`stet doc OVERLOAD`).
+// Everyone here was invited, so there's no limit on one person's calls.
 pub fn config() -> http.Config {
   http.Config {
     logged_params: ["id"],  // The log shows each mutation's id, so it mustn't be a secret.
