@@ -5,6 +5,7 @@ import server/backend { User }
 import server/members { Members }
 import server/private_rows { Private }
 import ../share/coverage { Sightline, Tally }
+import ./report_queries { reports_about }
 import ./report_specs { contents, gathering_keeps_the_count, is_tally_of }
 import ./roles { Role }
 import ./state { Report, Revision, State, report_key }
@@ -86,7 +87,7 @@ pub fn may_know_of_reports_by(user: User, author_id: Str) -> Bool {
 pub fn tally(db: State, line: Sightline) -> Tally {
   claim is_tally_of(result, db, line)
 
-  reports = db.reports_about(line)
+  reports = reports_about(db, line)
   sights = reports.filter_map(stored => stored.read(private_rows.read_as(stored.owner))?.sight)
   prove identical(sights, reports.filter_map(stored => contents(stored)?.sight))
   proof gathering_keeps_the_count(db.reports.entries(), line, :seated)

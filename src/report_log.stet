@@ -4,6 +4,7 @@ import server/backend { User }
 import ../share/coverage { Sight, Sightline }
 import ./access
 import ./account
+import ./report_queries { reports_about }
 import ./report_specs { contents }
 import ./state { State }
 
@@ -27,7 +28,7 @@ export query about(user: User, db: State, line: Sightline) -> List<SignedReport>
     every sent in result { is_own(sent, user, db) }
   }
 
-  db.reports_about(line)
+  reports_about(db, line)
     .filter_map(stored => signed(db, stored.owner, try access.read_report(user, stored)))
     .sorted_by(report => -Int(report.sight))
 }

@@ -89,65 +89,6 @@ pub fn State.night(self, revision: Int) -> Night {
   }
 }
 
-pub fn State.reports_about(self, line: Sightline) -> List<Private<Report>> {
-  spec wanted = @reports.entries().filter(row => is_about(row.0, line))
-  claim identical(result, wanted.map(row => row.1))
-
-  rows = @reports.all().under((line.revision, line.desk_id, line.point_id)).to_list()
-
-  // The walk and `wanted` have the same rows, both in the order of their keys.
-  prove every row in rows {
-    any other in @reports.entries() { other.0 == row.0 }
-  }
-
-  prove every row in rows {
-    any other in @reports.entries() { identical(row, other) }
-  }
-
-  prove every row in wanted {
-    any other in rows { other.0 == row.0 }
-  }
-
-  prove every row in wanted {
-    any other in rows { identical(row, other) }
-  }
-
-  proof same_members_sorted(rows, wanted, (a, b) => a.0 < b.0)
-  rows.map(row => row.1)
-}
-
-// How many points each person has reported from this desk, by their id.
-pub fn State.points_by_author(self, revision: Int, desk_id: Int) -> Map<Text, Int> {
-  claim every id, points in result {
-    points > 0 and points == points_reported(self, revision, desk_id, id)
-  }
-
-  claim every id: Text {
-    result.has(id) or points_reported(self, revision, desk_id, id) == 0
-  }
-
-  keys = @reports.all().under((revision, desk_id)).keys()
-  spec wanted = @reports.entries().map(row => row.0).filter(key => is_from(key, revision, desk_id))
-  proof same_members_sorted(keys, wanted, (a, b) => a < b)
-  var counts = Map<Text, Int>()
-  for at, key in keys {
-    invariant every _, points in counts { points > 0 }
-    invariant every id: Text {
-      (counts.get(id) else 0) == keys[..at].count(it => it.3 == id)
-    }
-
-    counts.get_or_insert(key.3, 0) += 1
-  }
-
-  prove every id: Text {
-    keys.count(it => it.3 == id) == points_reported(self, revision, desk_id, id)
-  } by {
-    narrowing_keeps_the_count(@reports.entries(), revision, desk_id, id)
-  }
-
-  counts
-}
-
 spec fn State.is_valid(self) -> Bool {
   is_well_formed(@draft, @last_id) and @has_well_formed_revisions()
 }

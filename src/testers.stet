@@ -3,6 +3,7 @@ import unicode
 import server/backend { User }
 import ./access
 import ./account
+import ./report_queries { points_by_author }
 import ./report_specs { points_reported }
 import ./state { State }
 
@@ -58,7 +59,7 @@ fn of_desk(user: User, db: State, revision: Int, desk_id: Int) -> DeskTesters {
   claim result.desk_id == desk_id
   claim is_true_of(result, db, revision) and is_meant_for(result, user, db, revision)
 
-  counts = db.points_by_author(revision, desk_id)
+  counts = points_by_author(db, revision, desk_id)
   named = counts.keys()
     .filter(id => access.may_know_of_reports_by(user, id))
     .map(id => Tester { id, name: account.name_of(db, id), points: counts[id] })
