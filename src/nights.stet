@@ -44,5 +44,6 @@ export mutation update(_: Staff, edit db: State, revision: Int, change: Change) 
     fail calls.not_found("That point isn't in revision {revision}.")
   }
 
+  prove plan.staffed.all_distinct(id => id)
   db.nights.put(revision, plan)
 }
