@@ -5,7 +5,7 @@ import json { Json }
 pub const max_desks = 26
 pub const max_points = 99
 
-// A form shows the message that follows each `where`.
+// A form shows the message that follows each `where`. src/naming.stet has the rule on names.
 pub type Name = Text
   where not it.is_blank() and it.char_count() <= 60, "Enter a name of up to 60 characters."
 

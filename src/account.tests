@@ -4,7 +4,7 @@ import server/scenarios {
 }
 import ./main { play }
 import ./people
-import ./testing/accounts { invited, invited_with_id, mailed_code, sign_in_by_form }
+import ./testing/accounts { invited, invited_with_id, sign_in_by_form }
 import ./testing/actions { report }
 import ./testing/screens { wait_for_live_updates }
 import ./testing/towers { air, apron, published_mock_up }

@@ -1,12 +1,11 @@
 // The layout that the leads are working on. Nobody else sees it until it's published.
 import calls { Edit, Seen }
-import unicode
 import extra/sortable/moves { Move }
 import server/backend { Staff, Tx }
 import ../share/changes { changes_between }
 import ../share/layout { Desk, DeskDetails, Layout, Point, PointDetails, max_desks, max_points }
+import ./naming
 import ./state { Revision, State, Summary }
-import ./well_formed { all_differ }
 
 // `number` is the one that the draft would be published under.
 pub data Proposal { number: Int, layout: Layout }
@@ -125,9 +124,9 @@ export mutation add_desk(_: Staff, edit db: State, details: DeskDetails) {
     fail calls.invalid("A layout can have up to {max_desks} desks.")
   }
 
+  naming.check_new(details.name, db.draft.desks.map(desk => desk.details.name), "desk")
   id = new_id(edit db)
   db.draft.desks.push(Desk { id, details })
-  check_name(details.name, db.draft.desks.map(desk => desk.details.name), "desk")
 }
 
 export mutation update_desk(
@@ -139,9 +138,8 @@ export mutation update_desk(
   at = db.draft.desks.find_where(desk => desk.id == id)
     else fail calls.not_found("That desk has been removed from the draft.")
   details = change.over(db.draft.desks[at].details)
-  is_new = details.name != db.draft.desks[at].details.name
+  naming.check_change(details.name, db.draft.desks.map(desk => desk.details.name), at, "desk")
   db.draft.desks[at].details = details
-  check_name(details.name, db.draft.desks.map(desk => desk.details.name), "desk", is_new)
   details
 }
 
@@ -162,9 +160,9 @@ export mutation add_point(_: Staff, edit db: State, details: PointDetails) {
     fail calls.invalid("A layout can have up to {max_points} points.")
   }
 
+  naming.check_new(details.name, db.draft.points.map(point => point.details.name), "point")
   id = new_id(edit db)
   db.draft.points.push(Point { id, details })
-  check_name(details.name, db.draft.points.map(point => point.details.name), "point")
 }
 
 export mutation update_point(
@@ -176,9 +174,8 @@ export mutation update_point(
   at = db.draft.points.find_where(point => point.id == id)
     else fail calls.not_found("That point has been removed from the draft.")
   details = change.over(db.draft.points[at].details)
-  is_new = details.name != db.draft.points[at].details.name
+  naming.check_change(details.name, db.draft.points.map(point => point.details.name), at, "point")
   db.draft.points[at].details = details
-  check_name(details.name, db.draft.points.map(point => point.details.name), "point", is_new)
   details
 }
 
@@ -192,56 +189,10 @@ export mutation reorder_points(_: Staff, edit db: State, move: Move<Int>) {
   move.apply(edit db.draft.points, point => point.id)
 }
 
-// ## Helpers
+// ## Ids
 
 // Desks and points share a counter, so one's id can never be mistaken for the other's.
 fn new_id(edit db: State) -> Int {
   db.last_id += 1
   db.last_id
-}
-
-// This is called after an edit, which the failure then undoes. So `name` is one of `names`.
-fn check_name(name: Str, names: [layout.Name], noun: Str, is_new: Bool = true) {
-  if is_new and as_it_reads(name, "").is_empty() {
-    fail calls.invalid("Enter a name.", field: "name")
-  }
-
-  // Every saved layout is held to the first test. Only a new name has to pass the second, since an
-  // earlier release could save two that read alike.
-  if not all_differ(names.map(other => unicode.name_key(other)))
-      or (is_new and names.count(other => read_alike(name, other)) > 1) {
-    fail calls.invalid("Another {noun} has that name.", field: "name")
-  }
-}
-
-// Depending on the font, a blank can pass for a space or for nothing.
-fn read_alike(one: Str, other: Str) -> Bool {
-  ["", " "].any(blank => as_it_reads(one, blank) == as_it_reads(other, blank))
-}
-
-// A browser shows a run of spaces as one, and some characters not at all.
-fn as_it_reads(name: Str, blank: Str) -> Text {
-  var visible = ""
-  for character in name.chars {
-    if blanks.has(character) {
-      visible.add(blank)
-    } else if not is_invisible(character) {
-      visible.push_char(character)
-    }
-  }
-
-  unicode.name_key(unicode.words(visible).join(" "))
-}
-
-// These take up room and have no ink, though Unicode doesn't call them spaces.
-const blanks: List<Char> = [
-  '\u{2800}',                                          // Braille
-  '\u{115f}', '\u{1160}', '\u{3164}', '\u{ffa0}',      // Hangul
-  '\u{13441}', '\u{13442}', '\u{16fe4}', '\u{1d159}',  // Hieroglyphs, Khitan and music
-]
-
-fn is_invisible(character: Char) -> Bool {
-  unicode.is_default_ignorable(character)
-    or (unicode.category(character) == :control and not character.is_space())
-    or character is '\u{fff9}'..='\u{fffc}'  // These stand for annotations and embedded objects.
 }

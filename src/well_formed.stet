@@ -1,6 +1,7 @@
 // What's true of the draft and of every published layout. `State.invariants` holds them to it.
 import unicode
 import ../share/layout { Layout, max_desks, max_points }
+import ./naming
 
 // The grid and the pairs tell desks and points apart by their ids, and people by their names.
 // `last_id` is the newest id that has been given out.
@@ -46,8 +47,8 @@ pub fn passes(layout: Layout, last_id: Int) -> Bool {
     and all_differ(points.map(point => point.id))
     and desks.all(desk => desk.id <= last_id and not layout.has_point(desk.id))
     and points.all(point => point.id <= last_id)
-    and all_differ(desks.map(desk => unicode.name_key(desk.details.name)))
-    and all_differ(points.map(point => unicode.name_key(point.details.name)))
+    and naming.are_distinct(desks.map(desk => desk.details.name))
+    and naming.are_distinct(points.map(point => point.details.name))
 }
 
 pub fn all_differ<K: Key + Copy>(keys: [K]) -> Bool { Set.of(keys).size == keys.size }

@@ -6,9 +6,7 @@ import ../draft
 import ../nights
 import ../state
 import ./accounts { invited, signed_in }
-import ./actions {
-  desk_at, point_at, publish_draft, publish_layout, remove_from_draft, rename_in_draft, report,
-}
+import ./actions { desk_at, point_at, publish_draft, publish_layout, remove_from_draft, rename_in_draft, report }
 
 // A desk or a point has the same id in every tower that has it. A tower's ids have to count from 1,
 // so those of the smallest come first.
@@ -208,6 +206,14 @@ pub fn marked_small_tower() -> TestClient {
 }
 
 // ## A tower of a scene's own
+
+// Publishes nothing, and returns the admin, whose draft has one desk and one point.
+pub fn with_small_draft() -> TestClient {
+  lead = signed_in("admin")
+  lead.send(Server.draft.add_desk(desk_at("Air", 0)))
+  lead.send(Server.draft.add_point(point_at("Apron", 180, 200)))
+  lead
+}
 
 // Publishes revision 1, and returns the admin who did. The ids above don't apply: the desks' count
 // from 1, and the points' follow.
