@@ -1,4 +1,5 @@
-// The plan for a quiet night. The page applies a change too, so that it shows before it's saved.
+// What the leads have chosen for a quiet night. The page applies a change too, so that it shows
+// before it's saved.
 import json { Json }
 import ./coverage { Standard }
 

@@ -67,7 +67,7 @@ export mutation publish(
   revision = Revision { layout: draft, summary, publisher_id: tx.user_id, published: tx.now }
   db.revisions.insert(number, revision)
 
-  // The night is a plan and not a finding, so unlike the reports, it carries over.
+  // The night is a choice and not a finding, so unlike the reports, it carries over.
   var night = db.night(number - 1)
   night.staffed.retain(id => draft.has_desk(id))
   night.required.retain(id => draft.has_desk(id))

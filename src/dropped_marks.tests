@@ -8,7 +8,9 @@ import ./draft
 import ./main { play }
 import ./nights
 import ./testing/accounts { signed_in }
-import ./testing/actions { desk_at, drafted, point_at, publish_draft, remove_from_draft, rename_in_draft, survey_of }
+import ./testing/actions {
+  desk_at, drafted, point_at, publish_draft, remove_from_draft, rename_in_draft, survey_of,
+}
 import ./testing/screens { fill_in, listed, wait_for_live_updates }
 import ./testing/towers { air, apron, ground, hold, marked_small_tower, revised_mock_up, threshold }
 

@@ -8,7 +8,10 @@ import ./reports { OwnReport }
 import ./testing/accounts { invited }
 import ./testing/actions { report, survey_of }
 import ./testing/screens { verdict, wait_for_live_updates, warnings }
-import ./testing/towers { ground, marked_two_thresholds, published_two_thresholds, report_on_two_thresholds, revise_two_thresholds, revised_mock_up, supervisor, west_threshold }
+import ./testing/towers {
+  ground, marked_two_thresholds, published_two_thresholds, report_on_two_thresholds,
+  revise_two_thresholds, revised_mock_up, supervisor, west_threshold,
+}
 
 with scenarios, test_tabs
 

@@ -1,7 +1,6 @@
 // Scenes run the real main on a simulated network, disk and clock.
 import server/scenarios
 import ./testing/accounts { invited }  // so that stet eval has it
-import ./testing/accounts { invited }
 
 // Starts the server and runs a scene.
 pub fn play(scene: fn()) {

@@ -9,7 +9,11 @@ import ./nights
 import ./testing/accounts { invited, signed_in }
 import ./testing/actions { report, survey_of }
 import ./testing/screens { listed, on_plan, ranking, verdict, wait_for_live_updates, warnings }
-import ./testing/towers { air, delivery, east_threshold, ground, helipad, hold, marked_two_thresholds, published_two_thresholds, report_on_two_thresholds, revise_two_thresholds, revised_mock_up, supervisor, west_threshold }
+import ./testing/towers {
+  air, delivery, east_threshold, ground, helipad, hold, marked_two_thresholds,
+  published_two_thresholds, report_on_two_thresholds, revise_two_thresholds, revised_mock_up,
+  supervisor, west_threshold,
+}
 
 with scenarios
 

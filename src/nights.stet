@@ -33,17 +33,17 @@ export mutation update(_: Staff, edit db: State, revision: Int, change: Change) 
     fail calls.invalid("A pair needs two different desks.")
   }
 
-  var plan = db.night(revision)
-  plan.apply(change)
-  prove plan.lists_each_mark_once()
-  if not (plan.staffed + plan.required).all(id => layout.has_desk(id)) {
+  var night = db.night(revision)
+  night.apply(change)
+  prove night.lists_each_mark_once()
+  if not (night.staffed + night.required).all(id => layout.has_desk(id)) {
     fail calls.not_found("That desk isn't in revision {revision}.")
   }
 
-  if not plan.critical.all(id => layout.has_point(id)) {
+  if not night.critical.all(id => layout.has_point(id)) {
     fail calls.not_found("That point isn't in revision {revision}.")
   }
 
-  prove plan.staffed.all_distinct(id => id)
-  db.nights.put(revision, plan)
+  prove night.staffed.all_distinct(id => id)
+  db.nights.put(revision, night)
 }

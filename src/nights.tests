@@ -8,7 +8,10 @@ import ./main { play }
 import ./testing/accounts { signed_in }
 import ./testing/actions { desk_at, drafted, point_at, publish_draft, report, survey_of }
 import ./testing/screens { listed, on_plan, ranking, verdict, wait_for_live_updates }
-import ./testing/towers { air, apron, delivery, fuel_farm, ground, published_mock_up, published_tower_with, revised_mock_up, supervisor, tried_mock_up }
+import ./testing/towers {
+  air, apron, delivery, fuel_farm, ground, published_mock_up, published_tower_with, revised_mock_up,
+  supervisor, tried_mock_up,
+}
 
 with scenarios
 

@@ -5,7 +5,9 @@ import ./main { play }
 import ./reports
 import ./testing/actions { report }
 import ./testing/screens { expect_search_finds_each, search_for }
-import ./testing/towers { air, apron, delivery, ground, helipad, hold, revised_mock_up, threshold, tried_mock_up }
+import ./testing/towers {
+  air, apron, delivery, ground, helipad, hold, revised_mock_up, threshold, tried_mock_up,
+}
 
 with scenarios
 

@@ -104,13 +104,13 @@ pub proof fn a_point_in_view_has_been_seen(
   db: State,
   revision: Int,
   layout: Layout,
-  plan: Night,
+  night: Night,
 ) {
   require is_row_of(row, db, revision, layout)
-  claim if staffing.outcome(row, plan.staffed, plan.criteria()) is :seated | :standing {
+  claim if staffing.outcome(row, night.staffed, night.criteria()) is :seated | :standing {
     any cell in row.cells {
       line = Sightline { revision, desk_id: cell.desk_id, point_id: row.point.id }
-      plan.staffed.has(cell.desk_id) and is_seen_and_never_hidden(db, line)
+      night.staffed.has(cell.desk_id) and is_seen_and_never_hidden(db, line)
     }
   }
 }
@@ -121,13 +121,13 @@ pub proof fn a_critical_point_in_view_is_seen_seated(
   db: State,
   revision: Int,
   layout: Layout,
-  plan: Night,
+  night: Night,
 ) {
-  require is_row_of(row, db, revision, layout) and plan.critical.has(row.point.id)
-  claim if staffing.outcome(row, plan.staffed, plan.criteria()) is :seated | :standing {
+  require is_row_of(row, db, revision, layout) and night.critical.has(row.point.id)
+  claim if staffing.outcome(row, night.staffed, night.criteria()) is :seated | :standing {
     any cell in row.cells {
       line = Sightline { revision, desk_id: cell.desk_id, point_id: row.point.id }
-      plan.staffed.has(cell.desk_id) and is_seen_and_always_seated(db, line)
+      night.staffed.has(cell.desk_id) and is_seen_and_always_seated(db, line)
     }
   }
 }

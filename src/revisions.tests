@@ -10,7 +10,9 @@ import ./reports
 import ./testing/accounts { invited, invited_with_id }
 import ./testing/actions { desk_at, drafted, publish_draft, report, survey_of, try_to_publish }
 import ./testing/screens { wait_for_live_updates }
-import ./testing/towers { air, apron, fuel_farm, ground, published_mock_up, revised_mock_up, supervisor, tried_mock_up }
+import ./testing/towers {
+  air, apron, fuel_farm, ground, published_mock_up, revised_mock_up, supervisor, tried_mock_up,
+}
 
 with scenarios
 

@@ -11,7 +11,9 @@ import ./reports
 import ./testing/accounts { id_of, invited, invited_as, invited_with_id, signed_in }
 import ./testing/actions { publish_draft, publish_layout, report, try_to_publish }
 import ./testing/screens { wait_for_live_updates }
-import ./testing/towers { air, apron, delivery, ground, hold, mock_up, published_mock_up, revised_mock_up, threshold }
+import ./testing/towers {
+  air, apron, delivery, ground, hold, mock_up, published_mock_up, revised_mock_up, threshold,
+}
 
 with scenarios
 

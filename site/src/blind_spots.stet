@@ -6,9 +6,9 @@ import ../../share/staffing { Outcome, outcome }
 import ./markers { PointMarker }
 import ./wording { Names }
 
-pub fn outcomes(grid: Grid, plan: Night) -> List<Outcome> {
-  criteria = plan.criteria()
-  grid.rows.map(row => outcome(row, plan.staffed, criteria))
+pub fn outcomes(grid: Grid, night: Night) -> List<Outcome> {
+  criteria = night.criteria()
+  grid.rows.map(row => outcome(row, night.staffed, criteria))
 }
 
 pub table outcome_label(kind: Outcome) -> Str {
@@ -18,13 +18,13 @@ pub table outcome_label(kind: Outcome) -> Str {
   :blind    => "Never covered"
 }
 
-pub view Warnings(grid: Grid, plan: Night) {
+pub view Warnings(grid: Grid, night: Night) {
   live missed = grid.rows
-    .filter(row => plan.critical.has(row.point.id))
-    .filter(row => outcome(row, plan.staffed, plan.criteria()) is :lost | :blind)
+    .filter(row => night.critical.has(row.point.id))
+    .filter(row => outcome(row, night.staffed, night.criteria()) is :lost | :blind)
     .map(row => Text(row.point.details.name))
   live unstaffed = grid.desks
-    .filter(desk => plan.required.has(desk.id) and not plan.staffed.has(desk.id))
+    .filter(desk => night.required.has(desk.id) and not night.staffed.has(desk.id))
     .map(desk => Text(desk.details.name))
 
   if not @missed.is_empty() {
@@ -34,7 +34,7 @@ pub view Warnings(grid: Grid, plan: Night) {
         <Names names={@missed}/>"."
       </p>
     </div>
-  } else if not plan.critical.is_empty() {
+  } else if not night.critical.is_empty() {
     <p class="alert success critical-points" role="status">
       "All critical points are seen seated."
     </p>
@@ -53,8 +53,8 @@ pub view Warnings(grid: Grid, plan: Night) {
   }
 }
 
-pub view Verdict(grid: Grid, plan: Night) {
-  live found = outcomes(grid, plan)
+pub view Verdict(grid: Grid, night: Night) {
+  live found = outcomes(grid, night)
 
   <dl class="stats verdict" aria-live="polite">
     for kind in Outcome.all {
@@ -67,26 +67,26 @@ pub view Verdict(grid: Grid, plan: Night) {
   </dl>
 }
 
-pub view BlindSpots(grid: Grid, plan: Night) {
-  if plan.staffed.is_empty() {
+pub view BlindSpots(grid: Grid, night: Night) {
+  if night.staffed.is_empty() {
     <p class="alert">"No desk is ticked yet, so nothing is being watched."</p>
   } else {
-    if outcomes(grid, plan).all(it => it is :seated | :standing) {
+    if outcomes(grid, night).all(it => it is :seated | :standing) {
       <p class="alert success">"Every point stays in view."</p>
     }
-    <PointGroup grid={grid} plan={plan} kind={:lost} title="Lost with this staffing"/>
+    <PointGroup grid={grid} night={night} kind={:lost} title="Lost with this staffing"/>
   }
   <PointGroup
     grid={grid}
-    plan={plan}
+    night={night}
     kind={:blind}
     title="Not covered even with every desk staffed"
   />
-  <PointGroup grid={grid} plan={plan} kind={:standing} title="Someone has to stand"/>
+  <PointGroup grid={grid} night={night} kind={:standing} title="Someone has to stand"/>
 }
 
-view PointGroup(grid: Grid, plan: Night, kind: Outcome, title: Str) {
-  live found = outcomes(grid, plan)
+view PointGroup(grid: Grid, night: Night, kind: Outcome, title: Str) {
+  live found = outcomes(grid, night)
 
   if @found.has(kind) {
     <div>
@@ -98,9 +98,9 @@ view PointGroup(grid: Grid, plan: Night, kind: Outcome, title: Str) {
             <PointMarker position={position}/>
             <div>
               <b>{row.point.details.name}</b>
-              <small class="muted"><Advice grid={grid} row={row} plan={plan}/></small>
+              <small class="muted"><Advice grid={grid} row={row} night={night}/></small>
             </div>
-            if plan.critical.has(row.point.id) {
+            if night.critical.has(row.point.id) {
               <span class="badge critical"><Icon name={icons.diamond}/>"Critical"</span>
             }
           </li>
@@ -111,8 +111,8 @@ view PointGroup(grid: Grid, plan: Night, kind: Outcome, title: Str) {
 }
 
 // Says which desks would do better, and which might, if only someone tried them.
-view Advice(grid: Grid, row: Row, plan: Night) {
-  untested_matters = outcome(row, plan.staffed, plan.criteria()) is :lost | :blind
+view Advice(grid: Grid, row: Row, night: Night) {
+  untested_matters = outcome(row, night.staffed, night.criteria()) is :lost | :blind
   sentences = [
     naming_desks("Seen seated from", grid, row, tally => tally.worst() == :seated),
     naming_desks("Seen standing from", grid, row, tally => tally.worst() == :standing),

@@ -11,10 +11,10 @@ import ./wording { Names, in_words }
 
 data Answer { question: Question, suggestions: List<Suggestion> }
 
-pub view FewestDesks(grid: Grid, plan: Night, may_change: Bool, on.pick: Change) {
+pub view FewestDesks(grid: Grid, night: Night, may_change: Bool, on.pick: Change) {
   var answer: Answer? = none
-  live criteria = plan.criteria()
-  live required = plan.required
+  live criteria = night.criteria()
+  live required = night.required
   live question = Question(grid, @criteria, @required)
   live is_stale = @answer?.question != @question
 
@@ -37,7 +37,7 @@ pub view FewestDesks(grid: Grid, plan: Night, may_change: Bool, on.pick: Change)
           <SuggestionRow grid={grid} alike={alike}>
             <StaffButton
               desk_ids={desk_ids}
-              plan={plan}
+              night={night}
               may_change={may_change}
               aria-label="Staff only these: {in_words(names_of(grid, desk_ids))}"
               disabled={@is_stale}

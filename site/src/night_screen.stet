@@ -18,16 +18,16 @@ view NightScreen(revision: Int? = none) at "/night" in Shell {
 
   <title>"Quiet night"</title>
   if @survey is some(survey) {
-    <NightPlanner survey={survey} may_change={@me.is_lead and survey.heading.is_current}/>
+    <QuietNight survey={survey} may_change={@me.is_lead and survey.heading.is_current}/>
   } else {
     <NothingPublished/>
   }
 }
 
-view NightPlanner(survey: Survey, may_change: Bool) {
+view QuietNight(survey: Survey, may_change: Bool) {
   live number = survey.heading.number
   live unsaved = Server.nights.update.pending.filter(call => call.args.revision == @number)
-  live plan = after_changes(survey.night, @unsaved.map(call => call.args.change))
+  live night = after_changes(survey.night, @unsaved.map(call => call.args.change))
 
   <hgroup>
     <h1>"A quiet night in revision {@number}"</h1>
@@ -43,45 +43,45 @@ view NightPlanner(survey: Survey, may_change: Bool) {
   if not survey.heading.is_current { <ReplacedNotice number={@number} current_href="/night"/> }
   <Controls
     grid={survey.grid}
-    plan={@plan}
+    night={@night}
     may_change={may_change}
     on.pick={Server.nights.update(@number, value)}
   />
   <div class="beside-plan">
     <div class="stack">
-      <Warnings grid={survey.grid} plan={@plan}/>
-      <Verdict grid={survey.grid} plan={@plan}/>
+      <Warnings grid={survey.grid} night={@night}/>
+      <Verdict grid={survey.grid} night={@night}/>
       <FewestDesks
         key={@number}
         grid={survey.grid}
-        plan={@plan}
+        night={@night}
         may_change={may_change}
         on.pick={Server.nights.update(@number, value)}
       />
       <PairRanking
         grid={survey.grid}
-        plan={@plan}
+        night={@night}
         may_change={may_change}
         on.pick={Server.nights.update(@number, value)}
       />
-      <BlindSpots grid={survey.grid} plan={@plan}/>
+      <BlindSpots grid={survey.grid} night={@night}/>
     </div>
-    <NightPlan grid={survey.grid} plan={@plan}/>
+    <NightPlan grid={survey.grid} night={@night}/>
   </div>
   <Marks
     grid={survey.grid}
-    plan={@plan}
+    night={@night}
     may_change={may_change}
     on.pick={Server.nights.update(@number, value)}
   />
 }
 
-fn after_changes(take plan: Night, changes: [Change]) -> Night {
-  for change in changes { plan.apply(change) }
-  plan
+fn after_changes(take night: Night, changes: [Change]) -> Night {
+  for change in changes { night.apply(change) }
+  night
 }
 
-view Controls(grid: Grid, plan: Night, may_change: Bool, on.pick: Change) {
+view Controls(grid: Grid, night: Night, may_change: Bool, on.pick: Change) {
   <fieldset aria-label="Staffing" disabled={not may_change}>
     <div class="ticks">
       for position, desk in grid.desks {
@@ -89,12 +89,12 @@ view Controls(grid: Grid, plan: Night, may_change: Bool, on.pick: Change) {
           <DeskMarker position={position}/>
           <span>
             {desk.details.name}
-            if plan.required.has(desk.id) { <small class="muted">"Required"</small> }
+            if night.required.has(desk.id) { <small class="muted">"Required"</small> }
           </span>
           <input
             type="checkbox"
             aria-label="Staff {desk.details.name}"
-            checked={plan.staffed.has(desk.id)}
+            checked={night.staffed.has(desk.id)}
             on.change={on.pick(if checked { :tick(desk.id) } else { :untick(desk.id) })}
           />
         </label>
@@ -104,7 +104,7 @@ view Controls(grid: Grid, plan: Night, may_change: Bool, on.pick: Change) {
       <input
         type="checkbox"
         role="switch"
-        checked={plan.standard == :seated_only}
+        checked={night.standard == :seated_only}
         on.change={on.pick(:count(if checked { :seated_only } else { :may_stand }))}
       />
       "Count seated views only"
@@ -113,7 +113,7 @@ view Controls(grid: Grid, plan: Night, may_change: Bool, on.pick: Change) {
 }
 
 // There may be 99 points to list, so this comes after the night's findings.
-view Marks(grid: Grid, plan: Night, may_change: Bool, on.pick: Change) {
+view Marks(grid: Grid, night: Night, may_change: Bool, on.pick: Change) {
   <section id="marks">
     <fieldset aria-label="Required desks" disabled={not may_change}>
       <hgroup>
@@ -128,7 +128,7 @@ view Marks(grid: Grid, plan: Night, may_change: Bool, on.pick: Change) {
             <input
               type="checkbox"
               aria-label="Required: {desk.details.name}"
-              checked={plan.required.has(desk.id)}
+              checked={night.required.has(desk.id)}
               on.change={on.pick(
                 if checked { :mark_required(desk.id) } else { :clear_required(desk.id) }
               )}
@@ -150,7 +150,7 @@ view Marks(grid: Grid, plan: Night, may_change: Bool, on.pick: Change) {
             <input
               type="checkbox"
               aria-label="Critical: {point.details.name}"
-              checked={plan.critical.has(point.id)}
+              checked={night.critical.has(point.id)}
               on.change={on.pick(
                 if checked { :mark_critical(point.id) } else { :clear_critical(point.id) }
               )}

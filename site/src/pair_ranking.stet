@@ -6,9 +6,9 @@ import ./markers { DeskMarker }
 import ./staffing_parts { ScoreLines, StaffButton }
 import ./wording { Names, in_words }
 
-pub view PairRanking(grid: Grid, plan: Night, may_change: Bool, on.pick: Change) {
+pub view PairRanking(grid: Grid, night: Night, may_change: Bool, on.pick: Change) {
   var shows_all = false
-  live criteria = plan.criteria()
+  live criteria = night.criteria()
   live pairs = ranked_pairs(grid, @criteria).filter(pair => pair.score.covered > 0)
 
   <div class="pairs">
@@ -21,7 +21,7 @@ pub view PairRanking(grid: Grid, plan: Night, may_change: Bool, on.pick: Change)
           <PairRow grid={grid} pair={pair} is_best={pair.score == best.score}>
             <StaffButton
               desk_ids={[one, other]}
-              plan={plan}
+              night={night}
               may_change={may_change}
               aria-label="Staff only {in_words(pair.names(grid))}"
               on.click={on.pick(:staff_pair(one, other))}

@@ -14,9 +14,9 @@ table outcome_tone(outcome: Outcome) -> Tone {
   :blind    => :blind
 }
 
-fn night_rays(grid: Grid, plan: Night) -> List<Ray> {
-  criteria = plan.criteria()
-  grid.desks.filter(desk => plan.staffed.has(desk.id)).flat_map(desk => {
+fn night_rays(grid: Grid, night: Night) -> List<Ray> {
+  criteria = night.criteria()
+  grid.desks.filter(desk => night.staffed.has(desk.id)).flat_map(desk => {
     grid.rows.filter_map(row => {
       tally = row.tally_from(desk.id)
       if not tally.meets(criteria.standard_for(row.point.id)) { return none }
@@ -25,18 +25,18 @@ fn night_rays(grid: Grid, plan: Night) -> List<Ray> {
   })
 }
 
-pub view NightPlan(grid: Grid, plan: Night) {
+pub view NightPlan(grid: Grid, night: Night) {
   <AirfieldPlan
     layout={grid.layout()}
-    lit={plan.staffed}
-    critical={plan.critical}
-    tones={outcomes(grid, plan).map(outcome_tone)}
-    rays={night_rays(grid, plan)}
+    lit={night.staffed}
+    critical={night.critical}
+    tones={outcomes(grid, night).map(outcome_tone)}
+    rays={night_rays(grid, night)}
   >
     for kind in Outcome.all {
       <Legend tone={outcome_tone(kind)} label={outcome_label(kind)}/>
     }
-    if not plan.critical.is_empty() { <CriticalLegend/> }
+    if not night.critical.is_empty() { <CriticalLegend/> }
   </AirfieldPlan>
 }
 

@@ -11,8 +11,8 @@ pub view ScoreLines(score: Score, points: Int) {
   }
 }
 
-pub view StaffButton(desk_ids: [Int], plan: Night, may_change: Bool, ...button) {
-  if plan.staffed.sorted() == desk_ids.sorted() {
+pub view StaffButton(desk_ids: [Int], night: Night, may_change: Bool, ...button) {
+  if night.staffed.sorted() == desk_ids.sorted() {
     <span class="status success">"Staffed"</span>
   } else if may_change {
     <button class="small" ...>"Staff only these"</button>

@@ -6,7 +6,9 @@ import ../draft
 import ../nights
 import ../state
 import ./accounts { invited, signed_in }
-import ./actions { desk_at, point_at, publish_draft, publish_layout, remove_from_draft, rename_in_draft, report }
+import ./actions {
+  desk_at, point_at, publish_draft, publish_layout, remove_from_draft, rename_in_draft, report,
+}
 
 // A desk or a point has the same id in every tower that has it. A tower's ids have to count from 1,
 // so those of the smallest come first.
