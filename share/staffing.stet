@@ -2,9 +2,9 @@
 import ./coverage { Grid, Row, Standard }
 import ./night { Criteria }
 
-// What becomes of a point. One that's `lost` is covered only by empty desks, and one that's `blind`
-// isn't covered by any. They go from best to worst.
-pub type Outcome = seated | standing | lost | blind
+// What becomes of a point. One that's `lost` is covered only by empty desks. They go from best to
+// worst.
+pub type Outcome = seated | standing | lost | never_covered
 
 fn is_watched(row: Row, staffed: [Int], standard: Standard) -> Bool {
   row.cells.any(cell => staffed.has(cell.desk_id) and cell.tally.meets(standard))
@@ -25,7 +25,7 @@ pub fn outcome(row: Row, staffed: [Int], criteria: Criteria) -> Outcome {
   claim (result == :seated) == seated_by_staffed
   claim (result == :standing) == (by_staffed and not seated_by_staffed)
   claim (result == :lost) == (by_empty and not by_staffed)
-  claim (result == :blind) == not (by_empty or by_staffed)
+  claim (result == :never_covered) == not (by_empty or by_staffed)
 
   // Nobody is told that a point is in view, unless it has been seen from a staffed desk from which
   // nobody found it hidden.
@@ -52,7 +52,7 @@ pub fn outcome(row: Row, staffed: [Int], criteria: Criteria) -> Outcome {
   standard = criteria.standard_for(row.point.id)
   if is_watched(row, staffed, :seated_only) { return :seated }
   if is_watched(row, staffed, standard) { return :standing }
-  if row.is_covered(standard) { :lost } else { :blind }
+  if row.is_covered(standard) { :lost } else { :never_covered }
 }
 
 // Calling in another controller never takes a point out of view, or makes anyone stand for it.
@@ -83,7 +83,8 @@ pub spec fn Score.is_shown_by(self, grid: Grid, staffed: [Int], criteria: Criter
   @covered == grid.rows.count(row => outcome(row, staffed, criteria) is :seated | :standing)
     and @seated == grid.rows.count(row => outcome(row, staffed, criteria) == :seated)
     and @missed == grid.rows.count(row => {
-      criteria.critical.has(row.point.id) and outcome(row, staffed, criteria) is :lost | :blind
+      criteria.critical.has(row.point.id)
+        and outcome(row, staffed, criteria) is :lost | :never_covered
     })
 }
 
@@ -135,6 +136,10 @@ spec fn points_seen(grid: Grid, first: Int, second: Int, criteria: Criteria) -> 
 
 spec fn Pair.is_counted_right(self, grid: Grid, criteria: Criteria) -> Bool {
   @score.covered == points_seen(grid, @first, @second, criteria)
+    and @score.missed == grid.rows.count(row => {
+      criteria.critical.has(row.point.id)
+        and not either_sees(grid, @first, @second, row, :seated_only)
+    })
     and @score.seated
       == grid.rows.count(row => either_sees(grid, @first, @second, row, :seated_only))
 }

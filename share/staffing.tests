@@ -33,12 +33,12 @@ pub fn grid_of(lines: [Str]) -> Grid {
   Grid { desks, rows }
 }
 
-test "a point is lost if only empty desks cover it, and blind if none does" {
+test "a point is lost if only empty desks cover it, and never covered if none does" {
   rows = grid_of(["Sx", "tS", "xS", ".t", "tx", "x.", ".."]).rows
   expect rows.map(row => outcome(row, [10], may_stand))
-    == [:seated, :standing, :lost, :lost, :standing, :blind, :blind]
+    == [:seated, :standing, :lost, :lost, :standing, :never_covered, :never_covered]
   expect rows.map(row => outcome(row, [10], seated_only))
-    == [:seated, :lost, :lost, :blind, :blind, :blind, :blind]
+    == [:seated, :lost, :lost, :never_covered, :never_covered, :never_covered, :never_covered]
   expect outcome(rows[0], [], may_stand) == :lost
 }
 
@@ -46,7 +46,8 @@ test "only a seated view covers a critical point, whatever the switch says" {
   rows = grid_of(["Sx", "tS", "tt", "xt", "xS"]).rows
   standard = each(Standard.may_stand, Standard.seated_only)
   criteria = Criteria { standard, critical: rows.map(row => row.point.id) }
-  expect rows.map(row => outcome(row, [10], criteria)) == [:seated, :lost, :blind, :blind, :lost]
+  expect rows.map(row => outcome(row, [10], criteria))
+    == [:seated, :lost, :never_covered, :never_covered, :lost]
 }
 
 test "the best pair needn't include the desk that sees the most" {

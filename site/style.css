@@ -27,7 +27,7 @@ main :is(h1, h2, p, li, .notes td), dialog { overflow-wrap: anywhere }
 /* Each kind of view has a color for its text and lines, and a paler one to go behind them. */
 .seated { --ink: light-dark(#11613a, #86e3b0); --wash: light-dark(#d5f2e1, #14392a) }
 .standing { --ink: light-dark(#7a4e00, #f7cf72); --wash: light-dark(#fdeec2, #41330f) }
-.blocked { --ink: light-dark(#a3202b, #ffa5a8); --wash: light-dark(#fcdfdf, #481d22) }
+.hidden { --ink: light-dark(#a3202b, #ffa5a8); --wash: light-dark(#fcdfdf, #481d22) }
 .untested { --ink: var(--muted-foreground); --wash: transparent }
 .badge.sight { background: var(--wash); color: var(--ink) }
 .stats.tally { grid-template-columns: repeat(3, 1fr) }

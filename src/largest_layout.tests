@@ -89,7 +89,7 @@ test "the quiet night ranks the pairs of the largest layout, and lists what's lo
     expect tab.texts(css(".verdict dd")) == ["50", "0", "48", "1"]
     expect tab.texts(css("[data-outcome=lost] b"))
       == List.filled_by(48, at => Text("Point {51 + at}"))
-    expect on_plan(tab, "blind") == ["99"] and tab.count(css(".ray")) == 50
+    expect on_plan(tab, "never_covered") == ["99"] and tab.count(css(".ray")) == 50
     expect tab.texts(css(".range"))[0] == "20,000 m"
 
     // Only the pairs that have desk 3 or desk 26 cover anything.
@@ -109,7 +109,7 @@ test "the last point of the largest layout can be reported from its last desk" {
     tab.click("Try Desk 26")
     tab.click("Point 99: Seated")
     expect tab.texts(css(".progress")) == ["You've reported 59 of 99"]
-    expect tab.texts(css(".lit text")) == ["Z"] and on_plan(tab, "clear") == ["99"]
+    expect tab.texts(css(".lit text")) == ["Z"] and on_plan(tab, "seated") == ["99"]
     tab.click("Revisions")
     expect tab.texts(css("tbody tr > :not(:first-child)"))
       == ["The first layout", "109 of 2574", "99 of 99", "Desk 3 and Desk 26, covering 99"]

@@ -95,7 +95,7 @@ test "a critical point that's only seen standing is lost, and has no line of sig
     expect listed(tab, "lost")
       == ["West threshold", "Seen seated from Supervisor. Seen standing from Air."]
     expect listed(tab, "standing")[0] == "Apron"
-    expect on_plan(tab, "missing") == ["1"] and on_plan(tab, "standing") == ["4"]
+    expect on_plan(tab, "lost") == ["1"] and on_plan(tab, "standing") == ["4"]
 
     // Air's standing views of both thresholds have no line, which leaves Ground's of the apron.
     expect tab.count(css(".ray")) == 5 and tab.count(css(".ray.dashed")) == 1
@@ -178,7 +178,7 @@ test "the warning names each critical point that's out of view, even one that no
     report(invited("bo"), supervisor, west_threshold, :standing)
     wait_for_live_updates()
     for desk in ["Ground", "Delivery", "Supervisor"] { tab.click("Staff {desk}") }
-    expect verdict(tab) == "5 0 0 1" and listed(tab, "blind")[0] == "West threshold"
+    expect verdict(tab) == "5 0 0 1" and listed(tab, "never_covered")[0] == "West threshold"
     expect warnings(tab) == ["1 critical point is out of view: West threshold."]
     expect not tab.is_visible("Every point stays in view.")
   })

@@ -85,7 +85,7 @@ test "a lead ticks desks, and sees which points are lost and what would help" wi
       "Helipad",
       "Seen standing from Delivery. Untested from Air.",
     ]
-    expect listed(tab, "blind") == ["Fuel farm", "Untested from Ground, Delivery."]
+    expect listed(tab, "never_covered") == ["Fuel farm", "Untested from Ground, Delivery."]
     expect listed(tab, "standing") == ["Hold", "Seen seated from Ground. Seen standing from Air."]
 
     tab.click("Count seated views only")
@@ -194,8 +194,8 @@ test "the plan puts each point at its bearing, with a line for each view that co
     tab = tried_mock_up().0.open_tab("/night")
     tab.click("Staff Air")
     expect tab.texts(css(".lit text")) == ["A"]
-    expect on_plan(tab, "clear") == ["1"] and on_plan(tab, "standing") == ["2"]
-    expect on_plan(tab, "missing") == ["3", "4"] and on_plan(tab, "blind") == ["5"]
+    expect on_plan(tab, "seated") == ["1"] and on_plan(tab, "standing") == ["2"]
+    expect on_plan(tab, "lost") == ["3", "4"] and on_plan(tab, "never_covered") == ["5"]
     expect tab.texts(css(".range")) == ["2,000 m", "1,000 m", "200 m"]
 
     // The threshold is due north, at the edge. The hold is due east at a quarter of the distance,
@@ -206,11 +206,11 @@ test "the plan puts each point at its bearing, with a line for each view that co
     expect coordinates(tab, "[data-tone=standing] circle", ["cx", "cy"]) == [183.0, 0.0]
 
     tab.click("Count seated views only")
-    expect tab.count(css(".ray")) == 1 and on_plan(tab, "missing") == ["2", "3"]
+    expect tab.count(css(".ray")) == 1 and on_plan(tab, "lost") == ["2", "3"]
 
     tab.click("Staff Ground")
     tab.click("Staff Air")
-    expect on_plan(tab, "missing") == ["1"] and on_plan(tab, "clear") == ["2", "3"]
+    expect on_plan(tab, "lost") == ["1"] and on_plan(tab, "seated") == ["2", "3"]
   })
 }
 
@@ -225,7 +225,7 @@ test "each count and list on the night's screen is under the right name" with te
     kinds: List<Text> = ["Seen seated", "Standing only", "Lost", "Never covered"]
     expect tab.texts(css(".verdict dt")) == kinds and verdict(tab) == "1 1 1 1"
     expect tab.count(css(".verdict dd.danger")) == 2
-    expect ["clear", "standing", "missing", "blind"].flat_map(
+    expect ["seated", "standing", "lost", "never_covered"].flat_map(
       tone => tab.texts(css(".legend[data-tone={tone}]"))
     ) == kinds
     expect tab.texts(css("h2:has(+ [data-outcome]), [data-outcome] :is(.marker, b, small)")) == [
@@ -335,7 +335,7 @@ test "the plan puts each desk at its bearing and in its row" with test_tabs {
     expect coordinates(tab, ".scope circle:nth-of-type(2)", ["r"]) == [219.0]
     tab.click("Staff Supervisor")
     tab.click("Staff Ground")
-    expect coordinates(tab, "[data-tone=missing] circle", ["cx", "cy"]) == [219.0, 0.0]
+    expect coordinates(tab, "[data-tone=lost] circle", ["cx", "cy"]) == [219.0, 0.0]
   })
 }
 

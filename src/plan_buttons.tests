@@ -29,7 +29,7 @@ test "a lost point in the corner of a phone's plan is clear of the buttons, whic
     tab = lead.open_tab("/night")
     tab.resize(360, 800)
     tab.set_reduced_motion(true)
-    expect on_plan(tab, "missing") == ["1"] and markers_under_buttons(tab) == 0
+    expect on_plan(tab, "lost") == ["1"] and markers_under_buttons(tab) == 0
 
     whole = threshold_width(tab)
     for (button, scale) in [

@@ -130,7 +130,7 @@ test "a controller reports, notes and withdraws, and sees only their own progres
     expect answers(tab) == ["Standing only", "Hidden"]
     expect tab.attribute("Apron: Hidden", "aria-pressed") == "true"
     expect tab.texts(css("q")) == ["Behind the stairs"]
-    expect on_plan(tab, "standing") == ["2"] and on_plan(tab, "missing") == ["3"]
+    expect on_plan(tab, "standing") == ["2"] and on_plan(tab, "hidden") == ["3"]
     expect on_plan(tab, "plain") == ["1", "4", "5"]
     expect tab.texts(css(".lit text")) == ["B"] and tab.count(css(".ray")) == 1
 

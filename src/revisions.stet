@@ -98,7 +98,7 @@ fn grid(db: State, revision: Int, layout: Layout) -> Grid {
 }
 
 // The harm to rule out is a quiet night that relies on a view which nobody has had in this
-// revision, or which somebody has found blocked. This goes from the saved reports to the verdict.
+// revision, or which somebody has found hidden. This goes from the saved reports to the verdict.
 pub proof fn a_point_in_view_has_been_seen(
   row: Row,
   db: State,

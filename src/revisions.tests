@@ -80,11 +80,11 @@ fn try_to_note(outsider: TestClient) {
   expect anonymous().send(noting) fails e and e.kind is :signed_out
 }
 
-fn disagree(blocked: TestClient, clear: TestClient, note: state.Note) -> Reply {
+fn disagree(hidden_from: TestClient, seen_by: TestClient, note: state.Note) -> Reply {
   line = Sightline { revision: 1, desk_id: air, point_id: apron }
-  report(clear, air, apron, :seated)
-  report(blocked, air, apron, :hidden)
-  blocked.post_call(Server.reports.set_note(line, Edit.of("", note)))
+  report(seen_by, air, apron, :seated)
+  report(hidden_from, air, apron, :hidden)
+  hidden_from.post_call(Server.reports.set_note(line, Edit.of("", note)))
 }
 
 test "a controller can't tell who reported a view, or what they noted" {
@@ -92,7 +92,7 @@ test "a controller can't tell who reported a view, or what they noted" {
   two_worlds.run(play, worlds => {
     (lead, ann, bo, cy) = (published_mock_up(), invited("ann"), invited("bo"), invited("cy"))
 
-    // The worlds differ in who reported at all, as well as in which of them was blocked.
+    // The worlds differ in who reported at all, as well as in which of them found it hidden.
     _ = worlds.secretly_either(
       owner: ann,
       outsiders: [cy, anonymous()],
@@ -241,7 +241,7 @@ test "the grid names its revision, and labels and colors each figure and cell" w
     for (color, label, count) in [
       ("seated", "Seated", 4),
       ("standing", "Standing only", 1),
-      ("blocked", "Hidden", 5),
+      ("hidden", "Hidden", 5),
       ("untested", "Untested", 2),
     ] {
       expect tab.texts(css(".cell.{color} b")) == List.filled(count, Text(label))

@@ -59,7 +59,7 @@ def check_screens(tab, air):
 
     # No desk covers the hold seated.
     call("nights/update", revision=1, change={"count": "seated_only"})
-    tab.visit("/night", "[data-outcome=blind]")
+    tab.visit("/night", "[data-outcome=never_covered]")
     expect_color(tab, marker(2), "red")
     call("nights/update", revision=1, change={"count": "may_stand"})
 

@@ -27,25 +27,25 @@ text { font-size: calc(14px * var(--scale)); font-weight: 650; text-anchor: midd
 
 [data-tone] { --fill: #0b1a2a; --edge: var(--fill); --number: #0b1a2a }
 [data-tone=plain] { --edge: #a6bfd6; --number: #e4effa }
-[data-tone=clear] { --fill: #5fdc9c }
+[data-tone=seated] { --fill: #5fdc9c }
 [data-tone=standing] { --fill: #f5c451 }
-[data-tone=missing] { --fill: #d92d3a; --edge: #ff8a92; --number: white }
-[data-tone=blind] { --edge: #ff8a92; --number: #ffb8bd }
+[data-tone=hidden], [data-tone=lost] { --fill: #d92d3a; --edge: #ff8a92; --number: white }
+[data-tone=never_covered] { --edge: #ff8a92; --number: #ffb8bd }
 
 /* An outline has to stay within the `reach` that marker_placement.stet leaves for it. */
 .plan-point circle { fill: var(--fill); stroke: var(--edge); stroke-width: calc(2px * var(--scale)); transition: fill 0.2s, stroke-width 0.2s }
 .plan-point text { fill: var(--number) }
-.plan-point[data-tone=missing] circle { stroke-width: calc(6px * var(--scale)); paint-order: stroke }
-.plan-point[data-tone=blind] circle { stroke-dasharray: calc(4px * var(--scale)) calc(3px * var(--scale)) }
+.plan-point:is([data-tone=hidden], [data-tone=lost]) circle { stroke-width: calc(6px * var(--scale)); paint-order: stroke }
+.plan-point[data-tone=never_covered] circle { stroke-dasharray: calc(4px * var(--scale)) calc(3px * var(--scale)) }
 
 .plan-point.critical[data-tone] circle { fill: white; stroke: white; stroke-width: calc(2px * var(--scale)); stroke-dasharray: none }
 .plan-point polygon { fill: var(--fill); stroke: #0b1a2a; stroke-width: calc(1.2px * var(--scale)); stroke-linejoin: round; pointer-events: none; transition: fill 0.2s }
-.plan-point[data-tone=blind] polygon { stroke: var(--edge); stroke-width: calc(2px * var(--scale)); stroke-dasharray: calc(4px * var(--scale)) calc(3px * var(--scale)) }
+.plan-point[data-tone=never_covered] polygon { stroke: var(--edge); stroke-width: calc(2px * var(--scale)); stroke-dasharray: calc(4px * var(--scale)) calc(3px * var(--scale)) }
 
 figcaption { display: flex; flex-wrap: wrap; gap: 0.3rem 1.1rem; margin: 0; padding: 0.5rem 1rem 0.9rem; color: inherit; font-size: 0.82rem }
 .legend { display: flex; align-items: center; gap: 0.4rem }
 .legend::before { content: ""; width: 0.8rem; height: 0.8rem; border: 1.5px solid var(--edge); border-radius: 50%; background: var(--fill) }
-.legend[data-tone=blind]::before { border-style: dashed }
+.legend[data-tone=never_covered]::before { border-style: dashed }
 .legend.critical::before { content: none }
 .legend svg { width: 1rem; background: none }
 .legend circle { fill: white }

@@ -8,8 +8,9 @@ import ./plan_geometry {
   Spot, cab_radius, desk_spot, edge_radius, point_spot, radius_at, range_for, spot,
 }
 
-// How a point is colored.
-pub type Tone = plain | clear | standing | missing | blind
+// How a point is colored: by a person's view of it, or by what becomes of it on the night. It's
+// `plain` where there's nothing to say, as in the draft or before they've tried it.
+pub type Tone = plain | seated | standing | hidden | lost | never_covered
 
 // A line from a desk to a point that can be seen from it.
 pub data Ray { desk: Desk, point: Point, sight: Sight }

@@ -12,16 +12,16 @@ pub fn outcomes(grid: Grid, night: Night) -> List<Outcome> {
 }
 
 pub table outcome_label(kind: Outcome) -> Str {
-  :seated   => "Seen seated"
-  :standing => "Standing only"
-  :lost     => "Lost"
-  :blind    => "Never covered"
+  :seated        => "Seen seated"
+  :standing      => "Standing only"
+  :lost          => "Lost"
+  :never_covered => "Never covered"
 }
 
 pub view Warnings(grid: Grid, night: Night) {
   live missed = grid.rows
     .filter(row => night.critical.has(row.point.id))
-    .filter(row => outcome(row, night.staffed, night.criteria()) is :lost | :blind)
+    .filter(row => outcome(row, night.staffed, night.criteria()) is :lost | :never_covered)
     .map(row => Text(row.point.details.name))
   live unstaffed = grid.desks
     .filter(desk => night.required.has(desk.id) and not night.staffed.has(desk.id))
@@ -61,7 +61,7 @@ pub view Verdict(grid: Grid, night: Night) {
       count = @found.count(it => it == kind)
       <div>
         <dt>{outcome_label(kind)}</dt>
-        <dd class.danger={count > 0 and kind is :lost | :blind}>"{count}"</dd>
+        <dd class.danger={count > 0 and kind is :lost | :never_covered}>"{count}"</dd>
       </div>
     }
   </dl>
@@ -79,7 +79,7 @@ pub view BlindSpots(grid: Grid, night: Night) {
   <PointGroup
     grid={grid}
     night={night}
-    kind={:blind}
+    kind={:never_covered}
     title="Not covered even with every desk staffed"
   />
   <PointGroup grid={grid} night={night} kind={:standing} title="Someone has to stand"/>
@@ -112,7 +112,7 @@ view PointGroup(grid: Grid, night: Night, kind: Outcome, title: Str) {
 
 // Says which desks would do better, and which might, if only someone tried them.
 view Advice(grid: Grid, row: Row, night: Night) {
-  untested_matters = outcome(row, night.staffed, night.criteria()) is :lost | :blind
+  untested_matters = outcome(row, night.staffed, night.criteria()) is :lost | :never_covered
   sentences = [
     naming_desks("Seen seated from", grid, row, tally => tally.worst() == :seated),
     naming_desks("Seen standing from", grid, row, tally => tally.worst() == :standing),

@@ -7,7 +7,7 @@ import ../../src/draft { DroppedMarks, Proposal }
 import ./airfield_plan { AirfieldPlan }
 import ./draft_lists { DeskList, PointList }
 import ./frame { Field, Shell }
-import ./wording { Name }
+import ./wording { NameInSentence }
 
 view DraftScreen() at "/draft" in Shell {
   live proposal = await Server.draft.get()
@@ -89,10 +89,10 @@ view MarkWarnings(dropped: DroppedMarks) {
     <div class="alert warning" role="status">
       <ul>
         for point in dropped.points {
-          <li><Name name={point.details.name}/>" will no longer be critical"</li>
+          <li><NameInSentence name={point.details.name}/>" will no longer be critical"</li>
         }
         for desk in dropped.desks {
-          <li><Name name={desk.details.name}/>" will no longer be required"</li>
+          <li><NameInSentence name={desk.details.name}/>" will no longer be required"</li>
         }
       </ul>
     </div>

@@ -8,10 +8,10 @@ import ./airfield_plan { AirfieldPlan, CriticalLegend, Legend, Ray, Tone }
 import ./blind_spots { outcome_label, outcomes }
 
 table outcome_tone(outcome: Outcome) -> Tone {
-  :seated   => :clear
-  :standing => :standing
-  :lost     => :missing
-  :blind    => :blind
+  :seated        => :seated
+  :standing      => :standing
+  :lost          => :lost
+  :never_covered => :never_covered
 }
 
 fn night_rays(grid: Grid, night: Night) -> List<Ray> {
@@ -41,9 +41,9 @@ pub view NightPlan(grid: Grid, night: Night) {
 }
 
 table sight_tone(sight: Sight?) -> Tone {
-  some(:seated)   => :clear
+  some(:seated)   => :seated
   some(:standing) => :standing
-  some(:hidden)   => :missing
+  some(:hidden)   => :hidden
   none            => :plain
 }
 

@@ -9,7 +9,7 @@ import ./markers { DeskLabel, desk_place }
 import ./notices { NothingPublished, ReplacedNotice }
 import ./plans { DeskPlan }
 import ./report_row { ReportRow }
-import ./wording { Name, joint_before }
+import ./wording { NameInSentence, joint_before }
 
 view DeskChooser() at "/report" in Shell {
   live survey = await Server.revisions.survey(none)
@@ -55,7 +55,7 @@ view TriedBy(desk: DeskTesters) {
   if @count == 0 { "Nobody has tried this desk yet" } else { "Tried by " }
   for at, tester in desk.named key tester.id {
     {joint_before(at, @count)}
-    <Name name={tester.name}/>
+    <NameInSentence name={tester.name}/>
     <span class="count">" ({tester.points})"</span>
   }
   if desk.has_others { "{joint_before(@count - 1, @count)}others" }

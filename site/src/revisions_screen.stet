@@ -3,7 +3,7 @@ import locale
 import extra/data_table { column }
 import ../../src/revisions { Heading, HistoryEntry }
 import ./frame { Shell }
-import ./wording { Name, Names }
+import ./wording { NameInSentence, Names }
 
 view RevisionsScreen() at "/revisions" in Shell {
   live history = await Server.revisions.history()
@@ -63,7 +63,7 @@ view RevisionCell(heading: Heading) {
     </div>
     if not heading.summary.is_blank() { <p>{heading.summary}</p> }
     <small class="muted">
-      <Name name={heading.publisher}/>", {locale.date_time(heading.published)}"
+      <NameInSentence name={heading.publisher}/>", {locale.date_time(heading.published)}"
     </small>
   </div>
 }

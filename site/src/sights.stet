@@ -8,7 +8,7 @@ pub fn sight_label(sight: Sight?) -> Text { Text(sight?.label else "Untested") }
 pub table sight_class(sight: Sight?) -> Literal {
   some(:seated)   => "seated"
   some(:standing) => "standing"
-  some(:hidden)   => "blocked"
+  some(:hidden)   => "hidden"
   none            => "untested"
 }
 

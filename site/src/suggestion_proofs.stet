@@ -31,7 +31,7 @@ spec fn Aim.is_met_by(
 }
 
 spec fn Aim.leaves_aside(self, row: Row, staffed: [Int], criteria: Criteria) -> Bool {
-  @is_about(row, criteria) and outcome(row, staffed, criteria) == :blind
+  @is_about(row, criteria) and outcome(row, staffed, criteria) == :never_covered
 }
 
 // Staffing a suggestion gives just what it says.
@@ -116,7 +116,7 @@ spec fn tells(point: Viewers, set: DeskSet, row: Row, staffed: [Int], criteria: 
   found = outcome(row, staffed, criteria)
   (point.covering & set != 0) == (found is :seated | :standing)
     and (point.seated & set != 0) == (found == :seated)
-    and (point.covering == 0) == (found == :blind)
+    and (point.covering == 0) == (found == :never_covered)
     and point.is_critical == criteria.critical.has(row.point.id)
     and not (point.is_critical and found == :standing)
 }

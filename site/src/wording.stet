@@ -20,7 +20,7 @@ pub view Names(names: [Text], last_joint: Str = " and ") {
     {in_words(names, last_joint)}
   } else {
     for at, name in names key at {
-      {joint_before(at, names.size, last_joint)}<Name name={name}/>
+      {joint_before(at, names.size, last_joint)}<NameInSentence name={name}/>
     }
   }
 }
@@ -29,8 +29,8 @@ pub fn joint_before(at: Int, count: Int, last_joint: Str = " and ") -> Text {
   if at == 0 { "" } else if at == count - 1 { last_joint } else { ", " }
 }
 
-// A name in a sentence. It reads in its own direction, and doesn't reorder what's around it.
-pub view Name(name: Str) { <bdi>{contained(name)}</bdi> }
+// The name reads in its own direction, and doesn't reorder what's around it.
+pub view NameInSentence(name: Str) { <bdi>{contained(name)}</bdi> }
 
 // A browser sets a <bdi> apart with Unicode's isolate marks. So a pasted name could get out of one
 // by a mark that has no partner, or by ending the paragraph.
