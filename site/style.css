@@ -32,6 +32,26 @@ main :is(h1, h2, p, li, .notes td), dialog { overflow-wrap: anywhere }
 .badge.sight { background: var(--wash); color: var(--ink) }
 .stats.tally { grid-template-columns: repeat(3, 1fr) }
 
+/* The night lists its pairs and its suggestions alike, with a row for each set of desks. */
+.pairs, .fewest { display: grid; gap: 0.6rem }
+.staffings { display: grid; gap: 0.4rem; margin: 0; padding: 0; list-style: none }
+
+.staffings > li {
+  display: flex;
+  flex-wrap: wrap;
+  align-items: center;
+  gap: 0.5rem 0.7rem;
+  padding: 0.55rem 0.75rem;
+  border: 1px solid var(--border);
+  border-radius: var(--radius);
+}
+
+.staffings > :is(.best, .suggested) { border-color: var(--primary); background: var(--card) }
+.staffings > li > div { flex: 1 1 11rem; overflow-wrap: anywhere }
+.staffings b { font-weight: 600 }
+.staffings small { display: block }
+.staffings .markers { display: flex; flex-wrap: wrap; gap: 0.2rem }
+
 /* A screen's lists, with the plan of the airfield staying in view beside them. */
 .beside-plan { display: grid; grid-template-columns: minmax(0, 1fr); gap: 1.5rem 2rem; align-items: start }
 .beside-plan > .stack { gap: 1.5rem }

@@ -31,7 +31,7 @@ pub view FewestDesks(grid: Grid, night: Night, may_change: Bool, on.pick: Change
   <div class="fewest" aria-busy={@is_stale}>
     <h2>"The fewest desks"</h2>
     if @answer is some(answer) and not answer.suggestions.is_empty() {
-      <ul>
+      <ul class="staffings">
         for alike in grouped(answer.suggestions) key alike[0].aim {
           desk_ids = alike[0].desk_ids
           <SuggestionRow grid={grid} alike={alike}>
@@ -67,7 +67,7 @@ fn names_of(grid: Grid, desk_ids: [Int]) -> List<Text> {
 view SuggestionRow(grid: Grid, alike: [Suggestion], children: view()) {
   Suggestion { desk_ids, score, .. } = alike[0]
 
-  <li>
+  <li class="suggested">
     <header>
       for suggestion in alike { <span class="badge primary">{suggestion.aim.label}</span> }
       <span class="markers">

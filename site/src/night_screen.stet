@@ -85,19 +85,18 @@ view Controls(grid: Grid, night: Night, may_change: Bool, on.pick: Change) {
   <fieldset aria-label="Staffing" disabled={not may_change}>
     <div class="ticks">
       for position, desk in grid.desks {
-        <label class="tick">
+        <Checkbox
+          class="tick"
+          spoken_as="Staff {desk.details.name}"
+          is_checked={night.staffed.has(desk.id)}
+          on.switch={on.pick(if value { :tick(desk.id) } else { :untick(desk.id) })}
+        >
           <DeskMarker position={position}/>
           <span>
             {desk.details.name}
             if night.required.has(desk.id) { <small class="muted">"Required"</small> }
           </span>
-          <input
-            type="checkbox"
-            aria-label="Staff {desk.details.name}"
-            checked={night.staffed.has(desk.id)}
-            on.change={on.pick(if checked { :tick(desk.id) } else { :untick(desk.id) })}
-          />
-        </label>
+        </Checkbox>
       }
     </div>
     <label>
@@ -122,18 +121,16 @@ view Marks(grid: Grid, night: Night, may_change: Bool, on.pick: Change) {
       </hgroup>
       <div class="ticks">
         for position, desk in grid.desks {
-          <label class="mark">
-            <DeskMarker position={position}/>
-            <span>{desk.details.name}</span>
-            <input
-              type="checkbox"
-              aria-label="Required: {desk.details.name}"
-              checked={night.required.has(desk.id)}
-              on.change={on.pick(
-                if checked { :mark_required(desk.id) } else { :clear_required(desk.id) }
-              )}
-            />
-          </label>
+          <Checkbox
+            class="mark"
+            spoken_as="Required: {desk.details.name}"
+            is_checked={night.required.has(desk.id)}
+            on.switch={on.pick(
+              if value { :mark_required(desk.id) } else { :clear_required(desk.id) }
+            )}
+          >
+            <DeskMarker position={position}/><span>{desk.details.name}</span>
+          </Checkbox>
         }
       </div>
     </fieldset>
@@ -144,20 +141,26 @@ view Marks(grid: Grid, night: Night, may_change: Bool, on.pick: Change) {
       </hgroup>
       <div class="ticks">
         for position, point in grid.layout().points {
-          <label class="mark">
-            <PointMarker position={position}/>
-            <span>{point.details.name}</span>
-            <input
-              type="checkbox"
-              aria-label="Critical: {point.details.name}"
-              checked={night.critical.has(point.id)}
-              on.change={on.pick(
-                if checked { :mark_critical(point.id) } else { :clear_critical(point.id) }
-              )}
-            />
-          </label>
+          <Checkbox
+            class="mark"
+            spoken_as="Critical: {point.details.name}"
+            is_checked={night.critical.has(point.id)}
+            on.switch={on.pick(
+              if value { :mark_critical(point.id) } else { :clear_critical(point.id) }
+            )}
+          >
+            <PointMarker position={position}/><span>{point.details.name}</span>
+          </Checkbox>
         }
       </div>
     </fieldset>
   </section>
+}
+
+// A tick or a mark. `spoken_as` tells a screen reader which, since a desk has one of each.
+view Checkbox(spoken_as: Str, is_checked: Bool, children: view(), on.switch: Bool, ...label) {
+  <label ...>
+    children()
+    <input type="checkbox" aria-label={spoken_as} checked={is_checked} on.change={on.switch(checked)}/>
+  </label>
 }

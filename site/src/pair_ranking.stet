@@ -14,7 +14,7 @@ pub view PairRanking(grid: Grid, night: Night, may_change: Bool, on.pick: Change
   <div class="pairs">
     <h2>"The pair that covers the most"</h2>
     if @pairs.first() is some(best) {
-      <ol>
+      <ol class="staffings">
         for rank, pair in @pairs key (pair.first, pair.second) {
           if rank > 0 and not @shows_all { continue }
           (one, other) = (grid.desks[pair.first].id, grid.desks[pair.second].id)

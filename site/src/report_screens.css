@@ -6,7 +6,6 @@
 /* Cards that are side by side keep their names and bars level, however many have tried one. */
 .desks li, .desks a { display: grid; grid-row: span 3; grid-template: subgrid / minmax(0, 1fr) }
 .tried-by { margin-block-start: -0.6rem }
-.count { white-space: nowrap }
 
 .back { display: flex; align-items: center; gap: 0.3rem; width: fit-content; text-decoration: none }
 .progress { display: grid; gap: 0.3rem; min-width: 11rem }

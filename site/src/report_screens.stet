@@ -9,7 +9,7 @@ import ./markers { DeskLabel, desk_place }
 import ./notices { NothingPublished, ReplacedNotice }
 import ./plans { DeskPlan }
 import ./report_row { ReportRow }
-import ./wording { NameInSentence, joint_before }
+import ./wording { Names }
 
 view DeskChooser() at "/report" in Shell {
   live survey = await Server.revisions.survey(none)
@@ -50,15 +50,14 @@ view DeskChooser() at "/report" in Shell {
 }
 
 view TriedBy(desk: DeskTesters) {
-  live count = desk.named.size + (if desk.has_others { 1 } else { 0 })
+  live names =
+    desk.named.map(tester => copy tester.name) + (if desk.has_others { ["others"] } else { [] })
 
-  if @count == 0 { "Nobody has tried this desk yet" } else { "Tried by " }
-  for at, tester in desk.named key tester.id {
-    {joint_before(at, @count)}
-    <NameInSentence name={tester.name}/>
-    <span class="count">" ({tester.points})"</span>
+  if @names.is_empty() {
+    "Nobody has tried this desk yet"
+  } else {
+    "Tried by "<Names names={@names} counts={desk.named.map(tester => tester.points)}/>
   }
-  if desk.has_others { "{joint_before(@count - 1, @count)}others" }
 }
 
 // The revision is in the address, so this screen never moves on to a new layout by itself. If it

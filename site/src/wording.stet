@@ -1,6 +1,6 @@
 // Phrases that several parts of the page use.
 
-// On the screen, use `Names`.
+// For an aria-label, which can't hold elements. On the screen, use `Names`.
 pub fn in_words(names: [Text], last_joint: Str = " and ") -> Text {
   var words = ""
   for at, name in names {
@@ -14,18 +14,21 @@ expect in_words(["Air"]) == "Air"
 expect in_words(["Air", "Ground"]) == "Air and Ground"
 expect in_words(["Air", "Ground", "Delivery"]) == "Air, Ground and Delivery"
 
-// ASCII is never reordered, so it needs no elements. The largest night lists thousands of names.
-pub view Names(names: [Text], last_joint: Str = " and ") {
-  if names.all(name => name.bytes.all(byte => byte < 128)) {
+// Every list of names on a screen is drawn by this. `counts` has a number to follow each of the
+// first names, as in "Ann (2) and others".
+pub view Names(names: [Text], counts: [Int] = [], last_joint: Str = " and ") {
+  // ASCII is never reordered, so it needs no elements. The largest night lists thousands of names.
+  if counts.is_empty() and names.all(name => name.bytes.all(byte => byte < 128)) {
     {in_words(names, last_joint)}
   } else {
     for at, name in names key at {
       {joint_before(at, names.size, last_joint)}<NameInSentence name={name}/>
+      if counts.get(at) is some(count) { <span class="count">" ({count})"</span> }
     }
   }
 }
 
-pub fn joint_before(at: Int, count: Int, last_joint: Str = " and ") -> Text {
+fn joint_before(at: Int, count: Int, last_joint: Str) -> Text {
   if at == 0 { "" } else if at == count - 1 { last_joint } else { ", " }
 }
 

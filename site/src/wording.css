@@ -1,0 +1,2 @@
+/* A count stays on its name's line. */
+.count { white-space: nowrap }
