@@ -334,6 +334,7 @@ test "a point's dialog keeps to the limits, and forgets what was canceled" with 
     for (name, distance, message) in [
       (Text("Hold"), "20001", "Enter a distance from 1 to 20,000 meters."),
       (Text("Hold"), "0", "Enter a distance from 1 to 20,000 meters."),
+      (Text(""), "500", "Enter a name of up to 60 characters."),
       ("H".repeat(61), "500", "Enter a name of up to 60 characters."),
     ] {
       tab.click("Add point")

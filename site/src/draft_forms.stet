@@ -8,39 +8,35 @@ import ./frame { Field }
 pub view NewDeskDialog(on.close) {
   var details = Draft<DeskDetails>.blank()
 
-  <Dialog aria-label="Add a desk" on.close={on.close()}>
-    <form
-      edits={edit @details}
-      key={1}
-      on.submit={
-        await Server.draft.add_desk(form)
-        on.close()
-      }
-    >
-      <h2>"Add a desk"</h2>
-      <DeskFields desk={edit @details}/>
-      <Buttons on.cancel={on.close()}/>
-    </form>
-  </Dialog>
+  <FormDialog
+    title="Add a desk"
+    on.close={on.close()}
+    edits={edit @details}
+    key={1}
+    on.submit={
+      await Server.draft.add_desk(form)
+      on.close()
+    }
+  >
+    <DeskFields desk={edit @details}/>
+  </FormDialog>
 }
 
 pub view DeskEditor(desk: Desk, on.close) {
   var details = Draft.of(desk.details)
 
-  <Dialog aria-label="Edit a desk" on.close={on.close()}>
-    <form
-      edits={edit @details}
-      key={desk.id}
-      on.submit={
-        await Server.draft.update_desk(desk.id, form)
-        on.close()
-      }
-    >
-      <h2>"Edit a desk"</h2>
-      <DeskFields desk={edit @details}/>
-      <Buttons on.cancel={on.close()}/>
-    </form>
-  </Dialog>
+  <FormDialog
+    title="Edit a desk"
+    on.close={on.close()}
+    edits={edit @details}
+    key={desk.id}
+    on.submit={
+      await Server.draft.update_desk(desk.id, form)
+      on.close()
+    }
+  >
+    <DeskFields desk={edit @details}/>
+  </FormDialog>
 }
 
 view DeskFields(edit desk: Draft<DeskDetails>) {
@@ -58,39 +54,35 @@ view DeskFields(edit desk: Draft<DeskDetails>) {
 pub view NewPointDialog(on.close) {
   var details = Draft<PointDetails>.blank()
 
-  <Dialog aria-label="Add a point" on.close={on.close()}>
-    <form
-      edits={edit @details}
-      key={1}
-      on.submit={
-        await Server.draft.add_point(form)
-        on.close()
-      }
-    >
-      <h2>"Add a point"</h2>
-      <PointFields point={edit @details}/>
-      <Buttons on.cancel={on.close()}/>
-    </form>
-  </Dialog>
+  <FormDialog
+    title="Add a point"
+    on.close={on.close()}
+    edits={edit @details}
+    key={1}
+    on.submit={
+      await Server.draft.add_point(form)
+      on.close()
+    }
+  >
+    <PointFields point={edit @details}/>
+  </FormDialog>
 }
 
 pub view PointEditor(point: Point, on.close) {
   var details = Draft.of(point.details)
 
-  <Dialog aria-label="Edit a point" on.close={on.close()}>
-    <form
-      edits={edit @details}
-      key={point.id}
-      on.submit={
-        await Server.draft.update_point(point.id, form)
-        on.close()
-      }
-    >
-      <h2>"Edit a point"</h2>
-      <PointFields point={edit @details}/>
-      <Buttons on.cancel={on.close()}/>
-    </form>
-  </Dialog>
+  <FormDialog
+    title="Edit a point"
+    on.close={on.close()}
+    edits={edit @details}
+    key={point.id}
+    on.submit={
+      await Server.draft.update_point(point.id, form)
+      on.close()
+    }
+  >
+    <PointFields point={edit @details}/>
+  </FormDialog>
 }
 
 view PointFields(edit point: Draft<PointDetails>) {
@@ -106,9 +98,17 @@ view PointFields(edit point: Draft<PointDetails>) {
   <Field label="Distance in meters" value={edit @point.distance} inputmode="numeric" required/>
 }
 
-view Buttons(on.cancel) {
-  <footer>
-    <button class="primary">"Save"</button>
-    <button type="button" on.click={on.cancel()}>"Cancel"</button>
-  </footer>
+// The caller gives the form its `edits` and its `on.submit`, since a draft has to be a var of the view
+// that sends it.
+view FormDialog(title: Str, children: view(), on.close, ...form) {
+  <Dialog aria-label={title} on.close={on.close()}>
+    <form ...>
+      <h2>{title}</h2>
+      children()
+      <footer>
+        <button class="primary">"Save"</button>
+        <button type="button" on.click={on.close()}>"Cancel"</button>
+      </footer>
+    </form>
+  </Dialog>
 }

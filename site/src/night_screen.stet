@@ -161,6 +161,11 @@ view Marks(grid: Grid, night: Night, may_change: Bool, on.pick: Change) {
 view Checkbox(spoken_as: Str, is_checked: Bool, children: view(), on.switch: Bool, ...label) {
   <label ...>
     children()
-    <input type="checkbox" aria-label={spoken_as} checked={is_checked} on.change={on.switch(checked)}/>
+    <input
+      type="checkbox"
+      aria-label={spoken_as}
+      checked={is_checked}
+      on.change={on.switch(checked)}
+    />
   </label>
 }
