@@ -98,8 +98,8 @@ view PointFields(edit point: Draft<PointDetails>) {
   <Field label="Distance in meters" value={edit @point.distance} inputmode="numeric" required/>
 }
 
-// The caller gives the form its `edits` and its `on.submit`, since a draft has to be a var of the view
-// that sends it.
+// The caller gives the form its `edits` and its `on.submit`, since a draft has to be a var of the
+// view that sends it.
 view FormDialog(title: Str, children: view(), on.close, ...form) {
   <Dialog aria-label={title} on.close={on.close()}>
     <form ...>
