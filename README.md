@@ -1,14 +1,32 @@
 # What the Tower Can See
 
-Controllers report what they can see from each desk in a mock control tower, and this web app finds the blind spots that open when desks are unstaffed.
+This web app finds a control tower's blind spots before the tower is built. A design lead lists the desks in a full-size mock-up and the airfield points that must be watched. Controllers sit at each desk with a phone, and report whether they see each point seated, only standing, or not at all. The lead then ticks the desks that are staffed on a quiet night, and sees which points are lost and which pair of desks covers the most.
 
-- **Draft.** A design lead lists the desks and the airfield points, and publishes them as a numbered revision. They're warned first of each critical or required mark that would go.
-- **Try a desk.** A controller sits at a desk with a phone, and taps Seated, Standing only or Hidden for each point. Under each desk, a lead sees who has tried it, and how many points each has reported. A controller sees only their own name there, and whether others have tried it.
-- **Coverage.** A grid shows the worst reported view of each point from each desk, with the reports and notes behind it. It downloads as a spreadsheet.
-- **Quiet night.** The lead ticks the staffed desks, and sees the lost points on a plan of the airfield, along with the pair of desks that covers the most. They can mark points as critical, which must be seen seated, and desks as required. The night then suggests the fewest desks that keep the critical points, and the fewest that lose nothing.
-- **Revisions.** Each layout keeps its own reports, so one can be compared with the next.
+## Trying it
 
-[NOTES.md](NOTES.md) has the rules.
+The app is written in Stet, and needs Node 22.15 or later. Start an empty server from this folder:
+
+    ADMIN_EMAIL=lee@example.com ADMIN_PASSWORD=a-long-password stet run
+
+1. Open http://127.0.0.1:8080, and sign in with that address and password. You're an admin, which is a design lead who also gives out roles.
+2. Choose **Draft the first layout**. Use **Add desk** for Air at bearing 0, Ground at 90 and Delivery at 180. Use **Add point** for Threshold at bearing 20 and 2000 meters, and for Apron at 160 and 300 meters.
+3. Choose **Publish…** and then **Publish**. The layout is now revision 1, and its grid is untested.
+4. Under **People**, choose **Invite someone**, and invite Ann at ann@example.com as a controller. No mail is set up, so the server prints her link in your terminal.
+5. Open that link in a private window. Set a password, choose **Sign in with it**, and sign in as Ann.
+6. As Ann, go to **Try a desk**, and give these answers at each desk in turn.
+
+   | Desk | Threshold | Apron |
+   |-|-|-|
+   | Air | Seated | Hidden |
+   | Ground | Standing only | Hidden |
+   | Delivery | Hidden | Seated |
+
+7. Back in your own window, go to **Quiet night**, and tick Air and Ground. Apron turns red on the plan, and is listed under "Lost with this staffing" as "Seen seated from Delivery."
+8. The pair that covers the most is Air and Delivery, which "Covers 2 of 2, with 2 seated". Choose **Staff only these** beside it, and the night says "Every point stays in view."
+
+The server keeps all of that in the folder data/, so stop it and delete that to start afresh. Nobody can sign in to an empty server until those two settings have added an admin. Any admin can demote or disable any other.
+
+**Coverage** shows the worst reported view of each point from each desk, with the reports and notes behind it, and downloads as a spreadsheet. On the night, a lead can mark points as critical, which must be seen seated, and desks as required, and the app suggests the fewest desks that will do. When the mock-up changes, the lead publishes a new revision, which starts with no reports, and **Revisions** compares it with the others. [NOTES.md](NOTES.md) has the rules.
 
 ## Limits
 
@@ -21,105 +39,51 @@ Controllers report what they can see from each desk in a mock control tower, and
 - Only the server's log tells of an invitation that couldn't be delivered.
 - An invitation with no known sender still works. That's one that was saved before the app recorded senders. To end it, withdraw it under People. Sending it again or changing its role gives it a sender.
 
-## Starting it
+## What's proved, and what's only tested
 
-It's written in Stet. Its tests and `stet run --watch` need Node 22.15 or later, and a few tests need Chromium or Python.
-
-    ADMIN_EMAIL=you@example.com ADMIN_PASSWORD=a-long-password stet run --watch
-
-Sign in at http://127.0.0.1:8081, publish a layout under Draft, and invite controllers and leads under People. `stet run` prints each invitation in place of mailing it. The server also starts with no settings, but nobody can sign in until those two have added an admin. Admins give roles, and can demote or disable each other.
-
-Disabling or demoting someone ends the open invitations that they couldn't send now.
+These two commands check everything. A few of the tests need Chromium or Python.
 
     stet prove --thorough
     stet test --thorough --scripts
 
-## What's proved
+The proofs cover what the server saves and sends, and the calculations behind the screens. They take Stet's word for its store, for who is signed in, and for which names differ only in their capitals. These things are proved for every input:
 
-The proofs take Stet's word for its store, for who is signed in, and for which names differ only in their capitals.
+- Only a lead edits the draft, publishes, changes the current night or is recorded as an invitation's sender. No change alters a published layout, or a replaced revision's reports or night.
+- No change gives a layout over 26 desks or 99 points, a repeated id, or two desks or two points with the same name. A night that's saved lists only its revision's desks and points, each once in a list.
+- A report is taken exactly when it names the current revision and one of its desks and points. Only its author changes or withdraws it, and doing so touches no other report.
+- Each cell of the grid counts just that revision's reports for its desk and point. The worst of them decides it, and a cell with none never counts as coverage.
+- A point is only called in view on the night if someone has reported it from a staffed desk, and nobody has reported it hidden from there. For a critical point, nobody had to stand there either. It's called lost exactly when an empty desk covers it and no staffed one does.
+- Every pair of desks is ranked by the figures that staffing it would give, and none covers more than the first. A suggestion gives the figures that it says, and no smaller set with the required desks would do.
+- Setting or clearing a tick or a mark changes nothing else in the night. Publishing keeps those of the desks and points that remain, and the server's warnings name just the marks that go.
+- The server's list of who has tried a desk has the right people and counts, and a controller's names nobody else.
+- A controller is sent only their own reports behind a cell and in the notes. The draft makes no difference to the six queries that are listed in src/privacy.stet.
+- The places that are worked out for the plan's markers keep desks apart inside the cab, and points apart outside it, by that code's own measures.
 
-They cover what the server saves and sends, and the calculations behind the screens. It's only tested that a tap sends the right call, that a screen gives those calculations the right ticks, marks and "Count seated views only" switch, and that it shows their answers.
+Some rules aren't proved, but are checked on every change. Only a lead sets someone else's name, nobody accepts an invitation that its known sender couldn't send now, a published layout has a desk and a point, and each name, note, bearing and distance is within its limits. A release also checks the saved layouts before it starts, but not the reports or nights that another release saved.
 
-For every change that the server can make, in src/state.stet:
+Everything else is at most tested, including these things:
 
-- Only a lead is recorded as an invitation's sender, and only by a change that they made themselves.
-- A published layout never changes. Only a lead edits the draft or publishes, and each revision takes the next number.
-- No change takes the draft or a published layout over 26 desks or 99 points, gives two of its desks or points the same id, or gives two desks or two points the same name.
-- Only the current revision's reports change, each by its own author, and each is about a desk and a point of that revision.
-- Only a lead changes a quiet night, only in the current revision, and only with that revision's desks and points. Each tick and each mark is listed once.
-
-From a report to the quiet night, for every input:
-
-- A report is taken exactly when it names the current revision, and one of its desks and points. Its view is saved under that revision, desk and point, and no other report changes. That an open screen keeps naming its own revision is only tested.
-- A note or a withdrawal touches only the report that it names, and a note never changes the view. That a valid one is taken is only tested.
-- The grid that the server sends has the revision's desks and points, in order. Each cell counts every report for that revision, desk and point once, and no others.
-- The worst of a cell's reports decides it, and a cell with none never counts as coverage.
-- On the night, a desk covers a point if its worst view is seated. Standing only also covers it, unless the point is critical or only seated views count.
-- A point is "Seen seated" exactly when a staffed desk covers it seated, and "Standing only" when staffed desks cover it but none does so seated. It's "Lost" exactly when an empty desk covers it and no staffed one does.
-- So a point is only called in view if someone has reported it from a staffed desk in that revision, and nobody has reported it hidden from that same desk. For a critical point, nobody had to stand there either. Staffing one more desk never makes a point worse off.
-- Each pair of desks is ranked once: by the most points covered, then the fewest critical points missed, then the most points seen seated, and then in the layout's order. All three counts are what staffing that pair would give.
-- Setting or clearing a tick or a mark changes nothing else in the saved night, and staffing a set ticks exactly its desks. A lead's change to the current night is refused only if it would staff or mark a desk or a point that isn't there, or staff a pair of one desk. The night that's sent with a grid is the one that's saved for that revision.
-- What's published is the layout that the lead's screen sent, under the number that it sent. Its night keeps the ticks and marks of just the desks and points that remain, and whether standing counts. That a valid layout is taken, and that an open dialog keeps to its own number, are only tested.
-- The warnings that the server sends a lead name just the current revision's critical points and required desks whose marks publishing would drop, each once and under that revision's name. That the draft and its Publish dialog show them, and follow the draft and the marks, is only tested.
-
-For who has tried each desk, in src/testers.stet:
-
-- The server sends a list for each desk of the current revision. A lead's has exactly the people who have a report from that desk in that revision, each once and under their own name.
-- The count beside a name is the number of points that the person has reported from that desk in that revision.
-- The order of the names is only tested.
-
-For the fewest desks, in site/src/suggestion_proofs.stet, on any grid of up to 26 desks like those that the server sends:
-
-- Ticking just a suggestion's desks staffs every required desk, and loses none of the points that it's for. The night then has the figures that the suggestion gives, and the points that it left aside are those that are never covered.
-- No smaller set that includes the required desks would do, and none of the same size ranks higher by its figures. That a full tie goes by the layout's order is only tested.
-- A suggestion is left out exactly when no desk covers any of its points.
-- That the search ends, and how soon, are only tested.
-
-On the plan, in site/src/marker_placement.stet:
-
-- Each desk and each point is given a spot. No two desks overlap there and nor do two points, the desks are inside the cab, and the points are outside it, with their middles inside the outer ring. That goes by the file's own measures of distance and of a marker's size. That the page draws them so, and that the search ends with markers that are large enough to read, are only tested.
-
-What's kept from a controller:
-
-- Nothing in the draft affects what a controller gets from the six queries that their screens use to read the tower. Those are listed by hand in src/privacy.stet. That no other call gives the draft away, and that the draft's own calls refuse a controller, are only tested.
-- The reports behind a cell, and the notes under the grid, include only a controller's own. That a lead gets them all is only tested.
-- A controller's list of who has tried a desk names nobody else. It has them if they've tried it, and says whether anyone else has. That the list doesn't give away how many others is only tested. The grid does give a minimum, since a cell with six reports was tried by six people.
-- A report's view and note are opened only for its author or a lead, or to count a cell's views. The compiler checks that no other code opens one. That doesn't protect who made a report, so it's only tested that no other reply names them.
-
-## What's checked as it runs
-
-- Only a lead can set someone else's name. Each change is checked for that.
-- Nobody accepts an invitation whose known sender is disabled or couldn't send it now. Each change is checked for that, in case the invitation wasn't ended.
-- A layout has at least one desk and one point, and each name, note, bearing and distance is within its limits.
-- A release won't start on saved layouts that break the limits on desks, points, ids and names. Reports and nights that another release saved aren't checked, though a desk that's listed twice in a night is read once.
-
-## What's only tested
-
-- Everything that the page shows, including the grid, the plan, the spreadsheet, the night's warnings, which pairs are marked as equally good, that the suggestions follow reports and marks, and that the line under each desk follows reports. The largest layout is taken through each of the tower's screens, and so are the longest words at a phone's width. The links in the bar and on the screens that show a published layout are each pressed.
-- That a marker only moves if it has no room, stays nearby and is joined to its true place, and that ticks, marks and reports move nothing. src/plan.tests reads the plan back for generated layouts, and for the most crowded one, whose outlines and labels test/crowded_plan.py also measures in Chromium.
-- That nothing covers a marker while a plan is shown whole. test/uncovered_plan.py asks Chromium what's on top wherever a marker could be, on each screen that has a plan, at widths from 320 to 1,920 pixels. It doesn't open dialogs or menus, or wait for a toast, which all go over the page for a while.
-- That the grid's headings stay in view. test/grid_headings.py scrolls both the page and the grid in Chromium, in five sizes of window.
-- That a sentence's names are drawn in order, whatever their scripts. test/name_order.py measures each character in Chromium.
-- That views and points are green, amber or red as they should be. test/colors.py reads Chromium's pixels, in light and dark, for the grid, the plan, the night's legend and list of lost points, and a desk's answers. It also checks that a critical point keeps its color, and has its white disc.
-- The suggestions' speed. They're worked out in a Web Worker on the reader's device, so the server does none of that work. test/fewest_desks.py times 26 desks and 99 points in Chromium against two seconds. It also tries the hardest layout that we know of, where 490,000 sets tie, and checks that the page doesn't freeze. That took about half a second on a desktop. site/src/suggestions.tests compares the search with trying every set, on up to nine desks.
-- That a name is refused if it only looks the same as another, as with a second space, an invisible or control character, or the blank Braille cell. Letters of different scripts that look alike aren't noticed.
-- The figures above the grid, the list of revisions, and the answers that a desk's screen is sent. src/model.tests compares the server with a plain model on generated actions.
-- That an invitation's sender is recorded, and which invitations end when someone is disabled or demoted. src/people_model.tests compares the server with a plain model of that.
-- That visitors and people who have left get nothing, and that a disabled person's reports still count.
-- That no other reply tells a controller who reported what. In a small team, they may still guess by watching the counts.
-- What happens with stale screens, simultaneous changes, lost replies, crashes and restarts.
-
-No test looks at the icons, the other colors, or the names that appear when a pointer rests on the plan.
+- Scenes test that a tap sends the right call for its own revision, that a screen gives the calculations the right ticks and marks, and all that it then shows. Scripts measure the colors, the markers, the grid's headings and the order of names in Chromium. No test looks at the icons or at another browser.
+- Tests show that visitors and disabled people get nothing, and that no other reply gives away the draft or who reported what. In a small team, a controller may still guess by watching the counts.
+- Plain models are compared with the grid's figures, the list of revisions, and the invitations that end when their sender is disabled or demoted.
+- Tests show that a valid layout, note or withdrawal is taken, and that a name is refused if it only looks like another. Letters of different scripts that look alike aren't noticed.
+- The searches for suggestions and for markers' places are only tested to end, and the suggestions to come within two seconds on the largest layout.
+- Scenes try stale screens, simultaneous changes, lost replies, crashes and restarts.
 
 ## Reading the code
 
-Start with share/coverage.stet and share/staffing.stet, which the server and the page both use. In src/, state.stet has the saved data and its rules, access.stet says who may see what, and the other files export what the screens in site/src/ call. report_specs.stet and well_formed.stet define the words that the claims use. src/mock_up.tests has the two small towers that the tests share.
+Start with share/coverage.stet and share/staffing.stet, which the server and the page both use.
 
-In site/src/, plan_geometry.stet gives each marker's true place, and marker_placement.stet moves them apart. suggestions.stet turns a grid into a question about sets of desks, desk_search.stet answers it, and fewest_desks.stet shows the answer.
+The server is in src/. There, state.stet has the saved data, state_rules.stet has the rules for every change to it, access.stet says who may see what, and naming.stet has the rule on the names of desks and points. The files that routes.stet lists export what the screens call. The words that the claims use are defined in report_specs.stet and well_formed.stet.
+
+The page is in site/src/, and app.stet lists its screens. For the plan of the airfield, plan_geometry.stet gives each marker's true place, and marker_placement.stet moves them apart. For the fewest desks, suggestions.stet turns a grid into a question about sets of desks, desk_search.stet answers it in a Web Worker, and fewest_desks.stet shows the answer.
+
+Most tests are scenes in src/, which run the real page against the real server. They share the helpers and the three towers in src/testing/, and src/readme.tests follows the example above. The scripts in test/ drive the built server.
 
 The page uses Stet's look, data tables, sortable lists, zoomable pictures, dialogs, menus, toasts and icons. It leaves out the data table's cell cursor, since nobody edits the grid; tabs, since each screen has its own address; the combobox's MultiSelect, since marks work like ticks, a box for each, and a lead shouldn't have to search for each point; and tooltips, since a controller's phone has no pointer to hover.
 
 ## Putting it online
+
 Stet's pages are experimental, and `stet doc KNOWN.pages` lists their known bugs.
 
 For a hosting service, run `stet release --verify --target x86_64-linux-gnu` and then `stet deploy docker`, which adds a Dockerfile and out/backup. Ship everything in out/, and give it these settings. `stet doc DEPLOY BACKUPS` has the rest.
