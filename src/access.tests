@@ -1,6 +1,6 @@
-import calls { Seen }
+import calls
 import server/access_test { Customer }
-import server/scenarios { TestClient, anonymous }
+import server/scenarios { anonymous }
 import server/two_worlds
 import ./main { play }
 import ./people

@@ -1,7 +1,5 @@
 import test_tabs { css, open_tab, wait }
-import server/scenarios {
-  Checkpoint, Reply, TestClient, anonymous, as_user, becomes_true, checkpoint, last_as_reply,
-}
+import server/scenarios { anonymous, checkpoint }
 import ./main { play }
 import ./people
 import ./testing/accounts { invited, invited_with_id, sign_in_by_form }

@@ -1,6 +1,6 @@
 import tasks
 import test_tabs { BrowserTab, css }
-import server/scenarios { TestClient }
+import server/scenarios
 import ./main { play }
 import ./nights
 import ./revisions

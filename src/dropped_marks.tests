@@ -1,8 +1,8 @@
 // What a lead is told of the marks that publishing would drop.
-import calls { Edit, Seen }
-import test_tabs { BrowserTab, css, wait }
+import calls { Edit }
+import test_tabs { BrowserTab, css }
 import server/scenarios { TestClient }
-import ../share/layout { DeskDetails, PointDetails }
+import ../share/layout
 import ../share/night { Night }
 import ./draft
 import ./main { play }

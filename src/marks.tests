@@ -1,7 +1,7 @@
 // Critical points and required desks, on the quiet night.
-import calls { Edit, Seen }
+import calls { Seen }
 import tasks
-import test_tabs { BrowserTab, css, wait }
+import test_tabs { BrowserTab, css }
 import server/scenarios { kill, start }
 import ../share/night { Change, Night }
 import ./main { play }

@@ -1,7 +1,7 @@
 // Where the markers go on the plan of the airfield, read back from each screen that has it.
 import calls { Seen }
 import test_tabs { BrowserTab, css, wait }
-import server/scenarios { TestClient }
+import server/scenarios
 import ../share/layout {
   Bearing, DeskDetails, DeskRow, Meters, PointDetails, max_desks, max_points,
 }

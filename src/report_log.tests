@@ -1,5 +1,5 @@
 import calls { Edit }
-import test_tabs { css, wait }
+import test_tabs { css }
 import server/scenarios
 import ./main { play }
 import ./reports

@@ -8,7 +8,7 @@ import ../share/coverage { Sight, Sightline }
 import ../share/layout { Layout }
 import ../share/night { Night }
 import ./access
-import ./report_specs { is_about, is_from, narrowing_keeps_the_count, points_reported }
+import ./report_specs
 import ./roles { Role }
 import ./well_formed { all_differ, is_well_formed }
 

@@ -2,7 +2,7 @@
 import browser
 import fields
 import extra/data_table
-import ../../share/coverage { Grid, Row, Sightline, Tally }
+import ../../share/coverage { Grid, Sightline, Tally }
 import ../../share/layout { max_points }
 import ./markers { DeskMarker, PointLabel }
 import ./sightline_dialog { SightlineDialog }

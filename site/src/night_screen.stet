@@ -1,5 +1,5 @@
 // Where a lead ticks the desks that are staffed on a quiet night, and everyone sees what's lost.
-import ../../share/coverage { Grid, Standard }
+import ../../share/coverage { Grid }
 import ../../share/night { Change, Night }
 import ../../src/account
 import ../../src/nights
