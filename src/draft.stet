@@ -72,6 +72,7 @@ export mutation publish(
   night.staffed.retain(id => draft.has_desk(id))
   night.required.retain(id => draft.has_desk(id))
   night.critical.retain(id => draft.has_point(id))
+  prove night.staffed.all_distinct(id => id) and night.lists_each_mark_once()
   db.nights.put(number, night)
 }
 

@@ -170,7 +170,8 @@ fn nights_fit_their_layouts(before: State, after: State) -> Bool {
 
 fn fits(night: Night, layout: Layout) -> Bool {
   Night { staffed, required, critical, standard: _ } = night
-  (staffed + required).all(id => layout.has_desk(id))
+  staffed.all(id => layout.has_desk(id))
+    and required.all(id => layout.has_desk(id))
     and critical.all(id => layout.has_point(id))
     and all_differ(staffed)
     and all_differ(required)
